@@ -1,0 +1,66 @@
+// These tests run the real main on a simulated network, disk and clock.
+import tasks
+import server/scenarios { checkpoint, power_loss, send_sigterm, start, write_bytes }
+
+with scenarios
+
+fn with_server(scenario: fn()) {
+  scenarios.run(main, settings: ["--listen", "127.0.0.1:8090"], scenario)
+}
+
+// Sends a line on the named connection, which stays open, and returns the reply.
+fn send(connection: Str, line: Str) -> Text {
+  write_bytes(connection, "{line}\n", 10s).bytes().utf8_lossy().trim_end()
+}
+
+// Sends one request on a connection of its own.
+fn ask(request: Str) -> Text {
+  reply = send("supervisor", request)
+  scenarios.close("supervisor")
+  reply
+}
+
+test "added items survive a power failure, and adding them again changes nothing" {
+  with_server(() => {
+    expect ask("ADD sheet A001 a002 A002") == "OK added 2"
+    power_loss()
+    start([])
+    expect ask("ADD sheet A002 A003") == "OK added 1"
+    expect ask("ITEM a002").starts_with("OK 1\nA002 sheet")
+  })
+}
+
+test "a tag can't be given to a second kind, and the rest of that request is dropped" {
+  with_server(() => {
+    expect ask("ADD sheet A001") == "OK added 1"
+    expect ask("ADD towel B001 A001") == "ERR other_kind"
+    expect ask("ITEM B001") == "ERR unknown_tag"
+  })
+}
+
+test "when supervisors add the same tag at once, one of them gets it" {
+  with_server(() => {
+    replies = simulate(only: [], () => {
+      tasks.map(["sheet", "towel"], kind => send(kind, "ADD {kind} A001"))
+    })
+
+    expect replies.sorted() == ["ERR other_kind", "OK added 1"]
+  })
+}
+
+test "a line that isn't a command closes the connection, and later lines aren't run" {
+  with_server(() => {
+    reply = write_bytes("stranger", "HELLO\nADD sheet A001\n", 1s)
+    expect reply.bytes() == "ERR unknown_command\n" and reply.is_closed()
+    expect ask("ITEM A001") == "ERR unknown_tag"
+  })
+}
+
+test "a shutdown doesn't wait for an idle supervisor" {
+  with_server(() => {
+    expect send("idle", "ITEM A001") == "ERR unknown_tag"
+    since = checkpoint()
+    send_sigterm()
+    expect since.exit_codes() == [0] and checkpoint().at - since.at < 1000
+  })
+}

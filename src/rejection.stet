@@ -1,0 +1,7 @@
+// Why a supervisor's request was rejected. The reply is "ERR" and the case's name.
+pub type Rejection =
+  | unknown_command
+  | bad_arguments
+  | unknown_tag
+  | other_kind  // The tag is already in an item of another kind.
+  | full        // There's no room for more.

@@ -1,0 +1,67 @@
+// Handles one supervisor's connection. A command gets its reply only once it's on disk.
+import error
+import net
+import server/listener
+import server/rules
+import ./protocol { Command }
+import ./rejection { Rejection }
+import ./reports
+import ./state { database, State }
+
+const max_line_size = 32 << 10  // There's room to add 1,000 tags of the usual length.
+
+pub const options: listener.Options = listener.Options {
+  idle_timeout: 15m,
+  request_read_timeout: 30s,
+  shutdown_timeout: 4s,
+  files_per_connection: 0,
+  memory_per_connection: 512 << 10,
+}
+
+pub fn handle_connection(edit connection: listener.Connection) {
+  loop {
+    connection.mark_idle()  // A shutdown doesn't wait for a connection that is between requests.
+    line = connection.read_line(max_line_size)
+    reply = respond(line) catch e {
+      match e {
+        // The client may be speaking another protocol, so its later lines mustn't run as commands.
+        Rejection(:unknown_command) => return connection.send("ERR unknown_command\n")
+        Rejection(reason) => "ERR {reason.name}"
+        error.Error(failure) => {
+          Log.line("the store failed: {failure}")
+          return connection.send("ERR down\n")
+        }
+      }
+    }
+
+    connection.send("{reply}\n")
+  }
+}
+
+pub fn send_goodbye(socket: net.Conn, reason: listener.EndReason) {
+  match reason {
+    :full => _ = Net.write(socket, "ERR busy\n")
+    :too_long => _ = Net.write(socket, "ERR too_long\n")
+    :draining | :idle | :stopped(_) | :closed | :aborted => {}
+  }
+}
+
+fn respond(line: [u8]) -> Text {
+  match protocol.parse(line) {
+    :command(command) =>
+      database.change(rules.no_caller(), (state, tx) => carry_out(edit state, command, tx.now))
+    :query(query) => listing(reports.run(database.state(), query))
+  }
+}
+
+fn carry_out(edit state: State, command: Command, now: Moment) -> Text {
+  match command {
+    :add(kind, tags) => "OK added {state.add_items(kind, tags, now)}"
+  }
+}
+
+fn listing(lines: [Text]) -> Text {
+  var reply = "OK {lines.size}"
+  for line in lines { reply.add("\n{line}") }
+  reply
+}
