@@ -3,6 +3,7 @@ import cli
 import net
 import system
 import tasks
+import server/config
 import server/listener
 import server/saved_state
 import ./state { database }
@@ -14,13 +15,13 @@ data Options is cli.Cli {
   data: cli.File?,      // the folder for the records (data by default)
 }
 
-fn serve(options: Options) {
+fn serve(options: Options, tokens: config.Tokens) {
   has_listened = listener.serve(
     options.listen.host,
     options.listen.port,
     talk.options,
     port => Console.line("listening on {options.listen.line_with_port(port)}"),
-    connection => talk.handle_connection(edit connection),
+    connection => talk.handle_connection(edit connection, tokens),
     talk.send_goodbye,
   )
   if not has_listened { tasks.quit(1) }
@@ -29,8 +30,9 @@ fn serve(options: Options) {
 fn main() {
   system.private_file_modes()  // so that this machine's other users can't read what it saves
   options = cli.read<Options>("linen")
+  tokens = config.tokens_from_env("SUPERVISORS")
   data: Path = options.data?.path() else "data"
   with saved_state.Store = database.open_in(data, saved_state.Options {}) {
-    database.upkeep().run(() => serve(options))
+    database.upkeep().run(() => serve(options, tokens))
   }
 }

@@ -4,8 +4,10 @@ import server/scenarios { checkpoint, power_loss, send_sigterm, start, write_byt
 
 with scenarios
 
+const token = "0123456789abcdef0123"
+
 fn with_server(scenario: fn()) {
-  scenarios.run(main, settings: ["--listen", "127.0.0.1:8090"], scenario)
+  scenarios.run(main, settings: ["--listen", "127.0.0.1:8090", "SUPERVISORS=ann:{token}"], scenario)
 }
 
 // Sends a line on the named connection, which stays open, and returns the reply.
@@ -13,8 +15,11 @@ fn send(connection: Str, line: Str) -> Text {
   write_bytes(connection, "{line}\n", 10s).bytes().utf8_lossy().trim_end()
 }
 
+fn sign_in(connection: Str) { expect send(connection, "LOGIN {token}") == "OK hello ann" }
+
 // Sends one request on a connection of its own.
 fn ask(request: Str) -> Text {
+  sign_in("supervisor")
   reply = send("supervisor", request)
   scenarios.close("supervisor")
   reply
@@ -40,6 +45,7 @@ test "a tag can't be given to a second kind, and the rest of that request is dro
 
 test "when supervisors add the same tag at once, one of them gets it" {
   with_server(() => {
+    for name in ["sheet", "towel"] { sign_in(name) }
     replies = simulate(only: [], () => {
       tasks.map(["sheet", "towel"], kind => send(kind, "ADD {kind} A001"))
     })
@@ -48,16 +54,24 @@ test "when supervisors add the same tag at once, one of them gets it" {
   })
 }
 
-test "a line that isn't a command closes the connection, and later lines aren't run" {
+test "a client that doesn't sign in is turned away, and its later lines aren't run" {
+  (first_line, error) = each(
+    ("HELLO", "login_first"),
+    ("ADD sheet A001", "login_first"),
+    ("LOGIN", "login_first"),
+    ("LOGIN {token}x", "bad_token"),
+  )
   with_server(() => {
-    reply = write_bytes("stranger", "HELLO\nADD sheet A001\n", 1s)
-    expect reply.bytes() == "ERR unknown_command\n" and reply.is_closed()
+    reply = write_bytes("stranger", "{first_line}\nADD sheet A001\n", 1s)
+    expect reply.bytes() == "ERR {error}\n" and reply.is_closed()
     expect ask("ITEM A001") == "ERR unknown_tag"
   })
 }
 
 test "a shutdown doesn't wait for an idle supervisor" {
   with_server(() => {
+    sign_in("idle")
+    expect send("idle", "TYPO") == "ERR unknown_command"
     expect send("idle", "ITEM A001") == "ERR unknown_tag"
     since = checkpoint()
     send_sigterm()

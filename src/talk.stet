@@ -1,6 +1,8 @@
 // Handles one supervisor's connection. A command gets its reply only once it's on disk.
 import error
 import net
+import server/auth_throttle
+import server/config
 import server/listener
 import server/rules
 import ./protocol { Command }
@@ -8,6 +10,7 @@ import ./rejection { Rejection }
 import ./reports
 import ./state { database, State }
 
+const max_login_size = 512
 const max_line_size = 32 << 10  // There's room to add 1,000 tags of the usual length.
 
 pub const options: listener.Options = listener.Options {
@@ -18,14 +21,26 @@ pub const options: listener.Options = listener.Options {
   memory_per_connection: 512 << 10,
 }
 
-pub fn handle_connection(edit connection: listener.Connection) {
+pub fn handle_connection(edit connection: listener.Connection, tokens: config.Tokens) {
+  ["LOGIN", token] = connection.read_line(max_login_size).utf8_lossy().words().list()
+    else return connection.send("ERR login_first\n")
+
+  match auth_throttle.verify_token_text(connection.socket, token, tokens) {
+    :invalid => connection.send("ERR bad_token\n")
+    :try_later => connection.send("ERR busy\n")
+    :valid(name) => {
+      connection.send("OK hello {name}\n")
+      serve_supervisor(edit connection)
+    }
+  }
+}
+
+fn serve_supervisor(edit connection: listener.Connection) {
   loop {
     connection.mark_idle()  // A shutdown doesn't wait for a connection that is between requests.
     line = connection.read_line(max_line_size)
     reply = respond(line) catch e {
       match e {
-        // The client may be speaking another protocol, so its later lines mustn't run as commands.
-        Rejection(:unknown_command) => return connection.send("ERR unknown_command\n")
         Rejection(reason) => "ERR {reason.name}"
         error.Error(failure) => {
           Log.line("the store failed: {failure}")
