@@ -10,4 +10,6 @@ pub fn run(state: State, query: Query) -> List<Text> {
   }
 }
 
-fn describe_item(tag: Tag, item: Item) -> Text { "{tag} {item.kind}" }
+fn describe_item(tag: Tag, item: Item) -> Text {
+  "{tag} {item.kind} {item.stage.label()} washes={item.washes}"
+}
