@@ -1,5 +1,6 @@
 // One piece of linen, and the rules that move it around the loop.
 import server/store
+import ./evidence { bears_out, Cart, Company, is_convincing, Load, load_of }
 import ./names { Name }
 import ./places { passes_laundry, Place, Stage }
 
@@ -9,20 +10,67 @@ pub data Sighting { place: Place, at: Moment }
 pub data Event { at: Moment, kind: EventKind, stage: Stage }
 pub type EventKind = added | moved | washed
 
+// What a sighting does to an item.
+type Verdict =
+  | confirm                      // It's still where it was.
+  | move                         // It has come to this place.
+  | move_via(doubted: Sighting)  // The doubted sighting was true after all, and so is this one.
+  | doubt                        // It may be a stray, so it waits for a second read.
+  | ignore
+
 pub type Item {
   pub readonly kind: Name,
   pub readonly stage: Stage = :received,
   pub readonly washes: Size = 0,
   pub readonly confirmed_at: Moment,  // when there was last good evidence of its stage
+  cart: Cart,                         // what it came to this stage with
+  doubted: Sighting? = none,
 }
 
 pub Item is store.Row, Equal
 
-pub fn Item.new(kind: Name, now: Moment) -> Item { Item { kind, confirmed_at: now } }
+// `delivery` is the items that were added with it.
+pub fn Item.new(kind: Name, delivery: Cart, now: Moment) -> Item {
+  Item { kind, cart: delivery, confirmed_at: now }
+}
 
-// Fits a sighting to the loop, and returns what to add to the item's history. `min_wash` is the
-// shortest time in which the laundry can send anything back.
-pub fn Item.observe(edit self, seen: Sighting, min_wash: Duration) -> List<Event> {
+pub fn Item.load(self, place: Place) -> Load { load_of(@cart, @stage, place) }
+
+// `together` is how many items of this one's load the movement has, counting this one. `min_wash`
+// is the shortest time in which the laundry can send anything back.
+fn Item.judge(self, seen: Sighting, together: Size, min_wash: Duration) -> Verdict {
+  company = Company { together, cart_size: @cart.size }
+  if @stage.is_at(seen.place) {
+    return if seen.place is :closet(_) or company.is_most_of_cart() { :confirm } else { :ignore }
+  }
+
+  // It can't be back from the laundry yet, so the lane is hearing a cart that's on its way out.
+  if seen.place is :dock_in and seen.at - @confirmed_at < min_wash {
+    return if @stage is :at_laundry and company.is_most_of_cart() { :confirm } else { :ignore }
+  }
+
+  if @doubted is some(doubted)
+      and bears_out(doubted.place, seen.place, seen.at - doubted.at, min_wash) {
+    return :move_via(doubted)
+  }
+
+  if is_convincing(@stage, seen.place, company) { :move } else { :doubt }
+}
+
+// Whether `observe` would put the item on the movement's cart.
+pub fn Item.would_move(self, seen: Sighting, together: Size, min_wash: Duration) -> Bool {
+  @judge(seen, together, min_wash) is :move | :move_via(_)
+}
+
+// Fits a sighting to the loop, and returns what to add to the item's history. `cart` is all the
+// items that this movement moves.
+pub fn Item.observe(
+  edit self,
+  seen: Sighting,
+  together: Size,
+  cart: Cart,
+  min_wash: Duration,
+) -> List<Event> {
   // **Repeats.** A read at the place where an item already is adds no wash, and doesn't move it.
   claim if (old @stage).is_at(seen.place) { @washes == old @washes and @stage == old @stage }
 
@@ -30,25 +78,58 @@ pub fn Item.observe(edit self, seen: Sighting, min_wash: Duration) -> List<Event
   claim @washes == old @washes or (@washes == old @washes + 1 and @stage.is_at(seen.place))
 
   // Nothing is washed faster than the laundry can work.
-  claim if @washes != old @washes { seen.at - old @confirmed_at >= min_wash }
+  claim if @washes != old @washes and (old self).is_in_order(seen) {
+    seen.at - old @confirmed_at >= min_wash
+  }
+
+  // **Strays.** One read of one item from a larger cart leaves it as it was. The only exception is
+  // linen that has gone from a room to a chute.
+  spec is_lone = together == 1 and (old @cart).size > 1 and (old @doubted) is none
+  claim if is_lone and not (old @stage is :in_use(_) and seen.place is :chute(_)) {
+    @stage == old @stage and @washes == old @washes and @cart == old @cart and result.is_empty()
+  }
 
   var events = List<Event>()
-  @arrive(seen, min_wash, edit events)
+  match @judge(seen, together, min_wash) {
+    :confirm => @confirm(seen.at)
+    :move => @arrive(seen, cart, min_wash, edit events)
+    :move_via(doubted) => {
+      @arrive(doubted, cart, min_wash, edit events)
+      @arrive(seen, cart, min_wash, edit events)
+    }
+    :doubt => @doubted = seen
+    :ignore => {}
+  }
+
   events
 }
 
+// This is false if the clock was set back, or two movements of one item ended seconds apart.
+spec fn Item.is_in_order(self, seen: Sighting) -> Bool {
+  if @doubted is some(doubted) { @confirmed_at <= doubted.at <= seen.at }
+}
+
+fn Item.confirm(edit self, at: Moment) {
+  @confirmed_at = at
+  @doubted = none
+}
+
 // Takes the sighting as true. Any stops between the item's stage and this place were missed.
-fn Item.arrive(edit self, seen: Sighting, min_wash: Duration, edit events: List<Event>) {
+fn Item.arrive(
+  edit self,
+  seen: Sighting,
+  cart: Cart,
+  min_wash: Duration,
+  edit events: List<Event>,
+) {
   if not @stage.is_at(seen.place) {
     was_washed = passes_laundry(@stage, seen.place) and seen.at - @confirmed_at >= min_wash
     if was_washed { @washes += 1 }
     @stage = seen.place.stage()
-    events.push(Event {
-      at: seen.at,
-      kind: if was_washed { :washed } else { :moved },
-      stage: @stage,
-    })
+    @cart = cart
+    kind: EventKind = if was_washed { :washed } else { :moved }
+    events.push(Event { at: seen.at, kind, stage: @stage })
   }
 
-  @confirmed_at = seen.at
+  @confirm(seen.at)
 }

@@ -1,6 +1,7 @@
 // The stored data, and the rules that every change to it has to follow.
 import server/saved_state
 import server/store
+import ./evidence { Cart }
 import ./items { Item }
 import ./names { Name, Tag }
 import ./rejection { Rejection }
@@ -8,7 +9,10 @@ import ./rejection { Rejection }
 // The largest hotels own about half as many pieces.
 const max_items = 500_000
 
-pub type State { pub readonly items: store.Table<Tag, Item> = store.Table(max_rows: max_items) }
+pub type State {
+  pub readonly items: store.Table<Tag, Item> = store.Table(max_rows: max_items),
+  carts_made: Int = 0,
+}
 
 pub State is store.Tables
 
@@ -35,6 +39,12 @@ pub fn State.add_items(edit self, kind: Name, tags: [Tag], now: Moment) -> Size 
 
   new_tags = Set.of(tags.filter(tag => not @items.has(tag)))
   if new_tags.size > max_items - @items.size() { fail Rejection.full }
-  for tag in new_tags { @items.insert(tag, Item(kind, now)) }
+  delivery = @new_cart(new_tags.size)
+  for tag in new_tags { @items.insert(tag, Item(kind, delivery, now)) }
   new_tags.size
+}
+
+fn State.new_cart(edit self, size: Size) -> Cart {
+  @carts_made += 1
+  Cart { id: @carts_made, size }
 }

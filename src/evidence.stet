@@ -1,0 +1,55 @@
+// How much a read proves. A reader hears most of a cart that goes through it, and only a tag or two
+// from one that goes by.
+import ./places { Place, Stage }
+
+// The items that one movement took to a new stage.
+pub data Cart { id: Int, size: Size }
+
+// The items that are expected to travel together.
+pub type Load = cart(id: Int) | soiled_linen
+
+// How many of an item's load were read in one movement, counting the item, and its cart's size.
+pub data Company { together: Size, cart_size: Size }
+
+// This many tags of one load are unlikely to be strays.
+const crowd = 3
+
+pub fn Company.is_most_of_cart(self) -> Bool { 2 * @together > @cart_size }
+
+fn Company.is_crowd(self) -> Bool { @together >= crowd }
+
+// The chutes' bundles are tipped into bins, so at the dock all soiled linen is one load.
+pub fn load_of(cart: Cart, stage: Stage, place: Place) -> Load {
+  if stage is :soiled(_) and place is :dock_out { :soiled_linen } else { :cart(cart.id) }
+}
+
+// Whether one movement is enough to take an item from `stage` to `place`.
+pub fn is_convincing(stage: Stage, place: Place, company: Company) -> Bool {
+  match (stage, place) {
+    // Linen leaves a room by itself, so it has no cart to contradict the read.
+    (:in_use(_), :chute(_)) => true
+
+    // Loads are sorted into new carts on each side of the dock, so part of one is enough.
+    (:soiled(_), :dock_out) | (:at_laundry, :dock_in) =>
+      company.is_most_of_cart() or company.is_crowd()
+
+    (:received, :closet(_)) => company.is_most_of_cart()
+
+    // All kinds of carts pass a closet, and what's really on its shelves will be read again.
+    (_, :closet(_)) => false
+
+    // This skips a stop or goes backward.
+    else => company.is_most_of_cart() and company.is_crowd()
+  }
+}
+
+// Whether a read at `place` bears out a doubted one, `elapsed` earlier. It has to be at the same
+// place or the next stop. A closet has no next stop here, since one cart often passes both a closet
+// and a chute.
+pub fn bears_out(doubted: Place, place: Place, elapsed: Duration, min_wash: Duration) -> Bool {
+  match (doubted, place) {
+    (:chute(_), :dock_out) | (:dock_in, :closet(_)) => true
+    (:dock_out, :dock_in) => elapsed >= min_wash
+    else => doubted == place
+  }
+}
