@@ -78,3 +78,13 @@ test "a shutdown doesn't wait for an idle supervisor" {
     expect since.exit_codes() == [0] and checkpoint().at - since.at < 1000
   })
 }
+
+test "a supervisor installs and retires readers" {
+  with_server(() => {
+    expect ask("READER east closet 3") == "OK installed"
+    expect ask("READER out dock-out") == "OK installed"
+    expect ask("RETIRE out") == "OK retired"
+    expect ask("RETIRE out") == "ERR unknown_reader"
+    expect ask("READERS") == "OK 1\neast closet:3:east heard=never"
+  })
+}

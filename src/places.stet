@@ -28,6 +28,15 @@ pub fn Place.stage(self) -> Stage {
   }
 }
 
+pub fn Place.label(self) -> Text {
+  match self {
+    :dock_in => "dock-in"
+    :closet(closet) => "closet:{closet.floor}:{closet.name}"
+    :chute(floor) => "chute:{floor}"
+    :dock_out => "dock-out"
+  }
+}
+
 // Whether a read at `place` only says what's known. Linen falls past the lower floors' readers, so
 // any chute will do.
 pub fn Stage.is_at(self, place: Place) -> Bool {

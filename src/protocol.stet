@@ -1,10 +1,16 @@
 // Parses a supervisor's line into a request.
 import ./names { Name, parse_tag, parse_tags, Tag }
+import ./places { Closet, Floor, Place }
 import ./rejection { Rejection }
 
 pub type Request = command(Command) | query(Query)
-pub type Command = add(kind: Name, tags: List<Tag>)
-pub type Query = item(Tag)
+
+pub type Command =
+  | add(kind: Name, tags: List<Tag>)
+  | install(reader: Name, place: Place)
+  | retire(reader: Name)
+
+pub type Query = item(Tag) | readers
 
 pub fn parse(line: [u8]) -> Request fails Rejection {
   words = (line.utf8() else fail :unknown_command).words().list()
@@ -12,6 +18,9 @@ pub fn parse(line: [u8]) -> Request fails Rejection {
   arguments = words[1..]
   request = match verb.upper_ascii() {
     "ADD" => parse_add(arguments)
+    "READER" => parse_reader(arguments)
+    "RETIRE" => only_name(arguments).map(name => Request.command(:retire(name)))
+    "READERS" => bare_query(arguments, :readers)
     "ITEM" => only_tag(arguments).map(tag => Request.query(:item(tag)))
     else => fail :unknown_command
   }
@@ -24,6 +33,30 @@ fn parse_add(arguments: [Str]) -> Request? {
   :command(:add(try Name.of(kind), try parse_tags(arguments[1..])))
 }
 
+fn parse_reader(arguments: [Str]) -> Request? {
+  name = try Name.of(try arguments.first())
+  place: Place = match arguments[1..] {
+    ["closet", floor] => :closet(Closet { floor: try parse_floor(floor), name })
+    ["chute", floor] => :chute(try parse_floor(floor))
+    ["dock-out"] => :dock_out
+    ["dock-in"] => :dock_in
+    else => return none
+  }
+
+  :command(:install(name, place))
+}
+
+fn parse_floor(word: Str) -> Floor? { Floor.of(try word.to_int()) }
+
+fn bare_query(arguments: [Str], query: Query) -> Request? {
+  if arguments.is_empty() { :query(query) } else { none }
+}
+
+fn only_name(arguments: [Str]) -> Name? {
+  [name] = arguments else return none
+  Name.of(name)
+}
+
 fn only_tag(arguments: [Str]) -> Tag? {
   [tag] = arguments else return none
   parse_tag(tag)
@@ -32,4 +65,6 @@ fn only_tag(arguments: [Str]) -> Tag? {
 expect parse("add sheet a001 A002") == :command(:add("sheet", ["A001", "A002"]))
 expect parse("ADD sheet") fails :bad_arguments
 expect parse("ITEM A001 A002") fails :bad_arguments
+expect parse("READER c chute -1") == :command(:install("c", :chute(-1)))
+expect parse("READER c chute 1000") fails :bad_arguments
 expect parse("") fails :unknown_command

@@ -3,5 +3,6 @@ pub type Rejection =
   | unknown_command
   | bad_arguments
   | unknown_tag
+  | unknown_reader
   | other_kind  // The tag is already in an item of another kind.
   | full        // There's no room for more.

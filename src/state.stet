@@ -4,6 +4,7 @@ import server/store
 import ./evidence { Cart }
 import ./items { Item }
 import ./names { Name, Tag }
+import ./readers { Readers }
 import ./rejection { Rejection }
 
 // The largest hotels own about half as many pieces.
@@ -11,6 +12,7 @@ const max_items = 500_000
 
 pub type State {
   pub readonly items: store.Table<Tag, Item> = store.Table(max_rows: max_items),
+  pub readers: Readers = Readers(),
   carts_made: Int = 0,
 }
 

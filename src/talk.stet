@@ -72,6 +72,14 @@ fn respond(line: [u8]) -> Text {
 fn carry_out(edit state: State, command: Command, now: Moment) -> Text {
   match command {
     :add(kind, tags) => "OK added {state.add_items(kind, tags, now)}"
+    :install(reader, place) => {
+      state.readers.install(reader, place)
+      "OK installed"
+    }
+    :retire(reader) => {
+      state.readers.retire(reader)
+      "OK retired"
+    }
   }
 }
 

@@ -1,0 +1,128 @@
+// The hotel's readers, and the grouping of their bursts into movements. A movement is what one
+// reader hears between two silences: a cart, a bundle in a chute, or a sweep of a closet's shelves.
+import server/store
+import ./names { Name, Tag }
+import ./places { Place }
+import ./rejection { Rejection }
+
+const max_readers = 2_000
+
+// A movement ends after this much silence, or when it has grown too long or too large.
+const quiet_gap = 10s
+const max_movement_time = 2m
+const max_movement_tags = 10_000
+
+// How far a reader's clock may be from ours.
+const max_clock_skew = 5m
+
+// One datagram. `stamp` is by the reader's clock, and only serves to spot a copy.
+pub data Burst { reader: Name, stamp: Moment, tags: List<Tag> }
+
+// `at` is when its last burst arrived.
+pub data Movement { place: Place, at: Moment, tags: List<Tag> }
+
+pub type BurstRefusal = unknown_reader | wrong_clock | repeat
+
+data OpenMovement { began: Moment, latest: Moment, newest_stamp: Moment }
+
+pub type Reader {
+  pub readonly place: Place,
+  pub readonly last_heard: Moment? = none,
+  open: OpenMovement? = none,
+  closed_stamp: Moment = Moment.epoch(),  // the newest stamp in its last movement
+}
+
+pub Reader is store.Row, Equal
+
+data Read {}
+
+pub type Readers {
+  pub readonly by_name: store.Table<Name, Reader> = store.Table(max_rows: max_readers),
+  open_reads: store.Table<(Name, Tag), Read> = store.Table(),
+}
+
+pub Readers is store.Tables
+
+pub fn Readers.new() -> Readers { Readers {} }
+
+// Adds a reader, or says that it has been moved.
+pub fn Readers.install(edit self, name: Name, place: Place) {
+  if @by_name.get(name) is some(reader) {
+    if reader.place == place { return }
+    @retire(name)
+  }
+
+  if @by_name.size() >= max_readers { fail Rejection.full }
+  @by_name.insert(name, Reader { place })
+}
+
+pub fn Readers.retire(edit self, name: Name) {
+  if not @by_name.has(name) { fail Rejection.unknown_reader }
+  @by_name.remove(name)
+  _ = @take_reads(name)
+}
+
+// A copy of a burst is harmless while its movement is open, since that's a set of tags. Later it
+// would pass for a second read.
+fn Reader.refusal(self, stamp: Moment, now: Moment) -> BurstRefusal? {
+  if not (now - max_clock_skew <= stamp <= now + max_clock_skew) { return :wrong_clock }
+
+  // If both clocks were once far ahead, that mustn't silence the reader until they catch up.
+  if stamp <= @closed_stamp <= now + max_clock_skew { :repeat } else { none }
+}
+
+// Adds a burst to its reader's open movement, or returns why it didn't.
+pub fn Readers.hear(edit self, burst: Burst, now: Moment) -> BurstRefusal? {
+  var reader = @by_name.get(burst.reader) else return :unknown_reader
+  if reader.refusal(burst.stamp, now) is some(refusal) { return refusal }
+
+  open = reader.open else OpenMovement { began: now, latest: now, newest_stamp: burst.stamp }
+  reader.open = OpenMovement {
+    ..open,
+    latest: now,
+    newest_stamp: max(open.newest_stamp, burst.stamp),
+  }
+
+  reader.last_heard = now
+  @by_name.put(burst.reader, reader)
+  for tag in burst.tags {
+    if not @open_reads.has((burst.reader, tag)) { @open_reads.insert((burst.reader, tag), Read {}) }
+  }
+
+  none
+}
+
+fn OpenMovement.is_over(self, tag_count: Int, now: Moment) -> Bool {
+  was_clock_set_back = now < @latest - quiet_gap
+  now - @latest >= quiet_gap
+    or now - @began >= max_movement_time
+    or tag_count >= max_movement_tags
+    or was_clock_set_back
+}
+
+// Returns the reader of the earliest movement that's over.
+pub fn Readers.next_finished(self, now: Moment) -> Name? {
+  var finished = List<(Moment, Name)>()
+  for row in @by_name.all() {
+    if row.value().open is some(open) and open.is_over(@open_reads.count_under(row.key()), now) {
+      finished.push((open.latest, row.key()))
+    }
+  }
+
+  finished.min()?.1
+}
+
+// Removes the earliest movement that's over, and returns it.
+pub fn Readers.take_finished(edit self, now: Moment) -> Movement? {
+  name = try @next_finished(now)
+  reader = @by_name.get(name) else panic("next_finished returns a reader's name")
+  open = reader.open else panic("a finished movement is still open")
+  @by_name.put(name, Reader { ..reader, open: none, closed_stamp: open.newest_stamp })
+  Movement { place: reader.place, at: open.latest, tags: @take_reads(name) }
+}
+
+fn Readers.take_reads(edit self, name: Name) -> List<Tag> {
+  keys = @open_reads.all().under(name).keys()
+  for key in keys { @open_reads.remove(key) }
+  keys.map(key => key.1)
+}

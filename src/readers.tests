@@ -1,0 +1,77 @@
+fn second(n: Int) -> Moment { Moment.epoch() + 1000h + 1s * n }
+
+fn dock() -> Readers {
+  var readers = Readers()
+  readers.install("out", :dock_out) catch _ { panic("there's room") }
+  readers.install("in", :dock_in) catch _ { panic("there's room") }
+  readers
+}
+
+fn Readers.hear_at(edit self, reader: Name, at: Int, tags: List<Tag>) {
+  expect @hear(Burst { reader, stamp: second(at), tags }, second(at)) is none
+}
+
+test "bursts are one movement until the reader is quiet for ten seconds" {
+  var readers = dock()
+  readers.hear_at("out", 0, ["A002", "A001"])
+  readers.hear_at("out", 9, ["A002", "A003"])
+  expect readers.take_finished(second(18)) is none
+  expect readers.take_finished(second(19))
+    == Movement { place: :dock_out, at: second(9), tags: ["A001", "A002", "A003"] }
+  expect readers.take_finished(second(19)) is none
+}
+
+test "each reader has its own movements, and they come out in order of time" {
+  var readers = dock()
+  readers.hear_at("out", 0, ["A001"])
+  readers.hear_at("in", 1, ["A002"])
+  expect readers.take_finished(second(60))?.tags == ["A001"]
+  expect readers.take_finished(second(60))?.tags == ["A002"]
+}
+
+test "a reader that's never quiet ends a movement after two minutes" {
+  var readers = dock()
+  for at in 0..120 by 5 { readers.hear_at("out", at, ["A001"]) }
+  expect readers.take_finished(second(119)) is none
+  expect readers.take_finished(second(120)) is not none
+}
+
+test "a movement ends at once when it has 10,000 tags" {
+  var readers = dock()
+  readers.hear_at("out", 0, List.filled_by(9_999, i => Tag(i.zero_pad(4))))
+  expect readers.take_finished(second(0)) is none
+  readers.hear_at("out", 0, ["A001"])
+  expect readers.take_finished(second(0))?.tags.size == 10_000
+}
+
+test "bursts may come out of order, but not again once their movement has ended" {
+  var readers = dock()
+  readers.hear_at("out", 1, ["A001"])
+  early = Burst { reader: "out", stamp: second(0), tags: ["A002"] }
+  expect readers.hear(early, second(2)) is none
+  expect readers.take_finished(second(20))?.tags == ["A001", "A002"]
+
+  readers.install("out", :dock_out)
+  expect readers.hear(Burst { ..early, stamp: second(each(0, 1)) }, second(30)) == :repeat
+  expect readers.hear(early, second(301)) == :wrong_clock
+  expect readers.hear(Burst { ..early, stamp: second(331) }, second(30)) == :wrong_clock
+}
+
+test "a reader carries on after the clocks are set back" {
+  var readers = dock()
+  readers.hear_at("out", 90_000, ["A001"])
+  expect readers.take_finished(second(0)) is not none
+  readers.hear_at("out", 0, ["A002"])
+}
+
+test "a reader that's moved or retired forgets its open movement" {
+  var readers = dock()
+  readers.hear_at("out", 0, ["A001"])
+  readers.install("out", :chute(2))
+  readers.hear_at("out", 1, ["A002"])
+  expect readers.take_finished(second(60))?.tags == ["A002"]
+
+  readers.retire("out")
+  burst = Burst { reader: "out", stamp: second(61), tags: [] }
+  expect readers.hear(burst, second(61)) == :unknown_reader
+}
