@@ -6,6 +6,7 @@ import tasks
 import server/config
 import server/listener
 import server/saved_state
+import server/saved_state_disk
 import ./state { database }
 import ./talk
 
@@ -32,7 +33,7 @@ fn main() {
   options = cli.read<Options>("linen")
   tokens = config.tokens_from_env("SUPERVISORS")
   data: Path = options.data?.path() else "data"
-  with saved_state.Store = database.open_in(data, saved_state.Options {}) {
+  with saved_state.Store = saved_state_disk.open_in(database, data, saved_state.Options {}) {
     database.upkeep().run(() => serve(options, tokens))
   }
 }

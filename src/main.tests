@@ -32,6 +32,9 @@ test "added items survive a power failure, and adding them again changes nothing
     start([])
     expect ask("ADD sheet A002 A003") == "OK added 1"
     expect ask("ITEM a002").starts_with("OK 1\nA002 sheet")
+    expect ask("HISTORY A002").ends_with("Z added received")
+    expect ask("HISTORY A002 2") == "OK 0"
+    expect ask("HISTORY A009") == "ERR unknown_tag"
   })
 }
 

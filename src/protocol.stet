@@ -10,7 +10,7 @@ pub type Command =
   | install(reader: Name, place: Place)
   | retire(reader: Name)
 
-pub type Query = item(Tag) | readers
+pub type Query = item(Tag) | history(Tag, after: Size) | readers
 
 pub fn parse(line: [u8]) -> Request fails Rejection {
   words = (line.utf8() else fail :unknown_command).words().list()
@@ -22,6 +22,7 @@ pub fn parse(line: [u8]) -> Request fails Rejection {
     "RETIRE" => only_name(arguments).map(name => Request.command(:retire(name)))
     "READERS" => bare_query(arguments, :readers)
     "ITEM" => only_tag(arguments).map(tag => Request.query(:item(tag)))
+    "HISTORY" => parse_history(arguments)
     else => fail :unknown_command
   }
 
@@ -44,6 +45,14 @@ fn parse_reader(arguments: [Str]) -> Request? {
   }
 
   :command(:install(name, place))
+}
+
+fn parse_history(arguments: [Str]) -> Request? {
+  match arguments {
+    [tag] => :query(:history(try parse_tag(tag), 0))
+    [tag, after] => :query(:history(try parse_tag(tag), try Size.of(try after.to_int())))
+    else => none
+  }
 }
 
 fn parse_floor(word: Str) -> Floor? { Floor.of(try word.to_int()) }

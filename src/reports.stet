@@ -6,15 +6,25 @@ import ./protocol { Query }
 import ./readers { Reader }
 import ./state { State }
 
+const page_size = 1_000
+
 pub fn run(state: State, query: Query) -> List<Text> {
   match query {
     :item(tag) => [describe_item(tag, state.item(tag))]
+    :history(tag, after) => history(state, tag, after)
     :readers => state.readers.by_name.all().map(row => describe_reader(row.key(), row.value()))
   }
 }
 
 fn describe_item(tag: Tag, item: Item) -> Text {
   "{tag} {item.kind} {item.stage.label()} washes={item.washes}"
+}
+
+fn history(state: State, tag: Tag, after: Size) -> List<Text> {
+  _ = state.item(tag)
+  state.events(tag, after, page_size).map(((number, event)) => {
+    "{number} {to_second(event.at)} {event.kind.name} {event.stage.label()}"
+  })
 }
 
 fn describe_reader(name: Name, reader: Reader) -> Text {

@@ -1,18 +1,26 @@
 // The stored data, and the rules that every change to it has to follow.
 import server/saved_state
 import server/store
-import ./evidence { Cart }
-import ./items { Item }
+import ./evidence { Cart, Load }
+import ./items { Event, Item, Sighting }
 import ./names { Name, Tag }
-import ./readers { Readers }
+import ./readers { Burst, BurstRefusal, Movement, Readers }
 import ./rejection { Rejection }
 
 // The largest hotels own about half as many pieces.
 const max_items = 500_000
 
+// The tag is in the row as well as its key so that a rule can add up an item's washes.
+data Entry { tag: Tag, event: Event }
+
+// Events are numbered from 1, across all items.
+pub type EventNumber = Size
+
 pub type State {
   pub readonly items: store.Table<Tag, Item> = store.Table(max_rows: max_items),
   pub readers: Readers = Readers(),
+  history: store.Table<(Tag, EventNumber), Entry, store.OnDisk> = store.Table(),
+  last_event: EventNumber = 0,
   carts_made: Int = 0,
 }
 
@@ -27,8 +35,23 @@ pub State is saved_state.Stored {
   fn rules(before: State, after: State, edit tx: saved_state.Tx) {
     items_stay = after.items.all_changes(before.items, (_, _, item) => item is not none)
     tx.guard_rule("an item is never forgotten", items_stay)
+
+    history_is_fixed = after.history.all_old_rows(before.history, _ => false)
+    tx.guard_rule("an item's history is never changed or removed", history_is_fixed)
+
+    washes_match = after.history.totals_match(
+      before.history,
+      entry => entry.tag,
+      entry => if entry.event.kind is :washed { 1 } else { 0 },
+      after.items,
+      before.items,
+      item => item.washes,
+    )
+    tx.guard_rule("an item has as many washes as its history shows", washes_match)
   }
 }
+
+// ## Items
 
 pub fn State.item(self, tag: Tag) -> Item { @items.get(tag) else fail Rejection.unknown_tag }
 
@@ -42,11 +65,60 @@ pub fn State.add_items(edit self, kind: Name, tags: [Tag], now: Moment) -> Size 
   new_tags = Set.of(tags.filter(tag => not @items.has(tag)))
   if new_tags.size > max_items - @items.size() { fail Rejection.full }
   delivery = @new_cart(new_tags.size)
-  for tag in new_tags { @items.insert(tag, Item(kind, delivery, now)) }
+  for tag in new_tags {
+    item = Item(kind, delivery, now)
+    @save(tag, item, [Event { at: now, kind: :added, stage: item.stage }])
+  }
+
   new_tags.size
+}
+
+// Returns up to `limit` of an item's events, oldest first.
+pub fn State.events(self, tag: Tag, after: EventNumber, limit: Size) -> List<(EventNumber, Event)> {
+  rows = @history.all().under(tag).after((tag, after)).limit(limit)
+  rows.map(row => (row.key().1, row.value().event))
+}
+
+fn State.save(edit self, tag: Tag, take item: Item, events: [Event]) {
+  @items.put(tag, item)
+  for event in events {
+    @last_event += 1
+    @history.insert((tag, @last_event), Entry { tag, event })
+  }
 }
 
 fn State.new_cart(edit self, size: Size) -> Cart {
   @carts_made += 1
   Cart { id: @carts_made, size }
+}
+
+// ## Reads
+
+// Tags that aren't ours, as in a guest's clothes or another hotel's linen, are dropped here.
+pub fn State.hear(edit self, burst: Burst, now: Moment) -> BurstRefusal? {
+  @readers.hear(Burst { ..burst, tags: burst.tags.filter(tag => @items.has(tag)) }, now)
+}
+
+// Applies the earliest movement that's over to its items. Returns false if there's none.
+pub fn State.settle_next(edit self, now: Moment, min_wash: Duration) -> Bool {
+  @settle(@readers.take_finished(now) else return false, min_wash)
+  true
+}
+
+fn State.settle(edit self, movement: Movement, min_wash: Duration) {
+  seen = Sighting { place: movement.place, at: movement.at }
+  heard = movement.tags.map(tag => (tag, @items.get(tag) else panic("only our tags are kept")))
+
+  // Loads are counted before anything moves, so that the order of the tags doesn't matter.
+  var load_sizes = Map<Load, Int>()
+  for (_, item) in heard { load_sizes.increment(item.load(seen.place)) }
+
+  moving =
+    heard.count(((_, item)) => item.would_move(seen, load_sizes[item.load(seen.place)], min_wash))
+  cart = @new_cart(moving)
+  for (tag, found) in heard {
+    var item = found
+    events = item.observe(seen, load_sizes[found.load(seen.place)], cart, min_wash)
+    @save(tag, item, events)
+  }
 }

@@ -5,6 +5,7 @@ import server/auth_throttle
 import server/config
 import server/listener
 import server/rules
+import server/store
 import ./protocol { Command }
 import ./rejection { Rejection }
 import ./reports
@@ -65,7 +66,7 @@ fn respond(line: [u8]) -> Text {
   match protocol.parse(line) {
     :command(command) =>
       database.change(rules.no_caller(), (state, tx) => carry_out(edit state, command, tx.now))
-    :query(query) => listing(reports.run(database.state(), query))
+    :query(query) => listing(store.read_state(database.state(), state => reports.run(state, query)))
   }
 }
 

@@ -1,0 +1,46 @@
+// A small hotel for tests that need no server.
+import ./names { Name, Tag }
+import ./places { Closet }
+import ./readers { Burst }
+import ./rejection { Rejection }
+import ./state { State }
+
+pub const min_wash = 2h
+
+pub data Hotel { state: State, now: Moment }
+
+// It has a reader on each of the dock's lanes, and a closet and a chute on floors 2 and 3.
+pub fn Hotel.new() -> Hotel fails Rejection {
+  var state = State()
+  state.readers.install("dock-in", :dock_in)
+  state.readers.install("dock-out", :dock_out)
+  for floor in 2..=3 {
+    name = Name("closet-{floor}")
+    state.readers.install(name, :closet(Closet { floor, name }))
+    state.readers.install(Name("chute-{floor}"), :chute(floor))
+  }
+
+  Hotel { state, now: Moment.epoch() + 24h }
+}
+
+pub fn tag(number: Int) -> Tag { Tag(number.zero_pad(4)) }
+
+// The tags from `first` up to, but not including, `end`.
+pub fn tags(first: Int, end: Int) -> List<Tag> { List.filled_by(end - first, i => tag(first + i)) }
+
+pub fn Hotel.add(edit self, kind: Name, new_tags: [Tag]) {
+  expect @state.add_items(kind, new_tags, @now) == new_tags.size
+}
+
+// A reader sends one burst, and a minute passes.
+pub fn Hotel.read(edit self, reader: Name, heard: [Tag]) {
+  expect @state.hear(Burst { reader, stamp: @now, tags: heard }, @now) is none
+  @now += 1m
+  expect @state.settle_next(@now, min_wash)
+}
+
+pub fn Hotel.stage_of(self, number: Int) -> Text { @state.item(tag(number)).stage.label() }
+
+pub fn Hotel.story_of(self, number: Int) -> List<Text> {
+  @state.events(tag(number), 0, 1000).map(((_, event)) => "{event.kind.name} {event.stage.label()}")
+}

@@ -1,0 +1,71 @@
+import ./helpers { Hotel, tag, tags }
+
+fn hotel_with_sheets(count: Int) -> Hotel {
+  var hotel = Hotel()
+  hotel.add("sheet", tags(0, count))
+  hotel
+}
+
+test "a cart goes around the loop, and a missed item catches up" {
+  var hotel = hotel_with_sheets(10)
+  for reader in ["closet-3", "chute-3"] { hotel.read(Name(reader), tags(0, 10)) }
+  hotel.read("dock-out", tags(1, 10) + ["FFFF"])
+  expect hotel.stage_of(0) == "soiled:3" and hotel.stage_of(1) == "at-laundry"
+
+  hotel.now += 24h
+  for _ in 0..3 { hotel.read("dock-in", tags(0, 10)) }
+  expect hotel.story_of(0)
+    == ["added received", "moved stocked:3", "moved soiled:3", "washed received"]
+  expect hotel.state.items.all().values().all(item => item.washes == 1)
+  expect hotel.state.item("FFFF") fails :unknown_tag
+}
+
+test "a stray from a passing cart stays with its cart, even in a busy movement" {
+  var hotel = hotel_with_sheets(10)
+  hotel.add("towel", tags(10, 20))
+  hotel.read("closet-2", tags(10, 20) + [tag(0)])
+  expect hotel.stage_of(0) == "received" and hotel.stage_of(10) == "stocked:2"
+
+  hotel.read("closet-3", tags(0, 10))
+  expect hotel.story_of(0) == ["added received", "moved stocked:3"]
+}
+
+test "an item that its cart left behind isn't moved by a stray" {
+  var hotel = hotel_with_sheets(10)
+  hotel.read("closet-3", tags(1, 10))
+  hotel.read(each("closet-2", "chute-2", "dock-out"), [tag(0)])
+  expect hotel.stage_of(0) == "received"
+}
+
+test "soiled linen from many bundles leaves as one cart" {
+  var hotel = hotel_with_sheets(0)
+  for first in [0, 10, 20] {
+    hotel.add("sheet", tags(first, first + 10))
+    hotel.read("chute-2", tags(first, first + 10))
+  }
+
+  hotel.read("dock-out", [tag(1)])
+  expect hotel.stage_of(1) == "soiled:2"
+  hotel.read("dock-out", [tag(0), tag(10), tag(20)])
+  expect [0, 10, 20].all(number => hotel.stage_of(number) == "at-laundry")
+}
+
+// Returns whether the rules allow this edit, which the server's own code may never make.
+fn is_allowed(make_edit: fn(edit State) fails Rejection) -> Bool {
+  before = hotel_with_sheets(1).state
+  var after = copy before, tx = saved_state.fake_tx("", Moment.epoch())
+  make_edit(edit after)
+  saved_state.run_rules(before, after, edit tx)
+  tx.broken_rule is none
+}
+
+fn record(edit state: State, kind: items.EventKind) {
+  state.save(tag(0), state.item(tag(0)), [Event { at: Moment.epoch(), kind, stage: :received }])
+}
+
+test "the rules refuse a lost item, a lost event and a wash that wasn't counted" {
+  expect is_allowed(state => record(edit state, :moved))
+  expect not is_allowed(state => record(edit state, :washed))
+  expect not is_allowed(state => state.items.remove(tag(0)))
+  expect not is_allowed(state => state.history.remove((tag(0), 1)))
+}
