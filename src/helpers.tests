@@ -1,4 +1,6 @@
-// A small hotel for tests that need no server.
+// What several modules' tests share, mainly a small hotel that needs no server.
+import codec
+import sha256
 import ./names { Name, Tag }
 import ./places { Closet }
 import ./readers { Burst }
@@ -6,6 +8,11 @@ import ./rejection { Rejection }
 import ./state { State }
 
 pub const min_wash = 2h
+pub const reader_key = "sixteen-byte-key"
+
+pub fn signed(body: Str) -> Text {
+  "{codec.hex(sha256.hmac(reader_key, body).to_send())} {body}"
+}
 
 pub data Hotel { state: State, now: Moment }
 

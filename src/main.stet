@@ -1,22 +1,42 @@
 // Starts the server. README.md describes its protocols.
 import cli
 import net
+import settings
 import system
 import tasks
 import server/config
 import server/listener
 import server/saved_state
 import server/saved_state_disk
+import ./collector
+import ./datagram { Key }
 import ./state { database }
 import ./talk
 
 // Follows a hotel's linen around the laundry loop.
 data Options is cli.Cli {
-  listen: net.Address,  // where supervisors connect, by TCP
-  data: cli.File?,      // the folder for the records (data by default)
+  listen: net.Address,      // where supervisors connect, by TCP
+  readers: net.Address,     // where readers send their bursts, by UDP
+  data: cli.File?,          // the folder for the records (data by default)
+  min_wash: Duration = 2h,  // the shortest time in which the laundry sends anything back
+} where min_wash > 0s, "--min-wash has to be more than 0s"
+
+fn read_reader_key() -> Key {
+  secret = settings.secret("READER_KEY") else fail config.exit_error(2, "READER_KEY isn't set")
+  Key.of(copy secret.expose().bytes)
+    else fail config.exit_error(2, "READER_KEY needs at least 16 bytes")
 }
 
-fn serve(options: Options, tokens: config.Tokens) {
+fn collect(socket: net.Socket, key: Key, min_wash: Duration) {
+  collector.run(socket, key, min_wash)
+  if not tasks.is_canceled() {
+    Log.line("the readers' socket failed")
+    tasks.quit(1)
+  }
+}
+
+fn serve(options: Options, tokens: config.Tokens, key: Key) {
+  socket = net.listen_udp(options.readers.host, options.readers.port)
   has_listened = listener.serve(
     options.listen.host,
     options.listen.port,
@@ -24,6 +44,7 @@ fn serve(options: Options, tokens: config.Tokens) {
     port => Console.line("listening on {options.listen.line_with_port(port)}"),
     connection => talk.handle_connection(edit connection, tokens),
     talk.send_goodbye,
+    background: () => collect(socket, key, options.min_wash),
   )
   if not has_listened { tasks.quit(1) }
 }
@@ -32,8 +53,9 @@ fn main() {
   system.private_file_modes()  // so that this machine's other users can't read what it saves
   options = cli.read<Options>("linen")
   tokens = config.tokens_from_env("SUPERVISORS")
+  key = read_reader_key()
   data: Path = options.data?.path() else "data"
   with saved_state.Store = saved_state_disk.open_in(database, data, saved_state.Options {}) {
-    database.upkeep().run(() => serve(options, tokens))
+    database.upkeep().run(() => serve(options, tokens, key))
   }
 }

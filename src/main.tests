@@ -1,13 +1,18 @@
 // These tests run the real main on a simulated network, disk and clock.
 import tasks
-import server/scenarios { checkpoint, power_loss, send_sigterm, start, write_bytes }
+import server/scenarios {
+  checkpoint, power_loss, send_sigterm, set_disk_fault, start, udp_connect_to, wait, write_bytes,
+}
+import ./helpers { reader_key, signed }
 
 with scenarios
 
 const token = "0123456789abcdef0123"
 
 fn with_server(scenario: fn()) {
-  scenarios.run(main, settings: ["--listen", "127.0.0.1:8090", "SUPERVISORS=ann:{token}"], scenario)
+  addresses = ["--listen", "127.0.0.1:8090", "--readers", "127.0.0.1:8091"]
+  secrets = ["SUPERVISORS=ann:{token}", "READER_KEY={reader_key}"]
+  scenarios.run(main, settings: addresses[..] + secrets + ["--min-wash", "1m"], scenario)
 }
 
 // Sends a line on the named connection, which stays open, and returns the reply.
@@ -89,5 +94,116 @@ test "a supervisor installs and retires readers" {
     expect ask("RETIRE out") == "OK retired"
     expect ask("RETIRE out") == "ERR unknown_reader"
     expect ask("READERS") == "OK 1\neast closet:3:east heard=never"
+  })
+}
+
+// ## Readers
+
+const all_sheets = "A001 A002 A003"
+
+// The hotel has three sheets, a closet, a chute and the dock.
+fn with_hotel(scenario: fn()) {
+  with_server(() => {
+    for reader in ["east closet 3", "chute chute 3", "out dock-out", "in dock-in"] {
+      expect ask("READER {reader}") == "OK installed"
+    }
+
+    expect ask("ADD sheet {all_sheets}") == "OK added 3"
+    scenario()
+  })
+}
+
+fn burst(reader: Str, tags: Str) -> Text { signed("{reader} {Clock.now().ms()} {tags}") }
+
+fn transmit(bytes: Str, from: Str = "reader") {
+  udp_connect_to(from, 8091)
+  expect write_bytes(from, bytes, 10ms).bytes().is_empty()
+}
+
+// The reader sends one burst, and its movement ends.
+fn pass(reader: Str, tags: Str) {
+  transmit(burst(reader, tags))
+  wait(12s)
+}
+
+fn has_status(tag: Str, status: Str) -> Bool { ask("ITEM {tag}").contains(" sheet {status}") }
+
+test "a cart's bursts make one movement, even across a power failure" {
+  with_hotel(() => {
+    transmit(burst("east", "A001"))
+    power_loss()
+    start([])
+    transmit(burst("east", "A002 FFFF"))
+    expect has_status("A001", "received")
+    wait(12s)
+    expect has_status("A001", "stocked:3") and has_status("A003", "received")
+  })
+}
+
+test "a copy of a stray's datagram isn't a second read, even after a restart" {
+  with_hotel(() => {
+    stray = burst("chute", "A001")
+    transmit(stray)
+    wait(12s)
+    send_sigterm()
+    start([])
+    transmit(stray)
+    wait(12s)
+    expect has_status("A001", "received")
+
+    pass("chute", "A001")
+    expect has_status("A001", "soiled:3")
+  })
+}
+
+test "a forged burst moves nothing" {
+  with_hotel(() => {
+    transmit(burst("east", "A001").replace("A001", all_sheets))
+    pass("nobody", all_sheets)
+    expect has_status("A001", "received")
+    expect ask("READERS").count("heard=never") == 4
+  })
+}
+
+test "the collector carries on once a full disk has room" {
+  with_hotel(() => {
+    transmit(burst("east", all_sheets))
+    set_disk_fault(:full)
+    wait(15s)
+    expect has_status("A001", "received")
+    set_disk_fault(:ok)
+    wait(15s)
+    expect has_status("A001", "stocked:3")
+  })
+}
+
+test "readers and a supervisor may all act at once" {
+  with_hotel(() => {
+    simulate(only: [], () => {
+      _ = tasks.all(
+        () => transmit(burst("east", all_sheets), from: "east"),
+        () => transmit(burst("chute", "A002"), from: "chute"),
+        () => ask("ADD sheet A003 A004"),
+      )
+    })
+
+    wait(12s)
+    expect has_status("A002", "stocked:3") and has_status("A004", "received")
+  })
+}
+
+// This runs many times, with a crash, a power loss or a bad disk at each write in turn.
+test "whatever fails, a trip to the laundry is one wash" {
+  set_time_limit(120s)
+  with_hotel(() => {
+    pass("out", all_sheets)
+    wait(1m)
+    simulate(() => pass("in", all_sheets))
+
+    pass("in", all_sheets)
+    for tag in all_sheets.words() {
+      expect has_status(tag, "received washes=1")
+      expect ask("HISTORY {tag}").count("washed") == 1
+    }
   })
 }

@@ -1,13 +1,13 @@
 // The words that come in from outside. Each has one spelling, which its type enforces.
 
-// The number in a sewn-in tag. The usual 96-bit EPC has 24 digits.
+// The number in a sewn-in tag. The usual 96-bit EPC has 24 digits, and the longest has 124.
 pub type Tag = Text where is_tag(it)
 
 // What the hotel calls a reader or a kind of linen, such as "king-sheet".
 pub type Name = Text where is_name(it)
 
 fn is_tag(text: Str) -> Bool {
-  4 <= text.size <= 64 and text.bytes.all(c => c is '0'..='9' | 'A'..='F')
+  4 <= text.size <= 124 and text.bytes.all(c => c is '0'..='9' | 'A'..='F')
 }
 
 fn is_name(text: Str) -> Bool {

@@ -1,0 +1,92 @@
+// Receives the readers' datagrams, saves them, and settles each movement once it's over. It never
+// replies, so a forged sender can't use it to flood anyone.
+import net
+import tasks
+import server/rules
+import ./datagram { Key }
+import ./readers { Burst }
+import ./state { database }
+
+const tick = 1s        // the longest that a finished movement waits
+const max_batch = 128  // Datagrams that arrive together are saved by one write to the disk.
+const log_interval = 1m
+
+// Counts what went wrong, so that a flood makes only a few lines of log.
+type Problems { counts: Map<Text, Int> = Map(), logged_at: MonotonicTime? = none }
+
+fn Problems.note(edit self, problem: Str) { @counts.increment(problem) }
+
+fn Problems.log_if_due(edit self, now: MonotonicTime) {
+  if @counts.is_empty() or (@logged_at is some(last) and now - last < log_interval) { return }
+  for problem, count in @counts { Log.line("{count} x {problem}") }
+  @counts = Map()
+  @logged_at = now
+}
+
+// Runs until it's canceled or the socket fails.
+pub fn run(socket: net.Socket, key: Key, min_wash: Duration) {
+  var problems = Problems {}
+  while receive_batch(socket) is some(datagrams) {
+    bursts = parse_all(datagrams, key, edit problems)
+
+    // Settling comes first, or a new cart's bursts could join the last cart's movement.
+    settle_finished(min_wash) catch e { problems.note("can't settle a movement: {e}") }
+    save(bursts, edit problems) catch e { problems.note("can't save bursts: {e}") }
+    problems.log_if_due(Clock.monotonic())
+  }
+}
+
+// Waits up to a tick for a datagram, and returns all that have arrived, or none if it's time to
+// stop.
+fn receive_batch(socket: net.Socket) -> List<List<u8>>? {
+  var first = List<u8>()
+  match tasks.limit_waits(tick, () => Udp.receive(socket, edit first, datagram.max_size)) {
+    :ok(_, _) => {}
+    :timed_out | :refused => return if tasks.is_canceled() { none } else { some([]) }
+    :closed | :canceled | :malformed => return none
+  }
+
+  var batch: List<List<u8>> = [first]
+  while batch.size < max_batch {
+    var next = List<u8>()
+    if Udp.receive_now(socket, edit next, datagram.max_size) is not :ok(_, _) { break }
+    batch.push(next)
+  }
+
+  batch
+}
+
+fn parse_all(datagrams: [List<u8>], key: Key, edit problems: Problems) -> List<Burst> {
+  var bursts = List<Burst>()
+  for bytes in datagrams {
+    burst = datagram.parse(bytes, key) catch reason {
+      problems.note("dropped a datagram: {reason.name}")
+      continue
+    }
+
+    bursts.push(burst)
+  }
+
+  bursts
+}
+
+fn settle_finished(min_wash: Duration) {
+  while database.state().readers.next_finished(Clock.now()) is not none {
+    has_settled =
+      database.change(rules.no_caller(), (state, tx) => state.settle_next(tx.now, min_wash))
+    if not has_settled { return }
+  }
+}
+
+fn save(bursts: [Burst], edit problems: Problems) {
+  if bursts.is_empty() { return }
+  refusals = database.change(rules.no_caller(), (state, tx) => {
+    bursts.map(burst => state.hear(burst, tx.now))
+  })
+
+  for index, refusal in refusals {
+    if refusal is some(reason) {
+      problems.note("dropped a burst from {bursts[index].reader}: {reason.name}")
+    }
+  }
+}
