@@ -4,6 +4,9 @@ import ./evidence { bears_out, Cart, Company, is_convincing, Load, load_of }
 import ./names { Name }
 import ./places { passes_laundry, Place, Stage }
 
+// Readers miss tags, so it takes this many sweeps in a row to show that an item has left its shelf.
+const sweeps_to_leave = 3
+
 pub data Sighting { place: Place, at: Moment }
 
 // A line of an item's history. `stage` is where that left it.
@@ -25,6 +28,7 @@ pub type Item {
   pub readonly confirmed_at: Moment,  // when there was last good evidence of its stage
   cart: Cart,                         // what it came to this stage with
   doubted: Sighting? = none,
+  sweeps_missed: Int = 0,
 }
 
 pub Item is store.Row, Equal
@@ -109,9 +113,21 @@ spec fn Item.is_in_order(self, seen: Sighting) -> Bool {
   if @doubted is some(doubted) { @confirmed_at <= doubted.at <= seen.at }
 }
 
+// Notes that its closet swept the shelves without hearing it.
+pub fn Item.miss_sweep(edit self, at: Moment) -> List<Event> {
+  claim @washes == old @washes
+
+  :stocked(closet) = @stage else return []
+  @sweeps_missed += 1
+  if @sweeps_missed < sweeps_to_leave { return [] }
+  @stage = :in_use(closet)
+  [Event { at, kind: :moved, stage: @stage }]
+}
+
 fn Item.confirm(edit self, at: Moment) {
   @confirmed_at = at
   @doubted = none
+  @sweeps_missed = 0
 }
 
 // Takes the sighting as true. Any stops between the item's stage and this place were missed.

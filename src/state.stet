@@ -4,11 +4,20 @@ import server/store
 import ./evidence { Cart, Load }
 import ./items { Event, Item, Sighting }
 import ./names { Name, Tag }
+import ./places { Closet, Floor }
 import ./readers { Burst, BurstRefusal, Movement, Readers }
 import ./rejection { Rejection }
 
 // The largest hotels own about half as many pieces.
 const max_items = 500_000
+
+data ItemIndexes { shelf: store.Index<(Floor, Name)> }
+
+ItemIndexes is store.Indexes<Tag, Item> {
+  fn add_keys(edit self, _tag: Tag, item: Item) {
+    if item.stage is :stocked(closet) { @shelf.add((closet.floor, closet.name)) }
+  }
+}
 
 // The tag is in the row as well as its key so that a rule can add up an item's washes.
 data Entry { tag: Tag, event: Event }
@@ -17,7 +26,8 @@ data Entry { tag: Tag, event: Event }
 pub type EventNumber = Size
 
 pub type State {
-  pub readonly items: store.Table<Tag, Item> = store.Table(max_rows: max_items),
+  pub readonly items: store.Table<Tag, Item, store.InMemory, ItemIndexes> =
+    store.Table(max_rows: max_items),
   pub readers: Readers = Readers(),
   history: store.Table<(Tag, EventNumber), Entry, store.OnDisk> = store.Table(),
   last_event: EventNumber = 0,
@@ -119,6 +129,17 @@ fn State.settle(edit self, movement: Movement, min_wash: Duration) {
   for (tag, found) in heard {
     var item = found
     events = item.observe(seen, load_sizes[found.load(seen.place)], cart, min_wash)
+    @save(tag, item, events)
+  }
+
+  if movement.place is :closet(closet) { @note_missed(closet, Set.of(movement.tags), movement.at) }
+}
+
+fn State.note_missed(edit self, closet: Closet, heard: Set<Tag>, at: Moment) {
+  for tag in @items.all_with_key(it => it.shelf, (closet.floor, closet.name)).keys() {
+    if heard.has(tag) { continue }
+    var item = @items.get(tag) else panic("an index has only the table's keys")
+    events = item.miss_sweep(at)
     @save(tag, item, events)
   }
 }

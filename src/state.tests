@@ -50,6 +50,38 @@ test "soiled linen from many bundles leaves as one cart" {
   expect [0, 10, 20].all(number => hotel.stage_of(number) == "at-laundry")
 }
 
+test "an item is in use once three sweeps in a row have missed it" {
+  var hotel = hotel_with_sheets(10)
+  for first in [0, 2, 2] { hotel.read("closet-3", tags(first, 10)) }
+  expect hotel.stage_of(0) == "stocked:3"
+  hotel.read("closet-3", tags(1, 10))
+  expect hotel.stage_of(0) == "in-use:3"
+  hotel.read("closet-3", tags(2, 10))
+  expect hotel.stage_of(1) == "stocked:3"
+
+  hotel.read("chute-2", [tag(0)])
+  expect hotel.stage_of(0) == "soiled:2"
+}
+
+test "an empty sweep empties only its own closet" {
+  var hotel = hotel_with_sheets(10)
+  hotel.state.readers.install("annex", :closet(Closet { floor: 3, name: "annex" }))
+  hotel.read("closet-3", tags(0, 10))
+  for _ in 0..3 { hotel.read("annex", []) }
+  expect hotel.stage_of(0) == "stocked:3"
+  for _ in 0..3 { hotel.read("closet-3", []) }
+  expect hotel.stage_of(0) == "in-use:3"
+}
+
+test "a chute's read is borne out later, if it came before the closet noticed the item was gone" {
+  var hotel = hotel_with_sheets(10)
+  hotel.read("closet-3", tags(0, 10))
+  hotel.read("chute-3", [tag(0)])
+  for _ in 0..3 { hotel.read("closet-3", tags(1, 10)) }
+  hotel.read("dock-out", [tag(0)])
+  expect hotel.story_of(0)[2..] == ["moved in-use:3", "moved soiled:3", "moved at-laundry"]
+}
+
 // Returns whether the rules allow this edit, which the server's own code may never make.
 fn is_allowed(make_edit: fn(edit State) fails Rejection) -> Bool {
   before = hotel_with_sheets(1).state
