@@ -46,7 +46,7 @@ pub fn Hotel.read(edit self, reader: Name, heard: [Tag]) {
   expect @state.settle_next(@now, min_wash)
 }
 
-pub fn Hotel.stage_of(self, number: Int) -> Text { @state.item(tag(number)).stage.label() }
+pub fn Hotel.stage_of(self, number: Int) -> Text { @state.item(tag(number)).state_label() }
 
 pub fn Hotel.story_of(self, number: Int) -> List<Text> {
   @state.events(tag(number), 0, 1000).map(((_, event)) => "{event.kind.name} {event.stage.label()}")

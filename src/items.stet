@@ -11,7 +11,7 @@ pub data Sighting { place: Place, at: Moment }
 
 // A line of an item's history. `stage` is where that left it.
 pub data Event { at: Moment, kind: EventKind, stage: Stage }
-pub type EventKind = added | moved | washed
+pub type EventKind = added | moved | washed | written_off | returned
 
 // What a sighting does to an item.
 type Verdict =
@@ -23,7 +23,8 @@ type Verdict =
 
 pub type Item {
   pub readonly kind: Name,
-  pub readonly stage: Stage = :received,
+  pub readonly stage: Stage = :received,  // If it's written off, this is where it was lost.
+  pub readonly is_written_off: Bool = false,
   pub readonly washes: Size = 0,
   pub readonly confirmed_at: Moment,  // when there was last good evidence of its stage
   cart: Cart,                         // what it came to this stage with
@@ -38,11 +39,19 @@ pub fn Item.new(kind: Name, delivery: Cart, now: Moment) -> Item {
   Item { kind, cart: delivery, confirmed_at: now }
 }
 
+// The one state that it's in.
+pub fn Item.state_label(self) -> Text {
+  if @is_written_off { "written-off" } else { @stage.label() }
+}
+
 pub fn Item.load(self, place: Place) -> Load { load_of(@cart, @stage, place) }
 
 // `together` is how many items of this one's load the movement has, counting this one. `min_wash`
 // is the shortest time in which the laundry can send anything back.
 fn Item.judge(self, seen: Sighting, together: Size, min_wash: Duration) -> Verdict {
+  // Its cart is long gone, and even a stray read shows that it exists.
+  if @is_written_off { return :move }
+
   company = Company { together, cart_size: @cart.size }
   if @stage.is_at(seen.place) {
     return if seen.place is :closet(_) or company.is_most_of_cart() { :confirm } else { :ignore }
@@ -86,15 +95,27 @@ pub fn Item.observe(
     seen.at - old @confirmed_at >= min_wash
   }
 
-  // **Strays.** One read of one item from a larger cart leaves it as it was. The only exception is
-  // linen that has gone from a room to a chute.
+  // **Strays.** One read of one item from a larger cart leaves it as it was, unless it has been
+  // written off, or has gone from a room to a chute.
   spec is_lone = together == 1 and (old @cart).size > 1 and (old @doubted) is none
-  claim if is_lone and not (old @stage is :in_use(_) and seen.place is :chute(_)) {
+  claim if is_lone
+      and not old @is_written_off
+      and not (old @stage is :in_use(_) and seen.place is :chute(_)) {
     @stage == old @stage and @washes == old @washes and @cart == old @cart and result.is_empty()
   }
 
+  // **Returns.** Any read brings back a written-off item, as the same kind and with its washes.
+  claim not @is_written_off and @kind == old @kind and @washes >= old @washes
+  claim if old @is_written_off { @stage.is_at(seen.place) }
+
+  verdict = @judge(seen, together, min_wash)
   var events = List<Event>()
-  match @judge(seen, together, min_wash) {
+  if @is_written_off {
+    @is_written_off = false
+    events.push(Event { at: seen.at, kind: :returned, stage: @stage })
+  }
+
+  match verdict {
     :confirm => @confirm(seen.at)
     :move => @arrive(seen, cart, min_wash, edit events)
     :move_via(doubted) => {
@@ -122,6 +143,14 @@ pub fn Item.miss_sweep(edit self, at: Moment) -> List<Event> {
   if @sweeps_missed < sweeps_to_leave { return [] }
   @stage = :in_use(closet)
   [Event { at, kind: :moved, stage: @stage }]
+}
+
+pub fn Item.write_off(edit self, at: Moment) -> List<Event> {
+  claim identical(self, Item { ..old self, is_written_off: true })
+
+  if @is_written_off { return [] }
+  @is_written_off = true
+  [Event { at, kind: :written_off, stage: @stage }]
 }
 
 fn Item.confirm(edit self, at: Moment) {

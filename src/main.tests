@@ -156,6 +156,21 @@ test "a copy of a stray's datagram isn't a second read, even after a restart" {
   })
 }
 
+test "a write-off is all or nothing, and a read undoes it after a restart" {
+  with_hotel(() => {
+    expect ask("WRITEOFF A002 FFFF") == "ERR unknown_tag"
+    expect ask("WRITEOFF A001") == "OK written-off 1"
+    power_loss()
+    start([])
+    expect has_status("A001", "written-off") and has_status("A002", "received")
+
+    pass("chute", "A001")
+    events = ask("HISTORY A001").lines()[1..].map(line => line.words().list()[2..].join(" "))
+    expect events
+      == ["added received", "written-off received", "returned received", "moved soiled:3"]
+  })
+}
+
 test "a forged burst moves nothing" {
   with_hotel(() => {
     transmit(burst("east", "A001").replace("A001", all_sheets))

@@ -7,6 +7,7 @@ pub type Request = command(Command) | query(Query)
 
 pub type Command =
   | add(kind: Name, tags: List<Tag>)
+  | write_off(tags: List<Tag>)
   | install(reader: Name, place: Place)
   | retire(reader: Name)
 
@@ -18,6 +19,7 @@ pub fn parse(line: [u8]) -> Request fails Rejection {
   arguments = words[1..]
   request = match verb.upper_ascii() {
     "ADD" => parse_add(arguments)
+    "WRITEOFF" => parse_write_off(arguments)
     "READER" => parse_reader(arguments)
     "RETIRE" => only_name(arguments).map(name => Request.command(:retire(name)))
     "READERS" => bare_query(arguments, :readers)
@@ -32,6 +34,11 @@ pub fn parse(line: [u8]) -> Request fails Rejection {
 fn parse_add(arguments: [Str]) -> Request? {
   [kind, _, ..] = arguments else return none
   :command(:add(try Name.of(kind), try parse_tags(arguments[1..])))
+}
+
+fn parse_write_off(arguments: [Str]) -> Request? {
+  if arguments.is_empty() { return none }
+  :command(:write_off(try parse_tags(arguments)))
 }
 
 fn parse_reader(arguments: [Str]) -> Request? {

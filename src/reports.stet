@@ -17,13 +17,13 @@ pub fn run(state: State, query: Query) -> List<Text> {
 }
 
 fn describe_item(tag: Tag, item: Item) -> Text {
-  "{tag} {item.kind} {item.stage.label()} washes={item.washes}"
+  "{tag} {item.kind} {item.state_label()} washes={item.washes}"
 }
 
 fn history(state: State, tag: Tag, after: Size) -> List<Text> {
   _ = state.item(tag)
   state.events(tag, after, page_size).map(((number, event)) => {
-    "{number} {to_second(event.at)} {event.kind.name} {event.stage.label()}"
+    "{number} {to_second(event.at)} {event.kind.name.replace("_", "-")} {event.stage.label()}"
   })
 }
 

@@ -15,7 +15,9 @@ data ItemIndexes { shelf: store.Index<(Floor, Name)> }
 
 ItemIndexes is store.Indexes<Tag, Item> {
   fn add_keys(edit self, _tag: Tag, item: Item) {
-    if item.stage is :stocked(closet) { @shelf.add((closet.floor, closet.name)) }
+    if not item.is_written_off and item.stage is :stocked(closet) {
+      @shelf.add((closet.floor, closet.name))
+    }
   }
 }
 
@@ -81,6 +83,19 @@ pub fn State.add_items(edit self, kind: Name, tags: [Tag], now: Moment) -> Size 
   }
 
   new_tags.size
+}
+
+// Returns how many weren't written off already.
+pub fn State.write_off(edit self, tags: [Tag], now: Moment) -> Size {
+  var count: Size = 0
+  for tag in tags {
+    var item = @item(tag)
+    if not item.is_written_off { count += 1 }
+    events = item.write_off(now)
+    @save(tag, item, events)
+  }
+
+  count
 }
 
 // Returns up to `limit` of an item's events, oldest first.

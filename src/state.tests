@@ -82,6 +82,33 @@ test "a chute's read is borne out later, if it came before the closet noticed th
   expect hotel.story_of(0)[2..] == ["moved in-use:3", "moved soiled:3", "moved at-laundry"]
 }
 
+test "a written-off item comes back with its history and its washes" {
+  var hotel = hotel_with_sheets(10)
+  for reader in ["dock-out", "dock-in", "dock-out"] {
+    hotel.now += 24h
+    hotel.read(Name(reader), tags(0, 10))
+  }
+
+  earlier = hotel.story_of(0)
+  expect hotel.state.write_off([tag(0), tag(0)], hotel.now) == 1
+  expect hotel.state.add_items("sheet", [tag(0)], hotel.now) == 0
+  expect hotel.stage_of(0) == "written-off"
+
+  hotel.now += 24h * 400
+  hotel.read("dock-in", [tag(0)])
+  expect hotel.story_of(0)
+    == earlier + ["written_off at-laundry", "returned at-laundry", "washed received"]
+  expect hotel.state.item(tag(0)).washes == 2
+}
+
+test "sweeps don't move a written-off item until one hears it" {
+  var hotel = hotel_with_sheets(10)
+  hotel.read("closet-3", tags(0, 10))
+  _ = hotel.state.write_off([tag(0)], hotel.now)
+  for first in [1, 1, 1, 0] { hotel.read("closet-3", tags(first, 10)) }
+  expect hotel.story_of(0)[2..] == ["written_off stocked:3", "returned stocked:3"]
+}
+
 // Returns whether the rules allow this edit, which the server's own code may never make.
 fn is_allowed(make_edit: fn(edit State) fails Rejection) -> Bool {
   before = hotel_with_sheets(1).state

@@ -73,6 +73,7 @@ fn respond(line: [u8]) -> Text {
 fn carry_out(edit state: State, command: Command, now: Moment) -> Text {
   match command {
     :add(kind, tags) => "OK added {state.add_items(kind, tags, now)}"
+    :write_off(tags) => "OK written-off {state.write_off(tags, now)}"
     :install(reader, place) => {
       state.readers.install(reader, place)
       "OK installed"
