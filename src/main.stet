@@ -10,16 +10,20 @@ import server/saved_state
 import server/saved_state_disk
 import ./collector
 import ./datagram { Key }
+import ./reports { Patience }
 import ./state { database }
 import ./talk
 
 // Follows a hotel's linen around the laundry loop.
 data Options is cli.Cli {
-  listen: net.Address,      // where supervisors connect, by TCP
-  readers: net.Address,     // where readers send their bursts, by UDP
-  data: cli.File?,          // the folder for the records (data by default)
-  min_wash: Duration = 2h,  // the shortest time in which the laundry sends anything back
+  listen: net.Address,         // where supervisors connect, by TCP
+  readers: net.Address,        // where readers send their bursts, by UDP
+  data: cli.File?,             // the folder for the records (data by default)
+  min_wash: Duration = 2h,     // the shortest time in which the laundry sends anything back
+  stale_stock: Duration = 1h,  // how long an unheard item still counts as clean stock
 } where min_wash > 0s, "--min-wash has to be more than 0s"
+
+fn Options.patience(self) -> Patience { Patience { stale_stock: @stale_stock } }
 
 fn read_reader_key() -> Key {
   secret = settings.secret("READER_KEY") else fail config.exit_error(2, "READER_KEY isn't set")
@@ -42,7 +46,7 @@ fn serve(options: Options, tokens: config.Tokens, key: Key) {
     options.listen.port,
     talk.options,
     port => Console.line("listening on {options.listen.line_with_port(port)}"),
-    connection => talk.handle_connection(edit connection, tokens),
+    connection => talk.handle_connection(edit connection, tokens, options.patience()),
     talk.send_goodbye,
     background: () => collect(socket, key, options.min_wash),
   )

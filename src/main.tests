@@ -1,7 +1,8 @@
 // These tests run the real main on a simulated network, disk and clock.
 import tasks
 import server/scenarios {
-  checkpoint, power_loss, send_sigterm, set_disk_fault, start, udp_connect_to, wait, write_bytes,
+  checkpoint, move_clock, power_loss, send_sigterm, set_disk_fault, start, udp_connect_to, wait,
+  write_bytes,
 }
 import ./helpers { reader_key, signed }
 
@@ -168,6 +169,23 @@ test "a write-off is all or nothing, and a read undoes it after a restart" {
     events = ask("HISTORY A001").lines()[1..].map(line => line.words().list()[2..].join(" "))
     expect events
       == ["added received", "written-off received", "returned received", "moved soiled:3"]
+  })
+}
+
+test "the supervisor reads clean stock by floor" {
+  with_hotel(() => {
+    expect ask("READER west closet 12") == "OK installed"
+    pass("west", "A001 A002")
+    expect ask("STOCK").lines() == [
+      "OK 2",
+      "3 sheet clean=0 unconfirmed=0 in-use=0",
+      "12 sheet clean=2 unconfirmed=0 in-use=0",
+    ]
+    expect ask("COUNT")
+      == "OK 6\nreceived 1\nstocked 2\nin-use 0\nsoiled 0\nat-laundry 0\nwritten-off 0"
+
+    move_clock(1h)
+    expect ask("STOCK").ends_with("12 sheet clean=0 unconfirmed=2 in-use=0")
   })
 }
 

@@ -11,7 +11,7 @@ pub type Command =
   | install(reader: Name, place: Place)
   | retire(reader: Name)
 
-pub type Query = item(Tag) | history(Tag, after: Size) | readers
+pub type Query = item(Tag) | history(Tag, after: Size) | readers | stock | count
 
 pub fn parse(line: [u8]) -> Request fails Rejection {
   words = (line.utf8() else fail :unknown_command).words().list()
@@ -23,6 +23,8 @@ pub fn parse(line: [u8]) -> Request fails Rejection {
     "READER" => parse_reader(arguments)
     "RETIRE" => only_name(arguments).map(name => Request.command(:retire(name)))
     "READERS" => bare_query(arguments, :readers)
+    "STOCK" => bare_query(arguments, :stock)
+    "COUNT" => bare_query(arguments, :count)
     "ITEM" => only_tag(arguments).map(tag => Request.query(:item(tag)))
     "HISTORY" => parse_history(arguments)
     else => fail :unknown_command

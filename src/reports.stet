@@ -5,15 +5,40 @@ import ./names { Name, Tag }
 import ./protocol { Query }
 import ./readers { Reader }
 import ./state { State }
+import ./stock { Census }
 
 const page_size = 1_000
 
-pub fn run(state: State, query: Query) -> List<Text> {
+// How long an item may go unheard before the reports stop counting on it.
+pub data Patience { stale_stock: Duration }
+
+pub fn run(state: State, query: Query, now: Moment, patience: Patience) -> List<Text> {
   match query {
     :item(tag) => [describe_item(tag, state.item(tag))]
     :history(tag, after) => history(state, tag, after)
+    :stock => list_stock(state, now, patience)
+    :count => list_census(stock.census(state))
     :readers => state.readers.by_name.all().map(row => describe_reader(row.key(), row.value()))
   }
+}
+
+fn list_stock(state: State, now: Moment, patience: Patience) -> List<Text> {
+  rows = stock.by_floor(state, now, patience.stale_stock)
+  rows.keys().sorted().map(((floor, kind)) => {
+    row = rows[(floor, kind)]
+    "{floor} {kind} clean={row.clean} unconfirmed={row.unconfirmed} in-use={row.in_use}"
+  })
+}
+
+fn list_census(census: Census) -> List<Text> {
+  [
+    "received {census.received}",
+    "stocked {census.stocked}",
+    "in-use {census.in_use}",
+    "soiled {census.soiled}",
+    "at-laundry {census.at_laundry}",
+    "written-off {census.written_off}",
+  ]
 }
 
 fn describe_item(tag: Tag, item: Item) -> Text {

@@ -10,6 +10,9 @@ import ./rejection { Rejection }
 
 // The largest hotels own about half as many pieces.
 const max_items = 500_000
+const max_kinds = 200
+
+data Kind {}
 
 data ItemIndexes { shelf: store.Index<(Floor, Name)> }
 
@@ -30,6 +33,7 @@ pub type EventNumber = Size
 pub type State {
   pub readonly items: store.Table<Tag, Item, store.InMemory, ItemIndexes> =
     store.Table(max_rows: max_items),
+  pub readonly kinds: store.Table<Name, Kind> = store.Table(max_rows: max_kinds),
   pub readers: Readers = Readers(),
   history: store.Table<(Tag, EventNumber), Entry, store.OnDisk> = store.Table(),
   last_event: EventNumber = 0,
@@ -76,6 +80,8 @@ pub fn State.add_items(edit self, kind: Name, tags: [Tag], now: Moment) -> Size 
 
   new_tags = Set.of(tags.filter(tag => not @items.has(tag)))
   if new_tags.size > max_items - @items.size() { fail Rejection.full }
+  if not @kinds.has(kind) and @kinds.size() >= max_kinds { fail Rejection.full }
+  @kinds.put(kind, Kind {})
   delivery = @new_cart(new_tags.size)
   for tag in new_tags {
     item = Item(kind, delivery, now)

@@ -109,6 +109,13 @@ test "sweeps don't move a written-off item until one hears it" {
   expect hotel.story_of(0)[2..] == ["written_off stocked:3", "returned stocked:3"]
 }
 
+test "there's room for 200 kinds" {
+  var hotel = Hotel()
+  for number in 0..200 { hotel.add(Name("kind-{number}"), [tag(number)]) }
+  expect hotel.state.add_items("another", [tag(200)], hotel.now) fails :full
+  hotel.add("kind-0", [tag(200)])
+}
+
 // Returns whether the rules allow this edit, which the server's own code may never make.
 fn is_allowed(make_edit: fn(edit State) fails Rejection) -> Bool {
   before = hotel_with_sheets(1).state

@@ -8,7 +8,7 @@ import server/rules
 import server/store
 import ./protocol { Command }
 import ./rejection { Rejection }
-import ./reports
+import ./reports { Patience }
 import ./state { database, State }
 
 const max_login_size = 512
@@ -22,7 +22,11 @@ pub const options: listener.Options = listener.Options {
   memory_per_connection: 512 << 10,
 }
 
-pub fn handle_connection(edit connection: listener.Connection, tokens: config.Tokens) {
+pub fn handle_connection(
+  edit connection: listener.Connection,
+  tokens: config.Tokens,
+  patience: Patience,
+) {
   ["LOGIN", token] = connection.read_line(max_login_size).utf8_lossy().words().list()
     else return connection.send("ERR login_first\n")
 
@@ -31,16 +35,16 @@ pub fn handle_connection(edit connection: listener.Connection, tokens: config.To
     :try_later => connection.send("ERR busy\n")
     :valid(name) => {
       connection.send("OK hello {name}\n")
-      serve_supervisor(edit connection)
+      serve_supervisor(edit connection, patience)
     }
   }
 }
 
-fn serve_supervisor(edit connection: listener.Connection) {
+fn serve_supervisor(edit connection: listener.Connection, patience: Patience) {
   loop {
     connection.mark_idle()  // A shutdown doesn't wait for a connection that is between requests.
     line = connection.read_line(max_line_size)
-    reply = respond(line) catch e {
+    reply = respond(line, patience) catch e {
       match e {
         Rejection(reason) => "ERR {reason.name}"
         error.Error(failure) => {
@@ -62,11 +66,14 @@ pub fn send_goodbye(socket: net.Conn, reason: listener.EndReason) {
   }
 }
 
-fn respond(line: [u8]) -> Text {
+fn respond(line: [u8], patience: Patience) -> Text {
   match protocol.parse(line) {
     :command(command) =>
       database.change(rules.no_caller(), (state, tx) => carry_out(edit state, command, tx.now))
-    :query(query) => listing(store.read_state(database.state(), state => reports.run(state, query)))
+    :query(query) => {
+      now = Clock.now()
+      listing(store.read_state(database.state(), state => reports.run(state, query, now, patience)))
+    }
   }
 }
 

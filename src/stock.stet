@@ -1,0 +1,81 @@
+// Counts of where the linen is.
+import ./items { Item }
+import ./names { Name }
+import ./places { Floor }
+import ./state { State }
+
+// What one floor has of one kind. `unconfirmed` was on a shelf, but hasn't been heard lately.
+pub data Stock { clean: Size = 0, unconfirmed: Size = 0, in_use: Size = 0 }
+
+// Every floor that has a closet gets a row for every kind, so that a shortage shows as a zero.
+// `stale_after` is how long a closet's word holds.
+pub fn by_floor(state: State, now: Moment, stale_after: Duration) -> Map<(Floor, Name), Stock> {
+  var rows = Map<(Floor, Name), Stock>()
+  kinds = state.kinds.all().keys()
+  for reader in state.readers.by_name.all().values() {
+    :closet(closet) = reader.place else continue
+    for kind in kinds { rows[(closet.floor, kind)] = Stock {} }
+  }
+
+  for row in state.items.all() {
+    item = row.value()
+    if item.is_written_off { continue }
+    match item.stage {
+      :stocked(closet) => {
+        edit stock = rows.get_or_insert((closet.floor, item.kind), Stock {})
+        if now - item.confirmed_at <= stale_after {
+          stock.clean += 1
+        } else {
+          stock.unconfirmed += 1
+        }
+      }
+      :in_use(closet) => rows.get_or_insert((closet.floor, item.kind), Stock {}).in_use += 1
+      :received | :soiled(_) | :at_laundry => {}
+    }
+  }
+
+  rows
+}
+
+// How many items are in each state.
+pub data Census {
+  received: Size = 0,
+  stocked: Size = 0,
+  in_use: Size = 0,
+  soiled: Size = 0,
+  at_laundry: Size = 0,
+  written_off: Size = 0,
+}
+
+spec fn Census.total(self) -> Int {
+  @received + @stocked + @in_use + @soiled + @at_laundry + @written_off
+}
+
+fn Census.add(edit self, item: Item) {
+  if item.is_written_off {
+    @written_off += 1
+    return
+  }
+
+  match item.stage {
+    :received => @received += 1
+    :stocked(_) => @stocked += 1
+    :in_use(_) => @in_use += 1
+    :soiled(_) => @soiled += 1
+    :at_laundry => @at_laundry += 1
+  }
+}
+
+pub fn census(state: State) -> Census {
+  // **One state.** No item is left out or counted twice.
+  claim result.total() == state.items.size()
+
+  var counts = Census {}
+  for row in state.items.all() {
+    invariant counts.total() + _rest.rows_left().size() == state.items.size()
+
+    counts.add(row.value())
+  }
+
+  counts
+}
