@@ -7,6 +7,8 @@ import ./places { passes_laundry, Place, Stage }
 // Readers miss tags, so it takes this many sweeps in a row to show that an item has left its shelf.
 const sweeps_to_leave = 3
 
+const trail_size = 4
+
 pub data Sighting { place: Place, at: Moment }
 
 // A line of an item's history. `stage` is where that left it.
@@ -26,8 +28,9 @@ pub type Item {
   pub readonly stage: Stage = :received,  // If it's written off, this is where it was lost.
   pub readonly is_written_off: Bool = false,
   pub readonly washes: Size = 0,
-  pub readonly confirmed_at: Moment,  // when there was last good evidence of its stage
-  cart: Cart,                         // what it came to this stage with
+  pub readonly confirmed_at: Moment,        // when there was last good evidence of its stage
+  pub readonly trail: List<Sighting> = [],  // where it was last heard, strays too, newest first
+  cart: Cart,                               // what it came to this stage with
   doubted: Sighting? = none,
   sweeps_missed: Int = 0,
 }
@@ -108,6 +111,7 @@ pub fn Item.observe(
   claim not @is_written_off and @kind == old @kind and @washes >= old @washes
   claim if old @is_written_off { @stage.is_at(seen.place) }
 
+  @extend_trail(seen)
   verdict = @judge(seen, together, min_wash)
   var events = List<Event>()
   if @is_written_off {
@@ -151,6 +155,11 @@ pub fn Item.write_off(edit self, at: Moment) -> List<Event> {
   if @is_written_off { return [] }
   @is_written_off = true
   [Event { at, kind: :written_off, stage: @stage }]
+}
+
+fn Item.extend_trail(edit self, seen: Sighting) {
+  if @trail.first()?.place == seen.place { @trail[0] = seen } else { @trail.insert(0, seen) }
+  @trail.truncate(trail_size)
 }
 
 fn Item.confirm(edit self, at: Moment) {

@@ -10,20 +10,32 @@ import server/saved_state
 import server/saved_state_disk
 import ./collector
 import ./datagram { Key }
+import ./losses { Deadlines }
 import ./reports { Patience }
 import ./state { database }
 import ./talk
 
 // Follows a hotel's linen around the laundry loop.
 data Options is cli.Cli {
-  listen: net.Address,         // where supervisors connect, by TCP
-  readers: net.Address,        // where readers send their bursts, by UDP
-  data: cli.File?,             // the folder for the records (data by default)
-  min_wash: Duration = 2h,     // the shortest time in which the laundry sends anything back
-  stale_stock: Duration = 1h,  // how long an unheard item still counts as clean stock
+  listen: net.Address,               // where supervisors connect, by TCP
+  readers: net.Address,              // where readers send their bursts, by UDP
+  data: cli.File?,                   // the folder for the records (data by default)
+  min_wash: Duration = 2h,           // the shortest time in which the laundry sends anything back
+  stale_stock: Duration = 1h,        // how long an unheard item still counts as clean stock
+  overdue_in_use: Duration = 168h,   // how long an item may stay in a room
+  overdue_laundry: Duration = 120h,  // how long an item may stay at the laundry
+  overdue: Duration = 48h,           // how long an item may go unheard anywhere else
 } where min_wash > 0s, "--min-wash has to be more than 0s"
 
-fn Options.patience(self) -> Patience { Patience { stale_stock: @stale_stock } }
+fn Options.patience(self) -> Patience {
+  deadlines = Deadlines {
+    in_use: @overdue_in_use,
+    at_laundry: @overdue_laundry,
+    elsewhere: @overdue,
+  }
+
+  Patience { stale_stock: @stale_stock, deadlines }
+}
 
 fn read_reader_key() -> Key {
   secret = settings.secret("READER_KEY") else fail config.exit_error(2, "READER_KEY isn't set")

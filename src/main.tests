@@ -189,6 +189,23 @@ test "the supervisor reads clean stock by floor" {
   })
 }
 
+test "the supervisor reads what's overdue, where it was last seen and where linen is lost" {
+  with_hotel(() => {
+    for reader in ["east", "chute", "out"] { pass(reader, all_sheets) }
+    move_clock(119h)
+    pass("in", "A001 A002")
+    expect ask("OVERDUE") == "OK 0"
+
+    move_clock(1h)
+    reply = ask("OVERDUE")
+    expect reply.starts_with("OK 1\nA003 sheet at-laundry washes=0 confirmed=")
+    trail = reply.cut_text(" seen=").1 else panic("no trail")
+    expect trail.split(',').map(seen => seen.cut('@').0) == ["dock-out", "chute:3", "closet:3:east"]
+    expect ask("OVERDUE A003") == "OK 0"
+    expect ask("LOSSES") == "OK 1\nat-laundry sheet overdue=1 written-off=0"
+  })
+}
+
 test "a forged burst moves nothing" {
   with_hotel(() => {
     transmit(burst("east", "A001").replace("A001", all_sheets))

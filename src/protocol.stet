@@ -11,7 +11,14 @@ pub type Command =
   | install(reader: Name, place: Place)
   | retire(reader: Name)
 
-pub type Query = item(Tag) | history(Tag, after: Size) | readers | stock | count
+pub type Query =
+  | item(Tag)
+  | history(Tag, after: Size)
+  | readers
+  | stock
+  | count
+  | overdue(after: Tag?)
+  | losses
 
 pub fn parse(line: [u8]) -> Request fails Rejection {
   words = (line.utf8() else fail :unknown_command).words().list()
@@ -25,6 +32,8 @@ pub fn parse(line: [u8]) -> Request fails Rejection {
     "READERS" => bare_query(arguments, :readers)
     "STOCK" => bare_query(arguments, :stock)
     "COUNT" => bare_query(arguments, :count)
+    "OVERDUE" => parse_overdue(arguments)
+    "LOSSES" => bare_query(arguments, :losses)
     "ITEM" => only_tag(arguments).map(tag => Request.query(:item(tag)))
     "HISTORY" => parse_history(arguments)
     else => fail :unknown_command
@@ -62,6 +71,11 @@ fn parse_history(arguments: [Str]) -> Request? {
     [tag, after] => :query(:history(try parse_tag(tag), try Size.of(try after.to_int())))
     else => none
   }
+}
+
+fn parse_overdue(arguments: [Str]) -> Request? {
+  if arguments.is_empty() { return :query(:overdue(none)) }
+  :query(:overdue(try only_tag(arguments)))
 }
 
 fn parse_floor(word: Str) -> Floor? { Floor.of(try word.to_int()) }

@@ -1,6 +1,7 @@
 // What the supervisor reads. Each report is a list of lines.
 import time
 import ./items { Item }
+import ./losses { Deadlines, Loss }
 import ./names { Name, Tag }
 import ./protocol { Query }
 import ./readers { Reader }
@@ -10,7 +11,7 @@ import ./stock { Census }
 const page_size = 1_000
 
 // How long an item may go unheard before the reports stop counting on it.
-pub data Patience { stale_stock: Duration }
+pub data Patience { stale_stock: Duration, deadlines: Deadlines }
 
 pub fn run(state: State, query: Query, now: Moment, patience: Patience) -> List<Text> {
   match query {
@@ -18,6 +19,9 @@ pub fn run(state: State, query: Query, now: Moment, patience: Patience) -> List<
     :history(tag, after) => history(state, tag, after)
     :stock => list_stock(state, now, patience)
     :count => list_census(stock.census(state))
+    :overdue(after) => losses.overdue(state, now, patience.deadlines, after, page_size)
+      .map(((tag, item)) => describe_item(tag, item))
+    :losses => losses.by_stage(state, now, patience.deadlines).map(describe_loss)
     :readers => state.readers.by_name.all().map(row => describe_reader(row.key(), row.value()))
   }
 }
@@ -42,7 +46,13 @@ fn list_census(census: Census) -> List<Text> {
 }
 
 fn describe_item(tag: Tag, item: Item) -> Text {
-  "{tag} {item.kind} {item.state_label()} washes={item.washes}"
+  trail = item.trail.map(seen => "{seen.place.label()}@{to_second(seen.at)}").join(",")
+  status = "{item.state_label()} washes={item.washes} confirmed={to_second(item.confirmed_at)}"
+  "{tag} {item.kind} {status} seen={if trail.is_empty() { "never" } else { trail }}"
+}
+
+fn describe_loss(loss: Loss) -> Text {
+  "{loss.stage} {loss.kind} overdue={loss.overdue} written-off={loss.written_off}"
 }
 
 fn history(state: State, tag: Tag, after: Size) -> List<Text> {
