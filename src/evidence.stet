@@ -18,9 +18,14 @@ pub fn Company.is_most_of_cart(self) -> Bool { 2 * @together > @cart_size }
 
 fn Company.is_crowd(self) -> Bool { @together >= crowd }
 
-// The chutes' bundles are tipped into bins, so at the dock all soiled linen is one load.
+// The chutes' bundles are tipped into bins, so at the dock all soiled linen is one load. That
+// includes used linen that the chute missed.
 pub fn load_of(cart: Cart, stage: Stage, place: Place) -> Load {
-  if stage is :soiled(_) and place is :dock_out { :soiled_linen } else { :cart(cart.id) }
+  if stage is :soiled(_) | :in_use(_) and place is :dock_out {
+    :soiled_linen
+  } else {
+    :cart(cart.id)
+  }
 }
 
 // Whether one movement is enough to take an item from `stage` to `place`.
@@ -30,7 +35,7 @@ pub fn is_convincing(stage: Stage, place: Place, company: Company) -> Bool {
     (:in_use(_), :chute(_)) => true
 
     // Loads are sorted into new carts on each side of the dock, so part of one is enough.
-    (:soiled(_), :dock_out) | (:at_laundry, :dock_in) =>
+    (:soiled(_) | :in_use(_), :dock_out) | (:at_laundry, :dock_in) =>
       company.is_most_of_cart() or company.is_crowd()
 
     (:received, :closet(_)) => company.is_most_of_cart()

@@ -50,6 +50,14 @@ test "soiled linen from many bundles leaves as one cart" {
   expect [0, 10, 20].all(number => hotel.stage_of(number) == "at-laundry")
 }
 
+test "used linen that the chute missed leaves with the soiled cart" {
+  var hotel = hotel_with_sheets(10)
+  for first in [0, 10, 10, 10] { hotel.read("closet-3", tags(first, 10)) }
+  hotel.read("chute-3", tags(1, 10))
+  hotel.read("dock-out", tags(0, 10))
+  expect hotel.stage_of(0) == "at-laundry"
+}
+
 test "an item is in use once three sweeps in a row have missed it" {
   var hotel = hotel_with_sheets(10)
   for first in [0, 2, 2] { hotel.read("closet-3", tags(first, 10)) }
