@@ -21,7 +21,7 @@ pub data Burst { reader: Name, stamp: Moment, tags: List<Tag> }
 // `at` is when its last burst arrived.
 pub data Movement { place: Place, at: Moment, tags: List<Tag> }
 
-pub type BurstRefusal = unknown_reader | wrong_clock | repeat
+pub type BurstRefusal = unknown_reader | wrong_clock | repeat | movement_full
 
 data OpenMovement { began: Moment, latest: Moment, newest_stamp: Moment }
 
@@ -75,6 +75,9 @@ fn Reader.refusal(self, stamp: Moment, now: Moment) -> BurstRefusal? {
 pub fn Readers.hear(edit self, burst: Burst, now: Moment) -> BurstRefusal? {
   var reader = @by_name.get(burst.reader) else return :unknown_reader
   if reader.refusal(burst.stamp, now) is some(refusal) { return refusal }
+
+  // A movement is settled in one change, which has to stay small enough to save.
+  if @open_reads.count_under(burst.reader) >= max_movement_tags { return :movement_full }
 
   open = reader.open else OpenMovement { began: now, latest: now, newest_stamp: burst.stamp }
   reader.open = OpenMovement {

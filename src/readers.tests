@@ -41,6 +41,8 @@ test "a movement ends at once when it has 10,000 tags" {
   readers.hear_at("out", 0, List.filled_by(9_999, i => Tag(i.zero_pad(4))))
   expect readers.take_finished(second(0)) is none
   readers.hear_at("out", 0, ["A001"])
+  extra = Burst { reader: "out", stamp: second(0), tags: ["A002"] }
+  expect readers.hear(extra, second(0)) == :movement_full
   expect readers.take_finished(second(0))?.tags.size == 10_000
 }
 
