@@ -107,6 +107,23 @@ pub fn Item.observe(
     @stage == old @stage and @washes == old @washes and @cart == old @cart and result.is_empty()
   }
 
+  // A cart of three or more that's mostly read is always believed, at a chute or on its way out.
+  claim if together >= 3
+      and 2 * together > (old @cart).size
+      and seen.place is :chute(_) | :dock_out {
+    @stage.is_at(seen.place)
+  }
+
+  // Linen that's sent out and comes back with most of its cart always gets its wash.
+  spec is_sent_out = old @stage is :at_laundry and (old @doubted) is none
+  spec has_had_time = seen.at - old @confirmed_at >= min_wash
+  claim if is_sent_out
+      and has_had_time
+      and seen.place is :dock_in
+      and 2 * together > (old @cart).size {
+    @washes == old @washes + 1 and @stage is :received
+  }
+
   // **Returns.** Any read brings back a written-off item, as the same kind and with its washes.
   claim not @is_written_off and @kind == old @kind and @washes >= old @washes
   claim if old @is_written_off { @stage.is_at(seen.place) }

@@ -27,6 +27,8 @@ pub fn handle_connection(
   tokens: config.Tokens,
   patience: Patience,
 ) {
+  claim before serve_supervisor(_, _) { auth_throttle.verify_token_text returned :valid(_) }
+
   ["LOGIN", token] = connection.read_line(max_login_size).utf8_lossy().words().list()
     else return connection.send("ERR login_first\n")
 
