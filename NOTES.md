@@ -17,3 +17,21 @@ SPEC.md is a brief, so these are guesses that the owner should confirm.
 4. A written-off item that reappears returns with its history intact.
 5. Clean stock counts only what a closet's reader still hears on its shelves.
 6. Only our readers and supervisors can change the records, and a confirmed change survives a crash.
+
+## Other rules that a user would notice
+- There's room for 500,000 items, 200 kinds and 2,000 readers, after which the reply is `ERR full`.
+  Items, kinds and history are never removed.
+- A name is 1 to 32 of `a-z`, `0-9`, `-` and `_`, and a floor is from -99 to 999.
+- Adding a tag again changes nothing, even if it's written off. As another kind, it's refused.
+- A movement also ends after two minutes, or at 10,000 tags, so one closet's reader can cover fewer
+  than 10,000 items. Bursts that arrive just as it fills are dropped.
+- A burst is dropped unless its stamp is later than all those in its reader's last movement. It's
+  also dropped if any word in it isn't a tag.
+- Events are timed by the server's clock, at the last burst of their movement.
+- Moving or retiring a reader drops its unfinished movement. What was on its shelves stays there,
+  unconfirmed, until another reader hears it or it's overdue.
+- An item that's missed isn't moved along with its cart, since it may be the one that was lost. So if
+  the dock misses one that the laundry then loses, LOSSES puts it at the stage before.
+- A read at dock-in, sooner than `--min-wash` after the item was last confirmed, doesn't move it.
+- A stray or doubted read shows among an item's last places, but doesn't stop it from being overdue.
+- Every supervisor may do everything, and is disconnected after 15 idle minutes.

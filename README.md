@@ -1,2 +1,89 @@
 # Hotel Linen Loop
-A server that follows a hotel's linen around the laundry loop. SPEC.md says what it's for.
+A server that collects noisy laundry tag reads over UDP, and works out where each piece of linen is, how often it has been washed and where in the loop it disappears. Supervisors read the results over TCP.
+
+    reader:  dock-in    closet    (none)   chute    dock-out     dock-in
+    state:   received → stocked → in-use → soiled → at-laundry → received …     or written-off
+
+## Try it
+Build it with `stet build`, which writes tmp/main. Then, in bash:
+
+```bash
+export READER_KEY=$(openssl rand -hex 16) TOKEN=$(openssl rand -hex 16)
+SUPERVISORS=ann:$TOKEN tmp/main --listen 127.0.0.1:7000 --readers 127.0.0.1:7001 &
+sleep 1
+
+ask() (
+  exec 3<>/dev/tcp/127.0.0.1/7000
+  printf '%s\n' "LOGIN $TOKEN" "$@" >&3
+  timeout 1 cat <&3 || true
+)
+burst() {
+  body="$1 $(date +%s)000 $2"
+  signature=$(printf %s "$body" | openssl dgst -sha256 -hmac "$READER_KEY" -r | cut -c1-64)
+  printf %s "$signature $body" >/dev/udp/127.0.0.1/7001
+}
+
+ask "READER east closet 3" "READER chute-2 chute 2" "ADD sheet A001 A002 A003 A004"
+burst chute-2 "A001"          # The cart goes by a chute, whose reader catches one tag.
+burst east "A001 A002 A003"   # It reaches the closet, whose reader misses one.
+sleep 12
+ask STOCK "HISTORY A001"      # Floor 3 has three clean sheets, and A001 was never soiled.
+kill $!
+```
+
+The records go in ./data, or the folder that `--data` names. `--help` lists the other flags.
+
+## Readers
+A burst is one datagram of up to 8,192 bytes, and gets no reply:
+
+    SIGNATURE READER UNIX-MILLISECONDS TAG...
+
+The signature is the HMAC-SHA-256, in hex, of everything after the first space. Its key is `READER_KEY`, of 16 bytes or more. The reader's clock has to be within five minutes of the server's. A tag is 4 to 124 hex digits, and one that hasn't been added is ignored. Dropped bursts are counted in the log.
+
+A closet's reader should send everything that it hears every few minutes, even if that's nothing.
+
+## Supervisors
+A request is a line of up to 32 KB. The first has to be `LOGIN token`, with a token from `SUPERVISORS` (`name:token,name:token`). The connection isn't encrypted, so keep it on this machine or in a tunnel.
+
+| Request | What it does |
+|-|-|
+| `READER name closet FLOOR`, `… chute FLOOR`, `… dock-out`, `… dock-in` | Installs a reader, or moves it |
+| `RETIRE name` | Removes a reader |
+| `ADD kind TAG...` | Adds a delivery of new items, as `received` |
+| `WRITEOFF TAG...` | Writes items off, until they're read again |
+| `STOCK` | Clean stock, for each floor and kind |
+| `OVERDUE [after-tag]` | Overdue items, and the last four places that heard each, 1,000 at a time |
+| `LOSSES` | Overdue and written-off items, counted by their last stage, with the most first |
+| `ITEM tag` | An item's state, washes and last places |
+| `HISTORY tag [after-number]` | All that has happened to it, 1,000 events at a time |
+| `COUNT` | How many items are in each state |
+| `READERS` | Each reader, and when it was last heard |
+
+A report is `OK n` and then n lines. A command gets `OK` and a few words once it's on disk, and is safe to repeat. `ERR word` means that nothing changed, except that after `ERR down` a command may have been saved.
+
+## How it decides
+A *movement* is what one reader hears until it's quiet for 10 seconds. The items that a movement takes to a new stage are a *cart*.
+- **A read needs company.** To move an item to its next stop, most of its cart has to be read with it. At the dock, three of its cart will do, or on the way out any three used items. To skip a stop or go backward takes both most of the cart and three items. An item that's in use can go down a chute alone.
+- **Any other read is doubted,** and moves nothing until a second movement bears it out, at the same place or the next stop. A closet needs that second read for all but a newly received cart. Better evidence clears the doubt.
+- **An item is in use** once three sweeps of its closet in a row have missed it. It stops counting as clean stock then, or when it hasn't been heard for an hour (`--stale-stock`), which STOCK shows as `unconfirmed`.
+- **A wash** is counted when an item comes back from the laundry. That takes a read on at least one of the dock's lanes, and two hours away (`--min-wash`).
+- **An item is overdue** after 7 days in use (`--overdue-in-use`), 5 at the laundry (`--overdue-laundry`) or 2 unconfirmed anywhere else (`--overdue`).
+
+## What's proved, and what isn't
+These are proved of what one read does to one item:
+- A read at the place where an item already is adds no wash. A read that adds a wash adds just one, and leaves the item at that place.
+- A wash is at least `--min-wash` after the item was last confirmed, as long as its reads are in order of time.
+- If only one item of a larger cart is read, and no earlier read of it is still in doubt, it stays as it was. The exceptions are an item in use that goes down a chute, a used one that leaves the dock among other used linen, and one that's written off.
+- Three or more that are most of their cart are always believed at a chute or on the way out. An item with no read in doubt that's back from the laundry, after `--min-wash` and with most of its cart, always gets its wash.
+- Writing an item off changes nothing else about it. Any read brings it back, as the same kind and with no fewer washes.
+
+It's also proved that COUNT's six numbers add up to the number of items, and that no request is served before a token is accepted. Those two take the store's and the sign-in library's word for what they do.
+
+Three rules are checked at every change, and nothing is saved if one is broken: no item is forgotten, no history is changed or removed, and an item has as many washes as its history shows.
+
+The rest is only tested. That includes grouping bursts into movements, counting how much of a cart was read, signatures and copied datagrams, sweeps, the reports, and surviving a crash. In a simulated hotel whose readers miss 10% of tags and catch 4% of passing ones, no wash is made up, at least 98% are counted, and each floor's stock is within three sheets of the truth after each delivery.
+
+## The code
+- **datagram**, **collector** and **readers** turn datagrams into movements.
+- **places**, **evidence** and **items** have the rules for one item, and **state** applies them and stores the result.
+- **talk** and **protocol** serve a supervisor, with the **reports** that **stock** and **losses** work out.
