@@ -40,7 +40,7 @@ A burst is one datagram of up to 8,192 bytes, and gets no reply:
 
 The signature is the HMAC-SHA-256, in hex, of everything after the first space. Its key is `READER_KEY`, of 16 bytes or more. The reader's clock has to be within five minutes of the server's. A tag is 4 to 124 hex digits, and one that hasn't been added is ignored. Dropped bursts are counted in the log.
 
-A closet's reader should send everything that it hears every few minutes, even if that's nothing.
+Each of the dock's two lanes has its own reader. A closet's reader should send everything that it hears every few minutes, even if that's nothing.
 
 ## Supervisors
 A request is a line of up to 32 KB. The first has to be `LOGIN token`, with a token from `SUPERVISORS` (`name:token,name:token`). The connection isn't encrypted, so keep it on this machine or in a tunnel.
