@@ -7,14 +7,14 @@ import ./readers { Burst }
 import ./rejection { Rejection }
 import ./state { State }
 
-pub const min_wash = 2h
 pub const reader_key = "sixteen-byte-key"
 
 pub fn signed(body: Str) -> Text {
   "{codec.hex(sha256.hmac(reader_key, body).to_send())} {body}"
 }
 
-pub data Hotel { state: State, now: Moment }
+// `pace` is the time from one movement to the next.
+pub data Hotel { state: State, now: Moment, pace: Duration = 1m, min_wash: Duration = 2h }
 
 // It has a reader on each of the dock's lanes, and a closet and a chute on floors 2 and 3.
 pub fn Hotel.new() -> Hotel fails Rejection {
@@ -39,11 +39,11 @@ pub fn Hotel.add(edit self, kind: Name, new_tags: [Tag]) {
   expect @state.add_items(kind, new_tags, @now) == new_tags.size
 }
 
-// A reader sends one burst, and a minute passes.
+// A reader sends one burst, and its movement ends.
 pub fn Hotel.read(edit self, reader: Name, heard: [Tag]) {
   expect @state.hear(Burst { reader, stamp: @now, tags: heard }, @now) is none
-  @now += 1m
-  expect @state.settle_next(@now, min_wash)
+  @now += @pace
+  expect @state.settle_next(@now, @min_wash)
 }
 
 pub fn Hotel.stage_of(self, number: Int) -> Text { @state.item(tag(number)).state_label() }

@@ -1,0 +1,65 @@
+// Stories of one delivery of 20 sheets, whose readers catch tags that only go by.
+import ./helpers { Hotel, tag, tags }
+import ./names { Name, Tag }
+import ./places { Closet }
+
+// Closet A and the chute are on floor 1, and closet B is on floor 2.
+fn hotel_after(story: Str) -> Hotel {
+  var hotel = Hotel { ..Hotel(), pace: 12s, min_wash: 31s }
+  hotel.state.readers.install("a", :closet(Closet { floor: 1, name: "a" }))
+  hotel.state.readers.install("b", :closet(Closet { floor: 2, name: "b" }))
+  hotel.state.readers.install("chute", :chute(1))
+  hotel.state.readers.install("out", :dock_out)
+  hotel.state.readers.install("in", :dock_in)
+  hotel.add("sheet", tags(0, 20))
+  hotel.play(story)
+  hotel
+}
+
+// A step such as "out 0 10-19" is one movement: a reader, and the sheets that it hears.
+fn Hotel.play(edit self, story: Str) {
+  for step in story.replace("used", "A all; A; A; A").split(';') {
+    words = step.words().list()
+    if words[0] == "wait" {
+      @now += @min_wash
+    } else {
+      @read(Name(words[0].lower_ascii()), words[1..].flat_map(word => parse_sheets(word)))
+    }
+  }
+}
+
+fn parse_sheets(word: Str) -> List<Tag> {
+  if word == "all" { return tags(0, 20) }
+  ends = word.split('-').map(number => number.to_int() else panic("not a sheet's number"))
+  tags(ends[0], ends[ends.size - 1] + 1)
+}
+
+// Each different status among these sheets, so just one if they're all alike.
+fn Hotel.status(self, sheets: Str) -> Text {
+  items =
+    sheets.words().list().flat_map(word => parse_sheets(word)).map(sheet => @state.item(sheet))
+  Set.of(items.map(item => "{item.state_label()} washes={item.washes}")).keys().join(", ")
+}
+
+// ## A stray that's read again
+
+test "a clean sheet that the out lane catches twice stays with its cart" {
+  var hotel = hotel_after("A all; chute all; out all; wait; in all; out 0; out 0")
+  expect hotel.status("all") == "received washes=1"
+  hotel.play("wait; A all; A all")
+  expect hotel.status("all") == "stocked:1 washes=1"
+}
+
+test "a soiled sheet that the in lane catches twice stays with its cart" {
+  var hotel = hotel_after("A all; chute all; wait; in 0; in 0")
+  expect hotel.status("all") == "soiled:1 washes=0"
+  hotel.play("out all")
+  expect hotel.status("all") == "at-laundry washes=0"
+  hotel.play("wait; in all")
+  expect hotel.status("all") == "received washes=1"
+}
+
+test "a cart that's sent back is washed again" {
+  hotel = hotel_after("A all; chute all; out all; wait; in all; out all; wait; in all")
+  expect hotel.status("all") == "received washes=2"
+}
