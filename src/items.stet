@@ -155,6 +155,26 @@ spec fn Item.is_in_order(self, seen: Sighting) -> Bool {
   if @doubted is some(doubted) { @confirmed_at <= doubted.at <= seen.at }
 }
 
+// **Repeated strays.** If a dock lane's read didn't move an item, the same read moves it later only
+// if it would have done so without the first. This is only here to be proved.
+pub fn repeat_is_no_stronger(
+  item: Item,
+  first: Sighting,
+  again: Sighting,
+  together: Size,
+  cart: Cart,
+  min_wash: Duration,
+) -> Bool {
+  require first.place is :dock_in | :dock_out and again.place == first.place
+  require item.confirmed_at <= first.at <= again.at
+  require not item.would_move(first, together, min_wash)
+  claim result
+
+  var after = copy item
+  _ = after.observe(first, together, cart, min_wash)
+  item.would_move(again, together, min_wash) or not after.would_move(again, together, min_wash)
+}
+
 // Notes that its closet swept the shelves without hearing it.
 pub fn Item.miss_sweep(edit self, at: Moment) -> List<Event> {
   claim @washes == old @washes

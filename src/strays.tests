@@ -1,9 +1,10 @@
-// Stories of one delivery of 20 sheets, whose readers catch tags that only go by.
+// Stories in which readers catch tags that only go by.
+import random
 import ./helpers { Hotel, tag, tags }
 import ./names { Name, Tag }
 import ./places { Closet }
 
-// Closet A and the chute are on floor 1, and closet B is on floor 2.
+// It has 20 new sheets. Closet A and the chute are on floor 1, and closet B is on floor 2.
 fn hotel_after(story: Str) -> Hotel {
   var hotel = Hotel { ..Hotel(), pace: 12s, min_wash: 31s }
   hotel.state.readers.install("a", :closet(Closet { floor: 1, name: "a" }))
@@ -57,6 +58,26 @@ test "a soiled sheet that the in lane catches twice stays with its cart" {
   expect hotel.status("all") == "at-laundry washes=0"
   hotel.play("wait; in all")
   expect hotel.status("all") == "received washes=1"
+}
+
+test "a cart of 200 gets one wash, though the other lane keeps catching 4% of it" (seed: u16) {
+  var hotel = Hotel(), rng = random.new(Int(seed))
+  cart = tags(0, 200)
+  hotel.add("sheet", cart)
+  for reader in ["closet-2", "chute-2"] { hotel.read(Name(reader), cart) }
+  hotel.now += 24h
+  for _ in 0..10 { hotel.read("dock-in", cart.filter(_ => rng.below(100) < 4)) }
+  expect hotel.status("0-199") == "soiled:2 washes=0"
+
+  hotel.read("dock-out", cart)
+  hotel.now += 24h
+  hotel.read("dock-in", cart)
+  for _ in 0..10 { hotel.read("dock-out", cart.filter(_ => rng.below(100) < 4)) }
+  expect hotel.status("0-199") == "received washes=1"
+
+  hotel.now += 24h
+  hotel.read("closet-2", cart)
+  expect hotel.status("0-199") == "stocked:2 washes=1"
 }
 
 test "a cart that's sent back is washed again" {
