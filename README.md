@@ -64,14 +64,15 @@ A report is `OK n` and then n lines. A command gets `OK` and a few words once it
 ## How it decides
 A *movement* is what one reader hears until it's quiet for 10 seconds. The items that a movement takes to a new stage are a *cart*.
 - **A read needs company.** To move an item to its next stop, most of its cart has to be read with it. At the dock, three of its cart will do, or on the way out any three used items. To skip a stop or go backward takes both most of the cart and three items. An item that's in use can go down a chute alone.
-- **Any other read is doubted,** and moves nothing until a second movement bears it out, at the same place or the next stop. A closet needs that second read for all but a newly received cart. Better evidence clears the doubt.
+- **Any other read is doubted,** and moves nothing until a second movement bears it out, at the next stop, or at the same closet or chute. A dock lane never bears out its own read, since carts stand there. A closet needs that second read for all but a newly received cart. Better evidence clears the doubt.
 - **An item is in use** once three sweeps of its closet in a row have missed it. It stops counting as clean stock then, or when it hasn't been heard for an hour (`--stale-stock`), which STOCK shows as `unconfirmed`.
 - **A wash** is counted when an item comes back from the laundry. That takes a read on at least one of the dock's lanes, and two hours away (`--min-wash`).
 - **An item is overdue** after 7 days in use (`--overdue-in-use`), 5 at the laundry (`--overdue-laundry`) or 2 unconfirmed anywhere else (`--overdue`).
 
 ## What's proved, and what isn't
-These are proved of what one read does to one item:
+These are proved of what a read or two do to one item:
 - A read at the place where an item already is adds no wash. A read that adds a wash adds just one, and leaves the item at that place.
+- If a dock lane's read didn't move an item, the same read moves it later only if it would have without the first.
 - A wash is at least `--min-wash` after the item was last confirmed, as long as its reads are in order of time.
 - If only one item of a larger cart is read, and no earlier read of it is still in doubt, it stays as it was. The exceptions are an item in use that goes down a chute, a used one that leaves the dock among other used linen, and one that's written off.
 - Three or more that are most of their cart are always believed at a chute or on the way out. An item with no read in doubt that's back from the laundry, after `--min-wash` and with most of its cart, always gets its wash.

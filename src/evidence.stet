@@ -55,6 +55,8 @@ pub fn bears_out(doubted: Place, place: Place, elapsed: Duration, min_wash: Dura
   match (doubted, place) {
     (:chute(_), :dock_out) | (:dock_in, :closet(_)) => true
     (:dock_out, :dock_in) => elapsed >= min_wash
+    // A cart may stand within a lane's range all day, so the same stray proves nothing more.
+    (:dock_in | :dock_out, _) => false
     else => doubted == place
   }
 }

@@ -14,8 +14,9 @@ test "a cart goes around the loop, and a missed item catches up" {
 
   hotel.now += 24h
   for _ in 0..3 { hotel.read("dock-in", tags(0, 10)) }
+  hotel.read("closet-3", tags(0, 10))
   expect hotel.story_of(0)
-    == ["added received", "moved stocked:3", "moved soiled:3", "washed received"]
+    == ["added received", "moved stocked:3", "moved soiled:3", "washed received", "moved stocked:3"]
   expect hotel.state.items.all().values().all(item => item.washes == 1)
   expect hotel.state.item("FFFF") fails :unknown_tag
 }
