@@ -84,3 +84,30 @@ test "a cart that's sent back is washed again" {
   hotel = hotel_after("A all; chute all; out all; wait; in all; out all; wait; in all")
   expect hotel.status("all") == "received washes=2"
 }
+
+// ## A bundle that's still waiting
+
+const one_bundle_leaves = "used; chute 0-9; chute 10-19; wait; out 0 10-19"
+
+test "one tag of a waiting bundle doesn't leave with another bundle, unless it comes back too" {
+  var hotel = hotel_after("used; chute 0-9; chute 10-19; out 0 10-19")
+  expect hotel.status("0-9") == "soiled:1 washes=0"
+  expect hotel.status("10-19") == "at-laundry washes=0"
+  hotel.play("wait; in 0 10-19")
+  expect hotel.status("0 10-19") == "received washes=1"
+}
+
+test "a sheet that really left its bundle gets its wash, whatever else caught it as it left" {
+  hotel = hotel_after("{one_bundle_leaves}; {each("in", "chute", "B")} 0; wait; in 0 10-19")
+  expect hotel.status("0 10-19") == "received washes=1"
+}
+
+test "a sheet that really left its bundle gets its wash, though the in lane misses it" {
+  hotel = hotel_after("{one_bundle_leaves}; wait; in 10-19; A 0 10-19; A 0 10-19")
+  expect hotel.status("0 10-19") == "stocked:1 washes=1"
+}
+
+test "the last sheet of a bundle leaves with any other soiled linen" {
+  hotel = hotel_after("used; chute 0-9; chute 10-19; out 1-9; out 0 10-19")
+  expect hotel.status("all") == "at-laundry washes=0"
+}
