@@ -111,3 +111,36 @@ test "the last sheet of a bundle leaves with any other soiled linen" {
   hotel = hotel_after("used; chute 0-9; chute 10-19; out 1-9; out 0 10-19")
   expect hotel.status("all") == "at-laundry washes=0"
 }
+
+type Count = Int where 0 <= it <= 5
+
+// A bundle, by how many of its sheets the out lane hears and how many it doesn't.
+data Split { heard: Count, unheard: Count }
+type Splits = List<Split> where it.size <= 8
+
+test "all that's heard with a cart leaves with it, but for lone tags of three or more" (
+  bundles: Splits,
+  repeats: Count,
+) {
+  var hotel = hotel_after("A all; chute all"), end = 20
+  var leaving = tags(0, 20), staying = List<Tag>(), heard = tags(0, 20)
+  for split in bundles {
+    bundle = tags(end, end + split.heard + split.unheard)
+    end += bundle.size
+    hotel.add("sheet", bundle)
+    hotel.read("a", bundle)
+    hotel.play("A; A; A")
+    hotel.read("chute", bundle)
+
+    heard.extend(bundle[..split.heard])
+    leavers = if split.heard == 1 and bundle.size >= 3 { 0 } else { split.heard }
+    leaving.extend(bundle[..leavers])
+    staying.extend(bundle[leavers..])
+  }
+
+  for _ in 0..=repeats {
+    hotel.read("out", heard)
+    expect leaving.all(sheet => hotel.state.item(sheet).stage is :at_laundry)
+    expect staying.all(sheet => hotel.state.item(sheet).stage is :soiled(1))
+  }
+}
