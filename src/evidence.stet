@@ -11,12 +11,18 @@ pub type Load = cart(id: Int) | soiled_linen
 // How many of an item's load were read in one movement, counting the item, and its cart's size.
 pub data Company { together: Size, cart_size: Size }
 
+// Of the items that went down the chute together, how many are still soiled, and how many of those
+// one movement read. Both are 0 for an item that isn't soiled.
+pub data Bundle { waiting: Size = 0, heard: Size = 0 }
+
 // This many tags of one load are unlikely to be strays.
 const crowd = 3
 
 pub fn Company.is_most_of_cart(self) -> Bool { 2 * @together > @cart_size }
 
 fn Company.is_crowd(self) -> Bool { @together >= crowd }
+
+pub fn Bundle.is_lone_read(self) -> Bool { @waiting >= crowd and @heard == 1 }
 
 // The chutes' bundles are tipped into bins, so at the dock all soiled linen is one load. That
 // includes used linen that the chute missed.

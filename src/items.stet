@@ -1,6 +1,6 @@
 // One piece of linen, and the rules that move it around the loop.
 import server/store
-import ./evidence { bears_out, Cart, Company, is_convincing, Load, load_of }
+import ./evidence { bears_out, Bundle, Cart, Company, is_convincing, Load, load_of }
 import ./names { Name }
 import ./places { passes_laundry, Place, Stage }
 
@@ -49,9 +49,14 @@ pub fn Item.state_label(self) -> Text {
 
 pub fn Item.load(self, place: Place) -> Load { load_of(@cart, @stage, place) }
 
+// The cart that it went down the chute with, for as long as it waits to leave.
+pub fn Item.bundle_id(self) -> Int? {
+  if @stage is :soiled(_) and not @is_written_off { @cart.id } else { none }
+}
+
 // `together` is how many items of this one's load the movement has, counting this one. `min_wash`
 // is the shortest time in which the laundry can send anything back.
-fn Item.judge(self, seen: Sighting, together: Size, min_wash: Duration) -> Verdict {
+fn Item.judge(self, seen: Sighting, together: Size, bundle: Bundle, min_wash: Duration) -> Verdict {
   // Its cart is long gone, and even a stray read shows that it exists.
   if @is_written_off { return :move }
 
@@ -65,6 +70,11 @@ fn Item.judge(self, seen: Sighting, together: Size, min_wash: Duration) -> Verdi
     return if @stage is :at_laundry and company.is_most_of_cart() { :confirm } else { :ignore }
   }
 
+  // Its own bundle hasn't left, whatever else has.
+  if @stage is :soiled(_) and seen.place is :dock_out and bundle.is_lone_read() { return :doubt }
+
+  if @unbelieved_trip(seen, min_wash) is some(dock_read) { return :move_via(dock_read) }
+
   if @doubted is some(doubted)
       and bears_out(doubted.place, seen.place, seen.at - doubted.at, min_wash) {
     return :move_via(doubted)
@@ -73,9 +83,28 @@ fn Item.judge(self, seen: Sighting, together: Size, min_wash: Duration) -> Verdi
   if is_convincing(@stage, seen.place, company) { :move } else { :doubt }
 }
 
+// A soiled item may have been to the laundry though the dock wasn't believed. If `seen` shows that
+// it's back, this returns the dock's read. It looks in the trail, since any later doubt, such as
+// the closet's first read, replaces that one in `doubted`.
+fn Item.unbelieved_trip(self, seen: Sighting, min_wash: Duration) -> Sighting? {
+  is_shelved = seen.place is :closet(_) and @doubted?.place == seen.place
+  if @stage is not :soiled(_) or not (is_shelved or seen.place is :dock_in) { return none }
+
+  @trail.first_where(earlier => match earlier.place {
+    :dock_out => @confirmed_at < earlier.at and seen.at - earlier.at >= min_wash
+    else => false
+  })
+}
+
 // Whether `observe` would put the item on the movement's cart.
-pub fn Item.would_move(self, seen: Sighting, together: Size, min_wash: Duration) -> Bool {
-  @judge(seen, together, min_wash) is :move | :move_via(_)
+pub fn Item.would_move(
+  self,
+  seen: Sighting,
+  together: Size,
+  bundle: Bundle,
+  min_wash: Duration,
+) -> Bool {
+  @judge(seen, together, bundle, min_wash) is :move | :move_via(_)
 }
 
 // Fits a sighting to the loop, and returns what to add to the item's history. `cart` is all the
@@ -84,6 +113,7 @@ pub fn Item.observe(
   edit self,
   seen: Sighting,
   together: Size,
+  bundle: Bundle,
   cart: Cart,
   min_wash: Duration,
 ) -> List<Event> {
@@ -100,15 +130,23 @@ pub fn Item.observe(
 
   // **Strays.** One read of one item from a larger cart leaves it as it was, unless it has been
   // written off, or has gone from a room to a chute.
-  spec is_lone = together == 1 and (old @cart).size > 1 and (old @doubted) is none
+  spec is_lone = together == 1 and (old @cart).size > 1 and not (old self).has_read_in_doubt()
   claim if is_lone
       and not old @is_written_off
       and not (old @stage is :in_use(_) and seen.place is :chute(_)) {
     @stage == old @stage and @washes == old @washes and @cart == old @cart and result.is_empty()
   }
 
-  // A cart of three or more that's mostly read is always believed, at a chute or on its way out.
+  // Nor does the out lane move the only item that it reads of a bundle that's still waiting.
+  spec is_lone_in_bundle = old @stage is :soiled(_) and bundle.heard == 1 and bundle.waiting >= 3
+  claim if is_lone_in_bundle and seen.place is :dock_out and not old @is_written_off {
+    @stage == old @stage and result.is_empty()
+  }
+
+  // Otherwise, a cart of three or more that's mostly read is always believed, at a chute or on its
+  // way out.
   claim if together >= 3
+      and not (is_lone_in_bundle and seen.place is :dock_out)
       and 2 * together > (old @cart).size
       and seen.place is :chute(_) | :dock_out {
     @stage.is_at(seen.place)
@@ -128,8 +166,8 @@ pub fn Item.observe(
   claim not @is_written_off and @kind == old @kind and @washes >= old @washes
   claim if old @is_written_off { @stage.is_at(seen.place) }
 
+  verdict = @judge(seen, together, bundle, min_wash)
   @extend_trail(seen)
-  verdict = @judge(seen, together, min_wash)
   var events = List<Event>()
   if @is_written_off {
     @is_written_off = false
@@ -155,6 +193,14 @@ spec fn Item.is_in_order(self, seen: Sighting) -> Bool {
   if @doubted is some(doubted) { @confirmed_at <= doubted.at <= seen.at }
 }
 
+spec fn Item.has_read_in_doubt(self) -> Bool { @doubted is not none or @may_have_left() }
+
+// It's soiled, and the out lane has heard it since, without being believed.
+spec fn Item.may_have_left(self) -> Bool {
+  @stage is :soiled(_)
+    and any seen in @trail { seen.place is :dock_out and seen.at > @confirmed_at }
+}
+
 // **Repeated strays.** If a dock lane's read didn't move an item, the same read moves it later only
 // if it would have done so without the first. This is only here to be proved.
 pub fn repeat_is_no_stronger(
@@ -162,17 +208,19 @@ pub fn repeat_is_no_stronger(
   first: Sighting,
   again: Sighting,
   together: Size,
+  bundle: Bundle,
   cart: Cart,
   min_wash: Duration,
 ) -> Bool {
   require first.place is :dock_in | :dock_out and again.place == first.place
   require item.confirmed_at <= first.at <= again.at
-  require not item.would_move(first, together, min_wash)
+  require not item.would_move(first, together, bundle, min_wash)
   claim result
 
   var after = copy item
-  _ = after.observe(first, together, cart, min_wash)
-  item.would_move(again, together, min_wash) or not after.would_move(again, together, min_wash)
+  _ = after.observe(first, together, bundle, cart, min_wash)
+  item.would_move(again, together, bundle, min_wash)
+    or not after.would_move(again, together, bundle, min_wash)
 }
 
 // Notes that its closet swept the shelves without hearing it.

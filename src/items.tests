@@ -9,7 +9,8 @@ fn hour(n: Int) -> Moment { Moment.epoch() + 1h * n }
 fn new_sheet() -> Item { Item("sheet", cart, hour(0)) }
 
 fn Item.read_with(edit self, together: Size, place: Place, at: Int) -> List<EventKind> {
-  @observe(Sighting { place, at: hour(at) }, together, cart, min_wash).map(event => event.kind)
+  @observe(Sighting { place, at: hour(at) }, together, Bundle {}, cart, min_wash)
+    .map(event => event.kind)
 }
 
 fn Item.ride(edit self, place: Place, at: Int) -> List<EventKind> {
@@ -82,10 +83,11 @@ test "part of a delivery is stocked once the closet has heard it twice" {
 test "the next stop bears out a lone read, which keeps its own time" {
   var item = sheet_at(:at_laundry)
   expect item.read_alone(:dock_in, 30).is_empty()
-  expect item.observe(Sighting { place: :closet(east), at: hour(31) }, 1, cart, min_wash) == [
-    Event { at: hour(30), kind: :washed, stage: :received },
-    Event { at: hour(31), kind: :moved, stage: :stocked(east) },
-  ]
+  expect item.observe(Sighting { place: :closet(east), at: hour(31) }, 1, Bundle {}, cart, min_wash)
+    == [
+      Event { at: hour(30), kind: :washed, stage: :received },
+      Event { at: hour(31), kind: :moved, stage: :stocked(east) },
+    ]
 }
 
 test "a wash is counted though the dock missed the item on its way in" {

@@ -1,7 +1,7 @@
 // The stored data, and the rules that every change to it has to follow.
 import server/saved_state
 import server/store
-import ./evidence { Cart, Load }
+import ./evidence { Bundle, Cart, Load }
 import ./items { Event, Item, Sighting }
 import ./names { Name, Tag }
 import ./places { Closet, Floor }
@@ -14,13 +14,15 @@ const max_kinds = 200
 
 data Kind {}
 
-data ItemIndexes { shelf: store.Index<(Floor, Name)> }
+data ItemIndexes { shelf: store.Index<(Floor, Name)>, bundle: store.Index<Int> }
 
 ItemIndexes is store.Indexes<Tag, Item> {
   fn add_keys(edit self, _tag: Tag, item: Item) {
     if not item.is_written_off and item.stage is :stocked(closet) {
       @shelf.add((closet.floor, closet.name))
     }
+
+    if item.bundle_id() is some(id) { @bundle.add(id) }
   }
 }
 
@@ -140,20 +142,35 @@ fn State.settle(edit self, movement: Movement, min_wash: Duration) {
   seen = Sighting { place: movement.place, at: movement.at }
   heard = movement.tags.map(tag => (tag, @items.get(tag) else panic("only our tags are kept")))
 
-  // Loads are counted before anything moves, so that the order of the tags doesn't matter.
-  var load_sizes = Map<Load, Int>()
-  for (_, item) in heard { load_sizes.increment(item.load(seen.place)) }
+  // Loads and bundles are counted before anything moves, so that the tags' order doesn't matter.
+  var load_sizes = Map<Load, Int>(), bundles = Map<Int, Bundle>()
+  for (_, item) in heard {
+    load_sizes.increment(item.load(seen.place))
+    id = item.bundle_id() else continue
+    bundles.get_or_insert_by(id, () => @waiting_bundle(id)).heard += 1
+  }
 
-  moving =
-    heard.count(((_, item)) => item.would_move(seen, load_sizes[item.load(seen.place)], min_wash))
+  moving = heard.count(((_, item)) => {
+    item.would_move(seen, load_sizes[item.load(seen.place)], bundle_of(item, bundles), min_wash)
+  })
+
   cart = @new_cart(moving)
   for (tag, found) in heard {
     var item = found
-    events = item.observe(seen, load_sizes[found.load(seen.place)], cart, min_wash)
+    together = load_sizes[found.load(seen.place)]
+    events = item.observe(seen, together, bundle_of(found, bundles), cart, min_wash)
     @save(tag, item, events)
   }
 
   if movement.place is :closet(closet) { @note_missed(closet, Set.of(movement.tags), movement.at) }
+}
+
+fn State.waiting_bundle(self, id: Int) -> Bundle {
+  Bundle { waiting: @items.count_by(it => it.bundle, id) }
+}
+
+fn bundle_of(item: Item, bundles: Map<Int, Bundle>) -> Bundle {
+  if item.bundle_id() is some(id) { bundles[id] } else { Bundle {} }
 }
 
 fn State.note_missed(edit self, closet: Closet, heard: Set<Tag>, at: Moment) {

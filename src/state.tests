@@ -48,7 +48,11 @@ test "soiled linen from many bundles leaves as one cart" {
   hotel.read("dock-out", [tag(1)])
   expect hotel.stage_of(1) == "soiled:2"
   hotel.read("dock-out", [tag(0), tag(10), tag(20)])
-  expect [0, 10, 20].all(number => hotel.stage_of(number) == "at-laundry")
+  expect [0, 10, 20].all(number => hotel.stage_of(number) == "soiled:2")
+
+  pairs = [2, 3, 12, 13, 22, 23]
+  hotel.read("dock-out", pairs.map(tag))
+  expect pairs.all(number => hotel.stage_of(number) == "at-laundry")
 }
 
 test "used linen that the chute missed leaves with the soiled cart" {
