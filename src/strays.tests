@@ -144,3 +144,26 @@ test "all that's heard with a cart leaves with it, but for lone tags of three or
     expect staying.all(sheet => hotel.state.item(sheet).stage is :soiled(1))
   }
 }
+
+// ## A soiled cart that the in lane hears
+
+test "a bundle that the in lane catches on its way out gets one wash" {
+  hotel = hotel_after("used; chute 0-2; chute 3-19; wait; in 0-2; out all; wait; in all")
+  expect hotel.status("all") == "received washes=1"
+  for sheet in 0..20 {
+    expect hotel.story_of(sheet).count(line => line.starts_with("washed")) == 1
+  }
+}
+
+const back_unannounced = "A all; chute all; wait; in all"
+
+test "a cart that the out lane missed gets its wash" {
+  expect hotel_after("{back_unannounced}; A all; A all").status("all") == "stocked:1 washes=1"
+}
+
+test "strays don't take sheets from such a cart on its way to the shelf" {
+  strays = each("out 0", "out 0-2; out 0-2", "chute 0", "B 0", "out 0; chute 0; B 0")
+  hotel = hotel_after("{back_unannounced}; {strays}; A all; A all")
+  expect hotel.status("all") == "stocked:1 washes=1"
+  expect hotel.story_of(0) == hotel.story_of(19)
+}
