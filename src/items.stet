@@ -128,6 +128,12 @@ pub fn Item.observe(
     seen.at - old @confirmed_at >= min_wash
   }
 
+  // The in lane alone never adds a wash, however many it hears. The out lane has to have heard the
+  // item leave, or a closet has to hear it.
+  claim if @washes != old @washes and not old @is_written_off {
+    (old self).was_heard_leaving() or seen.place is :closet(_)
+  }
+
   // **Strays.** One read of one item from a larger cart leaves it as it was, unless it has been
   // written off, or has gone from a room to a chute.
   spec is_lone = together == 1 and (old @cart).size > 1 and not (old self).has_read_in_doubt()
@@ -199,6 +205,10 @@ spec fn Item.has_read_in_doubt(self) -> Bool { @doubted is not none or @may_have
 spec fn Item.may_have_left(self) -> Bool {
   @stage is :soiled(_)
     and any seen in @trail { seen.place is :dock_out and seen.at > @confirmed_at }
+}
+
+spec fn Item.was_heard_leaving(self) -> Bool {
+  @stage is :at_laundry or @doubted?.place is some(:dock_out) or @may_have_left()
 }
 
 // **Repeated strays.** If a dock lane's read didn't move an item, the same read moves it later only

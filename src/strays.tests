@@ -1,5 +1,6 @@
 // Stories in which readers catch tags that only go by.
 import random
+import sim
 import ./helpers { Hotel, tag, tags }
 import ./names { Name, Tag }
 import ./places { Closet }
@@ -166,4 +167,34 @@ test "strays don't take sheets from such a cart on its way to the shelf" {
   hotel = hotel_after("{back_unannounced}; {strays}; A all; A all")
   expect hotel.status("all") == "stocked:1 washes=1"
   expect hotel.story_of(0) == hotel.story_of(19)
+}
+
+type Sheet = Int where 0 <= it < 20
+type Sheets = List<Sheet> where it.size <= 4
+type Runs = List<(Sheet, Sheet)> where it.size <= 4
+
+// This reader misses the sheets from 0 to `last_missed`.
+data Fault { reader: Text, last_missed: Sheet }
+
+fn Hotel.pass(edit self, reader: Name, sheets: [Tag], fault: Fault) {
+  @read(reader, sheets.filter(sheet => reader != fault.reader or sheet > tag(fault.last_missed)))
+}
+
+test "one trip is one wash, whatever the in lane catches first and whichever reader misses" (
+  caught_soiled: Runs,
+  caught_clean: Sheets,
+  last_missed: Sheet,
+) {
+  bundle_size = sim.one_of([2, 3, 5, 10, 20])
+  fault = Fault { reader: sim.one_of(["none", "chute", "out", "in"]), last_missed }
+  var hotel = hotel_after("used")
+  for bundle in tags(0, 20).chunks(bundle_size) { hotel.pass("chute", bundle, fault) }
+  hotel.play("wait")
+  for (a, b) in caught_soiled { hotel.play("in {min(a, b)}-{max(a, b)}") }
+  hotel.pass("out", tags(0, 20), fault)
+  hotel.play("wait")
+  hotel.pass("in", tags(0, 20), fault)
+  for sheet in caught_clean { hotel.play("out {sheet}") }
+  hotel.play("A all; A all")
+  expect hotel.status("all") == "stocked:1 washes=1"
 }
