@@ -28,5 +28,7 @@ None.
 - An item that's missed isn't moved along with its cart, since it may be the one that was lost. So if
   the dock misses one that the laundry then loses, LOSSES puts it at the stage before.
 - A read at dock-in, sooner than `--min-wash` after the item was last confirmed, doesn't move it.
+- Once the in lane has heard half or more of a waiting bundle, it may be back clean. So the out lane
+  doesn't move less than half of it, and a closet that hears less than half has to hear them twice.
 - A stray or doubted read shows among an item's last places, but doesn't stop it from being overdue.
 - Every supervisor may do everything, and is disconnected after 15 idle minutes.

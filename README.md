@@ -66,17 +66,18 @@ A *movement* is what one reader hears until it's quiet for 10 seconds. The items
 - **A read needs company.** To move an item to its next stop, most of its cart has to be read with it. At the dock, three of its cart will do, or on the way out any three used items, but the out lane never moves the only tag that it hears of a waiting bundle. To skip a stop or go backward takes both most of the cart and three items. An item that's in use can go down a chute alone.
 - **Any other read is doubted,** and moves nothing until a second movement bears it out, at the next stop, or at the same closet or chute. A dock lane never bears out its own read, since carts stand there. A closet needs that second read for all but a newly received cart. Better evidence clears the doubt.
 - **An item is in use** once three sweeps of its closet in a row have missed it. It stops counting as clean stock then, or when it hasn't been heard for an hour (`--stale-stock`), which STOCK shows as `unconfirmed`.
-- **A wash** is counted when an item comes back from the laundry. That takes a read on at least one of the dock's lanes, and two hours away (`--min-wash`).
+- **A wash** is counted when an item comes back from the laundry. That takes a read on at least one of the dock's lanes, and two hours away (`--min-wash`). If the out lane never heard it leave, it stays soiled or in use until it's on a shelf, and gets its wash then.
 - **An item is overdue** after 7 days in use (`--overdue-in-use`), 5 at the laundry (`--overdue-laundry`) or 2 unconfirmed anywhere else (`--overdue`).
 
 ## What's proved, and what isn't
 These are proved of what a read or two do to one item:
 - A read at the place where an item already is adds no wash. A read that adds a wash adds just one, and leaves the item at that place.
 - If a dock lane's read didn't move an item, the same read moves it later only if it would have without the first.
+- The in lane adds no wash to an item that the out lane didn't hear leave, unless it's written off.
 - A wash is at least `--min-wash` after the item was last confirmed, as long as its reads are in order of time.
 - If only one item of a larger cart is read, and no earlier read of it is still in doubt, it stays as it was. The exceptions are an item in use that goes down a chute, a used one that leaves the dock among other used linen, and one that's written off.
 - The out lane never moves the only tag that it hears of a waiting bundle, whatever else it hears.
-- Apart from that tag, three or more that are most of their cart are always believed at a chute or on the way out. An item with no read in doubt that's back from the laundry, after `--min-wash` and with most of its cart, always gets its wash.
+- Apart from that tag, three or more that are most of their cart are always believed at a chute or on the way out, unless the in lane has heard half of their bundle and the out lane hears less. An item with no read in doubt that's back from the laundry, after `--min-wash` and with most of its cart, always gets its wash.
 - Writing an item off changes nothing else about it. Any read brings it back, as the same kind and with no fewer washes.
 
 It's also proved that COUNT's six numbers add up to the number of items, and that no request is served before a token is accepted. Those two take the store's and the sign-in library's word for what they do.

@@ -22,7 +22,7 @@ pub fn Company.is_most_of_cart(self) -> Bool { 2 * @together > @cart_size }
 
 fn Company.is_crowd(self) -> Bool { @together >= crowd }
 
-pub fn Bundle.is_lone_read(self) -> Bool { @waiting >= crowd and @heard == 1 }
+pub fn Bundle.is_mostly_elsewhere(self) -> Bool { 2 * @heard < @waiting }
 
 // The chutes' bundles are tipped into bins, so at the dock all soiled linen is one load. That
 // includes used linen that the chute missed.
@@ -43,6 +43,9 @@ pub fn is_convincing(stage: Stage, place: Place, company: Company) -> Bool {
     // Loads are sorted into new carts on each side of the dock, so part of one is enough.
     (:soiled(_) | :in_use(_), :dock_out) | (:at_laundry, :dock_in) =>
       company.is_most_of_cart() or company.is_crowd()
+
+    // Used linen goes by this lane on its way out, and any amount of it may be heard.
+    (:soiled(_) | :in_use(_), :dock_in) => false
 
     (:received, :closet(_)) => company.is_most_of_cart()
 

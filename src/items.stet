@@ -70,10 +70,8 @@ fn Item.judge(self, seen: Sighting, together: Size, bundle: Bundle, min_wash: Du
     return if @stage is :at_laundry and company.is_most_of_cart() { :confirm } else { :ignore }
   }
 
-  // Its own bundle hasn't left, whatever else has.
-  if @stage is :soiled(_) and seen.place is :dock_out and bundle.is_lone_read() { return :doubt }
-
   if @unbelieved_trip(seen, min_wash) is some(dock_read) { return :move_via(dock_read) }
+  if @judge_by_bundle(seen.place, bundle) is some(verdict) { return verdict }
 
   if @doubted is some(doubted)
       and bears_out(doubted.place, seen.place, seen.at - doubted.at, min_wash) {
@@ -83,17 +81,44 @@ fn Item.judge(self, seen: Sighting, together: Size, bundle: Bundle, min_wash: Du
   if is_convincing(@stage, seen.place, company) { :move } else { :doubt }
 }
 
-// A soiled item may have been to the laundry though the dock wasn't believed. If `seen` shows that
+// Holds a soiled item back when most of its bundle wasn't read with it. Returns none if the bundle
+// doesn't speak against the read.
+fn Item.judge_by_bundle(self, place: Place, bundle: Bundle) -> Verdict? {
+  if @stage is not :soiled(_) or not bundle.is_mostly_elsewhere() { return none }
+
+  match (@doubted?.place, place) {
+    // This leaves no doubt, so one from the in lane means that it heard the bundle itself.
+    (_, :dock_in) => :ignore
+
+    // That bundle may be back clean, and a stray mustn't take an item from it.
+    (some(:dock_in), :dock_out) => :ignore
+    (some(:dock_in), :closet(_)) => :doubt
+
+    // Its own bundle hasn't left, whatever else has.
+    (_, :dock_out) if bundle.heard == 1 => :doubt
+    else => none
+  }
+}
+
+// A used item may have been to the laundry though the dock wasn't believed. If `seen` shows that
 // it's back, this returns the dock's read. It looks in the trail, since any later doubt, such as
 // the closet's first read, replaces that one in `doubted`.
 fn Item.unbelieved_trip(self, seen: Sighting, min_wash: Duration) -> Sighting? {
   is_shelved = seen.place is :closet(_) and @doubted?.place == seen.place
-  if @stage is not :soiled(_) or not (is_shelved or seen.place is :dock_in) { return none }
+  if is_shelved and @stage is :soiled(_) | :in_use(_) and @last_heard_at(:dock_in) is some(back) {
+    if back.at - @confirmed_at >= min_wash and back.at <= seen.at { return back }
+  }
 
-  @trail.first_where(earlier => match earlier.place {
-    :dock_out => @confirmed_at < earlier.at and seen.at - earlier.at >= min_wash
-    else => false
-  })
+  is_back = is_shelved or seen.place is :dock_in
+  if is_back and @stage is :soiled(_) and @last_heard_at(:dock_out) is some(left) {
+    if left.at > @confirmed_at and seen.at - left.at >= min_wash { return left }
+  }
+
+  none
+}
+
+fn Item.last_heard_at(self, place: Place) -> Sighting? {
+  @trail.first_where(seen => seen.place == place)
 }
 
 // Whether `observe` would put the item on the movement's cart.
@@ -150,9 +175,12 @@ pub fn Item.observe(
   }
 
   // Otherwise, a cart of three or more that's mostly read is always believed, at a chute or on its
-  // way out.
+  // way out. The out lane has to hear half of a bundle that the in lane may have brought back.
+  spec may_be_back = old @stage is :soiled(_)
+    and (old @doubted)?.place is some(:dock_in)
+    and 2 * bundle.heard < bundle.waiting
   claim if together >= 3
-      and not (is_lone_in_bundle and seen.place is :dock_out)
+      and not ((is_lone_in_bundle or may_be_back) and seen.place is :dock_out)
       and 2 * together > (old @cart).size
       and seen.place is :chute(_) | :dock_out {
     @stage.is_at(seen.place)

@@ -37,7 +37,8 @@ test "each trip around the loop is one wash" {
 test "a wash is counted though the dock missed the item on its way out" {
   var item = new_sheet()
   _ = item.ride(:chute(3), 1)
-  expect item.ride(:dock_in, 30) == [:washed]
+  expect item.ride(:dock_in, 30).is_empty()
+  expect item.ride(:closet(east), 31) == [:washed, :moved]
 }
 
 test "linen that falls past another floor's reader keeps its own floor" {

@@ -163,10 +163,16 @@ test "a cart that the out lane missed gets its wash" {
 }
 
 test "strays don't take sheets from such a cart on its way to the shelf" {
-  strays = each("out 0", "out 0-2; out 0-2", "chute 0", "B 0", "out 0; chute 0; B 0")
+  strays = each("out 0", "out 0-2; out 0-2", "chute 0", "B 0", "out 0; wait; B 0")
   hotel = hotel_after("{back_unannounced}; {strays}; A all; A all")
   expect hotel.status("all") == "stocked:1 washes=1"
   expect hotel.story_of(0) == hotel.story_of(19)
+}
+
+test "if strays crowd the in lane out of a sheet's last places, the out lane's read will do" {
+  hotel = hotel_after("{back_unannounced}; out 0; chute 0; B 0; A all; A all")
+  expect hotel.status("all") == "stocked:1 washes=1"
+  expect hotel.story_of(0)[3..] == ["moved at-laundry", "washed stocked:1"]
 }
 
 type Sheet = Int where 0 <= it < 20
