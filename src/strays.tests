@@ -4,6 +4,7 @@ import sim
 import ./helpers { Hotel, tag, tags }
 import ./names { Name, Tag }
 import ./places { Closet }
+import ./stock
 
 // It has 20 new sheets. Closet A and the chute are on floor 1, and closet B is on floor 2.
 fn hotel_after(story: Str) -> Hotel {
@@ -203,4 +204,16 @@ test "one trip is one wash, whatever the in lane catches first and whichever rea
   for sheet in caught_clean { hotel.play("out {sheet}") }
   hotel.play("A all; A all")
   expect hotel.status("all") == "stocked:1 washes=1"
+}
+
+// ## A closet's read that its sweeps disprove
+
+test "a soiled sheet that goes by a closet twice isn't clean stock" {
+  hotel = hotel_after("A all; chute all; B 0; B; B; B; B; B 0")
+  expect hotel.status("all") == "soiled:1 washes=0"
+  expect stock.by_floor(hotel.state, hotel.now, 1h)[(2, "sheet")].clean == 0
+}
+
+test "a sheet that's moved to another closet is stocked there, though a sweep misses it" {
+  expect hotel_after("A all; B 0; B; B 0").status("0") == "stocked:2 washes=0"
 }
