@@ -217,3 +217,35 @@ test "a soiled sheet that goes by a closet twice isn't clean stock" {
 test "a sheet that's moved to another closet is stocked there, though a sweep misses it" {
   expect hotel_after("A all; B 0; B; B 0").status("0") == "stocked:2 washes=0"
 }
+
+type Sweep = b_hears | b_misses | a_misses
+type Sweeps = List<Sweep> where it.size <= 30
+
+test "a closet stocks a stranger just when it hears it twice, fewer than three misses apart" (
+  sweeps: Sweeps,
+) {
+  start = each("wait", "A all", "used", "A all; chute all", "out all; wait")
+  var hotel = hotel_after("{start}; B 0"), missed_by_a = 0, missed_by_b = 0
+  var expected = hotel.stage_of(0)
+  for sweep in sweeps {
+    match sweep {
+      :a_misses => {
+        hotel.play("A")
+        missed_by_a += 1
+        if expected == "stocked:1" and missed_by_a == 3 { expected = "in-use:1" }
+      }
+      :b_misses => {
+        hotel.play("B")
+        missed_by_b += 1
+        if expected == "stocked:2" and missed_by_b == 3 { expected = "in-use:2" }
+      }
+      :b_hears => {
+        hotel.play("B 0")
+        if missed_by_b < 3 { expected = "stocked:2" }
+        missed_by_b = 0
+      }
+    }
+
+    expect hotel.stage_of(0) == expected
+  }
+}
