@@ -2,10 +2,14 @@
 import server/store
 import ./evidence { bears_out, Bundle, Cart, Company, is_convincing, Load, load_of }
 import ./names { Name }
-import ./places { passes_laundry, Place, Stage }
+import ./places { Closet, passes_laundry, Place, Stage }
 
 // Readers miss tags, so it takes this many sweeps in a row to show that an item has left its shelf.
 const sweeps_to_leave = 3
+
+// Two closets may be missing an item at once, and its saved record has one number for both. In
+// `sweeps_missed`, the units count its own closet's misses, and the tens a doubted closet's.
+const doubted_miss = 10
 
 const trail_size = 4
 
@@ -215,7 +219,7 @@ pub fn Item.observe(
       @arrive(doubted, cart, min_wash, edit events)
       @arrive(seen, cart, min_wash, edit events)
     }
-    :doubt => @doubted = seen
+    :doubt => @set_doubt(seen)
     :ignore => {}
   }
 
@@ -261,13 +265,27 @@ pub fn repeat_is_no_stronger(
     or not after.would_move(again, together, bundle, min_wash)
 }
 
-// Notes that its closet swept the shelves without hearing it.
-pub fn Item.miss_sweep(edit self, at: Moment) -> List<Event> {
+// The closets whose shelves it may be on, so that their sweeps count against it.
+pub fn Item.closets(self) -> List<Closet> {
+  var closets = List<Closet>()
+  if @is_written_off { return closets }
+  if @stage is :stocked(closet) { closets.push(closet) }
+  if @doubted?.place is some(:closet(closet)) { closets.push(closet) }
+  closets
+}
+
+// Notes that a closet swept its shelves without hearing it.
+pub fn Item.miss_sweep(edit self, closet: Closet, at: Moment) -> List<Event> {
   claim @washes == old @washes
 
-  :stocked(closet) = @stage else return []
+  if @doubted?.place == :closet(closet) {
+    @sweeps_missed += doubted_miss
+    if @sweeps_missed / doubted_miss >= sweeps_to_leave { @set_doubt(none) }
+  }
+
+  if @stage != :stocked(closet) { return [] }
   @sweeps_missed += 1
-  if @sweeps_missed < sweeps_to_leave { return [] }
+  if @sweeps_missed % doubted_miss < sweeps_to_leave { return [] }
   @stage = :in_use(closet)
   [Event { at, kind: :moved, stage: @stage }]
 }
@@ -283,6 +301,11 @@ pub fn Item.write_off(edit self, at: Moment) -> List<Event> {
 fn Item.extend_trail(edit self, seen: Sighting) {
   if @trail.first()?.place == seen.place { @trail[0] = seen } else { @trail.insert(0, seen) }
   @trail.truncate(trail_size)
+}
+
+fn Item.set_doubt(edit self, doubted: Sighting?) {
+  @doubted = doubted
+  @sweeps_missed %= doubted_miss
 }
 
 fn Item.confirm(edit self, at: Moment) {

@@ -18,10 +18,7 @@ data ItemIndexes { shelf: store.Index<(Floor, Name)>, bundle: store.Index<Int> }
 
 ItemIndexes is store.Indexes<Tag, Item> {
   fn add_keys(edit self, _tag: Tag, item: Item) {
-    if not item.is_written_off and item.stage is :stocked(closet) {
-      @shelf.add((closet.floor, closet.name))
-    }
-
+    for closet in item.closets() { @shelf.add((closet.floor, closet.name)) }
     if item.bundle_id() is some(id) { @bundle.add(id) }
   }
 }
@@ -177,7 +174,7 @@ fn State.note_missed(edit self, closet: Closet, heard: Set<Tag>, at: Moment) {
   for tag in @items.all_with_key(it => it.shelf, (closet.floor, closet.name)).keys() {
     if heard.has(tag) { continue }
     var item = @items.get(tag) else panic("an index has only the table's keys")
-    events = item.miss_sweep(at)
+    events = item.miss_sweep(closet, at)
     @save(tag, item, events)
   }
 }
