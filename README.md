@@ -69,10 +69,17 @@ A *movement* is what one reader hears until it's quiet for 10 seconds. The items
 - **A wash** is counted when an item comes back from the laundry. That takes a read on at least one of the dock's lanes, and two hours away (`--min-wash`). If the out lane never heard it leave, it stays soiled or in use until it's on a shelf, and gets its wash then.
 - **An item is overdue** after 7 days in use (`--overdue-in-use`), 5 at the laundry (`--overdue-laundry`) or 2 unconfirmed anywhere else (`--overdue`).
 
+Some reads can't be told from the truth. The rule is that **strays which pass those tests are believed**, and true reads which fail them aren't. So these are the limits:
+- An item that the out lane catches, and the in lane `--min-wash` later, gets a wash. So does a soiled one that a lane catches and a closet then stocks.
+- An item that a closet or a chute catches twice moves there.
+- Among other used linen, the out lane moves two tags of a waiting bundle, or one tag that's in no waiting bundle, as when the chute wasn't believed.
+- Once the out lane has passed a cart, three of it that the in lane catches `--min-wash` later count as back. Most of a clean cart at the out lane counts as a rewash.
+- A wash that waits for the shelf is lost if the item never reaches one, or if the dock's reads are no longer among its last four places by then. It can also be lost if the out lane believes a stray of it first.
+
 ## What's proved, and what isn't
 These are proved of what a read or two do to one item:
 - A read at the place where an item already is adds no wash. A read that adds a wash adds just one, and leaves the item at that place.
-- If a dock lane's read didn't move an item, the same read moves it later only if it would have without the first.
+- If a dock lane's read didn't move an item, the same read moves it later only if it would have without the first, as long as its reads are in order of time.
 - The in lane adds no wash to an item that the out lane didn't hear leave, unless it's written off.
 - A wash is at least `--min-wash` after the item was last confirmed, as long as its reads are in order of time.
 - If only one item of a larger cart is read, and no earlier read of it is still in doubt, it stays as it was. The exceptions are an item in use that goes down a chute, a used one that leaves the dock among other used linen, and one that's written off.
@@ -84,7 +91,7 @@ It's also proved that COUNT's six numbers add up to the number of items, and tha
 
 Three rules are checked at every change, and nothing is saved if one is broken: no item is forgotten, no history is changed or removed, and an item has as many washes as its history shows.
 
-The rest is only tested. That includes grouping bursts into movements, counting how much of a cart was read, signatures and copied datagrams, sweeps, the reports, and surviving a crash. In a simulated hotel whose readers miss 10% of tags and catch 4% of passing ones, no wash is made up, at least 98% are counted, and each floor's stock is within three sheets of the truth after each delivery.
+The rest is only tested. That includes grouping bursts into movements, counting how much of a cart or a bundle was read and how much is waiting, signatures and copied datagrams, sweeps and the doubts that they clear, the wash of linen that a reader missed, the reports, and surviving a crash. In a simulated hotel whose readers miss 10% of tags and catch 4% of passing ones, no wash is made up, at least 98% are counted, and each floor's stock is within three sheets of the truth after each delivery.
 
 ## The code
 - **datagram**, **collector** and **readers** turn datagrams into movements.
