@@ -33,7 +33,7 @@ fn Hotel.play(edit self, story: Str) {
 
 fn parse_sheets(word: Str) -> List<Tag> {
   if word == "all" { return tags(0, 20) }
-  ends = word.split('-').map(number => number.to_int() else panic("not a sheet's number"))
+  ends = word.split('-').map(number => Int(u8(number.to_int() else panic("not a number"))))
   tags(ends[0], ends[ends.size - 1] + 1)
 }
 
