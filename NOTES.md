@@ -30,5 +30,7 @@ None.
 - A read at dock-in, sooner than `--min-wash` after the item was last confirmed, doesn't move it.
 - Once the in lane has heard half or more of a waiting bundle, it may be back clean. So the out lane
   doesn't move less than half of it, and a closet that hears less than half has to hear them twice.
+- If older records have more than 50,000 items in doubt at one closet, its sweeps work through them
+  that many at a time.
 - A stray or doubted read shows among an item's last places, but doesn't stop it from being overdue.
 - Every supervisor may do everything, and is disconnected after 15 idle minutes.

@@ -12,6 +12,10 @@ import ./rejection { Rejection }
 const max_items = 500_000
 const max_kinds = 200
 
+// A sweep has to fit in one change. This is more than it and the three before it can have heard, so
+// it only holds back a pile of doubts that were saved before sweeps cleared them.
+const max_swept_items = 50_000
+
 data Kind {}
 
 data ItemIndexes { shelf: store.Index<(Floor, Name)>, bundle: store.Index<Int> }
@@ -171,7 +175,8 @@ fn bundle_of(item: Item, bundles: Map<Int, Bundle>) -> Bundle {
 }
 
 fn State.note_missed(edit self, closet: Closet, heard: Set<Tag>, at: Moment) {
-  for tag in @items.all_with_key(it => it.shelf, (closet.floor, closet.name)).keys() {
+  expected = @items.all_with_key(it => it.shelf, (closet.floor, closet.name))
+  for tag in expected.limit(max_swept_items).keys() {
     if heard.has(tag) { continue }
     var item = @items.get(tag) else panic("an index has only the table's keys")
     events = item.miss_sweep(closet, at)
