@@ -163,10 +163,11 @@ pub fn Item.observe(
     (old self).was_heard_leaving() or seen.place is :closet(_)
   }
 
-  // **Strays.** One read of one item from a larger cart leaves it as it was, unless it has been
-  // written off, or has gone from a room to a chute.
-  spec is_lone = together == 1 and (old @cart).size > 1 and not (old self).has_read_in_doubt()
-  claim if is_lone
+  // **Strays.** One read of one item from a larger cart leaves it as it was, unless an earlier read
+  // backs it up, or the item has been written off, or has gone from a room to a chute.
+  claim if together == 1
+      and (old @cart).size > 1
+      and not (old self).backs_up(seen, min_wash)
       and not old @is_written_off
       and not (old @stage is :in_use(_) and seen.place is :chute(_)) {
     @stage == old @stage and @washes == old @washes and @cart == old @cart and result.is_empty()
@@ -231,7 +232,22 @@ spec fn Item.is_in_order(self, seen: Sighting) -> Bool {
   if @doubted is some(doubted) { @confirmed_at <= doubted.at <= seen.at }
 }
 
-spec fn Item.has_read_in_doubt(self) -> Bool { @doubted is not none or @may_have_left() }
+// Whether `seen` is the second read to tell the same story, and so isn't a lone one.
+pub spec fn Item.backs_up(self, seen: Sighting, min_wash: Duration) -> Bool {
+  match seen.place {
+    :closet(_) => @doubted?.place == seen.place or @doubted?.place is some(:dock_in)
+    :chute(_) => @doubted?.place == seen.place
+    :dock_out => @doubted?.place is some(:chute(_))
+    :dock_in => (@doubted is some(left) and is_laundry_trip(left, seen, min_wash))
+      or (@stage is :soiled(_) and any earlier in @trail {
+        earlier.at > @confirmed_at and is_laundry_trip(earlier, seen, min_wash)
+      })
+  }
+}
+
+spec fn is_laundry_trip(left: Sighting, back: Sighting, min_wash: Duration) -> Bool {
+  left.place is :dock_out and back.at - left.at >= min_wash
+}
 
 // It's soiled, and the out lane has heard it since, without being believed.
 spec fn Item.may_have_left(self) -> Bool {
