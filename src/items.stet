@@ -38,6 +38,9 @@ pub type Item {
   doubted: Sighting? = none,
   sweeps_missed: Int = 0,
 }
+  // So one more miss can't carry from the units into the tens.
+  claim @sweeps_missed >= 0
+  claim if @stage is :stocked(_) { @sweeps_missed % doubted_miss < sweeps_to_leave }
 
 pub Item is store.Row, Equal
 
@@ -201,6 +204,27 @@ pub fn Item.observe(
     @washes == old @washes + 1 and @stage is :received
   }
 
+  // **Shelves.** Only a closet's own read stocks an item there, renews it, or undoes its misses.
+  claim if @stage is :stocked(closet) {
+    if seen.place == :closet(closet) {
+      @confirmed_at == seen.at and @shelf_misses() == 0 and @doubted is none
+    } else {
+      @stage == old @stage
+        and @confirmed_at == old @confirmed_at
+        and @shelf_misses() == (old self).shelf_misses()
+    }
+  }
+
+  // Likewise, only its own read begins a closet's doubt, or undoes the misses that count against
+  // it.
+  claim if @doubted?.place is some(:closet(closet)) {
+    if seen.place == :closet(closet) {
+      @doubt_misses() == 0
+    } else {
+      @doubted == old @doubted and @doubt_misses() == (old self).doubt_misses()
+    }
+  }
+
   // **Returns.** Any read brings back a written-off item, as the same kind and with its washes.
   claim not @is_written_off and @kind == old @kind and @washes >= old @washes
   claim if old @is_written_off { @stage.is_at(seen.place) }
@@ -290,9 +314,34 @@ pub fn Item.closets(self) -> List<Closet> {
   closets
 }
 
+// How many sweeps in a row have missed it, at its own closet and at one where it's in doubt.
+spec fn Item.shelf_misses(self) -> Int { @sweeps_missed % 10 }
+spec fn Item.doubt_misses(self) -> Int { @sweeps_missed / 10 }
+
 // Notes that a closet swept its shelves without hearing it.
 pub fn Item.miss_sweep(edit self, closet: Closet, at: Moment) -> List<Event> {
-  claim @washes == old @washes
+  // The third miss in a row takes an item off that closet's shelf. No other closet's miss counts.
+  spec shelf_misses = (old self).shelf_misses()
+  claim if old @stage != :stocked(closet) {
+    @stage == old @stage and @shelf_misses() == shelf_misses and result.is_empty()
+  } else if shelf_misses < 2 {
+    @stage == old @stage and @shelf_misses() == shelf_misses + 1 and result.is_empty()
+  } else {
+    @stage == :in_use(closet) and result == [Event { at, kind: :moved, stage: @stage }]
+  }
+
+  // The third miss in a row clears a doubt at that closet. No other closet's miss counts.
+  spec doubt_misses = (old self).doubt_misses()
+  claim if (old @doubted)?.place != :closet(closet) {
+    @doubted == old @doubted and @doubt_misses() == doubt_misses
+  } else if doubt_misses < 2 {
+    @doubted == old @doubted and @doubt_misses() == doubt_misses + 1
+  } else {
+    @doubted is none
+  }
+
+  // It changes nothing else, such as the washes or when the item was last confirmed.
+  claim self == Item { ..old self, stage: @stage, doubted: @doubted, sweeps_missed: @sweeps_missed }
 
   if @doubted?.place == :closet(closet) {
     @sweeps_missed += doubted_miss
@@ -338,14 +387,13 @@ fn Item.arrive(
   min_wash: Duration,
   edit events: List<Event>,
 ) {
-  if not @stage.is_at(seen.place) {
-    was_washed = passes_laundry(@stage, seen.place) and seen.at - @confirmed_at >= min_wash
-    if was_washed { @washes += 1 }
-    @stage = seen.place.stage()
-    @cart = cart
-    kind: EventKind = if was_washed { :washed } else { :moved }
-    events.push(Event { at: seen.at, kind, stage: @stage })
-  }
-
+  was_washed = passes_laundry(@stage, seen.place) and seen.at - @confirmed_at >= min_wash
   @confirm(seen.at)
+  if @stage.is_at(seen.place) { return }
+
+  if was_washed { @washes += 1 }
+  @stage = seen.place.stage()
+  @cart = cart
+  kind: EventKind = if was_washed { :washed } else { :moved }
+  events.push(Event { at: seen.at, kind, stage: @stage })
 }
