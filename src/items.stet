@@ -1,8 +1,10 @@
 // One piece of linen, and the rules that move it around the loop.
+part trips
+
 import server/store
 import ./evidence { bears_out, Bundle, Cart, Company, is_convincing, Load, load_of }
 import ./names { Name }
-import ./places { Closet, passes_laundry, Place, Stage }
+import ./places { Closet, Floor, passes_laundry, Place, Stage }
 
 // Readers miss tags, so it takes this many sweeps in a row to show that an item has left its shelf.
 const sweeps_to_leave = 3
@@ -204,7 +206,13 @@ pub fn Item.observe(
     @washes == old @washes + 1 and @stage is :received
   }
 
-  // **Shelves.** Only a closet's own read stocks an item there, renews it, or undoes its misses.
+  // **Shelves.** A closet stocks most of a received cart at once, and any item at its second read.
+  spec is_delivered = old @stage is :received and 2 * together > (old @cart).size
+  claim if seen.place is :closet(closet) and (is_delivered or (old @doubted)?.place == seen.place) {
+    @stage == :stocked(closet)
+  }
+
+  // Only a closet's own read stocks an item there, renews it, or undoes its misses.
   claim if @stage is :stocked(closet) {
     if seen.place == :closet(closet) {
       @confirmed_at == seen.at and @shelf_misses() == 0 and @doubted is none

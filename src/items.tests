@@ -104,6 +104,24 @@ test "an item that a stray read sent down the chute returns to its shelf with no
   expect item.read_alone(:closet(east), 9) == [:moved] and item.washes == 0
 }
 
+test "an ordinary trip meets the conditions of the proof about trips" {
+  alone = [1, 2, 30, 31, 32].map(n => Pass { at: hour(n), together: 1, bundle: Bundle {}, cart })
+  trip = Trip {
+    lapse: each(Lapse.all),
+    noticed: each(Noticed.all),
+    floor: 3,
+    chute: alone[0],
+    out_lane: alone[1],
+    in_lane: alone[2],
+    new_closet: east,
+    first_sweep: alone[3],
+    gaps: 2,
+    second_sweep: alone[4],
+  }
+
+  expect trip_is_one_wash(sheet_at(:stocked(east)), trip, min_wash)
+}
+
 type Hours = Int where 0 <= it <= 5
 type Together = Int where 1 <= it <= 40
 
