@@ -32,5 +32,6 @@ None.
   doesn't move less than half of it, and a closet that hears less than half has to hear them twice.
 - If older records have more than 50,000 items in doubt at one closet, its sweeps work through them
   that many at a time.
+- If the clock is set back, a read that's then more than `--stale-stock` ahead is unconfirmed stock.
 - A stray or doubted read shows among an item's last places, but doesn't stop it from being overdue.
 - Every supervisor may do everything, and is disconnected after 15 idle minutes.

@@ -23,7 +23,9 @@ pub fn by_floor(state: State, now: Moment, stale_after: Duration) -> Map<(Floor,
     match item.stage {
       :stocked(closet) => {
         edit stock = rows.get_or_insert((closet.floor, item.kind), Stock {})
-        if now - item.confirmed_at <= stale_after {
+
+        // A read from far in the future was made before the clock was set back, who knows when.
+        if now - stale_after <= item.confirmed_at <= now + stale_after {
           stock.clean += 1
         } else {
           stock.unconfirmed += 1

@@ -32,3 +32,13 @@ test "a closet whose reader has gone silent has no clean stock until it's heard 
   hotel.read("closet-3", tags(5, 10))
   expect stock_of(hotel, 3, "sheet") == Stock { clean: 5, unconfirmed: 1, in_use: 4 }
 }
+
+test "a read from when the clock was far ahead doesn't keep a silent closet's stock clean" {
+  var hotel = stocked_hotel()
+  hotel.now -= 2m
+  expect stock_of(hotel, 3, "sheet") == Stock { clean: 6, in_use: 4 }
+  hotel.now -= 24h
+  expect stock_of(hotel, 3, "sheet") == Stock { unconfirmed: 6, in_use: 4 }
+  hotel.read("closet-3", tags(5, 10))
+  expect stock_of(hotel, 3, "sheet") == Stock { clean: 5, unconfirmed: 1, in_use: 4 }
+}
