@@ -1,6 +1,6 @@
 // Counts of where the linen is.
 import ./items { Item }
-import ./names { Name }
+import ./names { Name, Tag }
 import ./places { Floor }
 import ./state { State }
 
@@ -10,15 +10,44 @@ pub data Stock { clean: Size = 0, unconfirmed: Size = 0, in_use: Size = 0 }
 // Every floor that has a closet gets a row for every kind, so that a shortage shows as a zero.
 // `stale_after` is how long a closet's word holds.
 pub fn by_floor(state: State, now: Moment, stale_after: Duration) -> Map<(Floor, Name), Stock> {
+  // **Clean stock.** Each floor's number for a kind is just the items that are clean stock there.
+  claim every key: (Floor, Name) {
+    clean_in(result, key) == clean_among(state.items.contents(), key, now, stale_after)
+  }
+
   var rows = Map<(Floor, Name), Stock>()
   kinds = state.kinds.all().keys()
   for reader in state.readers.by_name.all().values() {
+    invariant every key: (Floor, Name) { clean_in(rows, key) == 0 }
+
     :closet(closet) = reader.place else continue
-    for kind in kinds { rows[(closet.floor, kind)] = Stock {} }
+    for kind in kinds {
+      invariant every key: (Floor, Name) { clean_in(rows, key) == 0 }
+
+      rows[(closet.floor, kind)] = Stock {}
+    }
   }
 
+  spec var left = state.items.contents()
   for row in state.items.all() {
+    invariant every tag: Tag { identical(left.get(tag), _rest.rows_left().get(tag)) }
+    invariant left.size() == _rest.rows_left().size()
+    invariant every key: (Floor, Name) {
+      clean_in(rows, key) + clean_among(left, key, now, stale_after)
+        == clean_among(state.items.contents(), key, now, stale_after)
+    }
+
     item = row.value()
+    prove left.get(row.key()) == item
+    prove every key: (Floor, Name) {
+      clean_among(left, key, now, stale_after)
+        == clean_among(left.without(row.key()), key, now, stale_after)
+          + if is_clean(item, key, now, stale_after) { 1 } else { 0 }
+    } by {
+      one_fewer(left, row.key(), item, key, now, stale_after)
+    }
+
+    spec left = left.without(row.key())
     if item.is_written_off { continue }
     match item.stage {
       :stocked(closet) => {
@@ -37,6 +66,42 @@ pub fn by_floor(state: State, now: Moment, stale_after: Duration) -> Map<(Floor,
   }
 
   rows
+}
+
+spec fn clean_in(rows: Map<(Floor, Name), Stock>, key: (Floor, Name)) -> Int {
+  rows.get(key)?.clean else 0
+}
+
+// It's of that kind, it's on one of that floor's shelves, and its closet has heard it lately.
+spec fn is_clean(item: Item, key: (Floor, Name), now: Moment, stale_after: Duration) -> Bool {
+  item.stage is :stocked(closet)
+    and (closet.floor, item.kind) == key
+    and not item.is_written_off
+    and now - item.confirmed_at <= stale_after
+    and item.confirmed_at - now <= stale_after
+}
+
+spec fn clean_among(
+  items: SpecMap<Tag, Item>,
+  key: (Floor, Name),
+  now: Moment,
+  stale_after: Duration,
+) -> Int {
+  items.entry_list().count(entry => is_clean(entry.value, key, now, stale_after))
+}
+
+proof fn one_fewer(
+  items: SpecMap<Tag, Item>,
+  tag: Tag,
+  item: Item,
+  key: (Floor, Name),
+  now: Moment,
+  stale_after: Duration,
+) {
+  require items.get(tag) == item
+  claim clean_among(items, key, now, stale_after)
+    == clean_among(items.without(tag), key, now, stale_after)
+      + if is_clean(item, key, now, stale_after) { 1 } else { 0 }
 }
 
 // How many items are in each state.
