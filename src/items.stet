@@ -67,7 +67,9 @@ pub fn Item.bundle_id(self) -> Int? {
 // is the shortest time in which the laundry can send anything back.
 fn Item.judge(self, seen: Sighting, together: Size, bundle: Bundle, min_wash: Duration) -> Verdict {
   // Its cart is long gone, and even a stray read shows that it exists.
-  if @is_written_off { return :move }
+  if @is_written_off {
+    return if @stage.is_at(seen.place) { :confirm } else { :move }
+  }
 
   company = Company { together, cart_size: @cart.size }
   if @stage.is_at(seen.place) {
@@ -231,6 +233,14 @@ pub fn Item.observe(
     } else {
       @doubted == old @doubted and @doubt_misses() == (old self).doubt_misses()
     }
+  }
+
+  // **Carts.** An item joins the movement's cart just when its stage changes, as was foretold.
+  claim (old self).would_move(seen, together, bundle, min_wash) == (@stage != old @stage)
+  claim if @stage == old @stage {
+    @cart == old @cart
+  } else {
+    @cart == cart and @stage.is_at(seen.place)
   }
 
   // **Returns.** Any read brings back a written-off item, as the same kind and with its washes.

@@ -122,6 +122,16 @@ test "sweeps don't move a written-off item until one hears it" {
   expect hotel.story_of(0)[2..] == ["written_off stocked:3", "returned stocked:3"]
 }
 
+test "written-off items that turn up where they were aren't counted in the arriving cart" {
+  var hotel = hotel_with_sheets(10)
+  hotel.read("closet-3", tags(0, 10))
+  _ = hotel.state.write_off(tags(0, 10), hotel.now)
+  hotel.add("sheet", tags(10, 15))
+  hotel.read("closet-3", tags(0, 15))
+  hotel.read("chute-3", tags(10, 15))
+  expect hotel.stage_of(0) == "stocked:3" and hotel.stage_of(10) == "soiled:3"
+}
+
 test "there's room for 200 kinds" {
   var hotel = Hotel()
   for number in 0..200 { hotel.add(Name("kind-{number}"), [tag(number)]) }
