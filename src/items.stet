@@ -36,8 +36,8 @@ pub type Item {
   pub readonly washes: Size = 0,
   pub readonly confirmed_at: Moment,        // when there was last good evidence of its stage
   pub readonly trail: List<Sighting> = [],  // where it was last heard, strays too, newest first
-  cart: Cart,                               // what it came to this stage with
-  doubted: Sighting? = none,
+  pub readonly cart: Cart,                  // what it came to this stage with
+  pub readonly doubted: Sighting? = none,
   sweeps_missed: Int = 0,
 }
   // So one more miss can't carry from the units into the tens.
@@ -269,6 +269,26 @@ pub fn Item.observe(
   events
 }
 
+// What `observe` and `miss_sweep` make of an item, for claims.
+pub fn Item.after_read(
+  self,
+  seen: Sighting,
+  together: Size,
+  bundle: Bundle,
+  cart: Cart,
+  min_wash: Duration,
+) -> Item? {
+  var item = copy self
+  _ = item.observe(seen, together, bundle, cart, min_wash)
+  item
+}
+
+pub fn Item.after_miss(self, closet: Closet, at: Moment) -> Item? {
+  var item = copy self
+  _ = item.miss_sweep(closet, at)
+  item
+}
+
 // This is false if the clock was set back, or two movements of one item ended seconds apart.
 spec fn Item.is_in_order(self, seen: Sighting) -> Bool {
   if @doubted is some(doubted) { @confirmed_at <= doubted.at <= seen.at }
@@ -323,13 +343,14 @@ pub fn repeat_is_no_stronger(
     or not after.would_move(again, together, bundle, min_wash)
 }
 
-// The closets whose shelves it may be on, so that their sweeps count against it.
-pub fn Item.closets(self) -> List<Closet> {
-  var closets = List<Closet>()
-  if @is_written_off { return closets }
-  if @stage is :stocked(closet) { closets.push(closet) }
-  if @doubted?.place is some(:closet(closet)) { closets.push(closet) }
-  closets
+// The two closets whose shelves it may be on, so that their sweeps count against it.
+pub fn Item.own_closet(self) -> Closet? {
+  if @stage is :stocked(closet) and not @is_written_off { closet } else { none }
+}
+
+pub fn Item.doubted_closet(self) -> Closet? {
+  :closet(closet) = (try @doubted).place else return none
+  if @is_written_off or @stage == :stocked(closet) { none } else { closet }
 }
 
 // How many sweeps in a row have missed it, at its own closet and at one where it's in doubt.

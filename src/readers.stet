@@ -21,6 +21,14 @@ pub data Burst { reader: Name, stamp: Moment, tags: List<Tag> }
 // `at` is when its last burst arrived.
 pub data Movement { place: Place, at: Moment, tags: List<Tag> }
 
+pub spec fn Movement.has_no_repeats(self) -> Bool { are_distinct(@tags) }
+
+pub spec fn are_distinct(tags: [Tag]) -> Bool {
+  every j in 0..tags.size {
+    every i in 0..j { tags[i] != tags[j] }
+  }
+}
+
 pub type BurstRefusal = unknown_reader | wrong_clock | repeat | movement_full
 
 data OpenMovement { began: Moment, latest: Moment, newest_stamp: Moment }
@@ -117,6 +125,9 @@ pub fn Readers.next_finished(self, now: Moment) -> Name? {
 
 // Removes the earliest movement that's over, and returns it.
 pub fn Readers.take_finished(edit self, now: Moment) -> Movement? {
+  // However many of its bursts had a tag, it counts once.
+  claim if result is some(movement) { movement.has_no_repeats() }
+
   name = try @next_finished(now)
   reader = @by_name.get(name) else panic("next_finished returns a reader's name")
   open = reader.open else panic("a finished movement is still open")
@@ -125,6 +136,8 @@ pub fn Readers.take_finished(edit self, now: Moment) -> Movement? {
 }
 
 fn Readers.take_reads(edit self, name: Name) -> List<Tag> {
+  claim are_distinct(result)
+
   keys = @open_reads.all().under(name).keys()
   for key in keys { @open_reads.remove(key) }
   keys.map(key => key.1)

@@ -1,10 +1,12 @@
 // The stored data, and the rules that every change to it has to follow.
+part settle
+
 import server/saved_state
 import server/store
 import ./evidence { Bundle, Cart, Load }
 import ./items { Event, Item, Sighting }
 import ./names { Name, Tag }
-import ./places { Closet, Floor }
+import ./places { Closet, Floor, Place }
 import ./readers { Burst, BurstRefusal, Movement, Readers }
 import ./rejection { Rejection }
 
@@ -18,11 +20,29 @@ const max_swept_items = 50_000
 
 data Kind {}
 
-data ItemIndexes { shelf: store.Index<(Floor, Name)>, bundle: store.Index<Int> }
+data ItemIndexes {
+  shelf: store.Index<(Floor, Name)>,
+  doubt: store.Index<(Floor, Name)>,
+  bundle: store.Index<Int>,
+}
 
 ItemIndexes is store.Indexes<Tag, Item> {
   fn add_keys(edit self, _tag: Tag, item: Item) {
-    for closet in item.closets() { @shelf.add((closet.floor, closet.name)) }
+    // The claims in settle.stet count rows by these indexes.
+    claim every id: Int {
+      @bundle.has(id) == ((old @bundle).has(id) or waits_in(item, id))
+    }
+
+    claim every closet: Closet {
+      key = (closet.floor, closet.name)
+      is_stocked = is_expected(item, closet) and item.stage == :stocked(closet)
+      is_doubted = is_expected(item, closet) and not is_stocked
+      @shelf.has(key) == ((old @shelf).has(key) or is_stocked)
+        and @doubt.has(key) == ((old @doubt).has(key) or is_doubted)
+    }
+
+    if item.own_closet() is some(closet) { @shelf.add((closet.floor, closet.name)) }
+    if item.doubted_closet() is some(closet) { @doubt.add((closet.floor, closet.name)) }
     if item.bundle_id() is some(id) { @bundle.add(id) }
   }
 }
@@ -137,49 +157,4 @@ pub fn State.hear(edit self, burst: Burst, now: Moment) -> BurstRefusal? {
 pub fn State.settle_next(edit self, now: Moment, min_wash: Duration) -> Bool {
   @settle(@readers.take_finished(now) else return false, min_wash)
   true
-}
-
-fn State.settle(edit self, movement: Movement, min_wash: Duration) {
-  seen = Sighting { place: movement.place, at: movement.at }
-  heard = movement.tags.map(tag => (tag, @items.get(tag) else panic("only our tags are kept")))
-
-  // Loads and bundles are counted before anything moves, so that the tags' order doesn't matter.
-  var load_sizes = Map<Load, Int>(), bundles = Map<Int, Bundle>()
-  for (_, item) in heard {
-    load_sizes.increment(item.load(seen.place))
-    id = item.bundle_id() else continue
-    bundles.get_or_insert_by(id, () => @waiting_bundle(id)).heard += 1
-  }
-
-  moving = heard.count(((_, item)) => {
-    item.would_move(seen, load_sizes[item.load(seen.place)], bundle_of(item, bundles), min_wash)
-  })
-
-  cart = @new_cart(moving)
-  for (tag, found) in heard {
-    var item = found
-    together = load_sizes[found.load(seen.place)]
-    events = item.observe(seen, together, bundle_of(found, bundles), cart, min_wash)
-    @save(tag, item, events)
-  }
-
-  if movement.place is :closet(closet) { @note_missed(closet, Set.of(movement.tags), movement.at) }
-}
-
-fn State.waiting_bundle(self, id: Int) -> Bundle {
-  Bundle { waiting: @items.count_by(it => it.bundle, id) }
-}
-
-fn bundle_of(item: Item, bundles: Map<Int, Bundle>) -> Bundle {
-  if item.bundle_id() is some(id) { bundles[id] } else { Bundle {} }
-}
-
-fn State.note_missed(edit self, closet: Closet, heard: Set<Tag>, at: Moment) {
-  expected = @items.all_with_key(it => it.shelf, (closet.floor, closet.name))
-  for tag in expected.limit(max_swept_items).keys() {
-    if heard.has(tag) { continue }
-    var item = @items.get(tag) else panic("an index has only the table's keys")
-    events = item.miss_sweep(closet, at)
-    @save(tag, item, events)
-  }
 }
