@@ -18,12 +18,16 @@ fn State.settle(edit self, movement: Movement, min_wash: Duration) {
   // **Sweeps.** A closet misses all that it expects and doesn't hear, if the sweep has room for it.
   claim if movement.place is :closet(closet) {
     every tag: Tag {
-      if (old self).sweep_reaches(tag, closet, max_swept_items - movement.tags.size)
+      if (old self).sweep_reaches(tag, closet, 50_000 - movement.tags.size)
           and not movement.tags.has(tag) {
         @has_missed(old self, tag, closet, movement.at)
       }
     }
   }
+
+  // However many items a closet expects, the change stays small. test/largest_sweep.stet shows that
+  // the store has room for this many.
+  claim State.save.calls.size <= movement.tags.size + 50_000
 
   // **Repeats.** A movement adds at most one wash to an item, and only if it hears the item and
   // brings it here from somewhere else. So a second movement here can't add another.
@@ -71,6 +75,7 @@ fn State.note_heard(edit self, movement: Movement, min_wash: Duration) {
   }
 
   claim @carts_made == old @carts_made + 1
+  claim State.save.calls.size <= movement.tags.size
   claim @closet_grew_by_at_most(old self, movement.place, movement.tags.size)
 
   seen = Sighting { place: movement.place, at: movement.at }
@@ -162,6 +167,7 @@ fn Tally.bundle_of(self, item: Item) -> Bundle {
 
 fn State.note_missed(edit self, closet: Closet, heard: Set<Tag>, at: Moment) {
   claim @carts_made == old @carts_made
+  claim State.save.calls.size <= max_swept_items
   claim every tag: Tag { @items.row(tag)?.washes == (old @items).row(tag)?.washes }
   claim every tag: Tag {
     @items.row(tag) == (old @items).row(tag)
@@ -194,7 +200,7 @@ fn State.note_missed(edit self, closet: Closet, heard: Set<Tag>, at: Moment) {
 
 // Its stock comes first, so that a pile of doubts can't keep what's been taken on the shelves.
 fn State.expected_in(self, closet: Closet) -> List<Tag> {
-  claim readers.are_distinct(result)
+  claim readers.are_distinct(result) and result.size <= max_swept_items
   claim every tag in result { @items.row(tag) is some(item) and is_expected(item, closet) }
   claim every tag: Tag {
     if @sweep_reaches(tag, closet, max_swept_items) { result.has(tag) }

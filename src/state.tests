@@ -86,6 +86,22 @@ test "an empty sweep empties only its own closet" {
   expect hotel.stage_of(0) == "in-use:3"
 }
 
+test "sweeps work through a pile of old doubts, and still notice what leaves the shelves" {
+  set_time_limit(120s)
+  var hotel = hotel_with_sheets(10)
+  hotel.add("sheet", ["FFFF"])
+  hotel.read("closet-3", [tag(0), "FFFF"])
+  in_doubt = hotel.state.item(tag(0))
+  for each_tag in tags(0, 50_010) { hotel.state.items.put(each_tag, in_doubt) }
+
+  for expected_doubts in [11, 0] {
+    for _ in 0..3 { hotel.read("closet-3", []) }
+    expect hotel.state.item("FFFF").state_label() == "in-use:3"
+    expect hotel.state.items.all().values().count(item => item.doubted is not none)
+      == expected_doubts
+  }
+}
+
 test "a chute's read is borne out later, if it came before the closet noticed the item was gone" {
   var hotel = hotel_with_sheets(10)
   hotel.read("closet-3", tags(0, 10))
