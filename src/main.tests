@@ -157,6 +157,20 @@ test "a copy of a stray's datagram isn't a second read, even after a restart" {
   })
 }
 
+test "copies of a datagram don't stretch its movement into a wash" {
+  with_hotel(() => {
+    pass("out", all_sheets)
+    leaving = burst("in", all_sheets)
+    for _ in 0..12 {
+      transmit(leaving)
+      wait(5s)
+    }
+
+    wait(12s)
+    expect has_status("A001", "at-laundry washes=0")
+  })
+}
+
 test "a write-off is all or nothing, and a read undoes it after a restart" {
   with_hotel(() => {
     expect ask("WRITEOFF A002 FFFF") == "ERR unknown_tag"

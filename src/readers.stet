@@ -70,8 +70,7 @@ pub fn Readers.retire(edit self, name: Name) {
   _ = @take_reads(name)
 }
 
-// A copy of a burst is harmless while its movement is open, since that's a set of tags. Later it
-// would pass for a second read.
+// Once its movement has ended, a copy of a burst would pass for a second read.
 fn Reader.refusal(self, stamp: Moment, now: Moment) -> BurstRefusal? {
   if not (now - max_clock_skew <= stamp <= now + max_clock_skew) { return :wrong_clock }
 
@@ -83,6 +82,10 @@ fn Reader.refusal(self, stamp: Moment, now: Moment) -> BurstRefusal? {
 pub fn Readers.hear(edit self, burst: Burst, now: Moment) -> BurstRefusal? {
   var reader = @by_name.get(burst.reader) else return :unknown_reader
   if reader.refusal(burst.stamp, now) is some(refusal) { return refusal }
+
+  // A copy mustn't keep its movement open either, or anyone could make the read seem later.
+  is_stale = reader.open is some(ongoing) and burst.stamp <= ongoing.newest_stamp
+  if is_stale and burst.tags.all(tag => @open_reads.has((burst.reader, tag))) { return :repeat }
 
   // A movement is settled in one change, which has to stay small enough to save.
   if @open_reads.count_under(burst.reader) >= max_movement_tags { return :movement_full }
