@@ -20,9 +20,9 @@ None.
 - Adding a tag again changes nothing, even if it's written off. As another kind, it's refused.
 - A movement also ends after two minutes, or at 10,000 tags, so one closet's reader can cover fewer
   than 10,000 items. Bursts that arrive just as it fills are dropped.
-- A burst is dropped unless its stamp is later than all those in its reader's last movement. It's
-  also dropped if it brings the open movement neither a later stamp nor a new tag, or if any word in
-  it isn't a tag.
+- A burst is dropped unless its stamp is later than all those in its reader's last movement, even if
+  the reader has since been moved, or retired and installed again. It's also dropped if it brings the
+  open movement neither a later stamp nor a new tag, or if any word in it isn't a tag.
 - Events are timed by the server's clock, at the last burst of their movement.
 - Moving or retiring a reader drops its unfinished movement. What was on its shelves stays there,
   unconfirmed, until another reader hears it or it's overdue.

@@ -171,6 +171,26 @@ test "copies of a datagram don't stretch its movement into a wash" {
   })
 }
 
+test "a copy of a datagram moves nothing once its reader has been moved" {
+  (pause, is_retired) = (each(0s, 12s), each(false, true))
+  with_hotel(() => {
+    sweep = burst("east", all_sheets)
+    transmit(sweep)
+    wait(pause)
+    before = ask("HISTORY A001")
+    if is_retired { expect ask("RETIRE east") == "OK retired" }
+    power_loss()
+    start([])
+    expect ask("READER east dock-out") == "OK installed"
+    transmit(sweep)
+    wait(12s)
+    expect ask("HISTORY A001") == before
+
+    pass("east", all_sheets)
+    expect has_status("A001", "at-laundry")
+  })
+}
+
 test "a write-off is all or nothing, and a read undoes it after a restart" {
   with_hotel(() => {
     expect ask("WRITEOFF A002 FFFF") == "ERR unknown_tag"

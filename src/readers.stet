@@ -44,9 +44,15 @@ pub Reader is store.Row, Equal
 
 data Read {}
 
+// If its name is installed again, copies of a retired reader's bursts still have to be known.
+data Retired { newest_stamp: Moment }
+
+fn Reader.newest_stamp(self) -> Moment { @open?.newest_stamp else @closed_stamp }
+
 pub type Readers {
   pub readonly by_name: store.Table<Name, Reader> = store.Table(max_rows: max_readers),
   open_reads: store.Table<(Name, Tag), Read> = store.Table(),
+  retired: store.Table<Name, Retired> = store.Table(),
 }
 
 pub Readers is store.Tables
@@ -61,11 +67,14 @@ pub fn Readers.install(edit self, name: Name, place: Place) {
   }
 
   if @by_name.size() >= max_readers { fail Rejection.full }
-  @by_name.insert(name, Reader { place })
+  closed_stamp = @retired.get(name)?.newest_stamp else Moment.epoch()
+  @retired.remove(name)
+  @by_name.insert(name, Reader { place, closed_stamp })
 }
 
 pub fn Readers.retire(edit self, name: Name) {
-  if not @by_name.has(name) { fail Rejection.unknown_reader }
+  reader = @by_name.get(name) else fail Rejection.unknown_reader
+  @retired.put(name, Retired { newest_stamp: reader.newest_stamp() })
   @by_name.remove(name)
   _ = @take_reads(name)
 }
