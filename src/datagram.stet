@@ -15,11 +15,25 @@ pub type Key = List<u8> where it.size >= 16
 pub type DatagramError = bad_signature | malformed
 
 pub fn parse(datagram: [u8], key: Key) -> Burst fails DatagramError {
+  // **Signatures.** A datagram is refused for its signature just when that's wrong, and a burst is
+  // made from the signed part alone.
+  claim (fails :bad_signature) == not is_signed(datagram, key)
+  claim if succeeds {
+    datagram.cut(' ').1 is some(signed) and parse_body(signed) == result
+  }
+
   (signature, rest) = datagram.cut(' ')
   body = rest else fail :bad_signature
   given = codec.from_hex(signature) else fail :bad_signature
   if not sha256.hmac(key, body).matches(given) { fail :bad_signature }
   parse_body(body) else fail :malformed
+}
+
+spec fn is_signed(datagram: [u8], key: Key) -> Bool {
+  (signature, rest) = datagram.cut(' ')
+  rest is some(body)
+    and codec.hex_decoded(signature) is some(given)
+    and given == sha256.hmac_of(key, body)
 }
 
 fn parse_body(body: [u8]) -> Burst? {

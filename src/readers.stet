@@ -61,6 +61,10 @@ pub fn Readers.new() -> Readers { Readers {} }
 
 // Adds a reader, or says that it has been moved.
 pub fn Readers.install(edit self, name: Name, place: Place) {
+  claim every burst: Burst {
+    if (old self).knows(burst) { @knows(burst) }
+  }
+
   if @by_name.get(name) is some(reader) {
     if reader.place == place { return }
     @retire(name)
@@ -73,6 +77,10 @@ pub fn Readers.install(edit self, name: Name, place: Place) {
 }
 
 pub fn Readers.retire(edit self, name: Name) {
+  claim every burst: Burst {
+    if (old self).knows(burst) { @knows(burst) }
+  }
+
   reader = @by_name.get(name) else fail Rejection.unknown_reader
   @retired.put(name, Retired { newest_stamp: reader.newest_stamp() })
   @by_name.remove(name)
@@ -89,6 +97,33 @@ fn Reader.refusal(self, stamp: Moment, now: Moment) -> BurstRefusal? {
 
 // Adds a burst to its reader's open movement, or returns why it didn't.
 pub fn Readers.hear(edit self, burst: Burst, now: Moment) -> BurstRefusal? {
+  // **Stamps.** A burst has to be from an installed reader, and stamped within five minutes of now.
+  // If it's also that reader's newest, and its movement has room, it's always accepted.
+  spec is_valid = (old @by_name).row(burst.reader) is not none and -5m <= burst.stamp - now <= 5m
+  claim if result is none { is_valid } else { identical(self, old self) }
+  claim if is_valid
+      and (old self).is_newest(burst)
+      and (old @open_reads).count_under(burst.reader) < 10_000 {
+    result is none
+  }
+
+  // It adds its own tags to its own reader's movement, and nothing else.
+  claim every key: (Name, Tag) {
+    is_added = result is none and key.0 == burst.reader and burst.tags.has(key.1)
+    @has_read(key) == ((old self).has_read(key) or is_added)
+  }
+
+  // **Copies.** Once it's accepted it's known, no method forgets it, and what's known is refused.
+  // But setting the clock back to over five minutes before a reader's stamps starts them afresh.
+  claim if result is none { @knows(burst) }
+  spec is_set_back = (old @by_name).row(burst.reader) is some(was) and was.closed_stamp - now > 5m
+  claim if (old self).knows(burst) and not is_set_back { result is not none }
+  claim every other: Burst {
+    if (old self).knows(other) and not (is_set_back and other.reader == burst.reader) {
+      @knows(other)
+    }
+  }
+
   var reader = @by_name.get(burst.reader) else return :unknown_reader
   if reader.refusal(burst.stamp, now) is some(refusal) { return refusal }
 
@@ -115,6 +150,22 @@ pub fn Readers.hear(edit self, burst: Burst, now: Moment) -> BurstRefusal? {
   none
 }
 
+// Whether the burst could be a copy of one that has been accepted.
+spec fn Readers.knows(self, burst: Burst) -> Bool {
+  reader = @by_name.row(burst.reader)
+    else return @retired.row(burst.reader) is some(retired) and burst.stamp <= retired.newest_stamp
+
+  is_in_movement = every tag in burst.tags { @has_read((burst.reader, tag)) }
+  burst.stamp <= reader.newest_stamp() and (burst.stamp <= reader.closed_stamp or is_in_movement)
+}
+
+spec fn Readers.has_read(self, key: (Name, Tag)) -> Bool { @open_reads.row(key) is not none }
+
+spec fn Readers.is_newest(self, burst: Burst) -> Bool {
+  @by_name.row(burst.reader) is some(reader)
+    and burst.stamp > max(reader.closed_stamp, reader.newest_stamp())
+}
+
 fn OpenMovement.is_over(self, tag_count: Int, now: Moment) -> Bool {
   was_clock_set_back = now < @latest - quiet_gap
   now - @latest >= quiet_gap
@@ -137,6 +188,10 @@ pub fn Readers.next_finished(self, now: Moment) -> Name? {
 
 // Removes the earliest movement that's over, and returns it.
 pub fn Readers.take_finished(edit self, now: Moment) -> Movement? {
+  claim every burst: Burst {
+    if (old self).knows(burst) { @knows(burst) }
+  }
+
   // However many of its bursts had a tag, it counts once.
   claim if result is some(movement) { movement.has_no_repeats() }
 
@@ -149,8 +204,19 @@ pub fn Readers.take_finished(edit self, now: Moment) -> Movement? {
 
 fn Readers.take_reads(edit self, name: Name) -> List<Tag> {
   claim are_distinct(result)
+  claim every tag: Tag { result.has(tag) == (old self).has_read((name, tag)) }
+  claim every key: (Name, Tag) {
+    @has_read(key) == (key.0 != name and (old self).has_read(key))
+  }
 
   keys = @open_reads.all().under(name).keys()
-  for key in keys { @open_reads.remove(key) }
+  for done, key in keys {
+    invariant every other: (Name, Tag) {
+      @has_read(other) == ((old self).has_read(other) and not keys[..done].has(other))
+    }
+
+    @open_reads.remove(key)
+  }
+
   keys.map(key => key.1)
 }
