@@ -5,7 +5,7 @@ import tasks
 import server/rules
 import ./datagram { Key }
 import ./readers { Burst }
-import ./state { database }
+import ./state { database, State }
 
 const tick = 1s        // the longest that a finished movement waits
 const max_batch = 128  // Datagrams that arrive together are saved by one write to the disk.
@@ -25,6 +25,11 @@ fn Problems.log_if_due(edit self, now: MonotonicTime) {
 
 // Runs until it's canceled or the socket fails.
 pub fn run(socket: net.Socket, key: Key, min_wash: Duration) {
+  // **Only our readers.** Each burst that reaches the records was parsed under our key.
+  claim before State.hear(_, burst, _) {
+    any datagram.parse(_, used) returned parsed { used == key and parsed == burst }
+  }
+
   var problems = Problems {}
   while receive_batch(socket) is some(datagrams) {
     bursts = parse_all(datagrams, key, edit problems)

@@ -245,7 +245,12 @@ pub fn Item.observe(
 
   // **Returns.** Any read brings back a written-off item, as the same kind and with its washes.
   claim not @is_written_off and @kind == old @kind and @washes >= old @washes
-  claim if old @is_written_off { @stage.is_at(seen.place) }
+  claim if old @is_written_off {
+    @stage.is_at(seen.place) and result.first()?.kind == :returned
+  }
+
+  // Its history gets a line for each wash.
+  claim result.count(event => event.kind is :washed) == @washes - old @washes
 
   verdict = @judge(seen, together, bundle, min_wash)
   @extend_trail(seen)

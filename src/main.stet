@@ -11,9 +11,24 @@ import server/saved_state_disk
 import ./collector
 import ./datagram { Key }
 import ./losses { Deadlines }
+import ./readers { Readers }
 import ./reports { Patience }
 import ./state { database }
 import ./talk
+
+// The records are only changed for a signed burst, a movement that's over, or a supervisor's
+// request.
+claim never uses saved_state.Database.change except [
+  collector.save,
+  collector.settle_finished,
+  talk.serve_supervisor,
+]
+
+claim never uses talk.serve_supervisor except [talk.handle_connection]
+claim never uses Readers.hear except [collector.run]
+
+// Nothing is sent to whoever sends a datagram.
+claim never uses Udp.send
 
 // Follows a hotel's linen around the laundry loop.
 data Options is cli.Cli {

@@ -29,6 +29,9 @@ fn State.settle(edit self, movement: Movement, min_wash: Duration) {
   // the store has room for this many.
   claim State.save.calls.size <= movement.tags.size + 50_000
 
+  // Nor can one of the store's rules refuse it, which would also hold up every later movement.
+  claim @follows(old self)
+
   // **Repeats.** A movement adds at most one wash to an item, and only if it hears the item and
   // brings it here from somewhere else. So a second movement here can't add another.
   claim every tag: Tag {
@@ -75,6 +78,7 @@ fn State.note_heard(edit self, movement: Movement, min_wash: Duration) {
   }
 
   claim @carts_made == old @carts_made + 1
+  claim @follows(old self)
   claim State.save.calls.size <= movement.tags.size
   claim @closet_grew_by_at_most(old self, movement.place, movement.tags.size)
 
@@ -96,6 +100,7 @@ fn State.note_heard(edit self, movement: Movement, min_wash: Duration) {
   cart = @new_cart(moving)
   for index, found in heard {
     invariant @carts_made == cart.id
+    invariant @follows(old self)
     invariant @closet_grew_by_at_most(old self, movement.place, index)
     invariant every tag: Tag {
       movement.tags[..index].has(tag) or @items.row(tag) == (old @items).row(tag)
@@ -167,6 +172,7 @@ fn Tally.bundle_of(self, item: Item) -> Bundle {
 
 fn State.note_missed(edit self, closet: Closet, heard: Set<Tag>, at: Moment) {
   claim @carts_made == old @carts_made
+  claim @follows(old self)
   claim State.save.calls.size <= max_swept_items
   claim every tag: Tag { @items.row(tag)?.washes == (old @items).row(tag)?.washes }
   claim every tag: Tag {
@@ -182,6 +188,7 @@ fn State.note_missed(edit self, closet: Closet, heard: Set<Tag>, at: Moment) {
 
   expected = @expected_in(closet)
   for done, tag in expected {
+    invariant @follows(old self)
     invariant every other: Tag { @items.row(other)?.washes == (old @items).row(other)?.washes }
     invariant every other: Tag {
       if expected[..done].has(other) and not heard.has(other) {

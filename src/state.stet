@@ -73,11 +73,15 @@ pub State is saved_state.Stored {
   // This runs after every change, and nothing is saved if a rule is broken.
   fn rules(before: State, after: State, edit tx: saved_state.Tx) {
     items_stay = after.items.all_changes(before.items, (_, _, item) => item is not none)
-    tx.guard_rule("an item is never forgotten", items_stay)
+    kept_items_stay = tx.keeps_rule("an item is never forgotten", items_stay)
+    proved require kept_items_stay
 
     history_is_fixed = after.history.all_old_rows(before.history, _ => false)
-    tx.guard_rule("an item's history is never changed or removed", history_is_fixed)
+    kept_history_is_fixed =
+      tx.keeps_rule("an item's history is never changed or removed", history_is_fixed)
+    proved require kept_history_is_fixed
 
+    // The prover doesn't connect this with `follows`, so it's only proved where that's claimed.
     washes_match = after.history.totals_match(
       before.history,
       entry => entry.tag,
@@ -90,6 +94,24 @@ pub State is saved_state.Stored {
   }
 }
 
+// The same three rules, for the claims of the functions that have to keep them.
+spec fn State.follows(self, before: State) -> Bool {
+  items_stay = every tag: Tag { before.items.row(tag) is none or @items.row(tag) is not none }
+  history_is_fixed = every key: (Tag, EventNumber) {
+    before.history.row(key) is none or @history.row(key) == before.history.row(key)
+  }
+
+  washes_match = every tag: Tag {
+    logged = @history.sum_change(
+      before.history,
+      entry => if entry.tag == tag and entry.event.kind is :washed { 1 } else { 0 },
+    )
+    logged == (@items.row(tag)?.washes else 0) - (before.items.row(tag)?.washes else 0)
+  }
+
+  items_stay and history_is_fixed and washes_match
+}
+
 // ## Items
 
 pub fn State.item(self, tag: Tag) -> Item { @items.get(tag) else fail Rejection.unknown_tag }
@@ -97,6 +119,13 @@ pub fn State.item(self, tag: Tag) -> Item { @items.get(tag) else fail Rejection.
 // Returns how many of the tags were new. A tag that's already of this kind is left as it is, so
 // the request is safe to repeat.
 pub fn State.add_items(edit self, kind: Name, tags: [Tag], now: Moment) -> Size {
+  claim @follows(old self)
+
+  // Adding a tag again doesn't give a written-off item, or any other, a fresh start.
+  claim every tag: Tag {
+    (old @items).row(tag) is none or @items.row(tag) == (old @items).row(tag)
+  }
+
   if tags.any(tag => @items.get(tag) is some(item) and item.kind != kind) {
     fail Rejection.other_kind
   }
@@ -107,6 +136,13 @@ pub fn State.add_items(edit self, kind: Name, tags: [Tag], now: Moment) -> Size 
   @kinds.put(kind, Kind {})
   delivery = @new_cart(new_tags.size)
   for tag in new_tags {
+    invariant @follows(old self)
+    invariant every other: Tag {
+      if _rest.has(other) or not new_tags.has(other) {
+        @items.row(other) == (old @items).row(other)
+      }
+    }
+
     item = Item(kind, delivery, now)
     @save(tag, item, [Event { at: now, kind: :added, stage: item.stage }])
   }
@@ -116,8 +152,12 @@ pub fn State.add_items(edit self, kind: Name, tags: [Tag], now: Moment) -> Size 
 
 // Returns how many weren't written off already.
 pub fn State.write_off(edit self, tags: [Tag], now: Moment) -> Size {
+  claim @follows(old self)
+
   var count: Size = 0
   for tag in tags {
+    invariant @follows(old self)
+
     var item = @item(tag)
     if not item.is_written_off { count += 1 }
     events = item.write_off(now)
@@ -134,8 +174,36 @@ pub fn State.events(self, tag: Tag, after: EventNumber, limit: Size) -> List<(Ev
 }
 
 fn State.save(edit self, tag: Tag, take item: Item, events: [Event]) {
+  claim @items.differs_only_at(old @items, tag) and @items.row(tag) == old item
+  claim every key: (Tag, EventNumber) {
+    (old @history).row(key) is none or @history.row(key) == (old @history).row(key)
+  }
+
+  claim every other: Tag {
+    @history.sum_change(
+      old @history,
+      entry => if entry.tag == other and entry.event.kind is :washed { 1 } else { 0 },
+    ) == if other == tag { events.count(event => event.kind is :washed) } else { 0 }
+  }
+
   @items.put(tag, item)
-  for event in events {
+  for done, event in events {
+    invariant every key: (Tag, EventNumber) {
+      (old @history).row(key) is none or @history.row(key) == (old @history).row(key)
+    }
+
+    invariant every other: Tag {
+      @history.sum_change(
+        old @history,
+        entry => if entry.tag == other and entry.event.kind is :washed { 1 } else { 0 },
+      )
+        == if other == tag {
+          events[..done].count(each_event => each_event.kind is :washed)
+        } else {
+          0
+        }
+    }
+
     @last_event += 1
     @history.insert((tag, @last_event), Entry { tag, event })
   }
