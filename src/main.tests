@@ -291,3 +291,34 @@ test "whatever fails, a trip to the laundry is one wash" {
     }
   })
 }
+
+test "whatever fails, a write-off is all or nothing, and one that's confirmed is kept" {
+  set_time_limit(120s)
+  with_hotel(() => {
+    sign_in("ann")
+    reply = simulate(() => send("ann", "WRITEOFF A001 A002"))
+    power_loss()
+    start([])
+    is_saved = has_status("A001", "written-off")
+    expect has_status("A002", "written-off") == is_saved
+    expect is_saved or not reply.starts_with("OK")
+  })
+}
+
+test "no reply and no line of the log gives away the readers' key or a token" {
+  with_hotel(() => {
+    since = checkpoint()
+    genuine = burst("east", all_sheets)
+    transmit("{"0".repeat(64)}{genuine[64..]}")
+    var told = send("stranger", "LOGIN {token}x")
+    expect told == "ERR bad_token"
+    for request in ["READERS", "STOCK", "COUNT", "ITEM A001", "HISTORY A001", "LOGIN {token}"] {
+      told += ask(request)
+    }
+
+    expect since.was_logged("bad_signature")
+    for secret in [reader_key, token, genuine[..64]] {
+      expect not told.contains(secret) and since.places_reached(secret).is_empty()
+    }
+  })
+}
