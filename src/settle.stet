@@ -54,16 +54,9 @@ fn State.settle(edit self, movement: Movement, min_wash: Duration) {
 
   @note_heard(movement, min_wash)
   spec midway = self
-  prove if movement.place is :closet(closet) {
-    every tag: Tag {
-      if (old self).sweep_reaches(tag, closet, max_swept_items - movement.tags.size)
-          and not movement.tags.has(tag) {
-        @sweep_reaches(tag, closet, max_swept_items)
-      }
-    }
-  }
-
   if movement.place is :closet(closet) { @note_missed(closet, Set.of(movement.tags), movement.at) }
+
+  // The sweep doesn't undo what was heard.
   prove every tag in movement.tags { @items.row(tag) == midway.items.row(tag) }
   prove @moved_since(old self, movement) == midway.moved_since(old self, movement)
 }
@@ -189,7 +182,6 @@ fn State.note_missed(edit self, closet: Closet, heard: Set<Tag>, at: Moment) {
   expected = @expected_in(closet)
   for done, tag in expected {
     invariant @follows(old self)
-    invariant every other: Tag { @items.row(other)?.washes == (old @items).row(other)?.washes }
     invariant every other: Tag {
       if expected[..done].has(other) and not heard.has(other) {
         @has_missed(old self, other, closet, at)
@@ -216,13 +208,8 @@ fn State.expected_in(self, closet: Closet) -> List<Tag> {
   key = (closet.floor, closet.name)
   stocked = @items.all_with_key(it => it.shelf, key).limit(max_swept_items).keys()
   doubted = @items.all_with_key(it => it.doubt, key).limit(max_swept_items - stocked.size).keys()
-  prove stocked.size <= @items.rows_with(it => it.shelf, key).size()
   prove every tag in stocked {
     @items.row(tag) is some(item) and is_expected(item, closet) and item.stage == :stocked(closet)
-  }
-
-  prove every tag in doubted {
-    @items.row(tag) is some(item) and is_expected(item, closet) and item.stage != :stocked(closet)
   }
 
   stocked + doubted

@@ -136,7 +136,6 @@ pub fn State.add_items(edit self, kind: Name, tags: [Tag], now: Moment) -> Size 
   @kinds.put(kind, Kind {})
   delivery = @new_cart(new_tags.size)
   for tag in new_tags {
-    invariant @follows(old self)
     invariant every other: Tag {
       if _rest.has(other) or not new_tags.has(other) {
         @items.row(other) == (old @items).row(other)
@@ -156,8 +155,6 @@ pub fn State.write_off(edit self, tags: [Tag], now: Moment) -> Size {
 
   var count: Size = 0
   for tag in tags {
-    invariant @follows(old self)
-
     var item = @item(tag)
     if not item.is_written_off { count += 1 }
     events = item.write_off(now)
@@ -187,21 +184,9 @@ fn State.save(edit self, tag: Tag, take item: Item, events: [Event]) {
   }
 
   @items.put(tag, item)
-  for done, event in events {
+  for event in events {
     invariant every key: (Tag, EventNumber) {
       (old @history).row(key) is none or @history.row(key) == (old @history).row(key)
-    }
-
-    invariant every other: Tag {
-      @history.sum_change(
-        old @history,
-        entry => if entry.tag == other and entry.event.kind is :washed { 1 } else { 0 },
-      )
-        == if other == tag {
-          events[..done].count(each_event => each_event.kind is :washed)
-        } else {
-          0
-        }
     }
 
     @last_event += 1

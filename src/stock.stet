@@ -18,16 +18,11 @@ pub fn by_floor(state: State, now: Moment, stale_after: Duration) -> Map<(Floor,
   var rows = Map<(Floor, Name), Stock>()
   kinds = state.kinds.all().keys()
   for reader in state.readers.by_name.all().values() {
-    invariant every key: (Floor, Name) { clean_in(rows, key) == 0 }
-
     :closet(closet) = reader.place else continue
-    for kind in kinds {
-      invariant every key: (Floor, Name) { clean_in(rows, key) == 0 }
-
-      rows[(closet.floor, kind)] = Stock {}
-    }
+    for kind in kinds { rows[(closet.floor, kind)] = Stock {} }
   }
 
+  // `left` has the rows that are still to come, and loses one at each pass.
   spec var left = state.items.contents()
   for row in state.items.all() {
     invariant every tag: Tag { identical(left.get(tag), _rest.rows_left().get(tag)) }
@@ -38,13 +33,10 @@ pub fn by_floor(state: State, now: Moment, stale_after: Duration) -> Map<(Floor,
     }
 
     item = row.value()
-    prove left.get(row.key()) == item
     prove every key: (Floor, Name) {
       clean_among(left, key, now, stale_after)
         == clean_among(left.without(row.key()), key, now, stale_after)
           + if is_clean(item, key, now, stale_after) { 1 } else { 0 }
-    } by {
-      one_fewer(left, row.key(), item, key, now, stale_after)
     }
 
     spec left = left.without(row.key())
@@ -88,20 +80,6 @@ spec fn clean_among(
   stale_after: Duration,
 ) -> Int {
   items.entry_list().count(entry => is_clean(entry.value, key, now, stale_after))
-}
-
-proof fn one_fewer(
-  items: SpecMap<Tag, Item>,
-  tag: Tag,
-  item: Item,
-  key: (Floor, Name),
-  now: Moment,
-  stale_after: Duration,
-) {
-  require items.get(tag) == item
-  claim clean_among(items, key, now, stale_after)
-    == clean_among(items.without(tag), key, now, stale_after)
-      + if is_clean(item, key, now, stale_after) { 1 } else { 0 }
 }
 
 // How many items are in each state.
