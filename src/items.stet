@@ -180,7 +180,12 @@ pub fn Item.observe(
     @stage == old @stage and @washes == old @washes and @cart == old @cart and result.is_empty()
   }
 
-  // Nor does the out lane move the only item that it reads of a bundle that's still waiting.
+  // Only a read that was really made can back up a later one, and a move leaves none in doubt.
+  claim @doubted is none
+    or (@stage == old @stage and (@doubted == seen or @doubted == old @doubted))
+  claim every earlier in @trail { earlier == seen or (old @trail).has(earlier) }
+
+  // The out lane doesn't move the only item that it reads of a bundle that's still waiting.
   spec is_lone_in_bundle = old @stage is :soiled(_) and bundle.heard == 1 and bundle.waiting >= 3
   claim if is_lone_in_bundle and seen.place is :dock_out and not old @is_written_off {
     @stage == old @stage and result.is_empty()

@@ -40,6 +40,13 @@ pub fn Place.label(self) -> Text {
 // Whether a read at `place` only says what's known. Linen falls past the lower floors' readers, so
 // any chute will do.
 pub fn Stage.is_at(self, place: Place) -> Bool {
+  // Many other claims are put in terms of this one.
+  claim result == match (self, place) {
+    (:received, :dock_in) | (:soiled(_), :chute(_)) | (:at_laundry, :dock_out) => true
+    (:stocked(own), :closet(closet)) => own == closet
+    else => false
+  }
+
   self == place.stage() or (self is :soiled(_) and place is :chute(_))
 }
 

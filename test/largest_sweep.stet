@@ -108,7 +108,8 @@ fn main() {
 
   supervisor = net.connect("127.0.0.1", port)
   _ = ask(supervisor, "LOGIN a-token-for-the-supervisor")
-  expected = "OK 6\nreceived 0\nstocked {doubted + heard}\nin-use {taken}\nsoiled 1\nat-laundry 0\nwritten-off 0\n"
+  expected = "OK 6\nreceived 0\nstocked {doubted + heard}\nin-use {taken}\n"
+    + "soiled 1\nat-laundry 0\nwritten-off 0\n"
   for _ in 0..120 {
     if ask(supervisor, "COUNT") == expected { break }
     _ = Timer.sleep(500ms)
