@@ -21,8 +21,8 @@ None.
 - A movement also ends after two minutes, or at 10,000 tags, so one closet's reader can cover fewer
   than 10,000 items. Bursts that arrive just as it fills are dropped.
 - A burst is dropped unless its stamp is later than all those in its reader's last movement, even if
-  the reader has since been moved, or retired and installed again. It's also dropped if it brings the
-  open movement neither a later stamp nor a new tag, or if any word in it isn't a tag.
+  the reader has since been moved, or retired and installed again. It's also dropped if it brings
+  the open movement neither a later stamp nor a new tag, or if any word in it isn't a tag.
 - Events are timed by the server's clock, at the last burst of their movement.
 - Moving or retiring a reader drops its unfinished movement. What was on its shelves stays there,
   unconfirmed, until another reader hears it or it's overdue.
@@ -31,8 +31,8 @@ None.
 - A read at dock-in, sooner than `--min-wash` after the item was last confirmed, doesn't move it.
 - Once the in lane has heard half or more of a waiting bundle, it may be back clean. So the out lane
   doesn't move less than half of it, and a closet that hears less than half has to hear them twice.
-- If older records have more than 50,000 items in doubt at one closet, its sweeps work through them
-  that many at a time.
-- If the clock is set back, a read that's then more than `--stale-stock` ahead is unconfirmed stock.
+- A sweep looks at up to 50,000 items, with its closet's stock first. If older records have more in
+  doubt there, later sweeps work through the rest.
+- If the clock is set back, stock whose read is then over `--stale-stock` ahead is unconfirmed.
 - A stray or doubted read shows among an item's last places, but doesn't stop it from being overdue.
 - Every supervisor may do everything, and is disconnected after 15 idle minutes.

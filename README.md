@@ -77,23 +77,42 @@ Some reads can't be told from the truth. The rule is that **strays which pass th
 - A wash that waits for the shelf is lost if the item never reaches one, or if the dock's reads are no longer among its last four places by then. It can also be lost if the out lane believes a stray of it first.
 
 ## What's proved, and what isn't
-These are proved of what a read or two do to one item:
-- A read at the place where an item already is adds no wash. A read that adds a wash adds just one, and leaves the item at that place.
-- If a dock lane's read didn't move an item, the same read moves it later only if it would have without the first, as long as its reads are in order of time.
-- The in lane adds no wash to an item that the out lane didn't hear leave, unless it's written off.
-- A wash is at least `--min-wash` after the item was last confirmed, as long as its reads are in order of time.
-- If only one item of a larger cart is read, and no earlier read of it is still in doubt, it stays as it was. The exceptions are an item in use that goes down a chute, a used one that leaves the dock among other used linen, and one that's written off.
+The proofs take the word of the store, the sign-in library and the HMAC for what they do, and say nothing of a call that panics.
+
+**Of one item,** it's proved that:
+- A read at the place where it already is adds no wash. A read that adds a wash adds just one, and leaves it at that place.
+- If a dock lane's read didn't move it, the same read moves it later only if it would have without the first, as long as its reads are in order of time.
+- The in lane adds no wash if the out lane didn't hear it leave, unless it's written off.
+- A wash is at least `--min-wash` after it was last confirmed, as long as its reads are in order of time.
+- Three or more that are most of their cart are always believed at a chute or on the way out. The exceptions are at the out lane: the only tag heard of a waiting bundle, and less than half of a bundle that the in lane has heard.
+- It always gets its wash when it's back from the laundry after `--min-wash`, with most of its cart and no read in doubt. A closet always stocks most of a received cart, and any item whose read there is still in doubt when it's heard again.
+- **A trip is exactly one wash, and ends on a shelf, though one reader misses it.** That's a trip from a shelf or a room, by a chute and both lanes, `--min-wash` apart, to a closet that hears it twice with up to two misses between. The chute or either lane may miss it, or its old closet may never sweep, and it may travel in any company. Strays before the trip are covered, but strays during it are only tested.
+- The third sweep in a row to miss it takes it off that closet's shelf, or clears its doubt there, and no earlier one does. Neither count affects the other. Only a closet's own read stocks it there or renews it.
+- Writing it off changes nothing else about it. Any read brings it back, as the same kind and with no fewer washes.
+
+**Of a whole movement,** it's proved that:
+- Each item that's heard is judged once, by the rules above, with the true counts of its cart or the used linen, and of its bundle. The new cart's size is the number that moved.
+- Every other item is left alone, except that a closet counts one miss against what's stocked or in doubt there. It reaches all of its stock if that and what it heard come to at most 50,000, and all of its doubts if they fit in that too.
+- It adds at most one wash to an item, and only by bringing it here from somewhere else.
+- **The only item heard of a larger cart stays where it was.** The exceptions are an item in use that goes down a chute, a used one that leaves the dock among other used linen, one that's written off, and a second read. That's one at the same closet or chute as the read in doubt, at the out lane after a chute, at a closet after the in lane, or at the in lane `--min-wash` after the out lane.
 - The out lane never moves the only tag that it hears of a waiting bundle, whatever else it hears.
-- Apart from that tag, three or more that are most of their cart are always believed at a chute or on the way out, unless the in lane has heard half of their bundle and the out lane hears less. An item with no read in doubt that's back from the laundry, after `--min-wash` and with most of its cart, always gets its wash.
-- Writing an item off changes nothing else about it. Any read brings it back, as the same kind and with no fewer washes.
+- It saves at most 50,000 items besides those that it heard. That the store has room for so many is only tested, on the built server with the longest tags and names.
 
-It's also proved that COUNT's six numbers add up to the number of items, and that no request is served before a token is accepted. Those two take the store's and the sign-in library's word for what they do.
+**Of the readers,** it's proved that:
+- Each burst that reaches the records was parsed from the signed part of a datagram with the right signature, and no right signature is called wrong.
+- A burst is only accepted from an installed reader, with a stamp within five minutes of now. Such a burst is always accepted if it's that reader's newest and its movement has room. One that's refused changes nothing.
+- A copy of an accepted burst is refused, even after its reader is moved, or retired and installed again. That stops holding if the server's clock is set back to over five minutes before that reader's stamps. Tags that haven't been added are dropped first, so if one is added while the movement is open, a copy can bring it in.
 
-Three rules are checked at every change, and nothing is saved if one is broken: no item is forgotten, no history is changed or removed, and an item has as many washes as its history shows.
+**Of the records,** it's proved that:
+- They're only changed for such a burst, a finished movement or a supervisor's request, and no request is served before a token is accepted.
+- No change forgets an item, or changes or removes any history. Adding a tag again leaves its item as it was.
+- Adding, writing off and settling give an item's history one line for each wash that they count. That, and that no item or history is lost, are also checked at every change, and nothing is saved if one is broken.
+- COUNT's six numbers add up to the number of items.
+- STOCK's clean number is just the items of that kind that are stocked on that floor, aren't written off, and were confirmed within `--stale-stock` of now.
 
-The rest is only tested. That includes grouping bursts into movements, counting how much of a cart or a bundle was read and how much is waiting, signatures and copied datagrams, sweeps and the doubts that they clear, the wash of linen that a reader missed, the reports, and surviving a crash. In a simulated hotel whose readers miss 10% of tags and catch 4% of passing ones, no wash is made up, at least 98% are counted, and each floor's stock is within three sheets of the truth after each delivery.
+**The rest is only tested.** That includes parsing a burst's words and a request, when a movement ends and what place and time it's given, the reports' other numbers and all their text, that no reply or log line has the key or a token, and surviving a crash. In a simulated hotel whose readers miss 10% of tags and catch 4% of passing ones, no wash is made up, at least 98% are counted, and each floor's stock is within three sheets of the truth after each delivery.
 
 ## The code
 - **datagram**, **collector** and **readers** turn datagrams into movements.
-- **places**, **evidence** and **items** have the rules for one item, and **state** applies them and stores the result.
+- **places**, **evidence** and **items** have the rules for one item, and **trips** states the one about a whole trip. **settle** applies them to a movement, and **state** stores the result.
 - **talk** and **protocol** serve a supervisor, with the **reports** that **stock** and **losses** work out.
