@@ -23,10 +23,11 @@ fn hotel_after(story: Str) -> Hotel {
 fn Hotel.play(edit self, story: Str) {
   for step in story.replace("used", "A all; A; A; A").split(';') {
     words = step.words().list()
-    if words[0] == "wait" {
-      @now += @min_wash
-    } else {
-      @read(Name(words[0].lower_ascii()), words[1..].flat_map(word => parse_sheets(word)))
+    sheets = words[1..].flat_map(word => parse_sheets(word))
+    match words[0] {
+      "wait" => @now += @min_wash
+      "writeoff" => _ = @state.write_off(sheets, @now)
+      else => @read(Name(words[0].lower_ascii()), sheets)
     }
   }
 }
@@ -248,4 +249,18 @@ test "a closet stocks a stranger just when it hears it twice, fewer than three m
 
     expect hotel.stage_of(0) == expected
   }
+}
+
+// ## A written-off sheet
+
+test "written-off sheets that the in lane catches on their way out get one wash" {
+  var hotel = hotel_after("used; chute 0-2; chute 3-19; wait; writeoff 0-2; in 0-2; out all")
+  expect hotel.status("all") == "at-laundry washes=0"
+  hotel.play("wait; in all")
+  expect hotel.status("all") == "received washes=1"
+}
+
+test "a write-off doesn't cost a sheet the wash that was waiting for its shelf" {
+  trip = each(back_unannounced, "{one_bundle_leaves}; wait")
+  expect hotel_after("{trip}; writeoff 0; A 0").status("0") == "stocked:1 washes=1"
 }
