@@ -166,9 +166,7 @@ pub fn Item.observe(
 
   // The in lane alone never adds a wash, however many it hears. The out lane has to have heard the
   // item leave, or a closet has to hear it.
-  claim if @washes != old @washes and not old @is_written_off {
-    (old self).was_heard_leaving() or seen.place is :closet(_)
-  }
+  claim if @washes != old @washes { (old self).was_heard_leaving() or seen.place is :closet(_) }
 
   // **Strays.** One read of one item from a larger cart leaves it as it was, unless an earlier read
   // backs it up, or the item has been written off, or has gone from a room to a chute.

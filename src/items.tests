@@ -105,7 +105,15 @@ test "an item that a stray read sent down the chute returns to its shelf with no
 }
 
 test "an ordinary trip meets the conditions of the proof about trips" {
-  alone = [1, 2, 30, 31, 32].map(n => Pass { at: hour(n), together: 1, bundle: Bundle {}, cart })
+  is_written_off = each(false, true)
+  alone = [1, 2, 30, 31, 32].map(n => Pass {
+    at: hour(n),
+    together: 1,
+    bundle: Bundle {},
+    cart,
+    is_written_off,
+  })
+
   trip = Trip {
     lapse: each(Lapse.all),
     noticed: each(Noticed.all),

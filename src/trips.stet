@@ -1,8 +1,8 @@
 // The rule about a whole trip around the loop. This is only here to be proved.
 part of items
 
-// A movement that hears the item, in any company at all.
-pub data Pass { at: Moment, together: Size, bundle: Bundle, cart: Cart }
+// A movement that hears the item, in any company at all. It may have just been written off.
+pub data Pass { at: Moment, together: Size, bundle: Bundle, cart: Cart, is_written_off: Bool }
 
 // The one reader that fails. `old_closet` never notices that the item has left its shelf.
 pub type Lapse = nothing | old_closet | chute | out_lane | in_lane
@@ -27,9 +27,10 @@ pub data Trip {
 
 // **Round the loop.** An item that goes from a shelf or a room down a chute, to the laundry for
 // `min_wash` and into a closet that hears it twice gets exactly one wash and is stocked there,
-// though one reader on the way misses it. That's so whatever strays it had before it set out.
+// though one reader on the way misses it. That's so whatever strays it had before it set out, and
+// whenever it's written off.
 pub fn trip_is_one_wash(start: Item, trip: Trip, min_wash: Duration) -> Bool {
-  require start.stage is :stocked(_) | :in_use(_) and not start.is_written_off
+  require start.stage is :stocked(_) | :in_use(_)
   require start.was_last_heard_by(trip.chute.at)
   require trip.chute.at < trip.out_lane.at
   require trip.in_lane.at - trip.out_lane.at >= min_wash > 0s
@@ -57,6 +58,7 @@ fn Item.was_last_heard_by(self, at: Moment) -> Bool {
 }
 
 fn Item.go_through(edit self, place: Place, pass: Pass, min_wash: Duration) {
+  if pass.is_written_off { _ = @write_off(pass.at) }
   _ = @observe(Sighting { place, at: pass.at }, pass.together, pass.bundle, pass.cart, min_wash)
 }
 
