@@ -67,6 +67,7 @@ A *movement* is what one reader hears until it's quiet for 10 seconds. The items
 - **Any other read is doubted,** and moves nothing until a second movement bears it out, at the next stop, or at the same closet or chute. A dock lane never bears out its own read, since carts stand there. A closet needs that second read for all but a newly received cart. Better evidence clears the doubt, and at a closet so do three sweeps in a row that miss the item.
 - **An item is in use** once three sweeps of its closet in a row have missed it. It stops counting as clean stock then, or when it hasn't been heard for an hour (`--stale-stock`), which STOCK shows as `unconfirmed`.
 - **A wash** is counted when an item comes back from the laundry. That takes a read on at least one of the dock's lanes, and two hours away (`--min-wash`). If the out lane never heard it leave, it stays soiled or in use until it's on a shelf, and gets its wash then.
+- **A written-off item** returns at its next read, to wherever that is. But the in lane only takes it as back from the laundry by the rule for a wash.
 - **An item is overdue** after 7 days in use (`--overdue-in-use`), 5 at the laundry (`--overdue-laundry`) or 2 unconfirmed anywhere else (`--overdue`).
 
 Some reads can't be told from the truth. The rule is that **strays which pass those tests are believed**, and true reads which fail them aren't. So these are the limits:
@@ -82,11 +83,11 @@ The proofs take the word of the store, the sign-in library and the HMAC for what
 **Of one item,** it's proved that:
 - A read at the place where it already is adds no wash. A read that adds a wash adds just one, and leaves it at that place.
 - If a dock lane's read didn't move it, the same read moves it later only if it would have without the first, as long as its reads are in order of time.
-- The in lane adds no wash if the out lane didn't hear it leave, unless it's written off.
+- The in lane adds no wash if the out lane didn't hear it leave.
 - A wash is at least `--min-wash` after it was last confirmed, as long as its reads are in order of time.
 - Three or more that are most of their cart are always believed at a chute or on the way out. The exceptions are at the out lane: the only tag heard of a waiting bundle, and less than half of a bundle that the in lane has heard.
 - It always gets its wash when it's back from the laundry after `--min-wash`, with most of its cart and no read in doubt. A closet always stocks most of a received cart, and any item whose read there is still in doubt when it's heard again.
-- **A trip is exactly one wash, and ends on a shelf, though one reader misses it.** That's a trip from a shelf or a room, by a chute and both lanes, `--min-wash` apart, to a closet that hears it twice with up to two misses between. The chute or either lane may miss it, or its old closet may never sweep, and it may travel in any company. Strays before the trip are covered, but strays during it are only tested.
+- **A trip is exactly one wash, and ends on a shelf, though one reader misses it.** That's a trip from a shelf or a room, by a chute and both lanes, `--min-wash` apart, to a closet that hears it twice with up to two misses between. The chute or either lane may miss it, or its old closet may never sweep, it may travel in any company, and it may be written off before any of those reads. Strays before the trip are covered, but strays during it are only tested.
 - The third sweep in a row to miss it takes it off that closet's shelf, or clears its doubt there, and no earlier one does. Neither count affects the other. Only a closet's own read stocks it there or renews it.
 - Writing it off changes nothing else about it. Any read brings it back, as the same kind and with no fewer washes.
 

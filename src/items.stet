@@ -66,18 +66,21 @@ pub fn Item.bundle_id(self) -> Int? {
 // `together` is how many items of this one's load the movement has, counting this one. `min_wash`
 // is the shortest time in which the laundry can send anything back.
 fn Item.judge(self, seen: Sighting, together: Size, bundle: Bundle, min_wash: Duration) -> Verdict {
-  // Its cart is long gone, and even a stray read shows that it exists.
-  if @is_written_off {
-    return if @stage.is_at(seen.place) { :confirm } else { :move }
+  // A written-off item's cart is long gone, so it's a cart by itself.
+  company = if @is_written_off {
+    Company { together: 1, cart_size: 1 }
+  } else {
+    Company { together, cart_size: @cart.size }
   }
 
-  company = Company { together, cart_size: @cart.size }
   if @stage.is_at(seen.place) {
     return if seen.place is :closet(_) or company.is_most_of_cart() { :confirm } else { :ignore }
   }
 
   // It can't be back from the laundry yet, so the lane is hearing a cart that's on its way out.
-  if seen.place is :dock_in and seen.at - @confirmed_at < min_wash {
+  if seen.place is :dock_in
+      and seen.at - @confirmed_at < min_wash
+      and not @is_found_at(seen.place) {
     return if @stage is :at_laundry and company.is_most_of_cart() { :confirm } else { :ignore }
   }
 
@@ -89,13 +92,23 @@ fn Item.judge(self, seen: Sighting, together: Size, bundle: Bundle, min_wash: Du
     return :move_via(doubted)
   }
 
-  if is_convincing(@stage, seen.place, company) { :move } else { :doubt }
+  if @is_found_at(seen.place) or is_convincing(@stage, seen.place, company) {
+    :move
+  } else {
+    :doubt
+  }
+}
+
+// Even a stray read shows where a written-off item is. But the in lane also hears what's on its way
+// out, so it's no better a witness of a wash than it is for any other item.
+fn Item.is_found_at(self, place: Place) -> Bool {
+  @is_written_off and not (place is :dock_in and passes_laundry(@stage, place))
 }
 
 // Holds a soiled item back when most of its bundle wasn't read with it. Returns none if the bundle
 // doesn't speak against the read.
 fn Item.judge_by_bundle(self, place: Place, bundle: Bundle) -> Verdict? {
-  if @stage is not :soiled(_) or not bundle.is_mostly_elsewhere() { return none }
+  if @bundle_id() is none or not bundle.is_mostly_elsewhere() { return none }
 
   match (@doubted?.place, place) {
     // This leaves no doubt, so one from the in lane means that it heard the bundle itself.
@@ -115,7 +128,7 @@ fn Item.judge_by_bundle(self, place: Place, bundle: Bundle) -> Verdict? {
 // it's back, this returns the dock's read. It looks in the trail, since any later doubt, such as
 // the closet's first read, replaces that one in `doubted`.
 fn Item.unbelieved_trip(self, seen: Sighting, min_wash: Duration) -> Sighting? {
-  is_shelved = seen.place is :closet(_) and @doubted?.place == seen.place
+  is_shelved = seen.place is :closet(_) and (@doubted?.place == seen.place or @is_written_off)
   if is_shelved and @stage is :soiled(_) | :in_use(_) and @last_heard_at(:dock_in) is some(back) {
     if back.at - @confirmed_at >= min_wash and back.at <= seen.at { return back }
   }
@@ -248,8 +261,13 @@ pub fn Item.observe(
 
   // **Returns.** Any read brings back a written-off item, as the same kind and with its washes.
   claim not @is_written_off and @kind == old @kind and @washes >= old @washes
-  claim if old @is_written_off {
-    @stage.is_at(seen.place) and result.first()?.kind == :returned
+  claim if old @is_written_off { result.first()?.kind == :returned }
+
+  // It's then where it was read, unless the in lane may have caught it on its way out.
+  spec may_be_leaving =
+    old @stage is :soiled(_) | :in_use(_) or (old @stage is :at_laundry and not has_had_time)
+  claim if old @is_written_off and not (seen.place is :dock_in and may_be_leaving) {
+    @stage.is_at(seen.place)
   }
 
   // Its history gets a line for each wash.
