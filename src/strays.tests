@@ -177,6 +177,11 @@ test "if strays crowd the in lane out of a sheet's last places, the out lane's r
   expect hotel.story_of(0)[3..] == ["moved at-laundry", "washed stocked:1"]
 }
 
+test "a sheet that the out lane missed gets its wash, though three floors' readers catch it" {
+  hotel = hotel_after("{back_unannounced}; chute 0; B 0; chute-2 0; A all; A all")
+  expect hotel.status("all") == "stocked:1 washes=1"
+}
+
 type Sheet = Int where 0 <= it < 20
 type Sheets = List<Sheet> where it.size <= 4
 type Runs = List<(Sheet, Sheet)> where it.size <= 4
