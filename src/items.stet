@@ -196,6 +196,13 @@ pub fn Item.observe(
     or (@stage == old @stage and (@doubted == seen or @doubted == old @doubted))
   claim every earlier in @trail { earlier == seen or (old @trail).has(earlier) }
 
+  // A wash may hang on a lane's last read, so no read elsewhere makes the item forget it.
+  claim every lane: Place {
+    if lane is :dock_in | :dock_out {
+      @last_heard_at(lane) == if lane == seen.place { seen } else { (old self).last_heard_at(lane) }
+    }
+  }
+
   // The out lane doesn't move the only item that it reads of a bundle that's still waiting.
   spec is_lone_in_bundle = old @stage is :soiled(_) and bundle.heard == 1 and bundle.waiting >= 3
   claim if is_lone_in_bundle and seen.place is :dock_out and not old @is_written_off {

@@ -212,6 +212,17 @@ test "one trip is one wash, whatever the in lane catches first and whichever rea
   expect hotel.status("all") == "stocked:1 washes=1"
 }
 
+type Corridor = Int where 0 <= it < 4
+type Route = List<Corridor> where it.size <= 12
+
+test "a wash waits for the shelf, however many readers catch the sheet on its way" (route: Route) {
+  var hotel = hotel_after(each(back_unannounced, "{one_bundle_leaves}; wait; in 10-19"))
+  readers = ["B", "chute-2", "closet-3", "chute-3"]
+  for corridor in route { hotel.play("{readers[corridor]} 0") }
+  hotel.play("A 0; A 0")
+  expect hotel.status("0") == "stocked:1 washes=1"
+}
+
 // ## A closet's read that its sweeps disprove
 
 test "a soiled sheet that goes by a closet twice isn't clean stock" {
