@@ -75,7 +75,7 @@ Some reads can't be told from the truth. The rule is that **strays which pass th
 - An item that a closet or a chute catches twice moves there.
 - Among other used linen, the out lane moves two tags of a waiting bundle, or one tag that's in no waiting bundle, as when the chute wasn't believed.
 - Once the out lane has passed a cart, three of it that the in lane catches `--min-wash` later count as back. Most of a clean cart at the out lane counts as a rewash.
-- A wash that waits for the shelf is lost if the item never reaches one, or if the dock's reads are no longer among its last four places by then. It can also be lost if the out lane believes a stray of it first.
+- A wash that waits for the shelf is lost if the item never reaches one. It can also be lost if the out lane believes a stray of it first.
 
 ## What's proved, and what isn't
 The proofs take the word of the store, the sign-in library and the HMAC for what they do, and say nothing of a call that panics.
@@ -84,6 +84,7 @@ The proofs take the word of the store, the sign-in library and the HMAC for what
 - A read at the place where it already is adds no wash. A read that adds a wash adds just one, and leaves it at that place.
 - If a dock lane's read didn't move it, the same read moves it later only if it would have without the first, as long as its reads are in order of time.
 - The in lane adds no wash if the out lane didn't hear it leave.
+- No read elsewhere makes it forget a lane's last read.
 - A wash is at least `--min-wash` after it was last confirmed, as long as its reads are in order of time.
 - Three or more that are most of their cart are always believed at a chute or on the way out. The exceptions are at the out lane: the only tag heard of a waiting bundle, and less than half of a bundle that the in lane has heard.
 - It always gets its wash when it's back from the laundry after `--min-wash`, with most of its cart and no read in doubt. A closet always stocks most of a received cart, and any item whose read there is still in doubt when it's heard again.

@@ -13,7 +13,8 @@ const sweeps_to_leave = 3
 // `sweeps_missed`, the units count its own closet's misses, and the tens a doubted closet's.
 const doubted_miss = 10
 
-const trail_size = 4
+// An item's trail has this many of its last places, and then each lane's last read if that's older.
+const places_shown = 4
 
 pub data Sighting { place: Place, at: Moment }
 
@@ -55,6 +56,8 @@ pub fn Item.new(kind: Name, delivery: Cart, now: Moment) -> Item {
 pub fn Item.state_label(self) -> Text {
   if @is_written_off { "written-off" } else { @stage.label() }
 }
+
+pub fn Item.last_places(self) -> [Sighting] { @trail.first_items(places_shown) }
 
 pub fn Item.load(self, place: Place) -> Load { load_of(@cart, @stage, place) }
 
@@ -436,8 +439,23 @@ pub fn Item.write_off(edit self, at: Moment) -> List<Event> {
 }
 
 fn Item.extend_trail(edit self, seen: Sighting) {
+  claim every earlier in @trail { earlier == seen or (old @trail).has(earlier) }
+  claim @last_heard_at(:dock_in)
+    == if seen.place is :dock_in { seen } else { (old self).last_heard_at(:dock_in) }
+  claim @last_heard_at(:dock_out)
+    == if seen.place is :dock_out { seen } else { (old self).last_heard_at(:dock_out) }
+
   if @trail.first()?.place == seen.place { @trail[0] = seen } else { @trail.insert(0, seen) }
-  @trail.truncate(trail_size)
+  if @trail.size <= places_shown { return }
+  older = @trail.split_off(places_shown)
+  @remember(:dock_in, older)
+  @remember(:dock_out, older)
+}
+
+fn Item.remember(edit self, lane: Place, older: [Sighting]) {
+  if @last_heard_at(lane) is none and older.first_where(seen => seen.place == lane) is some(last) {
+    @trail.push(last)
+  }
 }
 
 fn Item.set_doubt(edit self, doubted: Sighting?) {

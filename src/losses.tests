@@ -32,8 +32,12 @@ test "a stray read doesn't hide an overdue item, but shows where it was heard" {
   hotel.now += 21h
   for reader in ["chute-2", "closet-2"] { hotel.read(Name(reader), [tag(3)]) }
   expect overdue_tags(hotel).has(tag(3))
-  expect hotel.state.item(tag(3)).trail.map(seen => seen.place.label())
+  expect hotel.state.item(tag(3)).last_places().map(seen => seen.place.label())
     == ["closet:2:closet-2", "chute:2", "dock-out", "chute:3"]
+
+  for reader in ["chute-3", "closet-3"] { hotel.read(Name(reader), [tag(3)]) }
+  expect hotel.state.item(tag(3)).last_places().map(seen => seen.place.label())
+    == ["closet:3:closet-3", "chute:3", "closet:2:closet-2", "chute:2"]
 }
 
 test "losses are put where the items were last confirmed, until they come back" {

@@ -46,7 +46,7 @@ fn list_census(census: Census) -> List<Text> {
 }
 
 fn describe_item(tag: Tag, item: Item) -> Text {
-  trail = item.trail.map(seen => "{seen.place.label()}@{to_second(seen.at)}").join(",")
+  trail = item.last_places().map(seen => "{seen.place.label()}@{to_second(seen.at)}").join(",")
   status = "{item.state_label()} washes={item.washes} confirmed={to_second(item.confirmed_at)}"
   "{tag} {item.kind} {status} seen={if trail.is_empty() { "never" } else { trail }}"
 }

@@ -171,10 +171,10 @@ test "strays don't take sheets from such a cart on its way to the shelf" {
   expect hotel.story_of(0) == hotel.story_of(19)
 }
 
-test "if strays crowd the in lane out of a sheet's last places, the out lane's read will do" {
+test "if strays crowd the in lane out of a sheet's last places, its read still counts" {
   hotel = hotel_after("{back_unannounced}; out 0; chute 0; B 0; A all; A all")
   expect hotel.status("all") == "stocked:1 washes=1"
-  expect hotel.story_of(0)[3..] == ["moved at-laundry", "washed stocked:1"]
+  expect hotel.story_of(0)[3..] == ["washed received", "moved stocked:1"]
 }
 
 test "a sheet that the out lane missed gets its wash, though three floors' readers catch it" {

@@ -43,7 +43,15 @@ pub fn trip_is_one_wash(start: Item, trip: Trip, min_wash: Duration) -> Bool {
   if is_swept and trip.noticed is :after_chute { item.leave_shelf(trip.chute.at) }
   if trip.lapse is not :out_lane { item.go_through(:dock_out, trip.out_lane, min_wash) }
   if is_swept and trip.noticed is :after_out_lane { item.leave_shelf(trip.out_lane.at) }
+  prove item.washes == start.washes and item.confirmed_at <= trip.out_lane.at
   if trip.lapse is not :in_lane { item.go_through(:dock_in, trip.in_lane, min_wash) }
+  prove if trip.lapse is not :in_lane {
+    item.last_heard_at(:dock_in) == Sighting { place: :dock_in, at: trip.in_lane.at }
+  }
+
+  prove if trip.lapse is not :out_lane {
+    item.last_heard_at(:dock_out) == Sighting { place: :dock_out, at: trip.out_lane.at }
+  }
 
   item.go_through(:closet(trip.new_closet), trip.first_sweep, min_wash)
   if trip.gaps >= 1 { _ = item.miss_sweep(trip.new_closet, trip.first_sweep.at) }

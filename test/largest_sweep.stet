@@ -11,7 +11,7 @@ import server/store
 import /src/evidence { Bundle, Cart }
 import /src/items { Item, Sighting }
 import /src/names { Name, Tag }
-import /src/places { Closet }
+import /src/places { Closet, Place }
 import /src/readers { Burst, Readers }
 
 const heard = 10_000     // Each comes back from a write-off and moves, which is two events.
@@ -34,18 +34,13 @@ fn tags(first: Int, count: Size) -> List<Tag> {
 
 fn closet(number: Int) -> Closet { Closet { floor: 999, name: Name(number.zero_pad(32)) } }
 
-// An item that those closets have heard in turn, each time by itself.
+// An item that both lanes and those closets have heard in turn, each time by itself.
 fn item_after(closets: [Int]) -> Item {
   cart = Cart { id: 1 << 40, size: heard }
   var item = Item(Name("k".repeat(32)), cart, Clock.now())
-  for number in closets {
-    _ = item.observe(
-      Sighting { place: :closet(closet(number)), at: Clock.now() },
-      1,
-      Bundle {},
-      cart,
-      2h,
-    )
+  lanes: List<Place> = [:dock_out, :dock_in]
+  for place in lanes + closets.map(number => Place.closet(closet(number))) {
+    _ = item.observe(Sighting { place, at: Clock.now() }, 1, Bundle {}, cart, 2h)
   }
 
   item
