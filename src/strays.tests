@@ -100,6 +100,14 @@ test "one tag of a waiting bundle doesn't leave with another bundle, unless it c
   expect hotel.status("0 10-19") == "received washes=1"
 }
 
+test "one tag stays with its waiting bundle, though the chute's read of them is still in doubt" {
+  var hotel = hotel_after("A all; chute 0-9; chute 10-19; out 0 10-19")
+  expect hotel.status("0-9") == "stocked:1 washes=0"
+  expect hotel.status("10-19") == "at-laundry washes=0"
+  hotel.play("wait; in 0 10-19")
+  expect hotel.status("0 10-19") == "received washes=1"
+}
+
 test "a sheet that really left its bundle gets its wash, whatever else caught it as it left" {
   hotel = hotel_after("{one_bundle_leaves}; {each("in", "chute", "B")} 0; wait; in 0 10-19")
   expect hotel.status("0 10-19") == "received washes=1"
