@@ -125,23 +125,30 @@ test "the last sheet of a bundle leaves with any other soiled linen" {
 
 type Count = Int where 0 <= it <= 5
 
-// A bundle, by how many of its sheets the out lane hears and how many it doesn't.
-data Split { heard: Count, unheard: Count }
+// A bundle, by how many of its sheets the out lane hears and how many it doesn't. Its closet
+// may notice that they've gone before the chute hears them, or afterward, or not at all.
+data Split { heard: Count, unheard: Count, noticed: Noticed }
+type Noticed = before_chute | after_chute | not_yet
 type Splits = List<Split> where it.size <= 8
 
 test "all that's heard with a cart leaves with it, but for lone tags of three or more" (
   bundles: Splits,
   repeats: Count,
+  is_heard_back: Bool,
 ) {
   var hotel = hotel_after("A all; chute all"), end = 20
   var leaving = tags(0, 20), staying = List<Tag>(), heard = tags(0, 20)
   for split in bundles {
     bundle = tags(end, end + split.heard + split.unheard)
-    end += bundle.size
-    hotel.add("sheet", bundle)
-    hotel.read("a", bundle)
-    hotel.play("A; A; A")
+    delivery = tags(end, end + 2 * bundle.size)  // so that the bundle isn't most of its cart
+    end += delivery.size
+    hotel.add("sheet", delivery)
+    hotel.read("a", delivery)
+    if split.noticed is :before_chute { hotel.play("A; A; A") }
     hotel.read("chute", bundle)
+    is_believed = split.noticed is :before_chute
+    expect bundle.all(sheet => (hotel.state.item(sheet).stage is :soiled(1)) == is_believed)
+    if split.noticed is :after_chute { hotel.play("A; A; A") }
 
     heard.extend(bundle[..split.heard])
     leavers = if split.heard == 1 and bundle.size >= 3 { 0 } else { split.heard }
@@ -149,11 +156,19 @@ test "all that's heard with a cart leaves with it, but for lone tags of three or
     staying.extend(bundle[leavers..])
   }
 
+  stages = staying.map(sheet => hotel.state.item(sheet).stage)
   for _ in 0..=repeats {
     hotel.read("out", heard)
     expect leaving.all(sheet => hotel.state.item(sheet).stage is :at_laundry)
-    expect staying.all(sheet => hotel.state.item(sheet).stage is :soiled(1))
+    expect staying.map(sheet => hotel.state.item(sheet).stage) == stages
   }
+
+  // If the lone tags did leave after all, they get their wash, even if the in lane misses them.
+  hotel.play("wait")
+  if is_heard_back { hotel.read("in", heard) }
+  hotel.play("A; A; A")
+  for _ in 0..2 { hotel.read("b", heard) }
+  expect heard.all(sheet => hotel.state.item(sheet).washes == 1)
 }
 
 // ## A soiled cart that the in lane hears
