@@ -62,7 +62,7 @@ A request is a line of up to 32 KB. The first has to be `LOGIN token`, with a to
 A report is `OK n` and then n lines. A command gets `OK` and a few words once it's on disk, and is safe to repeat. `ERR word` means that nothing changed, except that after `ERR down` a command may have been saved.
 
 ## How it decides
-A *movement* is what one reader hears until it's quiet for 10 seconds. The items that a movement takes to a new stage are a *cart*, or at a chute a *bundle*. A bundle is *waiting* while three or more of it are still soiled.
+A *movement* is what one reader hears until it's quiet for 10 seconds. The items that a movement takes to a new stage are a *cart*, or at a chute a *bundle*. The stocked or used items that one movement at a chute leaves in doubt are a bundle too. A bundle is *waiting* while three or more of it are still soiled, or still in that doubt.
 - **A read needs company.** To move an item to its next stop, most of its cart has to be read with it. At the dock, three of its cart will do, or on the way out any three used items, but the out lane never moves the only tag that it hears of a waiting bundle. To skip a stop or go backward takes both most of the cart and three items. An item that's in use can go down a chute alone.
 - **Any other read is doubted,** and moves nothing until a second movement bears it out, at the next stop, or at the same closet or chute. A dock lane never bears out its own read, since carts stand there. A closet needs that second read for all but a newly received cart. Better evidence clears the doubt, and at a closet so do three sweeps in a row that miss the item.
 - **An item is in use** once three sweeps of its closet in a row have missed it. It stops counting as clean stock then, or when it hasn't been heard for an hour (`--stale-stock`), which STOCK shows as `unconfirmed`.
@@ -84,7 +84,7 @@ The proofs take the word of the store, the sign-in library and the HMAC for what
 - A read at the place where it already is adds no wash. A read that adds a wash adds just one, and leaves it at that place.
 - If a dock lane's read didn't move it, the same read moves it later only if it would have without the first, as long as its reads are in order of time.
 - The in lane adds no wash if the out lane didn't hear it leave.
-- No read elsewhere makes it forget a lane's last read.
+- No read elsewhere makes it forget its last read by each lane, or by a chute.
 - A wash is at least `--min-wash` after it was last confirmed, as long as its reads are in order of time.
 - Three or more that are most of their cart are always believed at a chute or on the way out. The exceptions are at the out lane: the only tag heard of a waiting bundle, and less than half of a bundle that the in lane has heard.
 - It always gets its wash when it's back from the laundry after `--min-wash`, with most of its cart and no read in doubt. A closet always stocks most of a received cart, and any item whose read there is still in doubt when it's heard again.

@@ -1,6 +1,6 @@
 // How much a read proves. A reader hears most of a cart that goes through it, and only a tag or two
 // from one that goes by.
-import ./places { Place, Stage }
+import ./places { Floor, Place, Stage }
 
 // The items that one movement took to a new stage.
 pub data Cart { id: Int, size: Size }
@@ -11,8 +11,23 @@ pub type Load = cart(id: Int) | soiled_linen
 // How many of an item's load were read in one movement, counting the item, and its cart's size.
 pub data Company { together: Size, cart_size: Size }
 
-// Of the items that went down the chute together, how many are still soiled, and how many of those
-// one movement read. Both are 0 for an item that isn't soiled.
+// The items that went down a chute together.
+pub type BundleId =
+  | believed(cart_id: Int)
+  | at_chute(Floor, Moment)  // That movement left them in doubt.
+
+// The store can't index a variant.
+pub type BundleKey = (Int, Int, Moment)
+
+pub fn BundleId.key(self) -> BundleKey {
+  match self {
+    :believed(cart_id) => (0, cart_id, Moment.epoch())
+    :at_chute(floor, at) => (1, floor, at)
+  }
+}
+
+// How many of an item's bundle are still waiting, and how many of those one movement read. Both are
+// 0 for an item that's in no bundle.
 pub data Bundle { waiting: Size = 0, heard: Size = 0 }
 
 // This many tags of one load are unlikely to be strays.

@@ -2,9 +2,9 @@
 part trips
 
 import server/store
-import ./evidence { bears_out, Bundle, Cart, Company, is_convincing, Load, load_of }
+import ./evidence { bears_out, Bundle, BundleId, Cart, Company, is_convincing, Load, load_of }
 import ./names { Name }
-import ./places { Closet, Floor, passes_laundry, Place, Stage }
+import ./places { Closet, Floor, passes_laundry, Place, Stage, Stop }
 
 // Readers miss tags, so it takes this many sweeps in a row to show that an item has left its shelf.
 const sweeps_to_leave = 3
@@ -13,7 +13,8 @@ const sweeps_to_leave = 3
 // `sweeps_missed`, the units count its own closet's misses, and the tens a doubted closet's.
 const doubted_miss = 10
 
-// An item's trail has this many of its last places, and then each lane's last read if that's older.
+// An item's trail has this many of its last places. If the last read by a lane or a chute is older,
+// it follows them.
 const places_shown = 4
 
 pub data Sighting { place: Place, at: Moment }
@@ -61,9 +62,14 @@ pub fn Item.last_places(self) -> [Sighting] { @trail.first_items(places_shown) }
 
 pub fn Item.load(self, place: Place) -> Load { load_of(@cart, @stage, place) }
 
-// The cart that it went down the chute with, for as long as it waits to leave.
-pub fn Item.bundle_id(self) -> Int? {
-  if @stage is :soiled(_) and not @is_written_off { @cart.id } else { none }
+// What it went down the chute with, for as long as it waits to leave.
+pub fn Item.bundle_id(self) -> BundleId? {
+  if @is_written_off { return none }
+  match (@stage, @doubted) {
+    (:soiled(_), _) => :believed(@cart.id)
+    (:stocked(_) | :in_use(_), some(Sighting { place: :chute(floor), at })) => :at_chute(floor, at)
+    else => none
+  }
 }
 
 // `together` is how many items of this one's load the movement has, counting this one. `min_wash`
@@ -108,7 +114,7 @@ fn Item.is_found_at(self, place: Place) -> Bool {
   @is_written_off and not (place is :dock_in and passes_laundry(@stage, place))
 }
 
-// Holds a soiled item back when most of its bundle wasn't read with it. Returns none if the bundle
+// Holds an item back when most of its bundle wasn't read with it. Returns none if the bundle
 // doesn't speak against the read.
 fn Item.judge_by_bundle(self, place: Place, bundle: Bundle) -> Verdict? {
   if @bundle_id() is none or not bundle.is_mostly_elsewhere() { return none }
@@ -121,7 +127,8 @@ fn Item.judge_by_bundle(self, place: Place, bundle: Bundle) -> Verdict? {
     (some(:dock_in), :dock_out) => :ignore
     (some(:dock_in), :closet(_)) => :doubt
 
-    // Its own bundle hasn't left, whatever else has.
+    // Its own bundle hasn't left, whatever else has. A chute's doubt is what keeps it in one.
+    (some(:chute(_)), :dock_out) if bundle.heard == 1 => :ignore
     (_, :dock_out) if bundle.heard == 1 => :doubt
     else => none
   }
@@ -137,15 +144,25 @@ fn Item.unbelieved_trip(self, seen: Sighting, min_wash: Duration) -> Sighting? {
   }
 
   is_back = is_shelved or seen.place is :dock_in
-  if is_back and @stage is :soiled(_) and @last_heard_at(:dock_out) is some(left) {
+  if is_back and @may_be_soiled() and @last_heard_at(:dock_out) is some(left) {
     if left.at > @confirmed_at and seen.at - left.at >= min_wash { return left }
   }
 
   none
 }
 
-fn Item.last_heard_at(self, place: Place) -> Sighting? {
-  @trail.first_where(seen => seen.place == place)
+// It's soiled, or would be if a chute's read were believed.
+fn Item.may_be_soiled(self) -> Bool {
+  match @stage {
+    :soiled(_) => true
+    :stocked(_) | :in_use(_) => @doubted?.place is some(:chute(_))
+      or (@last_heard_at(:chute) is some(dropped) and dropped.at >= @confirmed_at)
+    :received | :at_laundry => false
+  }
+}
+
+fn Item.last_heard_at(self, stop: Stop) -> Sighting? {
+  @trail.first_where(seen => seen.place.stop() == stop)
 }
 
 // Whether `observe` would put the item on the movement's cart.
@@ -199,16 +216,15 @@ pub fn Item.observe(
     or (@stage == old @stage and (@doubted == seen or @doubted == old @doubted))
   claim every earlier in @trail { earlier == seen or (old @trail).has(earlier) }
 
-  // A wash may hang on a lane's last read, so no read elsewhere makes the item forget it.
-  claim every lane: Place {
-    if lane is :dock_in | :dock_out {
-      @last_heard_at(lane) == if lane == seen.place { seen } else { (old self).last_heard_at(lane) }
-    }
-  }
+  // A wash may hang on these reads, so no read elsewhere makes the item forget the last of them.
+  claim @keeps_track(old self, seen, :chute)
+  claim @keeps_track(old self, seen, :dock_out)
+  claim @keeps_track(old self, seen, :dock_in)
 
   // The out lane doesn't move the only item that it reads of a bundle that's still waiting.
-  spec is_lone_in_bundle = old @stage is :soiled(_) and bundle.heard == 1 and bundle.waiting >= 3
-  claim if is_lone_in_bundle and seen.place is :dock_out and not old @is_written_off {
+  spec is_lone_in_bundle =
+    (old self).bundle_id() is not none and bundle.heard == 1 and bundle.waiting >= 3
+  claim if is_lone_in_bundle and seen.place is :dock_out {
     @stage == old @stage and result.is_empty()
   }
 
@@ -337,7 +353,7 @@ pub spec fn Item.backs_up(self, seen: Sighting, min_wash: Duration) -> Bool {
     :chute(_) => @doubted?.place == seen.place
     :dock_out => @doubted?.place is some(:chute(_))
     :dock_in => (@doubted is some(left) and is_laundry_trip(left, seen, min_wash))
-      or (@stage is :soiled(_) and any earlier in @trail {
+      or (@may_be_soiled() and any earlier in @trail {
         earlier.at > @confirmed_at and is_laundry_trip(earlier, seen, min_wash)
       })
   }
@@ -347,10 +363,9 @@ spec fn is_laundry_trip(left: Sighting, back: Sighting, min_wash: Duration) -> B
   left.place is :dock_out and back.at - left.at >= min_wash
 }
 
-// It's soiled, and the out lane has heard it since, without being believed.
+// It may be soiled, and the out lane has heard it since, without being believed.
 spec fn Item.may_have_left(self) -> Bool {
-  @stage is :soiled(_)
-    and any seen in @trail { seen.place is :dock_out and seen.at > @confirmed_at }
+  @may_be_soiled() and any seen in @trail { seen.place is :dock_out and seen.at > @confirmed_at }
 }
 
 spec fn Item.was_heard_leaving(self) -> Bool {
@@ -440,22 +455,25 @@ pub fn Item.write_off(edit self, at: Moment) -> List<Event> {
 
 fn Item.extend_trail(edit self, seen: Sighting) {
   claim every earlier in @trail { earlier == seen or (old @trail).has(earlier) }
-  claim @last_heard_at(:dock_in)
-    == if seen.place is :dock_in { seen } else { (old self).last_heard_at(:dock_in) }
-  claim @last_heard_at(:dock_out)
-    == if seen.place is :dock_out { seen } else { (old self).last_heard_at(:dock_out) }
+  claim @keeps_track(old self, seen, :chute)
+  claim @keeps_track(old self, seen, :dock_out)
+  claim @keeps_track(old self, seen, :dock_in)
 
   if @trail.first()?.place == seen.place { @trail[0] = seen } else { @trail.insert(0, seen) }
   if @trail.size <= places_shown { return }
   older = @trail.split_off(places_shown)
   @remember(:dock_in, older)
   @remember(:dock_out, older)
+  @remember(:chute, older)
 }
 
-fn Item.remember(edit self, lane: Place, older: [Sighting]) {
-  if @last_heard_at(lane) is none and older.first_where(seen => seen.place == lane) is some(last) {
-    @trail.push(last)
-  }
+spec fn Item.keeps_track(self, before: Item, seen: Sighting, stop: Stop) -> Bool {
+  @last_heard_at(stop) == if seen.place.stop() == stop { seen } else { before.last_heard_at(stop) }
+}
+
+fn Item.remember(edit self, stop: Stop, older: [Sighting]) {
+  if @last_heard_at(stop) is not none { return }
+  if older.first_where(seen => seen.place.stop() == stop) is some(last) { @trail.push(last) }
 }
 
 fn Item.set_doubt(edit self, doubted: Sighting?) {

@@ -11,6 +11,9 @@ pub data Closet { floor: Floor, name: Name }
 
 pub type Place = dock_in | closet(Closet) | chute(Floor) | dock_out
 
+// A stop on the loop, whichever floor it's on.
+pub type Stop = dock_in | closet | chute | dock_out
+
 pub type Stage =
   | received         // clean, and not yet on a shelf
   | stocked(Closet)  // clean, and on a shelf
@@ -25,6 +28,15 @@ pub fn Place.stage(self) -> Stage {
     :closet(closet) => :stocked(closet)
     :chute(floor) => :soiled(floor)
     :dock_out => :at_laundry
+  }
+}
+
+pub fn Place.stop(self) -> Stop {
+  match self {
+    :dock_in => :dock_in
+    :closet(_) => :closet
+    :chute(_) => :chute
+    :dock_out => :dock_out
   }
 }
 

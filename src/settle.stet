@@ -117,7 +117,7 @@ fn State.note_heard(edit self, movement: Movement, min_wash: Duration) {
 }
 
 // How much of each load and each bundle a movement heard.
-data Tally { loads: Map<Load, Int>, bundles: Map<Int, Bundle> }
+data Tally { loads: Map<Load, Int>, bundles: Map<BundleId, Bundle> }
 
 fn State.tally(self, heard: [Item], place: Place) -> Tally {
   claim every item in heard {
@@ -133,13 +133,13 @@ fn State.tally(self, heard: [Item], place: Place) -> Tally {
     }
   }
 
-  var loads = Map<Load, Int>(), bundles = Map<Int, Bundle>()
+  var loads = Map<Load, Int>(), bundles = Map<BundleId, Bundle>()
   for done, item in heard {
     invariant every load: Load {
       (loads.get(load) else 0) == heard[..done].count(other => other.load(place) == load)
     }
 
-    invariant every id: Int {
+    invariant every id: BundleId {
       (bundles.get(id)?.heard else 0) == heard[..done].count(other => waits_in(other, id))
     }
 
@@ -153,8 +153,8 @@ fn State.tally(self, heard: [Item], place: Place) -> Tally {
   Tally { loads, bundles }
 }
 
-fn State.waiting_bundle(self, id: Int) -> Bundle {
-  Bundle { waiting: @items.count_by(it => it.bundle, id) }
+fn State.waiting_bundle(self, id: BundleId) -> Bundle {
+  Bundle { waiting: @items.count_by(it => it.bundle, id.key()) }
 }
 
 fn Tally.bundle_of(self, item: Item) -> Bundle {
@@ -251,21 +251,24 @@ spec fn travel_together(a: Item, b: Item, place: Place) -> Bool {
 spec fn is_used(item: Item) -> Bool { item.stage is :soiled(_) | :in_use(_) }
 
 spec fn State.bundle_of(self, item: Item, movement: Movement) -> Bundle {
-  id = item.cart.id
-  if not waits_in(item, id) { return Bundle {} }
+  id = item.bundle_id() else return Bundle {}
   Bundle {
     waiting: @waiting_in(id),
     heard: movement.tags.count(tag => @items.row(tag) is some(other) and waits_in(other, id)),
   }
 }
 
-spec fn waits_in(item: Item, bundle_id: Int) -> Bool {
-  item.stage is :soiled(_) and not item.is_written_off and item.cart.id == bundle_id
+spec fn waits_in(item: Item, bundle_id: BundleId) -> Bool {
+  not item.is_written_off and match bundle_id {
+    :believed(cart_id) => item.stage is :soiled(_) and item.cart.id == cart_id
+    :at_chute(floor, at) => item.stage is :stocked(_) | :in_use(_)
+      and item.doubted == Sighting { place: :chute(floor), at }
+  }
 }
 
 // The store only counts up to 1 << 50.
-spec fn State.waiting_in(self, bundle_id: Int) -> Int {
-  min(@items.rows_with(it => it.bundle, bundle_id).size(), 1 << 50)
+spec fn State.waiting_in(self, bundle_id: BundleId) -> Int {
+  min(@items.rows_with(it => it.bundle, bundle_id.key()).size(), 1 << 50)
 }
 
 // It's all that was heard of a waiting bundle at the out lane, or of a larger cart anywhere.

@@ -3,7 +3,7 @@ part settle
 
 import server/saved_state
 import server/store
-import ./evidence { Bundle, Cart, Load }
+import ./evidence { Bundle, BundleId, BundleKey, Cart, Load }
 import ./items { Event, Item, Sighting }
 import ./names { Name, Tag }
 import ./places { Closet, Floor, Place }
@@ -23,14 +23,14 @@ data Kind {}
 data ItemIndexes {
   shelf: store.Index<(Floor, Name)>,
   doubt: store.Index<(Floor, Name)>,
-  bundle: store.Index<Int>,
+  bundle: store.Index<BundleKey>,
 }
 
 ItemIndexes is store.Indexes<Tag, Item> {
   fn add_keys(edit self, _tag: Tag, item: Item) {
     // The claims in settle.stet count rows by these indexes.
-    claim every id: Int {
-      @bundle.has(id) == ((old @bundle).has(id) or waits_in(item, id))
+    claim every id: BundleId {
+      @bundle.has(id.key()) == ((old @bundle).has(id.key()) or waits_in(item, id))
     }
 
     claim every closet: Closet {
@@ -43,7 +43,7 @@ ItemIndexes is store.Indexes<Tag, Item> {
 
     if item.own_closet() is some(closet) { @shelf.add((closet.floor, closet.name)) }
     if item.doubted_closet() is some(closet) { @doubt.add((closet.floor, closet.name)) }
-    if item.bundle_id() is some(id) { @bundle.add(id) }
+    if item.bundle_id() is some(id) { @bundle.add(id.key()) }
   }
 }
 
