@@ -194,6 +194,14 @@ test "strays don't take sheets from such a cart on its way to the shelf" {
   expect hotel.story_of(0) == hotel.story_of(19)
 }
 
+test "nor does a stray take a sheet that went down the chute by itself" {
+  var hotel = hotel_after("used; chute 0; chute 1-19; wait; in all")
+  hotel.play("{each("out", "chute")} 0")
+  expect hotel.status("all") == "soiled:1 washes=0"
+  hotel.play("A all; A all")
+  expect hotel.status("all") == "stocked:1 washes=1"
+}
+
 test "if strays crowd the in lane out of a sheet's last places, its read still counts" {
   hotel = hotel_after("{back_unannounced}; out 0; chute 0; B 0; A all; A all")
   expect hotel.status("all") == "stocked:1 washes=1"
