@@ -243,6 +243,40 @@ test "one trip is one wash, whatever the in lane catches first and whichever rea
   expect hotel.status("all") == "stocked:1 washes=1"
 }
 
+type OneOrTwo = List<Sheet> where 1 <= it.size <= 2
+type Strays = List<OneOrTwo> where it.size <= 6
+
+test "a stray or two take nothing from a returning cart, whatever bundles it left as" (
+  bundle_starts: List<Sheet>,
+  strays: Strays,
+) {
+  var hotel = hotel_after("used")
+  edges = Set.of(bundle_starts.map(start => Int(start)) + [0, 20]).keys().sorted()
+  for i in 1..edges.size { hotel.read("chute", tags(edges[i - 1], edges[i])) }
+  hotel.play("wait; in all")
+  for caught in strays {
+    hotel.read(Name(sim.one_of(["out", "chute"])), caught.map(sheet => tag(sheet)))
+  }
+
+  expect hotel.status("all") == "soiled:1 washes=0"
+  hotel.play("A all; A all")
+  expect hotel.status("all") == "stocked:1 washes=1"
+}
+
+test "a returning cart of 100 pairs gets its wash, though the out lane keeps catching 4%" (
+  seed: u16,
+) {
+  var hotel = Hotel(), rng = random.new(Int(seed))
+  cart = tags(0, 200)
+  hotel.add("sheet", cart)
+  hotel.play("closet-2 0-199; closet-2; closet-2; closet-2")
+  for pair in cart.chunks(2) { hotel.read("chute-2", pair) }
+  hotel.play("wait; dock-in 0-199")
+  for _ in 0..10 { hotel.read("dock-out", cart.filter(_ => rng.below(100) < 4)) }
+  for _ in 0..2 { hotel.read("closet-2", cart) }
+  expect hotel.status("0-199") == "stocked:2 washes=1"
+}
+
 type Corridor = Int where 0 <= it < 4
 type Route = List<Corridor> where it.size <= 12
 
