@@ -86,14 +86,15 @@ The proofs take the word of the store, the sign-in library and the HMAC for what
 - The in lane adds no wash if the out lane didn't hear it leave.
 - No read elsewhere makes it forget its last read by each lane, or by a chute.
 - A wash is at least `--min-wash` after it was last confirmed, as long as its reads are in order of time.
-- Three or more that are most of their cart are always believed at a chute or on the way out. The exceptions are at the out lane: the only tag heard of a waiting bundle, and less than half of a bundle that the in lane has heard.
+- Three or more that are most of their cart are always believed at a chute or on the way out. The exceptions are at the out lane: the only tag heard of a waiting bundle, less than half of a bundle that the in lane has heard, and the next rule.
+- If it's soiled and in doubt at the in lane, a tag or two of its bundle neither move nor renew it at the out lane or a chute, unless they're with half as many as share that doubt.
 - It always gets its wash when it's back from the laundry after `--min-wash`, with most of its cart and no read in doubt. A closet always stocks most of a received cart, and any item whose read there is still in doubt when it's heard again.
 - **A trip is exactly one wash, and ends on a shelf, though one reader misses it.** That's a trip from a shelf or a room, by a chute and both lanes, `--min-wash` apart, to a closet that hears it twice with up to two misses between. The chute or either lane may miss it, or its old closet may never sweep, it may travel in any company, and it may be written off before any of those reads. Strays before the trip are covered, but strays during it are only tested.
 - The third sweep in a row to miss it takes it off that closet's shelf, or clears its doubt there, and no earlier one does. Neither count affects the other. Only a closet's own read stocks it there or renews it.
 - Writing it off changes nothing else about it. Any read brings it back, as the same kind and with no fewer washes.
 
 **Of a whole movement,** it's proved that:
-- Each item that's heard is judged once, by the rules above, with the true counts of its cart or the used linen, and of its bundle. The new cart's size is the number that moved.
+- Each item that's heard is judged once, by the rules above, with the true counts of its cart or the used linen, of its bundle, and of what came in with it. The new cart's size is the number that moved.
 - Every other item is left alone, except that a closet counts one miss against what's stocked or in doubt there. It reaches all of its stock if that and what it heard come to at most 50,000, and all of its doubts if they fit in that too.
 - It adds at most one wash to an item, and only by bringing it here from somewhere else.
 - **The only item heard of a larger cart stays where it was.** The exceptions are an item in use that goes down a chute, a used one that leaves the dock among other used linen, one that's written off, and a second read. That's one at the same closet or chute as the read in doubt, at the out lane after a chute, at a closet after the in lane, or at the in lane `--min-wash` after the out lane.

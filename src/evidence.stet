@@ -27,8 +27,9 @@ pub fn BundleId.key(self) -> BundleKey {
 }
 
 // How many of an item's bundle are still waiting, and how many of those one movement read. Both are
-// 0 for an item that's in no bundle.
-pub data Bundle { waiting: Size = 0, heard: Size = 0 }
+// 0 for an item that's in no bundle. If it's soiled and in doubt at the in lane, `came_in` is how
+// many soiled items of any bundle share that read, counting it.
+pub data Bundle { waiting: Size = 0, heard: Size = 0, came_in: Size = 0 }
 
 // This many tags of one load are unlikely to be strays.
 const crowd = 3
@@ -38,6 +39,11 @@ pub fn Company.is_most_of_cart(self) -> Bool { 2 * @together > @cart_size }
 fn Company.is_crowd(self) -> Bool { @together >= crowd }
 
 pub fn Bundle.is_mostly_elsewhere(self) -> Bool { 2 * @heard < @waiting }
+
+// A tag or two can be all of a small bundle, so they're weighed against what came in with them.
+pub fn Bundle.is_stray_of_return(self, together: Size) -> Bool {
+  @heard < crowd and 2 * together < @came_in
+}
 
 // The chutes' bundles are tipped into bins, so at the dock all soiled linen is one load. That
 // includes used linen that the chute missed.

@@ -72,6 +72,16 @@ pub fn Item.bundle_id(self) -> BundleId? {
   }
 }
 
+// When the in lane heard it, if it's soiled and may be back clean.
+pub fn Item.came_in_at(self) -> Moment? {
+  doubted = try @doubted
+  if @stage is :soiled(_) and not @is_written_off and doubted.place is :dock_in {
+    doubted.at
+  } else {
+    none
+  }
+}
+
 // `together` is how many items of this one's load the movement has, counting this one. `min_wash`
 // is the shortest time in which the laundry can send anything back.
 fn Item.judge(self, seen: Sighting, together: Size, bundle: Bundle, min_wash: Duration) -> Verdict {
@@ -80,6 +90,11 @@ fn Item.judge(self, seen: Sighting, together: Size, bundle: Bundle, min_wash: Du
     Company { together: 1, cart_size: 1 }
   } else {
     Company { together, cart_size: @cart.size }
+  }
+
+  // A stray mustn't take it from a cart that may be back clean, or undo that cart's read.
+  if seen.place is :chute(_) | :dock_out and @came_in_at() is not none {
+    if bundle.is_stray_of_return(together) { return :ignore }
   }
 
   if @stage.is_at(seen.place) {
@@ -228,11 +243,17 @@ pub fn Item.observe(
     @stage == old @stage and result.is_empty()
   }
 
+  // If the in lane may have brought it back, a tag or two of its bundle change nothing at the out
+  // lane or a chute, unless they're with half as many as came in.
+  spec came_in = old @stage is :soiled(_) and (old @doubted)?.place is some(:dock_in)
+  spec is_stray_of_return = came_in and bundle.heard < 3 and 2 * together < bundle.came_in
+  claim if is_stray_of_return and seen.place is :chute(_) | :dock_out and not old @is_written_off {
+    self == Item { ..old self, trail: @trail }
+  }
+
   // Otherwise, a cart of three or more that's mostly read is always believed, at a chute or on its
   // way out. The out lane has to hear half of a bundle that the in lane may have brought back.
-  spec may_be_back = old @stage is :soiled(_)
-    and (old @doubted)?.place is some(:dock_in)
-    and 2 * bundle.heard < bundle.waiting
+  spec may_be_back = (came_in and 2 * bundle.heard < bundle.waiting) or is_stray_of_return
   claim if together >= 3
       and not ((is_lone_in_bundle or may_be_back) and seen.place is :dock_out)
       and 2 * together > (old @cart).size

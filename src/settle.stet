@@ -116,8 +116,8 @@ fn State.note_heard(edit self, movement: Movement, min_wash: Duration) {
   prove moving == @moved_since(old self, movement)
 }
 
-// How much of each load and each bundle a movement heard.
-data Tally { loads: Map<Load, Int>, bundles: Map<BundleId, Bundle> }
+// How much of each load and each bundle a movement heard, and how many came in with its items.
+data Tally { loads: Map<Load, Int>, bundles: Map<BundleId, Bundle>, came_in: Map<Moment, Size> }
 
 fn State.tally(self, heard: [Item], place: Place) -> Tally {
   claim every item in heard {
@@ -131,6 +131,10 @@ fn State.tally(self, heard: [Item], place: Place) -> Tally {
         and bundle.heard == heard.count(other => waits_in(other, id))
         and bundle.waiting == @waiting_in(id)
     }
+  }
+
+  claim every item in heard {
+    if item.came_in_at() is some(at) { result.came_in.get(at) == some(@came_in(at)) }
   }
 
   var loads = Map<Load, Int>(), bundles = Map<BundleId, Bundle>()
@@ -150,7 +154,16 @@ fn State.tally(self, heard: [Item], place: Place) -> Tally {
     bundles.get_or_insert_by(id, () => @waiting_bundle(id)).heard += 1
   }
 
-  Tally { loads, bundles }
+  var came_in = Map<Moment, Size>()
+  for done, item in heard {
+    invariant every other in heard[..done] {
+      if other.came_in_at() is some(at) { came_in.get(at) == some(@came_in(at)) }
+    }
+
+    if item.came_in_at() is some(at) { came_in[at] = @items.count_by(it => it.came_in, at) }
+  }
+
+  Tally { loads, bundles, came_in }
 }
 
 fn State.waiting_bundle(self, id: BundleId) -> Bundle {
@@ -158,7 +171,8 @@ fn State.waiting_bundle(self, id: BundleId) -> Bundle {
 }
 
 fn Tally.bundle_of(self, item: Item) -> Bundle {
-  if item.bundle_id() is some(id) { @bundles[id] } else { Bundle {} }
+  id = item.bundle_id() else return Bundle {}
+  Bundle { ..@bundles[id], came_in: if item.came_in_at() is some(at) { @came_in[at] } else { 0 } }
 }
 
 // ## What a sweep misses
@@ -255,7 +269,18 @@ spec fn State.bundle_of(self, item: Item, movement: Movement) -> Bundle {
   Bundle {
     waiting: @waiting_in(id),
     heard: movement.tags.count(tag => @items.row(tag) is some(other) and waits_in(other, id)),
+    came_in: if item.doubted is some(seen) and came_in_at(item, seen.at) {
+      @came_in(seen.at)
+    } else {
+      0
+    },
   }
+}
+
+spec fn came_in_at(item: Item, at: Moment) -> Bool {
+  item.stage is :soiled(_)
+    and not item.is_written_off
+    and item.doubted == Sighting { place: :dock_in, at }
 }
 
 spec fn waits_in(item: Item, bundle_id: BundleId) -> Bool {
@@ -269,6 +294,10 @@ spec fn waits_in(item: Item, bundle_id: BundleId) -> Bool {
 // The store only counts up to 1 << 50.
 spec fn State.waiting_in(self, bundle_id: BundleId) -> Int {
   min(@items.rows_with(it => it.bundle, bundle_id.key()).size(), 1 << 50)
+}
+
+spec fn State.came_in(self, at: Moment) -> Int {
+  min(@items.rows_with(it => it.came_in, at).size(), 1 << 50)
 }
 
 // It's all that was heard of a waiting bundle at the out lane, or of a larger cart anywhere.

@@ -24,6 +24,7 @@ data ItemIndexes {
   shelf: store.Index<(Floor, Name)>,
   doubt: store.Index<(Floor, Name)>,
   bundle: store.Index<BundleKey>,
+  came_in: store.Index<Moment>,
 }
 
 ItemIndexes is store.Indexes<Tag, Item> {
@@ -31,6 +32,10 @@ ItemIndexes is store.Indexes<Tag, Item> {
     // The claims in settle.stet count rows by these indexes.
     claim every id: BundleId {
       @bundle.has(id.key()) == ((old @bundle).has(id.key()) or waits_in(item, id))
+    }
+
+    claim every at: Moment {
+      @came_in.has(at) == ((old @came_in).has(at) or came_in_at(item, at))
     }
 
     claim every closet: Closet {
@@ -44,6 +49,7 @@ ItemIndexes is store.Indexes<Tag, Item> {
     if item.own_closet() is some(closet) { @shelf.add((closet.floor, closet.name)) }
     if item.doubted_closet() is some(closet) { @doubt.add((closet.floor, closet.name)) }
     if item.bundle_id() is some(id) { @bundle.add(id.key()) }
+    if item.came_in_at() is some(at) { @came_in.add(at) }
   }
 }
 
