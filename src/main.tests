@@ -292,6 +292,21 @@ test "whatever fails, a trip to the laundry is one wash" {
   })
 }
 
+test "whatever fails, a read from before an outage isn't taken for one after it" {
+  set_time_limit(120s)
+  with_hotel(() => {
+    pass("out", all_sheets)
+    transmit(burst("in", all_sheets))  // It catches the cart on its way out.
+    send_sigterm()
+    wait(2m)
+    start([])
+    simulate(() => transmit(burst("in", "")))
+
+    wait(12s)
+    expect has_status("A001", "at-laundry washes=0")
+  })
+}
+
 test "whatever fails, a write-off is all or nothing, and one that's confirmed is kept" {
   set_time_limit(120s)
   with_hotel(() => {
