@@ -30,6 +30,9 @@ pub fn run(socket: net.Socket, key: Key, min_wash: Duration) {
     any datagram.parse(_, used) returned parsed { used == key and parsed == burst }
   }
 
+  // Or a new cart's bursts could join the last cart's movement, and give it their time.
+  claim before save(_, _) { last settle_finished returned _ }
+
   var problems = Problems {}
   while receive_batch(socket) is some(datagrams) {
     bursts = parse_all(datagrams, key, edit problems)
