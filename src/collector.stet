@@ -30,16 +30,19 @@ pub fn run(socket: net.Socket, key: Key, min_wash: Duration) {
     any datagram.parse(_, used) returned parsed { used == key and parsed == burst }
   }
 
-  // Or a new cart's bursts could join the last cart's movement, and give it their time.
+  // Settling comes first, or new bursts could join an old movement, and give it their time.
   claim before save(_, _) { last settle_finished returned _ }
 
   var problems = Problems {}
   while receive_batch(socket) is some(datagrams) {
     bursts = parse_all(datagrams, key, edit problems)
+    {
+      settle_finished(min_wash)
+      save(bursts, edit problems)
+    } catch e {
+      problems.note("can't record reads: {e}")
+    }
 
-    // Settling comes first, or a new cart's bursts could join the last cart's movement.
-    settle_finished(min_wash) catch e { problems.note("can't settle a movement: {e}") }
-    save(bursts, edit problems) catch e { problems.note("can't save bursts: {e}") }
     problems.log_if_due(Clock.monotonic())
   }
 }
