@@ -261,6 +261,25 @@ test "the collector carries on once a full disk has room" {
   })
 }
 
+test "a stray that's heard all through one movement is one read, though many sweeps end" {
+  with_hotel(() => {
+    for number in 0..60 {
+      expect ask("READER closet-{number} closet 1") == "OK installed"
+    }
+
+    for number in 0..60 { transmit(burst("closet-{number}", "")) }
+    set_disk_fault(:slow(250ms))
+    for _ in 0..40 {
+      transmit(burst("chute", "A001"))
+      wait(1s)
+    }
+
+    set_disk_fault(:ok)
+    wait(12s)
+    expect has_status("A001", "received")
+  })
+}
+
 test "readers and a supervisor may all act at once" {
   with_hotel(() => {
     simulate(only: [], () => {
