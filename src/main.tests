@@ -261,13 +261,14 @@ test "the collector carries on once a full disk has room" {
   })
 }
 
+fn sweep_new_closets(count: Int) {
+  for number in 0..count { expect ask("READER c{number} closet 1") == "OK installed" }
+  for number in 0..count { transmit(burst("c{number}", "")) }
+}
+
 test "a stray that's heard all through one movement is one read, though many sweeps end" {
   with_hotel(() => {
-    for number in 0..60 {
-      expect ask("READER closet-{number} closet 1") == "OK installed"
-    }
-
-    for number in 0..60 { transmit(burst("closet-{number}", "")) }
+    sweep_new_closets(60)
     set_disk_fault(:slow(250ms))
     for _ in 0..40 {
       transmit(burst("chute", "A001"))
@@ -277,6 +278,28 @@ test "a stray that's heard all through one movement is one read, though many swe
     set_disk_fault(:ok)
     wait(12s)
     expect has_status("A001", "received")
+  })
+}
+
+// The cart is only believed if most of it is in one movement, and a lost burst leaves a sheet
+// behind.
+test "a slow cart is one whole movement, however much else there is to settle" {
+  set_time_limit(120s)
+  (closets, delay) = each((10, 10ms), (100, 150ms), (20, 900ms))
+  pause = each(1s, 3s)
+  with_hotel(() => {
+    cart = helpers.tags(0, 30)
+    expect ask("ADD sheet {cart.join(" ")}") == "OK added 30"
+    sweep_new_closets(closets)
+    set_disk_fault(:slow(delay))
+    for tag in cart {
+      transmit(burst("out", tag))
+      wait(pause)
+    }
+
+    set_disk_fault(:ok)
+    wait(12s)
+    expect ask("COUNT").lines().has("at-laundry 30")
   })
 }
 
