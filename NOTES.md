@@ -23,6 +23,8 @@ None.
 - A burst is dropped unless its stamp is later than all those in its reader's last movement, even if
   the reader has since been moved, or retired and installed again. It's also dropped if it brings
   the open movement neither a later stamp nor a new tag, or if any word in it isn't a tag.
+- A burst is timed when it's saved. So a restart, or one write, that takes 10 seconds ends a movement,
+  and a silence that falls while others are being settled doesn't.
 - While a finished movement can't be saved, as on a full disk, every new burst is dropped.
 - Events are timed by the server's clock, at the last burst of their movement.
 - Moving or retiring a reader drops its unfinished movement. What was on its shelves stays there,

@@ -7,8 +7,9 @@ import ./datagram { Key }
 import ./readers { Burst }
 import ./state { database, State }
 
-const tick = 1s        // the longest that a finished movement waits
-const max_batch = 128  // Datagrams that arrive together are saved by one write to the disk.
+const tick = 1s            // the longest that a finished movement waits
+const max_batch = 128      // Datagrams that arrive together are saved by one write to the disk.
+const max_waiting = 2_048  // Any more are left to the socket, which may drop them.
 const log_interval = 1m
 
 // Counts what went wrong, so that a flood makes only a few lines of log.
@@ -34,11 +35,13 @@ pub fn run(socket: net.Socket, key: Key, min_wash: Duration) {
   claim before save(_, _) { last settle_finished returned _ }
 
   var problems = Problems {}
-  while receive_batch(socket) is some(datagrams) {
-    bursts = parse_all(datagrams, key, edit problems)
+  loop {
+    var datagrams = receive_batch(socket) else return
     {
-      settle_finished(min_wash)
-      save(bursts, edit problems)
+      settle_finished(socket, edit datagrams, min_wash)
+      for batch in datagrams.chunks(max_batch) {
+        save(parse_all(batch, key, edit problems), edit problems)
+      }
     } catch e {
       problems.note("can't record reads: {e}")
     }
@@ -58,13 +61,16 @@ fn receive_batch(socket: net.Socket) -> List<List<u8>>? {
   }
 
   var batch: List<List<u8>> = [first]
-  while batch.size < max_batch {
+  receive_waiting(socket, edit batch)
+  batch
+}
+
+fn receive_waiting(socket: net.Socket, edit datagrams: List<List<u8>>) {
+  while datagrams.size < max_waiting {
     var next = List<u8>()
     if Udp.receive_now(socket, edit next, datagram.max_size) is not :ok(_, _) { break }
-    batch.push(next)
+    datagrams.push(next)
   }
-
-  batch
 }
 
 fn parse_all(datagrams: [List<u8>], key: Key, edit problems: Problems) -> List<Burst> {
@@ -81,10 +87,14 @@ fn parse_all(datagrams: [List<u8>], key: Key, edit problems: Problems) -> List<B
   bursts
 }
 
-fn settle_finished(min_wash: Duration) {
-  while database.state().readers.next_finished(Clock.now()) is not none {
+// This may take a while, so it adds what arrives meanwhile to `datagrams`. Those may continue a
+// movement, so it only settles the ones that were over when it began.
+fn settle_finished(socket: net.Socket, edit datagrams: List<List<u8>>, min_wash: Duration) {
+  began = Clock.now()
+  while database.state().readers.next_finished(began) is not none {
     has_settled =
-      database.change(rules.no_caller(), (state, tx) => state.settle_next(tx.now, min_wash))
+      database.change(rules.no_caller(), (state, _) => state.settle_next(began, min_wash))
+    receive_waiting(socket, edit datagrams)
     if not has_settled { return }
   }
 }
