@@ -55,3 +55,11 @@ test "losses are put where the items were last confirmed, until they come back" 
   expect by_stage(hotel.state, hotel.now, deadlines).map(loss => loss.stage)
     == ["in-use:3", "received"]
 }
+
+test "a read from when the clock was far ahead doesn't hide a lost item" {
+  var hotel = scattered_hotel()
+  hotel.now += 24h * 365
+  hotel.read("dock-out", tags(3, 8))
+  hotel.now -= 24h * 360
+  expect overdue_tags(hotel) == tags(0, 9)
+}
