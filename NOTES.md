@@ -37,6 +37,7 @@ None.
   Nor does it move a tag or two of a bundle among fewer than half as many as the in lane heard.
 - A sweep looks at up to 50,000 items, with its closet's stock first. If older records have more in
   doubt there, later sweeps work through the rest.
-- If the clock is set back, stock whose read is then over `--stale-stock` ahead is unconfirmed.
+- If the clock is set back, stock whose read is then over `--stale-stock` ahead is unconfirmed, and
+  an item whose read is further ahead than its deadline is overdue.
 - A stray or doubted read shows among an item's last places, but doesn't stop it from being overdue.
 - Every supervisor may do everything, and is disconnected after 15 idle minutes.

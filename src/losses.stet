@@ -24,7 +24,9 @@ fn is_overdue(item: Item, now: Moment, deadlines: Deadlines) -> Bool {
     result == (not item.is_written_off and now - item.confirmed_at > allowed)
   }
 
-  not item.is_written_off and now - item.confirmed_at > deadlines.for_stage(item.stage)
+  // A read from far in the future was made before the clock was set back, who knows when.
+  distance = max(now - item.confirmed_at, item.confirmed_at - now)
+  not item.is_written_off and distance > deadlines.for_stage(item.stage)
 }
 
 // Returns up to `limit` overdue items, in the order of their tags.
