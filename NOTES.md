@@ -1,7 +1,26 @@
 # Notes
 
 ## Open questions
-None.
+In each of these the same reads can mean two things, so the other answer has a cost too.
+1. **May a cart stand on the dock for `--min-wash` after the out lane has passed it?** We assume not.
+   If it does, and the in lane catches three of it, they count as back, and get a second wash when
+   they really return. We could ask for most of the cart, but then linen that comes back in smaller
+   carts would show as at the laundry until it's shelved.
+2. **Can the out lane hear a returning cart just before the in lane does?** We take what it believes
+   to be leaving, so that linen loses its wash. We could count the wash once it's shelved, but then
+   dirty linen that's brought back from the dock to a closet would get one too.
+3. **Is less than half of a clean cart ever sent back for a rewash?** We take it for strays, and
+   count no wash. Counting it would let a clean cart that stands between the lanes gain washes.
+4. **Should linen that no closet stocks get its wash at the chute?** If the in lane wasn't believed
+   either, it gets none. But a chute can also hear dirty linen that strays sent to the laundry.
+5. **Should a bundle that no closet ever stocked hold back a lone tag?** Unless the chute was
+   believed, the out lane moves that tag. Holding it would lose its wash if it really left.
+6. **Should one stray move a written-off item, or one that's a cart by itself?** It does, so a
+   written-off soiled sheet that passes a closet is clean stock for three sweeps. And a sheet that
+   only the second of two chute readers hears is a bundle of one. We could ask for a second read,
+   but then items that really travel alone would lag a stop behind.
+7. **Should a reader be refused after the server's clock is set back?** We accept it, so copies of
+   its old datagrams can get in. Refusing it would silence it until the clock had caught up.
 
 ## Rules that must always hold
 1. Every item is in exactly one state.
@@ -27,11 +46,12 @@ None.
   and a silence that falls while others are being settled doesn't.
 - While a finished movement can't be saved, as on a full disk, every new burst is dropped.
 - Events are timed by the server's clock, at the last burst of their movement.
-- Moving or retiring a reader drops its unfinished movement. What was on its shelves stays there,
-  unconfirmed, until another reader hears it or it's overdue.
+- Moving or retiring a reader drops its unfinished movement. What was on its shelves stays there
+  until another reader hears it, and still counts as clean until `--stale-stock` has passed.
 - An item that's missed isn't moved along with its cart, since it may be the one that was lost. So if
   the dock misses one that the laundry then loses, LOSSES puts it at the stage before.
-- A read at dock-in, sooner than `--min-wash` after the item was last confirmed, doesn't move it.
+- A read at dock-in, sooner than `--min-wash` after the item was last confirmed, doesn't move it,
+  unless it was written off from a shelf.
 - Once the in lane has heard half or more of a waiting bundle, it may be back clean. So the out lane
   doesn't move less than half of it, and a closet that hears less than half has to hear them twice.
   Nor does it move a tag or two of a bundle among fewer than half as many as the in lane heard.

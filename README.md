@@ -67,15 +67,15 @@ A *movement* is what one reader hears until it's quiet for 10 seconds. The items
 - **Any other read is doubted,** and moves nothing until a second movement bears it out, at the next stop, or at the same closet or chute. A dock lane never bears out its own read, since carts stand there. A closet needs that second read for all but a newly received cart. Better evidence clears the doubt, and at a closet so do three sweeps in a row that miss the item.
 - **An item is in use** once three sweeps of its closet in a row have missed it. It stops counting as clean stock then, or when it hasn't been heard for an hour (`--stale-stock`), which STOCK shows as `unconfirmed`.
 - **A wash** is counted when an item comes back from the laundry. That takes a read on at least one of the dock's lanes, and two hours away (`--min-wash`). If the out lane never heard it leave, it stays soiled or in use until it's on a shelf, and gets its wash then.
-- **A written-off item** returns at its next read, to wherever that is. But the in lane only takes it as back from the laundry by the rule for a wash.
+- **A written-off item** returns at its next read, to wherever that is. But at the in lane, one that may be on its way out returns to its old stage, and gets its wash as any other item would.
 - **An item is overdue** after 7 days in use (`--overdue-in-use`), 5 at the laundry (`--overdue-laundry`) or 2 unconfirmed anywhere else (`--overdue`).
 
 Some reads can't be told from the truth. The rule is that **strays which pass those tests are believed**, and true reads which fail them aren't. So these are the limits:
-- An item that the out lane catches, and the in lane `--min-wash` later, gets a wash. So does a soiled one that a lane catches and a closet then stocks.
-- An item that a closet or a chute catches twice moves there.
-- Among other used linen, the out lane moves two tags of a waiting bundle, or one tag that's in no waiting bundle, as when the chute wasn't believed.
+- An item that the out lane catches, and the in lane `--min-wash` later, gets a wash, unless it's still `received`. So does a soiled one that a lane catches, or a used one that the in lane does, if a closet then stocks it.
+- An item that a closet or a chute catches twice moves there, and one that a chute and then the out lane catch goes to the laundry. Either may gain or lose a wash by it.
+- Among other used linen, the out lane moves two tags of a waiting bundle, or one tag that's in no waiting bundle, as when the chute missed it, or doubted an item that no closet had stocked.
 - Once the out lane has passed a cart, three of it that the in lane catches `--min-wash` later count as back. Most of a clean cart at the out lane counts as a rewash.
-- A wash that waits for the shelf is lost if the item never reaches one. It can also be lost if the out lane believes a stray of it first.
+- A wash that waits for the shelf is lost if the item never reaches one. It can also be lost if a stray of it is believed first, or if the in lane misses it and the out lane catches it on its way back.
 
 ## What's proved, and what isn't
 The proofs take the word of the store, the sign-in library and the HMAC for what they do, and say nothing of a call that panics.
@@ -89,9 +89,10 @@ The proofs take the word of the store, the sign-in library and the HMAC for what
 - Three or more that are most of their cart are always believed at a chute or on the way out. The exceptions are at the out lane: the only tag heard of a waiting bundle, less than half of a bundle that the in lane has heard, and the next rule.
 - If it's soiled and in doubt at the in lane, a tag or two of its bundle neither move nor renew it at the out lane or a chute, unless they're with half as many as share that doubt.
 - It always gets its wash when it's back from the laundry after `--min-wash`, with most of its cart and no read in doubt. A closet always stocks most of a received cart, and any item whose read there is still in doubt when it's heard again.
-- **A trip is exactly one wash, and ends on a shelf, though one reader misses it.** That's a trip from a shelf or a room, by a chute and both lanes, `--min-wash` apart, to a closet that hears it twice with up to two misses between. The chute or either lane may miss it, or its old closet may never sweep, it may travel in any company, and it may be written off before any of those reads. Strays before the trip are covered, but strays during it are only tested.
+- **A trip is exactly one wash, and ends on a shelf, though one reader misses it.** That's a trip from a shelf or a room, by a chute and both lanes, `--min-wash` apart, to a closet that hears it twice with up to two misses between. The chute or either lane may miss it, or its old closet may never sweep, it may travel in any company, and it may be written off before any of those reads. Strays before the trip are covered. Strays during it are only tested, and some change its washes, as the limits above say.
 - The third sweep in a row to miss it takes it off that closet's shelf, or clears its doubt there, and no earlier one does. Neither count affects the other. Only a closet's own read stocks it there or renews it.
 - Writing it off changes nothing else about it. Any read brings it back, as the same kind and with no fewer washes.
+- Unless it's written off, it's overdue just when its deadline has passed, or if it was confirmed further in the future than that. Choosing the deadline and listing the items are only tested.
 
 **Of a whole movement,** it's proved that:
 - Each item that's heard is judged once, by the rules above, with the true counts of its cart or the used linen, of its bundle, and of what came in with it. The new cart's size is the number that moved.
