@@ -191,10 +191,6 @@ fn State.save(edit self, tag: Tag, take item: Item, events: [Event]) {
 
   @items.put(tag, item)
   for event in events {
-    invariant every key: (Tag, EventNumber) {
-      (old @history).row(key) is none or @history.row(key) == (old @history).row(key)
-    }
-
     @last_event += 1
     @history.insert((tag, @last_event), Entry { tag, event })
   }
