@@ -17,10 +17,10 @@ fn Deadlines.for_stage(self, stage: Stage) -> Duration {
 
 fn is_overdue(item: Item, now: Moment, deadlines: Deadlines) -> Bool {
   // Whatever the clock said when an item was confirmed, it's at most two deadlines from being
-  // reported. If the clock was right, it's reported just when its deadline has passed.
+  // reported. If the clock was about right, it's reported just when its deadline has passed.
   spec allowed = deadlines.for_stage(item.stage)
   claim if not result and not item.is_written_off { item.confirmed_at - now <= allowed }
-  claim if item.confirmed_at <= now {
+  claim if item.confirmed_at - now <= allowed {
     result == (not item.is_written_off and now - item.confirmed_at > allowed)
   }
 
