@@ -1,26 +1,7 @@
 # Notes
 
 ## Open questions
-In each of these the same reads can mean two things, so the other answer has a cost too.
-1. **May a cart stand on the dock for `--min-wash` after the out lane has passed it?** We assume not.
-   If it does, and the in lane catches three of it, they count as back, and get a second wash when
-   they really return. We could ask for most of the cart, but then linen that comes back in smaller
-   carts would show as at the laundry until it's shelved.
-2. **Can the out lane hear a returning cart just before the in lane does?** We take what it believes
-   to be leaving, so that linen loses its wash. We could count the wash once it's shelved, but then
-   dirty linen that's brought back from the dock to a closet would get one too.
-3. **Is less than half of a clean cart ever sent back for a rewash?** We take it for strays, and
-   count no wash. Counting it would let a clean cart that stands between the lanes gain washes.
-4. **Should linen that no closet stocks get its wash at the chute?** If the in lane wasn't believed
-   either, it gets none. But a chute can also hear dirty linen that strays sent to the laundry.
-5. **Should a bundle that no closet ever stocked hold back a lone tag?** Unless the chute was
-   believed, the out lane moves that tag. Holding it would lose its wash if it really left.
-6. **Should one stray move a written-off item, or one that's a cart by itself?** It does, so a
-   written-off soiled sheet that passes a closet is clean stock for three sweeps. And a sheet that
-   only the second of two chute readers hears is a bundle of one. We could ask for a second read,
-   but then items that really travel alone would lag a stop behind.
-7. **Should a reader be refused after the server's clock is set back?** We accept it, so copies of
-   its old datagrams can get in. Refusing it would silence it until the clock had caught up.
+None.
 
 ## Rules that must always hold
 1. Every item is in exactly one state.
@@ -31,6 +12,11 @@ In each of these the same reads can mean two things, so the other answer has a c
 6. Only our readers and supervisors can change the records, and a confirmed change survives a crash.
 7. Linen that really goes round the loop still gets its wash and reaches its shelf, though one reader
    misses it.
+8. The restock list never promises linen that isn't there: it takes no more from the dock than the
+   dock has, and takes no floor below its par.
+9. It fills no floor above its par, and leaves none short while linen that it may use is left over.
+10. The list is only advice, and changes no record.
+11. Only a supervisor can change a par, and a confirmed par survives a crash.
 
 ## Other rules that a user would notice
 - There's room for 500,000 items, 200 kinds and 2,000 readers, after which the reply is `ERR full`.
@@ -61,3 +47,25 @@ In each of these the same reads can mean two things, so the other answer has a c
   an item whose read is further ahead than its deadline is overdue.
 - A stray or doubted read shows among an item's last places, but doesn't stop it from being overdue.
 - Every supervisor may do everything, and is disconnected after 15 idle minutes.
+- A par may be set for a floor that has no reader, and stays when a floor's readers are retired.
+- A closet's reader that has just been installed or moved makes its floor blind until it's heard. So
+  does one that was last heard over `--stale-stock` ahead, if the clock has been set back.
+- A floor stops being blind at its reader's first burst, but its stock is only confirmed when that
+  sweep ends. In between, RESTOCK may call it short.
+
+### Limits that the owner has accepted
+In each of these the same reads can mean two things, and the owner has chosen this answer.
+1. A cart mustn't wait beyond the out lane, which is at the truck's door. If one stands there for
+   `--min-wash` and the in lane catches three of it, they count as back, and get a second wash when
+   they really return.
+2. What the out lane believes is leaving. So a returning cart that it hears just before the in lane
+   does loses its wash.
+3. Less than half of a clean cart at the out lane is taken for strays, so such a rewash isn't counted.
+4. Linen that no closet stocks gets no wash at the chute, if the in lane wasn't believed either.
+5. A bundle that no closet ever stocked doesn't hold back a lone tag at the out lane, unless the
+   chute was believed.
+6. One stray moves a written-off item, or one that's a cart by itself. So a written-off soiled sheet
+   that passes a closet is clean stock for three sweeps, and a sheet that only the second of two
+   chute readers hears is a bundle of one.
+7. A reader is still accepted after the server's clock is set back, so copies of its old datagrams
+   can get in.

@@ -40,7 +40,9 @@ A burst is one datagram of up to 8,192 bytes, and gets no reply:
 
 The signature is the HMAC-SHA-256, in hex, of everything after the first space. Its key is `READER_KEY`, of 16 bytes or more. The reader's clock has to be within five minutes of the server's. A tag is 4 to 124 hex digits, and one that hasn't been added is ignored. Dropped bursts are counted in the log.
 
-Each of the dock's two lanes has its own reader. A closet's reader should send everything that it hears every few minutes, even if that's nothing.
+Each of the dock's two lanes has its own reader. **Install the out lane at the truck's door, and don't let carts wait beyond it.** Linen that has passed it counts as gone, so the in lane could take a waiting cart for one that's back, and add a wash.
+
+A closet's reader should send everything that it hears every few minutes, even if that's nothing.
 
 ## Supervisors
 A request is a line of up to 32 KB. The first has to be `LOGIN token`, with a token from `SUPERVISORS` (`name:token,name:token`). The connection isn't encrypted, so keep it on this machine or in a tunnel.
@@ -76,6 +78,8 @@ Some reads can't be told from the truth. The rule is that **strays which pass th
 - Among other used linen, the out lane moves two tags of a waiting bundle, or one tag that's in no waiting bundle, as when the chute missed it, or doubted an item that no closet had stocked.
 - Once the out lane has passed a cart, three of it that the in lane catches `--min-wash` later count as back. Most of a clean cart at the out lane counts as a rewash.
 - A wash that waits for the shelf is lost if the item never reaches one. It can also be lost if a stray of it is believed first, or if the in lane misses it and the out lane catches it on its way back.
+
+NOTES.md lists the seven limits that the owner has accepted.
 
 ## What's proved, and what isn't
 The proofs take the word of the store, the sign-in library and the HMAC for what they do, and say nothing of a call that panics.
