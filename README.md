@@ -53,6 +53,8 @@ A request is a line of up to 32 KB. The first has to be `LOGIN token`, with a to
 | `RETIRE name` | Removes a reader |
 | `ADD kind TAG...` | Adds a delivery of new items, as `received` |
 | `WRITEOFF TAG...` | Writes items off, until they're read again |
+| `PAR floor kind n`, `… none` | Sets or removes a *par*: how many clean items of that kind the floor should have, from 0 to 100,000. There's room for 10,000 pars |
+| `PARS` | The pars, by floor and kind |
 | `STOCK` | Clean stock, for each floor and kind |
 | `OVERDUE [after-tag]` | Overdue items, and the last four places that heard each, 1,000 at a time |
 | `LOSSES` | Overdue and written-off items, counted by their last stage, with the most first |

@@ -379,3 +379,80 @@ test "no reply and no line of the log gives away the readers' key or a token" {
     }
   })
 }
+
+// ## Pars
+
+test "a supervisor sets, replaces and removes pars, and they survive a power failure" {
+  with_server(() => {
+    for par in ["10", "none"] { expect ask("PAR 1 sheet {par}") == "ERR unknown_kind" }
+    expect ask("ADD sheet A001") == "OK added 1"
+    expect ask("PARS") == "OK 0"
+    for par in ["10 sheet 5", "2 sheet 9", "2 sheet 8", "-1 sheet 0", "3 sheet 100000"] {
+      expect ask("PAR {par}") == "OK par-set"
+    }
+
+    for _ in 0..2 { expect ask("PAR 3 sheet none") == "OK par-removed" }
+    for par in ["2 sheet -1", "2 sheet 100001", "1000 robe 1", "2 sheet", "2 sheet x", "2 A 1"] {
+      expect ask("PAR {par}") == "ERR bad_arguments"
+    }
+
+    power_loss()
+    start([])
+    expect ask("PARS") == "OK 3\n-1 sheet par=0\n2 sheet par=8\n10 sheet par=5"
+    expect ask("PARS sheet") == "ERR bad_arguments"
+  })
+}
+
+fn floors_and_kinds(report: Str) -> List<Text> {
+  ask(report).lines().map(line => line.words().list()[..2].join(" "))
+}
+
+test "pars are listed in STOCK's order" {
+  with_server(() => {
+    floors = [10, -2, 9, -10]
+    for floor in floors {
+      expect ask("READER c{floor} closet {floor}") == "OK installed"
+    }
+
+    for number, kind in ["b", "a_b", "a", "a-b", "10", "9"] {
+      expect ask("ADD {kind} {helpers.tag(number)}") == "OK added 1"
+      for floor in floors { expect ask("PAR {floor} {kind} 1") == "OK par-set" }
+    }
+
+    expect floors_and_kinds("PARS") == floors_and_kinds("STOCK")
+  })
+}
+
+test "neither a stranger nor a reader can change a par" {
+  with_hotel(() => {
+    expect send("stranger", "PAR 3 sheet 5") == "ERR login_first"
+    expect send("guesser", "LOGIN {token}x\nPAR 3 sheet 5") == "ERR bad_token"
+    transmit(signed("PAR 3 sheet 5"))
+    expect ask("PARS") == "OK 0"
+  })
+}
+
+test "when supervisors set pars at once, each floor gets one that was asked for" {
+  with_hotel(() => {
+    pars = ["1 sheet 5", "1 sheet 6", "2 sheet 7"]
+    for par in pars { sign_in(par) }
+    replies = simulate(only: [], () => tasks.map(pars, par => send(par, "PAR {par}")))
+    expect replies.all(reply => reply == "OK par-set")
+    listed = ask("PARS")
+    expect [5, 6].any(par => listed == "OK 2\n1 sheet par={par}\n2 sheet par=7")
+  })
+}
+
+test "whatever fails, a confirmed change to a par is kept" {
+  set_time_limit(120s)
+  (par, changed) = each(("8", "OK 1\n3 sheet par=8"), ("none", "OK 0"))
+  with_hotel(() => {
+    expect ask("PAR 3 sheet 5") == "OK par-set"
+    sign_in("ann")
+    reply = simulate(() => send("ann", "PAR 3 sheet {par}"))
+    power_loss()
+    start([])
+    listed = ask("PARS")
+    expect listed == changed or (listed == "OK 1\n3 sheet par=5" and not reply.starts_with("OK"))
+  })
+}

@@ -2,6 +2,7 @@
 import ./names { Name, parse_tag, parse_tags, Tag }
 import ./places { Closet, Floor, Place }
 import ./rejection { Rejection }
+import ./state { Par }
 
 pub type Request = command(Command) | query(Query)
 
@@ -10,6 +11,7 @@ pub type Command =
   | write_off(tags: List<Tag>)
   | install(reader: Name, place: Place)
   | retire(reader: Name)
+  | set_par(floor: Floor, kind: Name, par: Par?)
 
 pub type Query =
   | item(Tag)
@@ -19,6 +21,7 @@ pub type Query =
   | count
   | overdue(after: Tag?)
   | losses
+  | pars
 
 pub fn parse(line: [u8]) -> Request fails Rejection {
   words = (line.utf8() else fail :unknown_command).words().list()
@@ -29,6 +32,8 @@ pub fn parse(line: [u8]) -> Request fails Rejection {
     "WRITEOFF" => parse_write_off(arguments)
     "READER" => parse_reader(arguments)
     "RETIRE" => only_name(arguments).map(name => Request.command(:retire(name)))
+    "PAR" => parse_par(arguments)
+    "PARS" => bare_query(arguments, :pars)
     "READERS" => bare_query(arguments, :readers)
     "STOCK" => bare_query(arguments, :stock)
     "COUNT" => bare_query(arguments, :count)
@@ -63,6 +68,12 @@ fn parse_reader(arguments: [Str]) -> Request? {
   }
 
   :command(:install(name, place))
+}
+
+fn parse_par(arguments: [Str]) -> Request? {
+  [floor, kind, number] = arguments else return none
+  par: Par? = if number == "none" { none } else { try Par.of(try number.to_int()) }
+  :command(:set_par(try parse_floor(floor), try Name.of(kind), par))
 }
 
 fn parse_history(arguments: [Str]) -> Request? {

@@ -4,5 +4,6 @@ pub type Rejection =
   | bad_arguments
   | unknown_tag
   | unknown_reader
+  | unknown_kind
   | other_kind  // The tag is already in an item of another kind.
   | full        // There's no room for more.

@@ -23,6 +23,7 @@ pub fn run(state: State, query: Query, now: Moment, patience: Patience) -> List<
       .map(((tag, item)) => describe_item(tag, item))
     :losses => losses.by_stage(state, now, patience.deadlines).map(describe_loss)
     :readers => state.readers.by_name.all().map(row => describe_reader(row.key(), row.value()))
+    :pars => state.pars.all().map(row => "{row.key().0} {row.key().1} par={row.value().par}")
   }
 }
 

@@ -13,12 +13,18 @@ import ./rejection { Rejection }
 // The largest hotels own about half as many pieces.
 const max_items = 500_000
 const max_kinds = 200
+const max_pars = 10_000
 
 // A sweep has to fit in one change. This is more than it and the three before it can have heard, so
 // it only holds back a pile of doubts that were saved before sweeps cleared them.
 const max_swept_items = 50_000
 
 data Kind {}
+
+// How many clean items of a kind a floor should have.
+pub type Par = Int where 0 <= it <= 100_000
+
+pub data ParRow { par: Par }
 
 data ItemIndexes {
   shelf: store.Index<(Floor, Name)>,
@@ -63,6 +69,7 @@ pub type State {
   pub readonly items: store.Table<Tag, Item, store.InMemory, ItemIndexes> =
     store.Table(max_rows: max_items),
   pub readonly kinds: store.Table<Name, Kind> = store.Table(max_rows: max_kinds),
+  pub readonly pars: store.Table<(Floor, Name), ParRow> = store.Table(max_rows: max_pars),
   pub readers: Readers = Readers(),
   history: store.Table<(Tag, EventNumber), Entry, store.OnDisk> = store.Table(),
   last_event: EventNumber = 0,
@@ -199,6 +206,16 @@ fn State.save(edit self, tag: Tag, take item: Item, events: [Event]) {
 fn State.new_cart(edit self, size: Size) -> Cart {
   @carts_made += 1
   Cart { id: @carts_made, size }
+}
+
+// ## Pars
+
+// Sets or replaces a floor's par for a kind, or removes it if `par` is none.
+pub fn State.set_par(edit self, floor: Floor, kind: Name, par: Par?) {
+  if not @kinds.has(kind) { fail Rejection.unknown_kind }
+  wanted = par else return @pars.remove((floor, kind))
+  if not @pars.has((floor, kind)) and @pars.size() >= max_pars { fail Rejection.full }
+  @pars.put((floor, kind), ParRow { par: wanted })
 }
 
 // ## Reads

@@ -155,6 +155,25 @@ test "there's room for 200 kinds" {
   hotel.add("kind-0", [tag(200)])
 }
 
+test "there's room for 10,000 pars, and then the old ones can still change" {
+  var hotel = Hotel()
+  for number in 0..10 {
+    kind = Name("kind-{number}")
+    hotel.add(kind, [tag(number)])
+    for floor in 0..1000 { hotel.state.set_par(floor, kind, 1) }
+  }
+
+  expect hotel.state.set_par(-1, "kind-0", 1) fails :full
+  expect hotel.state.set_par(-1, "robe", 1) fails :unknown_kind
+  hotel.state.set_par(-1, "kind-0", none)
+  hotel.state.set_par(0, "kind-0", 2)
+  expect hotel.state.pars.get((0, "kind-0"))?.par == 2
+
+  hotel.state.set_par(0, "kind-0", none)
+  hotel.state.set_par(-1, "kind-0", 1)
+  expect hotel.state.pars.size() == 10_000
+}
+
 // Returns whether the rules allow this edit, which the server's own code may never make.
 fn is_allowed(make_edit: fn(edit State) fails Rejection) -> Bool {
   before = hotel_with_sheets(1).state

@@ -91,6 +91,10 @@ fn carry_out(edit state: State, command: Command, now: Moment) -> Text {
       state.readers.retire(reader)
       "OK retired"
     }
+    :set_par(floor, kind, par) => {
+      state.set_par(floor, kind, par)
+      if par is none { "OK par-removed" } else { "OK par-set" }
+    }
   }
 }
 
