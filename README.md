@@ -56,6 +56,7 @@ A request is a line of up to 32 KB. The first has to be `LOGIN token`, with a to
 | `PAR floor kind n`, `… none` | Sets or removes a *par*: how many clean items of that kind the floor should have, from 0 to 100,000. There's room for 10,000 pars |
 | `PARS` | The pars, by floor and kind |
 | `STOCK` | Clean stock, for each floor and kind |
+| `RESTOCK [kind]` | Which floors are short of their pars, and where to fetch linen |
 | `OVERDUE [after-tag]` | Overdue items, and the last four places that heard each, 1,000 at a time |
 | `LOSSES` | Overdue and written-off items, counted by their last stage, with the most first |
 | `ITEM tag` | An item's state, washes and last places |
@@ -64,6 +65,26 @@ A request is a line of up to 32 KB. The first has to be `LOGIN token`, with a to
 | `READERS` | Each reader, and when it was last heard |
 
 A report is `OK n` and then n lines. A command gets `OK` and a few words once it's on disk, and is safe to repeat. `ERR word` means that nothing changed, except that after `ERR down` a command may have been saved.
+
+## The restock list
+Say that the dock has 5 sheets. Floor 1 has 2 and a par of 10, floor 2 has 10 of 40, and floor 4 has 14 of 10. Floor 5 has a par too, but its closet's reader is silent. `RESTOCK` gives:
+
+    OK 7
+    sheet move 3 from=dock to=1
+    sheet move 2 from=dock to=2
+    sheet move 4 from=4 to=2
+    sheet short 5 floor=1
+    sheet short 24 floor=2
+    sheet check floor=5
+    sheet total short=29 dock-left=0 due=0
+
+It has such lines for each kind that has a par. `short` and `dock-left` are as they'd be after the moves, and `due` is what's at the laundry. Overdue and written-off items are neither on the dock nor due.
+- A floor with no par neither gives nor gets. A par of 0 suits a linen room, which may be emptied.
+- Nor does a *blind* floor, which the list says to `check`. It has no closet reader, or one that hasn't been heard within `--stale-stock`.
+- Any other floor has STOCK's `clean` number, and what's above its par is spare. The dock has the `received` items.
+- The dock's linen and the spare are shared out an item at a time, each to the short floor that then has the smallest fraction of its par. Then the floors draw their shares, lowest first, from the dock and then from the nearest floor with spare left. Ties go to the lower floor.
+
+The list is only advice, and changes no record. Linen still moves only when it's read, so **the list lags a sweep or two behind what's been carried.** Until then it shows a move that's already been made, so don't make it twice.
 
 ## How it decides
 A *movement* is what one reader hears until it's quiet for 10 seconds. The items that a movement takes to a new stage are a *cart*, or at a chute a *bundle*. The stocked or used items that one movement at a chute leaves in doubt are a bundle too. A bundle is *waiting* while three or more of it are still soiled, or still in that doubt.
@@ -125,4 +146,4 @@ The proofs take the word of the store, the sign-in library and the HMAC for what
 ## The code
 - **datagram**, **collector** and **readers** turn datagrams into movements.
 - **places**, **evidence** and **items** have the rules for one item, and **trips** states the one about a whole trip. **settle** applies them to a movement, and **state** stores the result.
-- **talk** and **protocol** serve a supervisor, with the **reports** that **stock** and **losses** work out.
+- **talk** and **protocol** serve a supervisor, with the **reports** that **stock**, **losses** and **restock** work out. **sharing** plans the restock list's moves.

@@ -15,7 +15,7 @@ fn Deadlines.for_stage(self, stage: Stage) -> Duration {
   }
 }
 
-fn is_overdue(item: Item, now: Moment, deadlines: Deadlines) -> Bool {
+pub fn is_overdue(item: Item, now: Moment, deadlines: Deadlines) -> Bool {
   // Whatever the clock said when an item was confirmed, it's at most two deadlines from being
   // reported. If the clock was about right, it's reported just when its deadline has passed.
   spec allowed = deadlines.for_stage(item.stage)

@@ -456,3 +456,31 @@ test "whatever fails, a confirmed change to a par is kept" {
     expect listed == changed or (listed == "OK 1\n3 sheet par=5" and not reply.starts_with("OK"))
   })
 }
+
+test "RESTOCK refuses a kind that was never added, and has no lines for one without a par" {
+  with_server(() => {
+    expect ask("RESTOCK sheet") == "ERR unknown_kind"
+    for kinds in ["Sheet", "sheet towel"] { expect ask("RESTOCK {kinds}") == "ERR bad_arguments" }
+    expect ask("ADD sheet A001") == "OK added 1"
+    expect ask("RESTOCK") == "OK 0" and ask("RESTOCK sheet") == "OK 0"
+  })
+}
+
+test "the restock list changes no record, and follows the linen once it's read" {
+  with_hotel(() => {
+    expect ask("PAR 3 sheet 2") == "OK par-set"
+    pass("east", "")
+    others = ["STOCK", "COUNT", "PARS", "ITEM A001", "HISTORY A001"]
+    before = others.map(request => ask(request))
+    total = "sheet total short=0 dock-left=1 due=0"
+    for request in ["RESTOCK", "RESTOCK", "RESTOCK sheet"] {
+      expect ask(request) == "OK 2\nsheet move 2 from=dock to=3\n{total}"
+    }
+
+    expect others.map(request => ask(request)) == before
+    pass("east", "A001 A002")
+    expect ask("RESTOCK") == "OK 1\n{total}"
+    move_clock(1h)
+    expect ask("RESTOCK") == "OK 2\nsheet check floor=3\n{total}"
+  })
+}

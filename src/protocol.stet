@@ -22,6 +22,7 @@ pub type Query =
   | overdue(after: Tag?)
   | losses
   | pars
+  | restock(only: Name?)
 
 pub fn parse(line: [u8]) -> Request fails Rejection {
   words = (line.utf8() else fail :unknown_command).words().list()
@@ -34,6 +35,7 @@ pub fn parse(line: [u8]) -> Request fails Rejection {
     "RETIRE" => only_name(arguments).map(name => Request.command(:retire(name)))
     "PAR" => parse_par(arguments)
     "PARS" => bare_query(arguments, :pars)
+    "RESTOCK" => parse_restock(arguments)
     "READERS" => bare_query(arguments, :readers)
     "STOCK" => bare_query(arguments, :stock)
     "COUNT" => bare_query(arguments, :count)
@@ -87,6 +89,11 @@ fn parse_history(arguments: [Str]) -> Request? {
 fn parse_overdue(arguments: [Str]) -> Request? {
   if arguments.is_empty() { return :query(:overdue(none)) }
   :query(:overdue(try only_tag(arguments)))
+}
+
+fn parse_restock(arguments: [Str]) -> Request? {
+  if arguments.is_empty() { return :query(:restock(none)) }
+  :query(:restock(try only_name(arguments)))
 }
 
 fn parse_floor(word: Str) -> Floor? { Floor.of(try word.to_int()) }

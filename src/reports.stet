@@ -5,6 +5,7 @@ import ./losses { Deadlines, Loss }
 import ./names { Name, Tag }
 import ./protocol { Query }
 import ./readers { Reader }
+import ./restock { Advice }
 import ./state { State }
 import ./stock { Census }
 
@@ -24,6 +25,8 @@ pub fn run(state: State, query: Query, now: Moment, patience: Patience) -> List<
     :losses => losses.by_stage(state, now, patience.deadlines).map(describe_loss)
     :readers => state.readers.by_name.all().map(row => describe_reader(row.key(), row.value()))
     :pars => state.pars.all().map(row => "{row.key().0} {row.key().1} par={row.value().par}")
+    :restock(only) => restock.advise(state, only, now, patience.stale_stock, patience.deadlines)
+      .flat_map(list_advice)
   }
 }
 
@@ -33,6 +36,22 @@ fn list_stock(state: State, now: Moment, patience: Patience) -> List<Text> {
     row = rows[(floor, kind)]
     "{floor} {kind} clean={row.clean} unconfirmed={row.unconfirmed} in-use={row.in_use}"
   })
+}
+
+fn list_advice(advice: Advice) -> List<Text> {
+  Advice { kind, plan, blind, due } = advice
+  var lines =
+    plan.moves.map(move => "{kind} move {move.count} from={move.from.label()} to={move.to}")
+  for level in plan.levels {
+    if level.short() > 0 {
+      lines.push("{kind} short {level.short()} floor={level.floor}")
+    }
+  }
+
+  for floor in blind { lines.push("{kind} check floor={floor}") }
+  short = plan.levels.sum(level => level.short())
+  lines.push("{kind} total short={short} dock-left={plan.dock} due={due}")
+  lines
 }
 
 fn list_census(census: Census) -> List<Text> {

@@ -10,6 +10,14 @@ pub fn Level.short(self) -> Size { max(@par - @clean, 0) }
 fn Level.spare(self) -> Size { max(@clean - @par, 0) }
 
 pub type Source = dock | floor(Floor)
+
+pub fn Source.label(self) -> Text {
+  match self {
+    :dock => "dock"
+    :floor(floor) => "{floor}"
+  }
+}
+
 pub data Move { count: Size, from: Source, to: Floor }
 
 // The moves, and what the dock and the floors would have after them.
