@@ -1,5 +1,5 @@
 #!/usr/bin/env python3
-"""Runs the built server over real sockets, with as many items, kinds and readers as it allows."""
+"""Runs the built server on sockets, with as many items, kinds, readers and pars as it allows."""
 import hashlib
 import hmac
 import os
@@ -10,7 +10,7 @@ import time
 PORT = int(os.environ["PORT"])
 KEY = "a-key-for-the-readers"
 TOKEN = "a-token-for-the-supervisor"
-ITEMS, KINDS, READERS, MOVEMENT = 500_000, 200, 2_000, 10_000
+ITEMS, KINDS, READERS, MOVEMENT, PARS = 500_000, 200, 2_000, 10_000, 10_000
 
 
 def tags(first, end):
@@ -18,9 +18,12 @@ def tags(first, end):
 
 
 class Server:
+    def __init__(self, *flags):
+        self.flags = flags
+
     def __enter__(self):
         address = f"127.0.0.1:{PORT}"
-        flags = ["--listen", address, "--readers", address, "--min-wash", "1ms", "--overdue", "1ms"]
+        flags = ["--listen", address, "--readers", address, "--min-wash", "1ms", *self.flags]
         self.process = subprocess.Popen(
             [os.environ["PROGRAM"], *flags],
             env={**os.environ, "READER_KEY": KEY, "SUPERVISORS": f"ann:{TOKEN}"},
@@ -47,14 +50,16 @@ class Server:
         assert status == "OK", count
         return [self.tcp.readline().strip() for _ in range(int(count))]
 
+    def send_burst(self, reader, heard):
+        body = f"{reader} {time.time_ns() // 10**6} {heard}".encode()
+        signature = hmac.new(KEY.encode(), body, hashlib.sha256).hexdigest().encode()
+        self.udp.sendto(signature + b" " + body, ("127.0.0.1", PORT))
+
     def send_largest_movement(self, reader, expected_count):
         """UDP may drop some of it, so it's sent until COUNT shows the expected line."""
         for _ in range(10):
             for first in range(0, MOVEMENT, 320):
-                heard = tags(first, min(first + 320, MOVEMENT))
-                body = f"{reader} {time.time_ns() // 10**6} {heard}".encode()
-                signature = hmac.new(KEY.encode(), body, hashlib.sha256).hexdigest().encode()
-                self.udp.sendto(signature + b" " + body, ("127.0.0.1", PORT))
+                self.send_burst(reader, tags(first, min(first + 320, MOVEMENT)))
                 time.sleep(0.01)
             time.sleep(1.5)
             if expected_count in self.report("COUNT"):
@@ -73,7 +78,36 @@ def fill(server):
     assert server.ask("READER another dock-in") == "ERR full"
 
 
-with Server() as server:
+def add_empty_closets(server, floors):
+    """Each makes an empty sweep, which is sent until READERS shows it."""
+    for number, floor in enumerate(floors):
+        assert server.ask(f"READER closet-{number} closet {floor}") == "OK installed"
+    for _ in range(200):
+        unheard = [line.split()[0] for line in server.report("READERS") if line.endswith("never")]
+        if not unheard:
+            return
+        for reader in unheard[:200]:
+            server.send_burst(reader, "")
+        time.sleep(0.2)
+    raise AssertionError(f"{len(unheard)} readers weren't heard")
+
+
+def deliver_sheets(server, count):
+    for first in range(0, count, 1000):
+        end = min(first + 1000, count)
+        assert server.ask(f"ADD sheet {tags(first, end)}") == f"OK added {end - first}"
+
+
+def quick_restock(server):
+    began = time.monotonic()
+    lines = server.report("RESTOCK")
+    seconds = time.monotonic() - began
+    print(f"RESTOCK gave {len(lines)} lines in {seconds:.2f} s")
+    assert seconds < 2
+    return lines
+
+
+with Server("--overdue", "1ms") as server:
     server.sign_in()
     fill(server)
     server.send_largest_movement("closet-0", f"stocked {MOVEMENT}")
@@ -84,7 +118,7 @@ with Server() as server:
     assert server.ask(f"WRITEOFF {tags(0, 1000)}") == "OK written-off 1000"
 
 # That server was killed.
-with Server() as server:
+with Server("--overdue", "1ms") as server:
     server.sign_in()
     assert " written-off washes=1 " in server.report(f"ITEM {tags(0, 1)}")[0]
     assert len(server.report(f"HISTORY {tags(0, 1)}")) == 6
@@ -95,3 +129,35 @@ with Server() as server:
     assert server.ask("ADD sheet " + "A" * 40_000) == "ERR too_long"
     server.process.terminate()
     assert server.process.wait(30) == 0
+
+# Every item is shared out, among a thousand floors that are equally short.
+with Server("--data", "one-kind") as server:
+    server.sign_in()
+    floors = range(1000)
+    deliver_sheets(server, ITEMS)
+    for floor in floors:
+        assert server.ask(f"PAR {floor} sheet 100000") == "OK par-set"
+    add_empty_closets(server, floors)
+    assert quick_restock(server) == [
+        *(f"sheet move 500 from=dock to={floor}" for floor in floors),
+        *(f"sheet short 99500 floor={floor}" for floor in floors),
+        "sheet total short=99500000 dock-left=0 due=0",
+    ]
+
+# Nearly as many are shared out with every limit reached.
+with Server("--data", "all-kinds") as server:
+    server.sign_in()
+    floors = range(-99, 1000)
+    deliver_sheets(server, ITEMS - KINDS + 1)
+    others = [f"{number:032}" for number in range(1, KINDS)]
+    for kind in others:
+        assert server.ask(f"ADD {kind} {kind}") == "OK added 1"
+    for kind, floor in [(kind, floor) for kind in ["sheet", *others] for floor in floors][:PARS]:
+        assert server.ask(f"PAR {floor} {kind} {99_000 + floor}") == "OK par-set"
+    assert server.ask(f"PAR 0 {others[-1]} 1") == "ERR full"
+    assert server.ask("PAR 0 sheet 100000") == "OK par-set"
+    assert len(server.report("PARS")) == PARS
+    add_empty_closets(server, [*floors, *floors][:READERS])
+    moves = [line.split() for line in quick_restock(server) if " move " in line]
+    # The pars only reach ten kinds, so the one item of each other kind stays on the dock.
+    assert sum(int(move[2]) for move in moves) == ITEMS - (KINDS - 10)

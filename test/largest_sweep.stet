@@ -111,6 +111,8 @@ fn main() {
   }
 
   counts = ask(supervisor, "COUNT")
+  pars = ask(supervisor, "PARS")
   _ = take server
   if counts != expected { panic("the movements weren't settled: {counts}") }
+  if pars != "OK 0\n" { panic("records from before pars should have none: {pars}") }
 }
