@@ -31,7 +31,7 @@ ask STOCK "HISTORY A001"      # Floor 3 has three clean sheets, and A001 was nev
 kill $!
 ```
 
-The records go in ./data, or the folder that `--data` names. `--help` lists the other flags.
+The records go in ./data, or the folder that `--data` names. Those from before there were pars open with none, but an older build may then refuse them. `--help` lists the other flags.
 
 ## Readers
 A burst is one datagram of up to 8,192 bytes, and gets no reply:
@@ -140,6 +140,16 @@ The proofs take the word of the store, the sign-in library and the HMAC for what
 - Adding, writing off and settling give an item's history one line for each wash that they count. That, and that no item or history is lost, are also checked at every change, and nothing is saved if one is broken.
 - COUNT's six numbers add up to the number of items.
 - STOCK's clean number is just the items of that kind that are stocked on that floor, aren't written off, and were confirmed within `--stale-stock` of now.
+- Only a supervisor's request changes a par. Setting or removing one changes nothing else, and is refused only for an unknown kind, or a new par beyond 10,000.
+
+**Of the restock list,** it's proved that:
+- Its moves take no more than the dock has, take no floor below its par, and fill none above it. They leave no floor short while the dock or another floor has any left over.
+- That's by STOCK's clean numbers, for just the floors that have a par and aren't blind, and no move names any other floor. The dock and `due` are just the received and at-laundry items of that kind that are neither overdue nor written off.
+- A floor only gets its last item if no floor that's left short has a smaller fraction of its par than it then had, or has the same and is lower.
+- What it works out as left on each floor and the dock is just what its moves would leave.
+- It covers each added kind that has a par and was asked for, and refuses only an unknown kind.
+
+Which source each floor draws on, the order of the moves, the `check` lines, and turning all of it into lines and totals are only tested. So is its speed, which is about 0.2 seconds at the limits.
 
 **The rest is only tested.** That includes parsing a burst's words and a request, when a movement ends and what place and time it's given, the reports' other numbers and all their text, that no reply or log line has the key or a token, and surviving a crash. In a simulated hotel whose readers miss 10% of tags and catch 4% of passing ones, no wash is made up, at least 98% are counted, and each floor's stock is within three sheets of the truth after each delivery.
 

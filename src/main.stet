@@ -13,7 +13,7 @@ import ./datagram { Key }
 import ./losses { Deadlines }
 import ./readers { Readers }
 import ./reports { Patience }
-import ./state { database }
+import ./state { database, State }
 import ./talk
 
 // The records are only changed for a signed burst, a movement that's over, or a supervisor's
@@ -26,6 +26,7 @@ claim never uses saved_state.Database.change except [
 
 claim never uses talk.serve_supervisor except [talk.handle_connection]
 claim never uses Readers.hear except [collector.run]
+claim never uses State.set_par except [talk.serve_supervisor]
 
 // Nothing is sent to whoever sends a datagram.
 claim never uses Udp.send

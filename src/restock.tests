@@ -1,5 +1,4 @@
 import ./helpers { Hotel, tags }
-import ./names { Tag }
 import ./places { Closet }
 import ./reports { Patience }
 import ./state { Par }

@@ -212,6 +212,16 @@ fn State.new_cart(edit self, size: Size) -> Cart {
 
 // Sets or replaces a floor's par for a kind, or removes it if `par` is none.
 pub fn State.set_par(edit self, floor: Floor, kind: Name, par: Par?) {
+  // It's refused only for an unknown kind or a new par beyond 10,000, and changes just that par.
+  spec is_new = par is not none and (old @pars).row((floor, kind)) is none
+  claim fails == (@kinds.row(kind) is none or (is_new and (old @pars).size() >= 10_000))
+  claim every key: (Floor, Name) {
+    @pars.row(key)?.par
+      == if succeeds and key == (floor, kind) { par } else { (old @pars).row(key)?.par }
+  }
+
+  claim identical(self, State { ..old self, pars: @pars })
+
   if not @kinds.has(kind) { fail Rejection.unknown_kind }
   wanted = par else return @pars.remove((floor, kind))
   if not @pars.has((floor, kind)) and @pars.size() >= max_pars { fail Rejection.full }
@@ -222,11 +232,15 @@ pub fn State.set_par(edit self, floor: Floor, kind: Name, par: Par?) {
 
 // Tags that aren't ours, as in a guest's clothes or another hotel's linen, are dropped here.
 pub fn State.hear(edit self, burst: Burst, now: Moment) -> BurstRefusal? {
+  claim identical(@pars, old @pars)
+
   @readers.hear(Burst { ..burst, tags: burst.tags.filter(tag => @items.has(tag)) }, now)
 }
 
 // Applies the earliest movement that's over to its items. Returns false if there's none.
 pub fn State.settle_next(edit self, now: Moment, min_wash: Duration) -> Bool {
+  claim identical(@pars, old @pars)
+
   @settle(@readers.take_finished(now) else return false, min_wash)
   true
 }
