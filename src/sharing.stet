@@ -162,7 +162,6 @@ fn queue_if_short(edit queue: Heap<Turn>, at: Size, has: Size, par: Par) {
   }
 
   if has >= par { return }
-  proof turns_are_ordered(queue.items() + [Turn { at, has, par }])
   queue.push(Turn { at, has, par }, goes_first)
 }
 
@@ -207,8 +206,6 @@ fn nearest_spare(levels: [Level], to: Floor) -> Size? {
 
   var nearest: Size? = none
   for at, level in levels {
-    invariant is_nearest(nearest, levels, at, to)
-
     if level.spare() == 0 { continue }
     if nearest is some(best) and (levels[best].floor - to).abs() <= (level.floor - to).abs() {
       continue

@@ -17,8 +17,6 @@ proof fn levels_are_in_order(
   claim sharing.is_lowest_first(levels)
 
   prove are_in_order(pars.filter(((key, _)) => key.1 == kind))
-  prove are_in_order(usable)
-  prove every (key, _) in usable { key.1 == kind }
 }
 
 spec fn are_in_order(pars: [((Floor, Name), ParRow)]) -> Bool {

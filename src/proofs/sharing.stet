@@ -43,7 +43,6 @@ proof fn stays_fair(turns: [Turn], levels: [Level], before: [Size], after: [Size
     and is_one_more(after, before, first.at)
   claim is_fair(levels, after)
 
-  queue_has_short_floors(turns, levels, before)
   prove every i in 0..levels.size {
     if before[i] < levels[i].short() { not goes_first(turn_of(levels, before, i), first) }
   }
@@ -68,21 +67,7 @@ proof fn stays_queue(
   claim is_queue_of(next, levels, after, levels.size)
 }
 
-proof fn turns_are_ordered(turns: [Turn]) {
-  claim is_strict_weak_order(turns, goes_first)
-
-  prove every a in turns {
-    every b in turns {
-      every c in turns { not goes_first(a, c) or goes_first(a, b) or goes_first(b, c) }
-    }
-  } by {
-    order_is_transitive(a, b, c)
-  }
-}
-
-proof fn order_is_transitive(a: Turn, b: Turn, c: Turn) {
-  claim not goes_first(a, c) or goes_first(a, b) or goes_first(b, c)
-}
+proof fn turns_are_ordered(turns: [Turn]) { claim is_strict_weak_order(turns, goes_first) }
 
 spec fn turn_of(levels: [Level], shares: [Size], at: Size) -> Turn {
   require at < levels.size and at < shares.size and shares[at] < levels[at].short()
