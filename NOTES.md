@@ -60,7 +60,7 @@ In each of these the same reads can mean two things, and the owner has chosen th
    they really return.
 2. What the out lane believes is leaving. So a returning cart that it hears just before the in lane
    does loses its wash.
-3. Less than half of a clean cart at the out lane is taken for strays, so such a rewash isn't counted.
+3. Less than half of a clean cart at the out lane is taken for strays, so its rewash isn't counted.
 4. Linen that no closet stocks gets no wash at the chute, if the in lane wasn't believed either.
 5. A bundle that no closet ever stocked doesn't hold back a lone tag at the out lane, unless the
    chute was believed.

@@ -80,7 +80,7 @@ Say that the dock has 5 sheets. Floor 1 has 2 and a par of 10, floor 2 has 10 of
 
 It has such lines for each kind that has a par. `short` and `dock-left` are as they'd be after the moves, and `due` is what's at the laundry. Overdue and written-off items are neither on the dock nor due.
 - A floor with no par neither gives nor gets. A par of 0 suits a linen room, which may be emptied.
-- Nor does a *blind* floor, which the list says to `check`. It has no closet reader, or one that hasn't been heard within `--stale-stock`.
+- A *blind* floor neither gives nor gets, and the list says to `check` it. It has no closet reader, or one that hasn't been heard within `--stale-stock`.
 - Any other floor has STOCK's `clean` number, and what's above its par is spare. The dock has the `received` items.
 - The dock's linen and the spare are shared out an item at a time, each to the short floor that then has the smallest fraction of its par. Then the floors draw their shares, lowest first, from the dock and then from the nearest floor with spare left. Ties go to the lower floor.
 
