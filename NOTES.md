@@ -17,17 +17,28 @@ None.
 9. It fills no floor above its par, and leaves none short while linen that it may use is left over.
 10. The list is only advice, and changes no record.
 11. Only a supervisor can change a par, and a confirmed par survives a crash.
+12. A tag belongs to one item at most, and never passes to another.
+13. Retagging neither adds nor loses an item or a wash, and keeps all of the item's history.
+14. Only a supervisor can retag, and a confirmed new tag survives a crash.
 
 ## Other rules that a user would notice
 - There's room for 500,000 items, 200 kinds and 2,000 readers, after which the reply is `ERR full`.
-  Items, kinds and history are never removed.
+  Items, tags, kinds and history are never removed.
 - A name is 1 to 32 of `a-z`, `0-9`, `-` and `_`, and a floor is from -99 to 999.
 - Adding a tag again changes nothing, even if it's written off. As another kind, it's refused.
-- A movement also ends after two minutes, or at 10,000 tags, so one closet's reader can cover fewer
-  than 10,000 items. Bursts that arrive just as it fills are dropped.
+- An item counts once in a movement or a WRITEOFF, however many of its tags are there. So a stray
+  with three tags is still a lone stray.
+- A new tag counts from when it's given. An earlier read of it is ignored, even if that movement is
+  still open.
+- Giving an item one of its own tags again doesn't make that its latest, and is `OK retagged` even
+  when there's no room for new tags.
+- OVERDUE's `after-tag` is only a place in the order of the tags that items were added with. A new tag
+  doesn't stand for its item there.
+- A movement also ends after two minutes, or at 10,000 items, so one closet's reader can cover fewer
+  than that. Bursts that arrive just as it fills are dropped.
 - A burst is dropped unless its stamp is later than all those in its reader's last movement, even if
   the reader has since been moved, or retired and installed again. It's also dropped if it brings
-  the open movement neither a later stamp nor a new tag, or if any word in it isn't a tag.
+  the open movement neither a later stamp nor another item, or if any word in it isn't a tag.
 - A burst is timed when it's saved. So a restart, or one write, that takes 10 seconds ends a movement,
   and a silence that falls while others are being settled doesn't.
 - While a finished movement can't be saved, as on a full disk, every new burst is dropped.
