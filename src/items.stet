@@ -3,7 +3,7 @@ part trips
 
 import server/store
 import ./evidence { bears_out, Bundle, BundleId, Cart, Company, is_convincing, Load, load_of }
-import ./names { Name }
+import ./names { Name, Tag }
 import ./places { Closet, Floor, passes_laundry, Place, Stage, Stop }
 
 // Readers miss tags, so it takes this many sweeps in a row to show that an item has left its shelf.
@@ -21,7 +21,7 @@ pub data Sighting { place: Place, at: Moment }
 
 // A line of an item's history. `stage` is where that left it.
 pub data Event { at: Moment, kind: EventKind, stage: Stage }
-pub type EventKind = added | moved | washed | written_off | returned
+pub type EventKind = added | moved | washed | written_off | returned | retagged
 
 // What a sighting does to an item.
 type Verdict =
@@ -41,6 +41,7 @@ pub type Item {
   pub readonly cart: Cart,                  // what it came to this stage with
   pub readonly doubted: Sighting? = none,
   sweeps_missed: Int = 0,
+  pub readonly new_tag: Tag? = none,  // its latest, if it has been retagged
 }
   // So one more miss can't carry from the units into the tens.
   claim @sweeps_missed >= 0
@@ -472,6 +473,11 @@ pub fn Item.write_off(edit self, at: Moment) -> List<Event> {
   if @is_written_off { return [] }
   @is_written_off = true
   [Event { at, kind: :written_off, stage: @stage }]
+}
+
+pub fn Item.retag(edit self, new_tag: Tag, at: Moment) -> List<Event> {
+  @new_tag = new_tag
+  [Event { at, kind: :retagged, stage: @stage }]
 }
 
 fn Item.extend_trail(edit self, seen: Sighting) {

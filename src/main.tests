@@ -1,8 +1,8 @@
 // These tests run the real main on a simulated network, disk and clock.
 import tasks
 import server/scenarios {
-  checkpoint, move_clock, power_loss, send_sigterm, set_disk_fault, start, udp_connect_to, wait,
-  write_bytes,
+  checkpoint, kill, move_clock, power_loss, send_sigterm, set_disk_fault, start, udp_connect_to,
+  wait, write_bytes,
 }
 import ./helpers { reader_key, signed }
 
@@ -10,10 +10,12 @@ with scenarios
 
 const token = "0123456789abcdef0123"
 
-fn with_server(scenario: fn()) {
+const usual_flags: List<Text> = ["--min-wash", "1m"]
+
+fn with_server(flags: [Text] = usual_flags, scenario: fn()) {
   addresses = ["--listen", "127.0.0.1:8090", "--readers", "127.0.0.1:8091"]
   secrets = ["SUPERVISORS=ann:{token}", "READER_KEY={reader_key}"]
-  scenarios.run(main, settings: addresses[..] + secrets + ["--min-wash", "1m"], scenario)
+  scenarios.run(main, settings: addresses[..] + secrets + flags, scenario)
 }
 
 // Sends a line on the named connection, which stays open, and returns the reply.
@@ -103,8 +105,8 @@ test "a supervisor installs and retires readers" {
 const all_sheets = "A001 A002 A003"
 
 // The hotel has three sheets, a closet, a chute and the dock.
-fn with_hotel(scenario: fn()) {
-  with_server(() => {
+fn with_hotel(flags: [Text] = usual_flags, scenario: fn()) {
+  with_server(flags, () => {
     for reader in ["east closet 3", "chute chute 3", "out dock-out", "in dock-in"] {
       expect ask("READER {reader}") == "OK installed"
     }
@@ -128,6 +130,11 @@ fn pass(reader: Str, tags: Str) {
 }
 
 fn has_status(tag: Str, status: Str) -> Bool { ask("ITEM {tag}").contains(" sheet {status}") }
+
+// An item's history, without the numbers and times.
+fn story_of(tag: Str) -> List<Text> {
+  ask("HISTORY {tag}").lines()[1..].map(line => line.words().list()[2..].join(" "))
+}
 
 test "a cart's bursts make one movement, even across a power failure" {
   with_hotel(() => {
@@ -200,8 +207,7 @@ test "a write-off is all or nothing, and a read undoes it after a restart" {
     expect has_status("A001", "written-off") and has_status("A002", "received")
 
     pass("chute", "A001")
-    events = ask("HISTORY A001").lines()[1..].map(line => line.words().list()[2..].join(" "))
-    expect events
+    expect story_of("A001")
       == ["added received", "written-off received", "returned received", "moved soiled:3"]
   })
 }
@@ -482,5 +488,123 @@ test "the restock list changes no record, and follows the linen once it's read" 
     expect ask("RESTOCK") == "OK 1\n{total}"
     move_clock(1h)
     expect ask("RESTOCK") == "OK 2\nsheet check floor=3\n{total}"
+  })
+}
+
+// ## New tags
+
+const quick_wash: List<Text> = ["--min-wash", "30s"]
+
+fn retag(tags: Str) { expect ask("RETAG {tags}") == "OK retagged" }
+
+test "a retagged item is found by either tag, and shown under its first, even after a crash" {
+  with_hotel(quick_wash, () => {
+    added_at = ask("HISTORY A001").lines()[1].words().list()[1]
+    line = "A001 sheet received washes=0 confirmed={added_at} seen=never new-tag=B001"
+    wait(5s)
+    for _ in 0..2 { retag("A001 B001") }
+    for _ in 0..2 {
+      for tag in ["A001", "b001"] { expect ask("ITEM {tag}") == "OK 1\n{line}" }
+      expect ask("ITEM A002").ends_with(" seen=never")
+      expect story_of("B001") == ["added received", "retagged received"]
+      expect story_of("B001 1") == ["retagged received"]
+      expect ask("COUNT")
+        == "OK 6\nreceived 3\nstocked 0\nin-use 0\nsoiled 0\nat-laundry 0\nwritten-off 0"
+      expect ask("LOSSES") == "OK 0"
+      kill()
+      start([])
+    }
+  })
+}
+
+test "a retag that's refused or repeated changes nothing, and nor does adding a new tag" {
+  with_hotel(quick_wash, () => {
+    retag("A001 B001")
+    reports = all_sheets.words().list().flat_map(tag => ["ITEM {tag}", "HISTORY {tag}"]) + ["COUNT"]
+    before = reports.map(report => ask(report))
+    for (request, reply) in [
+      ("RETAG", "ERR bad_arguments"),
+      ("RETAG A001", "ERR bad_arguments"),
+      ("RETAG A001 B1", "ERR bad_arguments"),
+      ("RETAG FFFF ZZZZ", "ERR bad_arguments"),
+      ("RETAG A001 B002 B003", "ERR bad_arguments"),
+      ("RETAG FFFF A002", "ERR unknown_tag"),
+      ("RETAG FFFF FFFF", "ERR unknown_tag"),
+      ("RETAG A002 A003", "ERR tag_in_use"),
+      ("RETAG A002 B001", "ERR tag_in_use"),
+      ("RETAG B001 A001", "OK retagged"),
+      ("RETAG A002 A002", "OK retagged"),
+      ("ADD sheet B001", "OK added 0"),
+      ("ADD towel B001", "ERR other_kind"),
+    ] {
+      expect ask(request) == reply
+    }
+
+    expect reports.map(report => ask(report)) == before
+  })
+}
+
+test "an overdue item stays overdue when it's retagged, and keeps its place in the list" {
+  with_hotel(quick_wash + ["--overdue", "60s"], () => {
+    wait(70s)
+    before = ask("OVERDUE")
+    ["OK 3", first, second, third] = before.lines() else panic("all three are overdue")
+    expect [first, second, third].map(line => line[..4]) == ["A001", "A002", "A003"]
+
+    retag("A001 B001")
+    expect ask("OVERDUE") == "OK 3\n{first} new-tag=B001\n{second}\n{third}"
+    expect ask("OVERDUE A001") == "OK 2\n{second}\n{third}"
+    expect ask("OVERDUE B001") == "OK 0"
+    expect ask("LOSSES") == "OK 1\nreceived sheet overdue=3 written-off=0"
+  })
+}
+
+test "an item is written off once, however many of its tags are named" {
+  with_hotel(() => {
+    retag("A001 B001")
+    expect ask("WRITEOFF B001 A001") == "OK written-off 1"
+    expect ask("LOSSES") == "OK 1\nreceived sheet overdue=0 written-off=1"
+    expect story_of("A001") == ["added received", "retagged received", "written-off received"]
+  })
+}
+
+test "neither a stranger nor a reader can retag" {
+  with_hotel(() => {
+    expect send("stranger", "RETAG A001 B001") == "ERR login_first"
+    expect send("guesser", "LOGIN {token}x\nRETAG A001 B001") == "ERR bad_token"
+    transmit(signed("RETAG A001 B001"))
+    expect ask("ITEM B001") == "ERR unknown_tag"
+  })
+}
+
+test "when supervisors want one tag for different items at once, one item gets it" {
+  with_hotel(() => {
+    requests = ["RETAG A001 B001", "RETAG A002 B001", "ADD towel B001"]
+    for request in requests { sign_in(request) }
+    replies = simulate(only: [], () => tasks.map(requests, request => send(request, request)))
+    expect replies == match ask("ITEM B001").lines()[1][..10] {
+      "A001 sheet" => ["OK retagged", "ERR tag_in_use", "ERR other_kind"]
+      "A002 sheet" => ["ERR tag_in_use", "OK retagged", "ERR other_kind"]
+      "B001 towel" => ["ERR tag_in_use", "ERR tag_in_use", "OK added 1"]
+      else => panic("nobody asked for that")
+    }
+  })
+}
+
+test "whatever fails, a retag is all or nothing, and one that's confirmed is kept" {
+  set_time_limit(120s)
+  with_hotel(() => {
+    sign_in("ann")
+    reply = simulate(() => send("ann", "RETAG A001 B001"))
+    power_loss()
+    start([])
+    item = ask("ITEM A001")
+    is_saved = item.ends_with(" new-tag=B001")
+    expect is_saved or not reply.starts_with("OK")
+    expect ask("ITEM B001") == if is_saved { item } else { "ERR unknown_tag" }
+    expect story_of("A001").has("retagged received") == is_saved
+
+    retag("A001 B001")
+    expect story_of("B001") == ["added received", "retagged received"]
   })
 }

@@ -9,6 +9,7 @@ pub type Request = command(Command) | query(Query)
 pub type Command =
   | add(kind: Name, tags: List<Tag>)
   | write_off(tags: List<Tag>)
+  | retag(tag: Tag, new_tag: Tag)
   | install(reader: Name, place: Place)
   | retire(reader: Name)
   | set_par(floor: Floor, kind: Name, par: Par?)
@@ -31,6 +32,7 @@ pub fn parse(line: [u8]) -> Request fails Rejection {
   request = match verb.upper_ascii() {
     "ADD" => parse_add(arguments)
     "WRITEOFF" => parse_write_off(arguments)
+    "RETAG" => parse_retag(arguments)
     "READER" => parse_reader(arguments)
     "RETIRE" => only_name(arguments).map(name => Request.command(:retire(name)))
     "PAR" => parse_par(arguments)
@@ -57,6 +59,11 @@ fn parse_add(arguments: [Str]) -> Request? {
 fn parse_write_off(arguments: [Str]) -> Request? {
   if arguments.is_empty() { return none }
   :command(:write_off(try parse_tags(arguments)))
+}
+
+fn parse_retag(arguments: [Str]) -> Request? {
+  [tag, new_tag] = arguments else return none
+  :command(:retag(try parse_tag(tag), try parse_tag(new_tag)))
 }
 
 fn parse_reader(arguments: [Str]) -> Request? {

@@ -6,4 +6,5 @@ pub type Rejection =
   | unknown_reader
   | unknown_kind
   | other_kind  // The tag is already in an item of another kind.
+  | tag_in_use  // Another item has the tag.
   | full        // There's no room for more.

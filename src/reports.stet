@@ -16,7 +16,10 @@ pub data Patience { stale_stock: Duration, deadlines: Deadlines }
 
 pub fn run(state: State, query: Query, now: Moment, patience: Patience) -> List<Text> {
   match query {
-    :item(tag) => [describe_item(tag, state.item(tag))]
+    :item(tag) => {
+      first_tag = state.first_tag(tag)
+      [describe_item(first_tag, state.item(first_tag))]
+    }
     :history(tag, after) => history(state, tag, after)
     :stock => list_stock(state, now, patience)
     :count => list_census(stock.census(state))
@@ -68,7 +71,8 @@ fn list_census(census: Census) -> List<Text> {
 fn describe_item(tag: Tag, item: Item) -> Text {
   trail = item.last_places().map(seen => "{seen.place.label()}@{to_second(seen.at)}").join(",")
   status = "{item.state_label()} washes={item.washes} confirmed={to_second(item.confirmed_at)}"
-  "{tag} {item.kind} {status} seen={if trail.is_empty() { "never" } else { trail }}"
+  line = "{tag} {item.kind} {status} seen={if trail.is_empty() { "never" } else { trail }}"
+  if item.new_tag is some(new_tag) { "{line} new-tag={new_tag}" } else { line }
 }
 
 fn describe_loss(loss: Loss) -> Text {
@@ -76,8 +80,7 @@ fn describe_loss(loss: Loss) -> Text {
 }
 
 fn history(state: State, tag: Tag, after: Size) -> List<Text> {
-  _ = state.item(tag)
-  state.events(tag, after, page_size).map(((number, event)) => {
+  state.events(state.first_tag(tag), after, page_size).map(((number, event)) => {
     "{number} {to_second(event.at)} {event.kind.name.replace("_", "-")} {event.stage.label()}"
   })
 }

@@ -12,6 +12,7 @@ import ./rejection { Rejection }
 
 // The largest hotels own about half as many pieces.
 const max_items = 500_000
+const max_new_tags = 100_000
 const max_kinds = 200
 const max_pars = 10_000
 
@@ -20,6 +21,9 @@ const max_pars = 10_000
 const max_swept_items = 50_000
 
 data Kind {}
+
+// A tag that was sewn into an item later. `first_tag` is the one that the item was added with.
+data NewTag { first_tag: Tag }
 
 // How many clean items of a kind a floor should have.
 pub type Par = Int where 0 <= it <= 100_000
@@ -65,12 +69,14 @@ data Entry { tag: Tag, event: Event }
 // Events are numbered from 1, across all items.
 pub type EventNumber = Size
 
+// An item, its history and its open reads are all kept under its first tag.
 pub type State {
   pub readonly items: store.Table<Tag, Item, store.InMemory, ItemIndexes> =
     store.Table(max_rows: max_items),
   pub readonly kinds: store.Table<Name, Kind> = store.Table(max_rows: max_kinds),
   pub readonly pars: store.Table<(Floor, Name), ParRow> = store.Table(max_rows: max_pars),
   pub readers: Readers = Readers(),
+  new_tags: store.Table<Tag, NewTag> = store.Table(max_rows: max_new_tags),
   history: store.Table<(Tag, EventNumber), Entry, store.OnDisk> = store.Table(),
   last_event: EventNumber = 0,
   carts_made: Int = 0,
@@ -127,7 +133,9 @@ spec fn State.follows(self, before: State) -> Bool {
 
 // ## Items
 
-pub fn State.item(self, tag: Tag) -> Item { @items.get(tag) else fail Rejection.unknown_tag }
+pub fn State.item(self, first_tag: Tag) -> Item {
+  @items.get(first_tag) else fail Rejection.unknown_tag
+}
 
 // Returns how many of the tags were new. A tag that's already of this kind is left as it is, so
 // the request is safe to repeat.
@@ -139,27 +147,25 @@ pub fn State.add_items(edit self, kind: Name, tags: [Tag], now: Moment) -> Size 
     (old @items).row(tag) is none or @items.row(tag) == (old @items).row(tag)
   }
 
-  if tags.any(tag => @items.get(tag) is some(item) and item.kind != kind) {
+  if tags.any(tag => @find_first_tag(tag) is some(first_tag) and @item(first_tag).kind != kind) {
     fail Rejection.other_kind
   }
 
-  new_tags = Set.of(tags.filter(tag => not @items.has(tag)))
-  if new_tags.size > max_items - @items.size() { fail Rejection.full }
+  unused = Set.of(tags.filter(tag => @find_first_tag(tag) is none))
+  if unused.size > max_items - @items.size() { fail Rejection.full }
   if not @kinds.has(kind) and @kinds.size() >= max_kinds { fail Rejection.full }
   @kinds.put(kind, Kind {})
-  delivery = @new_cart(new_tags.size)
-  for tag in new_tags {
+  delivery = @new_cart(unused.size)
+  for tag in unused {
     invariant every other: Tag {
-      if _rest.has(other) or not new_tags.has(other) {
-        @items.row(other) == (old @items).row(other)
-      }
+      if _rest.has(other) or not unused.has(other) { @items.row(other) == (old @items).row(other) }
     }
 
     item = Item(kind, delivery, now)
     @save(tag, item, [Event { at: now, kind: :added, stage: item.stage }])
   }
 
-  new_tags.size
+  unused.size
 }
 
 // Returns how many weren't written off already.
@@ -168,18 +174,24 @@ pub fn State.write_off(edit self, tags: [Tag], now: Moment) -> Size {
 
   var count: Size = 0
   for tag in tags {
-    var item = @item(tag)
+    first_tag = @first_tag(tag)
+    var item = @item(first_tag)
     if not item.is_written_off { count += 1 }
     events = item.write_off(now)
-    @save(tag, item, events)
+    @save(first_tag, item, events)
   }
 
   count
 }
 
 // Returns up to `limit` of an item's events, oldest first.
-pub fn State.events(self, tag: Tag, after: EventNumber, limit: Size) -> List<(EventNumber, Event)> {
-  rows = @history.all().under(tag).after((tag, after)).limit(limit)
+pub fn State.events(
+  self,
+  first_tag: Tag,
+  after: EventNumber,
+  limit: Size,
+) -> List<(EventNumber, Event)> {
+  rows = @history.all().under(first_tag).after((first_tag, after)).limit(limit)
   rows.map(row => (row.key().1, row.value().event))
 }
 
@@ -206,6 +218,33 @@ fn State.save(edit self, tag: Tag, take item: Item, events: [Event]) {
 fn State.new_cart(edit self, size: Size) -> Cart {
   @carts_made += 1
   Cart { id: @carts_made, size }
+}
+
+// ## Tags
+
+// Takes any of an item's tags, and returns the one that it was added with.
+pub fn State.first_tag(self, tag: Tag) -> Tag {
+  @find_first_tag(tag) else fail Rejection.unknown_tag
+}
+
+fn State.find_first_tag(self, tag: Tag) -> Tag? {
+  if @items.has(tag) { tag } else { @new_tags.get(tag)?.first_tag }
+}
+
+// Gives the item that has `tag` another as well. If it has that one already, nothing changes, so
+// the request is safe to repeat.
+pub fn State.retag(edit self, tag: Tag, new_tag: Tag, now: Moment) {
+  first_tag = @first_tag(tag)
+  if @find_first_tag(new_tag) is some(owner) {
+    if owner == first_tag { return }
+    fail Rejection.tag_in_use
+  }
+
+  if @new_tags.size() >= max_new_tags { fail Rejection.full }
+  var item = @item(first_tag)
+  events = item.retag(new_tag, now)
+  @save(first_tag, item, events)
+  @new_tags.insert(new_tag, NewTag { first_tag })
 }
 
 // ## Pars

@@ -155,6 +155,18 @@ test "there's room for 200 kinds" {
   hotel.add("kind-0", [tag(200)])
 }
 
+test "there's room for 100,000 new tags in all, and the other refusals come first" {
+  set_time_limit(120s)
+  var hotel = hotel_with_sheets(2)
+  for number in 2..100_002 { hotel.state.retag(tag(number % 2), tag(number), hotel.now) }
+  expect hotel.state.retag(tag(0), "FFFF", hotel.now) fails :full
+  expect hotel.state.retag("EEEE", "FFFF", hotel.now) fails :unknown_tag
+  expect hotel.state.retag(tag(0), tag(3), hotel.now) fails :tag_in_use
+  hotel.state.retag(tag(0), tag(2), hotel.now)
+  expect hotel.state.item(tag(0)).new_tag == tag(100_000)
+  hotel.add("sheet", ["FFFF"])
+}
+
 test "there's room for 10,000 pars, and then the old ones can still change" {
   var hotel = Hotel()
   for number in 0..10 {

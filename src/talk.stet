@@ -83,6 +83,10 @@ fn carry_out(edit state: State, command: Command, now: Moment) -> Text {
   match command {
     :add(kind, tags) => "OK added {state.add_items(kind, tags, now)}"
     :write_off(tags) => "OK written-off {state.write_off(tags, now)}"
+    :retag(tag, new_tag) => {
+      state.retag(tag, new_tag, now)
+      "OK retagged"
+    }
     :install(reader, place) => {
       state.readers.install(reader, place)
       "OK installed"
