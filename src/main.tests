@@ -544,6 +544,81 @@ test "a retag that's refused or repeated changes nothing, and nor does adding a 
   })
 }
 
+fn go_round_the_loop(tags: Str) {
+  for reader in ["chute", "out"] { pass(reader, tags) }
+  wait(28s)  // So the lanes are 40 seconds apart.
+  for reader in ["in", "east"] { pass(reader, tags) }
+}
+
+test "an item's washes carry on under its new tag" {
+  with_hotel(quick_wash, () => {
+    pass("east", all_sheets)
+    go_round_the_loop(all_sheets)
+    retag("A001 B001")
+    go_round_the_loop("B001 A002 A003")
+    expect ask("ITEM B001").starts_with("OK 1\nA001 sheet stocked:3 washes=2 ")
+    expect ask("STOCK") == "OK 1\n3 sheet clean=3 unconfirmed=0 in-use=0"
+  })
+}
+
+test "an item stays on its shelf while any of its tags is heard" {
+  with_hotel(quick_wash, () => {
+    pass("east", all_sheets)
+    retag("A001 B001")
+    retag("B001 C001")
+    expect ask("ITEM B001").ends_with(" new-tag=C001")
+    for tag in ["C001", "A001"] {
+      for _ in 0..3 {
+        pass("east", "{tag} A002 A003")
+        expect ask("STOCK") == "OK 1\n3 sheet clean=3 unconfirmed=0 in-use=0"
+      }
+    }
+
+    for _ in 0..3 { pass("east", "A002 A003") }
+    expect ask("STOCK") == "OK 1\n3 sheet clean=2 unconfirmed=0 in-use=1"
+  })
+}
+
+test "a written-off item that's retagged stays written off until it's read" {
+  with_hotel(quick_wash, () => {
+    expect ask("WRITEOFF A001") == "OK written-off 1"
+    retag("A001 B001")
+    expect has_status("A001", "written-off")
+    expect ask("WRITEOFF B001") == "OK written-off 0"
+    pass("east", "B001")
+    expect has_status("A001", "stocked:3")
+    expect story_of("A001") == [
+      "added received",
+      "written-off received",
+      "retagged received",
+      "returned received",
+      "moved stocked:3",
+    ]
+  })
+}
+
+test "a stray with three tags is still a lone stray, even if it's retagged as it's heard" {
+  with_hotel(() => {
+    retag("A001 B001")
+    transmit(burst("chute", "A001 B001"))
+    retag("A001 C001")
+    pass("chute", "A001 B001 C001")
+    expect has_status("A001", "received") and ask("ITEM A001").contains(" seen=chute:3@")
+  })
+}
+
+test "a read from before a tag was given doesn't count, and nor does a later copy of it" {
+  with_hotel(() => {
+    early = burst("east", "B001")
+    transmit(early)
+    retag("A001 B001")
+    wait(12s)
+    transmit(early)
+    wait(12s)
+    expect ask("ITEM B001").ends_with(" seen=never new-tag=B001")
+  })
+}
+
 test "an overdue item stays overdue when it's retagged, and keeps its place in the list" {
   with_hotel(quick_wash + ["--overdue", "60s"], () => {
     wait(70s)

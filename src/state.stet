@@ -269,11 +269,12 @@ pub fn State.set_par(edit self, floor: Floor, kind: Name, par: Par?) {
 
 // ## Reads
 
-// Tags that aren't ours, as in a guest's clothes or another hotel's linen, are dropped here.
+// Tags that aren't ours, as in a guest's clothes or another hotel's linen, are dropped here. The
+// rest become first tags, so that an item can't pass for its own company.
 pub fn State.hear(edit self, burst: Burst, now: Moment) -> BurstRefusal? {
   claim identical(@pars, old @pars)
 
-  @readers.hear(Burst { ..burst, tags: burst.tags.filter(tag => @items.has(tag)) }, now)
+  @readers.hear(Burst { ..burst, tags: burst.tags.filter_map(tag => @find_first_tag(tag)) }, now)
 }
 
 // Applies the earliest movement that's over to its items. Returns false if there's none.
