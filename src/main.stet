@@ -31,6 +31,10 @@ claim never uses State.set_par except [talk.serve_supervisor]
 // Nothing is sent to whoever sends a datagram.
 claim never uses Udp.send
 
+// The largest sweep writes a little over the store's usual 64 MiB, and if it couldn't be saved, it
+// would hold up every later movement. test/largest_sweep.stet makes one.
+const store_options = saved_state.Options { max_change_bytes: 96 << 20 }
+
 // Follows a hotel's linen around the laundry loop.
 data Options is cli.Cli {
   listen: net.Address,               // where supervisors connect, by TCP
@@ -87,7 +91,7 @@ fn main() {
   tokens = config.tokens_from_env("SUPERVISORS")
   key = read_reader_key()
   data: Path = options.data?.path() else "data"
-  with saved_state.Store = saved_state_disk.open_in(database, data, saved_state.Options {}) {
+  with saved_state.Store = saved_state_disk.open_in(database, data, store_options) {
     database.upkeep().run(() => serve(options, tokens, key))
   }
 }

@@ -1,5 +1,5 @@
 #!/usr/bin/env python3
-"""Runs the built server on sockets, with as many items, kinds, readers and pars as it allows."""
+"""Runs the built server on sockets, with as much of everything as it allows."""
 import hashlib
 import hmac
 import os
@@ -11,10 +11,19 @@ PORT = int(os.environ["PORT"])
 KEY = "a-key-for-the-readers"
 TOKEN = "a-token-for-the-supervisor"
 ITEMS, KINDS, READERS, MOVEMENT, PARS = 500_000, 200, 2_000, 10_000, 10_000
+NEW_TAGS = 100_000
+
+
+def tag(number):
+    return f"E2{number:022X}"
 
 
 def tags(first, end):
-    return " ".join(f"E2{number:022X}" for number in range(first, end))
+    return " ".join(tag(number) for number in range(first, end))
+
+
+def connect():
+    return socket.create_connection(("127.0.0.1", PORT), timeout=60).makefile("rw")
 
 
 class Server:
@@ -31,7 +40,7 @@ class Server:
         )
         assert self.process.stdout.readline().startswith(b"listening"), "it didn't start"
         self.udp = socket.socket(type=socket.SOCK_DGRAM)
-        self.tcp = socket.create_connection(("127.0.0.1", PORT), timeout=60).makefile("rw")
+        self.tcp = connect()
         return self
 
     def __exit__(self, *_):
@@ -55,11 +64,11 @@ class Server:
         signature = hmac.new(KEY.encode(), body, hashlib.sha256).hexdigest().encode()
         self.udp.sendto(signature + b" " + body, ("127.0.0.1", PORT))
 
-    def send_largest_movement(self, reader, expected_count):
+    def send_largest_movement(self, reader, expected_count, offset=0):
         """UDP may drop some of it, so it's sent until COUNT shows the expected line."""
         for _ in range(10):
             for first in range(0, MOVEMENT, 320):
-                self.send_burst(reader, tags(first, min(first + 320, MOVEMENT)))
+                self.send_burst(reader, tags(offset + first, offset + min(first + 320, MOVEMENT)))
                 time.sleep(0.01)
             time.sleep(1.5)
             if expected_count in self.report("COUNT"):
@@ -96,6 +105,19 @@ def deliver_sheets(server, count):
     for first in range(0, count, 1000):
         end = min(first + 1000, count)
         assert server.ask(f"ADD sheet {tags(first, end)}") == f"OK added {end - first}"
+
+
+def give_every_new_tag():
+    """Many supervisors ask at once, so that they share each write to the disk."""
+    supervisors = [connect() for _ in range(50)]
+    for supervisor in supervisors:
+        print(f"LOGIN {TOKEN}", file=supervisor, flush=True)
+        assert supervisor.readline() == "OK hello ann\n"
+    for first in range(0, NEW_TAGS, len(supervisors)):
+        for number, supervisor in enumerate(supervisors, first):
+            print(f"RETAG {tag(number)} {tag(ITEMS + number)}", file=supervisor, flush=True)
+        for supervisor in supervisors:
+            assert supervisor.readline() == "OK retagged\n"
 
 
 def quick_restock(server):
@@ -161,3 +183,21 @@ with Server("--data", "all-kinds") as server:
     moves = [line.split() for line in quick_restock(server) if " move " in line]
     # The pars only reach ten kinds, so the one item of each other kind stays on the dock.
     assert sum(int(move[2]) for move in moves) == ITEMS - (KINDS - 10)
+
+# Every new tag is given, and there's still room for every item.
+with Server("--data", "new-tags") as server:
+    server.sign_in()
+    deliver_sheets(server, ITEMS - 1)
+    give_every_new_tag()
+    assert server.ask(f"ADD sheet {tag(ITEMS)} FFFF") == "OK added 1"
+
+with Server("--data", "new-tags", "--overdue", "1ms") as server:
+    server.sign_in()
+    assert server.ask(f"RETAG {tag(0)} EEEE") == "ERR full"
+    assert server.ask(f"RETAG {tag(0)} {tag(ITEMS)}") == "OK retagged"
+    assert server.ask(f"ADD sheet {tags(ITEMS, ITEMS + 1000)}") == "OK added 0"
+    assert server.ask("READER east closet 3") == "OK installed"
+    server.send_largest_movement("east", f"stocked {MOVEMENT}", offset=ITEMS)
+    latest = [line.split(" new-tag=")[1] for line in server.report("OVERDUE")]
+    assert latest == tags(ITEMS, ITEMS + 1000).split()
+    assert server.ask(f"WRITEOFF {' '.join(latest)}") == "OK written-off 1000"

@@ -14,7 +14,8 @@ import /src/names { Name, Tag }
 import /src/places { Closet, Place }
 import /src/readers { Burst, Readers }
 
-const heard = 10_000     // Each comes back from a write-off and moves, which is two events.
+// A movement's last burst can take it past 10,000 items, by up to 1,640 that have short new tags.
+const heard = 11_640     // Each comes back from a write-off and moves, which is two events.
 const taken = 50_000     // Each is missed for the third time, which is one.
 const doubted = 100_000  // With these too, the sweep wouldn't fit in a change.
 
@@ -34,10 +35,11 @@ fn tags(first: Int, count: Size) -> List<Tag> {
 
 fn closet(number: Int) -> Closet { Closet { floor: 999, name: Name(number.zero_pad(32)) } }
 
-// An item that both lanes and those closets have heard in turn, each time by itself.
+// A retagged item that both lanes and those closets have heard in turn, each time by itself.
 fn item_after(closets: [Int]) -> Item {
   cart = Cart { id: 1 << 40, size: heard }
   var item = Item(Name("k".repeat(32)), cart, Clock.now())
+  _ = item.retag(Tag("F".repeat(124)), Clock.now())
   lanes: List<Place> = [:dock_out, :dock_in]
   for place in lanes + closets.map(number => Place.closet(closet(number))) {
     _ = item.observe(Sighting { place, at: Clock.now() }, 1, Bundle {}, cart, 2h)
