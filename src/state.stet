@@ -100,6 +100,21 @@ pub State is saved_state.Stored {
       tx.keeps_rule("an item's history is never changed or removed", history_is_fixed)
     proved require kept_history_is_fixed
 
+    new_tags_were_free = after.new_tags.all_changes(before.new_tags, (tag, was, row) => {
+      was is none
+        and not after.items.has(tag)
+        and row is some(new)
+        and after.items.has(new.first_tag)
+    })
+
+    first_tags_were_free = after.items.all_changes(before.items, (tag, was, _) => {
+      was is not none or not after.new_tags.has(tag)
+    })
+
+    kept_tags_stay =
+      tx.keeps_rule("a tag has one item, and keeps it", new_tags_were_free and first_tags_were_free)
+    proved require kept_tags_stay
+
     // The prover doesn't connect this with `follows`, so it's only proved where that's claimed.
     washes_match = after.history.totals_match(
       before.history,
@@ -113,11 +128,21 @@ pub State is saved_state.Stored {
   }
 }
 
-// The same three rules, for the claims of the functions that have to keep them.
+// The same four rules, for the claims of the functions that have to keep them.
 spec fn State.follows(self, before: State) -> Bool {
   items_stay = every tag: Tag { before.items.row(tag) is none or @items.row(tag) is not none }
   history_is_fixed = every key: (Tag, EventNumber) {
     before.history.row(key) is none or @history.row(key) == before.history.row(key)
+  }
+
+  tags_stay = every tag: Tag {
+    (before.new_tags.row(tag) is none or @new_tags.row(tag) == before.new_tags.row(tag))
+      and (if before.new_tags.row(tag) is none and @new_tags.row(tag) is some(new) {
+        @items.row(tag) is none and @items.row(new.first_tag) is not none
+      })
+      and (before.items.row(tag) is not none
+        or @items.row(tag) is none
+        or @new_tags.row(tag) is none)
   }
 
   washes_match = every tag: Tag {
@@ -128,7 +153,7 @@ spec fn State.follows(self, before: State) -> Bool {
     logged == (@items.row(tag)?.washes else 0) - (before.items.row(tag)?.washes else 0)
   }
 
-  items_stay and history_is_fixed and washes_match
+  items_stay and history_is_fixed and tags_stay and washes_match
 }
 
 // ## Items

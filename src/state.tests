@@ -188,7 +188,8 @@ test "there's room for 10,000 pars, and then the old ones can still change" {
 
 // Returns whether the rules allow this edit, which the server's own code may never make.
 fn is_allowed(make_edit: fn(edit State) fails Rejection) -> Bool {
-  before = hotel_with_sheets(1).state
+  var before = hotel_with_sheets(2).state
+  before.retag(tag(0), "B000", Moment.epoch())
   var after = copy before, tx = saved_state.fake_tx("", Moment.epoch())
   make_edit(edit after)
   saved_state.run_rules(before, after, edit tx)
@@ -204,4 +205,13 @@ test "the rules refuse a lost item, a lost event and a wash that wasn't counted"
   expect not is_allowed(state => record(edit state, :washed))
   expect not is_allowed(state => state.items.remove(tag(0)))
   expect not is_allowed(state => state.history.remove((tag(0), 1)))
+}
+
+test "the rules refuse a tag that's lost, passed on, shared or given to no item" {
+  expect is_allowed(state => state.retag(tag(1), "B001", Moment.epoch()))
+  expect not is_allowed(state => state.new_tags.remove("B000"))
+  expect not is_allowed(state => state.new_tags.put("B000", NewTag { first_tag: tag(1) }))
+  expect not is_allowed(state => state.new_tags.put(tag(0), NewTag { first_tag: tag(1) }))
+  expect not is_allowed(state => state.save("B000", state.item(tag(1)), []))
+  expect not is_allowed(state => state.new_tags.put("B001", NewTag { first_tag: "FFFF" }))
 }
