@@ -318,6 +318,9 @@ pub fn Item.observe(
     @stage.is_at(seen.place)
   }
 
+  // Its latest tag stays, whichever was read.
+  claim @new_tag == old @new_tag
+
   // Its history gets a line for each wash.
   claim result.count(event => event.kind is :washed) == @washes - old @washes
 
@@ -476,8 +479,15 @@ pub fn Item.write_off(edit self, at: Moment) -> List<Event> {
 }
 
 pub fn Item.retag(edit self, new_tag: Tag, at: Moment) -> List<Event> {
+  claim @is_retagged(old self, new_tag)
+
   @new_tag = new_tag
   [Event { at, kind: :retagged, stage: @stage }]
+}
+
+// It has that latest tag, and is otherwise just as it was.
+pub spec fn Item.is_retagged(self, before: Item, new_tag: Tag) -> Bool {
+  identical(self, Item { ..before, new_tag })
 }
 
 fn Item.extend_trail(edit self, seen: Sighting) {

@@ -10,6 +10,7 @@ import server/saved_state
 import server/saved_state_disk
 import ./collector
 import ./datagram { Key }
+import ./items { Item }
 import ./losses { Deadlines }
 import ./readers { Readers }
 import ./reports { Patience }
@@ -27,6 +28,8 @@ claim never uses saved_state.Database.change except [
 claim never uses talk.serve_supervisor except [talk.handle_connection]
 claim never uses Readers.hear except [collector.run]
 claim never uses State.set_par except [talk.serve_supervisor]
+claim never uses State.retag except [talk.serve_supervisor]
+claim never uses Item.retag except [State.retag]
 
 // Nothing is sent to whoever sends a datagram.
 claim never uses Udp.send

@@ -159,7 +159,7 @@ spec fn Readers.knows(self, burst: Burst) -> Bool {
   burst.stamp <= reader.newest_stamp() and (burst.stamp <= reader.closed_stamp or is_in_movement)
 }
 
-spec fn Readers.has_read(self, key: (Name, Tag)) -> Bool { @open_reads.row(key) is not none }
+pub spec fn Readers.has_read(self, key: (Name, Tag)) -> Bool { @open_reads.row(key) is not none }
 
 spec fn Readers.is_newest(self, burst: Burst) -> Bool {
   @by_name.row(burst.reader) is some(reader)

@@ -166,6 +166,7 @@ pub fn State.item(self, first_tag: Tag) -> Item {
 // the request is safe to repeat.
 pub fn State.add_items(edit self, kind: Name, tags: [Tag], now: Moment) -> Size {
   claim @follows(old self)
+  claim identical(@new_tags, old @new_tags)
 
   // Adding a tag again doesn't give a written-off item, or any other, a fresh start.
   claim every tag: Tag {
@@ -249,6 +250,8 @@ fn State.new_cart(edit self, size: Size) -> Cart {
 
 // Takes any of an item's tags, and returns the one that it was added with.
 pub fn State.first_tag(self, tag: Tag) -> Tag {
+  claim if @owner(tag) is some(owner) { succeeds and result == owner } else { fails }
+
   @find_first_tag(tag) else fail Rejection.unknown_tag
 }
 
@@ -256,9 +259,50 @@ fn State.find_first_tag(self, tag: Tag) -> Tag? {
   if @items.has(tag) { tag } else { @new_tags.get(tag)?.first_tag }
 }
 
+// The item that has this tag, by its first tag.
+spec fn State.owner(self, tag: Tag) -> Tag? {
+  match (@items.row(tag), @new_tags.row(tag)) {
+    (some(_), _) => tag
+    (none, some(new)) => new.first_tag
+    (none, none) => none
+  }
+}
+
 // Gives the item that has `tag` another as well. If it has that one already, nothing changes, so
 // the request is safe to repeat.
 pub fn State.retag(edit self, tag: Tag, new_tag: Tag, now: Moment) {
+  claim @follows(old self)
+
+  // It's refused for just these reasons. A refusal or a repeat changes nothing.
+  spec named = (old self).owner(tag)
+  spec holder = (old self).owner(new_tag)
+  claim if named is none {
+    fails Rejection.unknown_tag
+  } else if holder is not none and holder != named {
+    fails Rejection.tag_in_use
+  } else if holder is none and (old @new_tags).size() >= 100_000 {
+    fails Rejection.full
+  } else {
+    succeeds
+  }
+
+  spec is_given = succeeds and holder is none
+  claim is_given or identical(self, old self)
+
+  // The new tag stands for that item, and every other tag for what it did.
+  claim every other: Tag {
+    @owner(other) == if is_given and other == new_tag { named } else { (old self).owner(other) }
+  }
+
+  // **Not a read.** No item comes or goes, and all that changes in any is this one's latest tag.
+  claim every key: Tag {
+    if is_given and named == key and (old @items).row(key) is some(was) {
+      @items.row(key) is some(item) and item.is_retagged(was, new_tag)
+    } else {
+      @items.row(key) == (old @items).row(key)
+    }
+  }
+
   first_tag = @first_tag(tag)
   if @find_first_tag(new_tag) is some(owner) {
     if owner == first_tag { return }
@@ -266,7 +310,7 @@ pub fn State.retag(edit self, tag: Tag, new_tag: Tag, now: Moment) {
   }
 
   if @new_tags.size() >= max_new_tags { fail Rejection.full }
-  var item = @item(first_tag)
+  var item = @items.get(first_tag) else panic("the rules give every new tag an item")
   events = item.retag(new_tag, now)
   @save(first_tag, item, events)
   @new_tags.insert(new_tag, NewTag { first_tag })
@@ -297,14 +341,21 @@ pub fn State.set_par(edit self, floor: Floor, kind: Name, par: Par?) {
 // Tags that aren't ours, as in a guest's clothes or another hotel's linen, are dropped here. The
 // rest become first tags, so that an item can't pass for its own company.
 pub fn State.hear(edit self, burst: Burst, now: Moment) -> BurstRefusal? {
-  claim identical(@pars, old @pars)
+  claim identical(@pars, old @pars) and identical(@new_tags, old @new_tags)
+
+  // Its movement gains just the items that have one of its tags, each under its first tag alone.
+  claim every key: (Name, Tag) {
+    is_named = any tag in burst.tags { (old self).owner(tag) == key.1 }
+    is_added = result is none and key.0 == burst.reader and is_named
+    @readers.has_read(key) == ((old @readers).has_read(key) or is_added)
+  }
 
   @readers.hear(Burst { ..burst, tags: burst.tags.filter_map(tag => @find_first_tag(tag)) }, now)
 }
 
 // Applies the earliest movement that's over to its items. Returns false if there's none.
 pub fn State.settle_next(edit self, now: Moment, min_wash: Duration) -> Bool {
-  claim identical(@pars, old @pars)
+  claim identical(@pars, old @pars) and identical(@new_tags, old @new_tags)
 
   @settle(@readers.take_finished(now) else return false, min_wash)
   true
