@@ -31,14 +31,14 @@ ask STOCK "HISTORY A001"      # Floor 3 has three clean sheets, and A001 was nev
 kill $!
 ```
 
-The records go in ./data, or the folder that `--data` names. Those from before there were pars open with none, but an older build may then refuse them. `--help` lists the other flags.
+The records go in ./data, or the folder that `--data` names. Those from before there were pars or new tags open with none, but an older build may then refuse them. `--help` lists the other flags.
 
 ## Readers
 A burst is one datagram of up to 8,192 bytes, and gets no reply:
 
     SIGNATURE READER UNIX-MILLISECONDS TAG...
 
-The signature is the HMAC-SHA-256, in hex, of everything after the first space. Its key is `READER_KEY`, of 16 bytes or more. The reader's clock has to be within five minutes of the server's. A tag is 4 to 124 hex digits, and one that hasn't been added is ignored. Dropped bursts are counted in the log.
+The signature is the HMAC-SHA-256, in hex, of everything after the first space. Its key is `READER_KEY`, of 16 bytes or more. The reader's clock has to be within five minutes of the server's. A tag is 4 to 124 hex digits, and one that no item has is ignored. Dropped bursts are counted in the log.
 
 Each of the dock's two lanes has its own reader. **Install the out lane at the truck's door, and don't let carts wait beyond it.** Linen that has passed it counts as gone, so the in lane could take a waiting cart for one that's back, and add a wash.
 
@@ -53,6 +53,7 @@ A request is a line of up to 32 KB. The first has to be `LOGIN token`, with a to
 | `RETIRE name` | Removes a reader |
 | `ADD kind TAG...` | Adds a delivery of new items, as `received` |
 | `WRITEOFF TAG...` | Writes items off, until they're read again |
+| `RETAG old new` | Gives the item that has the tag `old` the tag `new` as well |
 | `PAR floor kind n`, `… none` | Sets or removes a *par*: how many clean items of that kind the floor should have, from 0 to 100,000. There's room for 10,000 pars |
 | `PARS` | The pars, by floor and kind |
 | `STOCK` | Clean stock, for each floor and kind |
@@ -65,6 +66,19 @@ A request is a line of up to 32 KB. The first has to be `LOGIN token`, with a to
 | `READERS` | Each reader, and when it was last heard |
 
 A report is `OK n` and then n lines. A command gets `OK` and a few words once it's on disk, and is safe to repeat. `ERR word` means that nothing changed, except that after `ERR down` a command may have been saved.
+
+## New tags
+When a tag starts to fail, sew a new one in beside it, and send `RETAG`:
+
+    RETAG A001 B001
+    OK retagged
+    ITEM B001
+    OK 1
+    A001 sheet received washes=0 confirmed=2027-01-08T09:00:00.000Z seen=never new-tag=B001
+
+From then on any of the item's tags stands for it, in a burst and in ITEM, HISTORY, WRITEOFF, ADD and RETAG. ITEM and OVERDUE show it under the tag that it was added with, and end with its latest. Its history gains a `retagged` line. Retagging isn't a read, so an item that's overdue or written off stays so.
+
+If the item already has `new`, nothing changes. The refusals, in order, are `bad_arguments`, `unknown_tag` if no item has `old`, `tag_in_use` if another has `new`, and `full` once 100,000 new tags have been given. **A tag can't be taken back or passed to another item,** so check both numbers first.
 
 ## The restock list
 Say that the dock has 5 sheets. Floor 1 has 2 and a par of 10, floor 2 has 10 of 40, and floor 4 has 14 of 10. Floor 5 has a par too, but its closet's reader is silent. `RESTOCK` gives:
@@ -87,7 +101,7 @@ It has such lines for each kind that has a par. `short` and `dock-left` are as t
 The list is only advice, and changes no record. Linen still moves only when it's read, so **the list lags a sweep or two behind what's been carried.** Until then it shows a move that's already been made, so don't make it twice.
 
 ## How it decides
-A *movement* is what one reader hears until it's quiet for 10 seconds. The items that a movement takes to a new stage are a *cart*, or at a chute a *bundle*. The stocked or used items that one movement at a chute leaves in doubt are a bundle too. A bundle is *waiting* while three or more of it are still soiled, or still in that doubt.
+A *movement* is what one reader hears until it's quiet for 10 seconds. All of an item's tags count as one, here and in the rules below. The items that a movement takes to a new stage are a *cart*, or at a chute a *bundle*. The stocked or used items that one movement at a chute leaves in doubt are a bundle too. A bundle is *waiting* while three or more of it are still soiled, or still in that doubt.
 - **A read needs company.** To move an item to its next stop, most of its cart has to be read with it. At the dock, three of its cart will do, or on the way out any three used items, but the out lane never moves the only tag that it hears of a waiting bundle. To skip a stop or go backward takes both most of the cart and three items. An item that's in use can go down a chute alone.
 - **Any other read is doubted,** and moves nothing until a second movement bears it out, at the next stop, or at the same closet or chute. A dock lane never bears out its own read, since carts stand there. A closet needs that second read for all but a newly received cart. Better evidence clears the doubt, and at a closet so do three sweeps in a row that miss the item.
 - **An item is in use** once three sweeps of its closet in a row have missed it. It stops counting as clean stock then, or when it hasn't been heard for an hour (`--stale-stock`), which STOCK shows as `unconfirmed`.
@@ -132,7 +146,8 @@ The proofs take the word of the store, the sign-in library and the HMAC for what
 **Of the readers,** it's proved that:
 - Each burst that reaches the records was parsed from the signed part of a datagram with the right signature, and no right signature is called wrong.
 - A burst is only accepted from an installed reader, with a stamp within five minutes of now. Such a burst is always accepted if it's that reader's newest and its movement has room. One that's refused changes nothing.
-- A copy of an accepted burst is refused, even after its reader is moved, or retired and installed again. That stops holding if the server's clock is set back to over five minutes before that reader's stamps. Tags that haven't been added are dropped first, so if one is added while the movement is open, a copy can bring it in.
+- A copy of an accepted burst is refused, even after its reader is moved, or retired and installed again. That stops holding if the server's clock is set back to over five minutes before that reader's stamps. Tags that no item has are dropped first, so if ADD or RETAG gives one out while the movement is open, a copy can bring it in.
+- An accepted burst adds to its movement just the items that have one of its tags, and each counts once.
 
 **Of the records,** it's proved that:
 - They're only changed for such a burst, a finished movement or a supervisor's request, and no request is served before a token is accepted.
@@ -141,6 +156,14 @@ The proofs take the word of the store, the sign-in library and the HMAC for what
 - COUNT's six numbers add up to the number of items.
 - STOCK's clean number is just the items of that kind that are stocked on that floor, aren't written off, and were confirmed within `--stale-stock` of now.
 - Only a supervisor's request changes a par. Setting or removing one changes nothing else, and is refused only for an unknown kind, or a new par beyond 10,000.
+
+**Of new tags,** it's proved that:
+- No change gives a tag to two items, takes one away or passes it to another item. That's also checked at every change.
+- A retag makes the new tag stand for that item, as its latest. It changes nothing else about any item, adds or loses none, and keeps all history. No read changes an item's latest tag.
+- A retag of two well-formed tags is refused for just the other three reasons above, in that order. A refusal or a repeat changes nothing.
+- Only a supervisor's request retags.
+
+The `retagged` line, and that ITEM, HISTORY, WRITEOFF and ADD give the right reply for a new tag, are only tested. A generated test also compares a hotel that retags with a twin that doesn't.
 
 **Of the restock list,** it's proved that:
 - Its moves take no more than the dock has, take no floor below its par, and fill none above it. They leave no floor short while the dock or another floor has any left over.
