@@ -121,25 +121,29 @@ NOTES.md lists the seven limits that the owner has accepted.
 ## What's proved, and what isn't
 The proofs take the word of the store, the sign-in library and the HMAC for what they do, and say nothing of a call that panics.
 
-**Of one item,** it's proved that:
+**It isn't proved that reads take effect in the order they were made, and they don't always.** A read takes effect when its movement ends, which at a busy reader can be two minutes later. So it can undo a write-off or another reader's read that came in between, and a trip can lose its wash that way. REVIEWS.md has the cases.
+
+**Of one item whose reads take effect in order,** it's proved that:
 - A read at the place where it already is adds no wash. A read that adds a wash adds just one, and leaves it at that place.
-- If a dock lane's read didn't move it, the same read moves it later only if it would have without the first, as long as its reads are in order of time.
+- A dock lane's read that didn't move it is no stronger for being repeated. That isn't so at a closet or a chute.
 - The in lane adds no wash if the out lane didn't hear it leave.
 - No read elsewhere makes it forget its last read by each lane, or by a chute.
-- A wash is at least `--min-wash` after it was last confirmed, as long as its reads are in order of time.
-- Three or more that are most of their cart are always believed at a chute or on the way out. The exceptions are at the out lane: the only tag heard of a waiting bundle, less than half of a bundle that the in lane has heard, and the next rule.
-- If it's soiled and in doubt at the in lane, a tag or two of its bundle neither move nor renew it at the out lane or a chute, unless they're with half as many as share that doubt.
-- It always gets its wash when it's back from the laundry after `--min-wash`, with most of its cart and no read in doubt. A closet always stocks most of a received cart, and any item whose read there is still in doubt when it's heard again.
-- **A trip is exactly one wash, and ends on a shelf, though one reader misses it.** That's a trip from a shelf or a room, by a chute and both lanes, `--min-wash` apart, to a closet that hears it twice with up to two misses between. The chute or either lane may miss it, or its old closet may never sweep, it may travel in any company, and it may be written off before any of those reads. Strays before the trip are covered. Strays during it are only tested, and some change its washes, as the limits above say.
-- The third sweep in a row to miss it takes it off that closet's shelf, or clears its doubt there, and no earlier one does. Neither count affects the other. Only a closet's own read stocks it there or renews it.
+- A wash is at least `--min-wash` after it was last confirmed.
+- A chute always believes three or more items that are most of their cart.
+- So does the out lane, but it counts a cart's stocked and used items apart, so it may doubt a small cart that has some of each. This rule also leaves out the only tag heard of a waiting bundle, less than half of a bundle that the in lane has heard, and the next case.
+- A soiled item that's in doubt at the in lane may be back clean. So a tag or two of its bundle, at the out lane or a chute, neither move nor confirm it, unless they're among at least half as many items as came in with it.
+- If it's at the laundry with no read in doubt, it always gets its wash when the in lane hears it with most of its cart, `--min-wash` or more after it was last confirmed.
+- A closet always stocks it on hearing it with most of its received cart, or on hearing it again while its read there is in doubt.
+- **A trip is exactly one wash, and ends on a shelf, though one reader misses it.** It starts stocked or in use, passes a chute and then both lanes, `--min-wash` apart, and reaches a closet that hears it twice with up to two misses between. The reader that misses it may be the chute, either lane or its old closet. It may travel in any company, and be written off before any of those reads. Strays before the trip are covered. Strays and extra reads during it are only tested, and some change its washes, as the limits above say.
+- The third sweep in a row to miss it takes it off that closet's shelf, or clears its doubt there, and no earlier one does. One closet's misses don't count at another. Only a closet's own read stocks or confirms it there.
 - Writing it off changes nothing else about it. Any read brings it back, as the same kind and with no fewer washes.
 - Unless it's written off, it's overdue just when its deadline has passed, or if it was confirmed further in the future than that. Choosing the deadline and listing the items are only tested.
 
 **Of a whole movement,** it's proved that:
 - Each item that's heard is judged once, by the rules above, with the true counts of its cart or the used linen, of its bundle, and of what came in with it. The new cart's size is the number that moved.
-- Every other item is left alone, except that a closet counts one miss against what's stocked or in doubt there. It reaches all of its stock if that and what it heard come to at most 50,000, and all of its doubts if they fit in that too.
+- Every other item is left alone, except that a closet counts one miss against what's stocked or in doubt there. It counts none against a written-off item, so sweeps never clear that item's doubt. It reaches all of its stock if that and what it heard come to at most 50,000, and all of its doubts if they fit in that too.
 - It adds at most one wash to an item, and only by bringing it here from somewhere else.
-- **The only item heard of a larger cart stays where it was.** The exceptions are an item in use that goes down a chute, a used one that leaves the dock among other used linen, one that's written off, and a second read. That's one at the same closet or chute as the read in doubt, at the out lane after a chute, at a closet after the in lane, or at the in lane `--min-wash` after the out lane.
+- **The only item heard of a larger cart stays where it was.** The exceptions are an item in use that goes down a chute, a used one that leaves the dock among other used linen, one that's written off, and a read that bears out an earlier one, even if both are strays. Those pairs are the same closet or chute twice, a chute and then the out lane, the in lane and then a closet, or the out lane and then the in lane `--min-wash` later.
 - The out lane never moves the only tag that it hears of a waiting bundle, whatever else it hears.
 - It saves at most 50,000 items besides those that it heard. That the store has room for so many is only tested, on the built server with the longest tags and names.
 
@@ -160,7 +164,7 @@ The proofs take the word of the store, the sign-in library and the HMAC for what
 **Of new tags,** it's proved that:
 - No change gives a tag to two items, takes one away or passes it to another item. That's also checked at every change.
 - A retag makes the new tag stand for that item, as its latest. It changes nothing else about any item, adds or loses none, and keeps all history. No read changes an item's latest tag.
-- A retag of two well-formed tags is refused for just the other three reasons above, in that order. A refusal or a repeat changes nothing.
+- A retag gets `unknown_tag`, `tag_in_use` or `full` just when "New tags" says so, and is otherwise accepted if its two tags are well formed. A refusal or a repeat changes nothing.
 - Only a supervisor's request retags.
 
 The `retagged` line, and that ITEM, HISTORY, WRITEOFF and ADD give the right reply for a new tag, are only tested. A generated test also compares a hotel that retags with a twin that doesn't.
@@ -168,13 +172,13 @@ The `retagged` line, and that ITEM, HISTORY, WRITEOFF and ADD give the right rep
 **Of the restock list,** it's proved that:
 - Its moves take no more than the dock has, take no floor below its par, and fill none above it. They leave no floor short while the dock or another floor has any left over.
 - That's by STOCK's clean numbers, for just the floors that have a par and aren't blind, and no move names any other floor. The dock and `due` are just the received and at-laundry items of that kind that are neither overdue nor written off.
-- A floor only gets its last item if no floor that's left short has a smaller fraction of its par than it then had, or has the same and is lower.
+- The shares are fair: no item goes to a floor that already has a larger fraction of its par than one that's left short. Ties go to the lower floor.
 - What it works out as left on each floor and the dock is just what its moves would leave.
 - It covers each added kind that has a par and was asked for, and refuses only an unknown kind.
 
 Which source each floor draws on, the order of the moves, the `check` lines, and turning all of it into lines and totals are only tested. So is its speed, which is about 0.2 seconds at the limits.
 
-**The rest is only tested.** That includes parsing a burst's words and a request, when a movement ends and what place and time it's given, the reports' other numbers and all their text, that no reply or log line has the key or a token, and surviving a crash. In a simulated hotel whose readers miss 10% of tags and catch 4% of passing ones, no wash is made up, at least 98% are counted, and each floor's stock is within three sheets of the truth after each delivery.
+**The rest is only tested.** That includes parsing a burst's words and a request, when a movement ends and what place and time it's given, when a reader was last heard, the reports' other numbers and all their text, that no reply or log line has the key or a token, and surviving a crash. In a simulated hotel whose readers miss 10% of tags and catch 4% of passing ones, no wash is made up, at least 98% are counted, and each floor's stock is within three sheets of the truth after each delivery.
 
 ## The code
 - **datagram**, **collector** and **readers** turn datagrams into movements.
