@@ -62,3 +62,52 @@ README.md or NOTES.md allows each of these, but none is among the seven accepted
 - Sweeps of 9,000 items sent without a pause, and 2,000 closets sweeping 500,000 items together. No datagram was dropped.
 
 I didn't try a full disk or a clock that's set back.
+
+## 2027-01-08, a second review, at e073fd9
+I found three more bugs. In each, a stray moves a sheet against its cart, which SPEC.md rules out. None needs a busy reader. All that follows was seen on the built server, except that the server's clock was set back in a simulation.
+
+The cases begin as above, with one more reader, `d chute 0`, lower down the same chute. Sheets go by their last digit. "Used" means that `a` hears all, and then makes three empty sweeps. "Wait" is 30 more seconds.
+
+### Bugs, worst first
+
+**1. A lone stray takes a sheet from a returning cart, and its wash with it, if the out lane missed only that sheet.**
+- Input: used. `c` hears 0, and then 1–9. `out` hears 1–9, and misses 0. Wait. `in` hears all. `out` catches 0 as the clean cart goes by. `a` hears all twice.
+- Right: the stray moves nothing, and all ten have one wash, by rules 3 and 7 in NOTES.md. It also says that the out lane doesn't move "a tag or two of a bundle among fewer than half as many as the in lane heard". The sheet does get its wash if `out` missed the whole cart, or if there's no stray.
+- Seen: after the stray, COUNT has `received 9` and `at-laundry 1`. A000 ends with `washes=0`.
+- The wash is also lost in each of these:
+  - `c` catches the stray, in place of `out`.
+  - Sheets 0 and 1 go down the chute as a pair, and both are missed and later caught. So it isn't just accepted limit 6.
+  - `out` misses the whole cart, and `in` hears 0 once more after hearing all, before the stray.
+- README.md's proved section reads as if it ruled this out: "unless they're among at least half as many items as came in with it".
+
+**2. Once the in lane hears a bundle that the chute doubted, strays can take from it.** That's any bundle that's a small part of its cart, and goes down the chute before its closet has missed it three times.
+- Input: `a` hears all. `c` hears 0–4. `a` hears 5–9 three times. Wait. `in` catches 0–2 of the waiting bundle. `b` catches 0, once. The out lane hears nothing.
+- Right: A000 stays with its bundle, with no wash. NOTES.md says that once the in lane has heard half of a waiting bundle, "a closet that hears less than half has to hear them twice". That's what happens if the three sweeps come before the chute's read.
+- Seen: the dirty sheet is `stocked:2 washes=1`, and STOCK has `2 sheet clean=1`.
+- It loses real washes too. Add twenty towels, and let `a` hear all thirty. `c` hears the ten sheets, and `a` the towels three times. `out` misses the sheets. Wait. `in` hears all ten, `out` catches 0–2, and `a` hears all thirty twice. NOTES.md says that the out lane "doesn't move less than half of it". But those three go `at-laundry`, and A000 ends with `washes=0`. It also loses its wash if the only stray is `c` catching 0. With the sweeps before the chute's read, it keeps its wash both times.
+
+**3. A second reader on the chute lets a lone stray send a waiting sheet to the laundry.**
+- Input: `a` hears all. `c` hears 0–3. A second later `d` hears 1–3 as they fall, and misses 0. `a` hears 4–9 three times. `out` catches 0, and nothing else.
+- Right: A000 stays with its bundle of four. README.md says that "the out lane never moves the only tag that it hears of a waiting bundle". It does stay if `d` hears all four, or none. Accepted limit 6 is about a sheet that the first reader missed, and here the first heard them all.
+- Seen: COUNT has `at-laundry 1`. With `--overdue-laundry 60s`, LOSSES later blames the laundry: `at-laundry sheet overdue=1`. The sheet also moves if `d` hears only 0.
+- With 200 bundles of five, and lower readers that miss 10% of tags, `out` caught one tag of each bundle, and moved 24 of them.
+
+### For the owner to decide
+README.md or NOTES.md allows each of these, and none is in the list above.
+1. **Throwing out written-off linen by the dock blames the laundry.** `a` hears all, three are written off, and `out` hears those three leave. LOSSES drops the write-offs, RESTOCK has `due=3`, and later LOSSES says `at-laundry sheet overdue=3`.
+2. **Linen that comes back in ones and twos stays at the laundry until it's shelved.** `in` hears eight of a cart of ten, and then the other two, three times. Those two go overdue `at-laundry`.
+3. **Correcting a reader's clock silences it.** `out` sends one burst stamped four minutes ahead, and then keeps true time. Its next cart is dropped as a `repeat`, and gets no wash.
+4. **Any burst from a closet is a sweep.** After three that hold only a guest's tag, a full shelf is `in-use`, and RESTOCK says `short 10`. It takes two whole sweeps to put that right. So a closet's reader must never send only what's new.
+5. **A sweep of over about 320 usual tags has to be split,** or it's dropped whole. Six datagrams of 400 tags left the reader at `heard=never`. The log had one line, with no count and no reader's name.
+6. **A stray at a chute makes a sheet that's in use `soiled`.** It's then overdue after `--overdue` and not `--overdue-in-use`, and LOSSES puts it at the chute.
+7. **Setting the server's clock back comes off the time at the laundry.** If that leaves less than `--min-wash`, the cart gets no wash.
+
+### What else I tried
+- The first review's bug 2 also puts linen on the wrong floor. After "used", `c` hears 0–3, `d` hears them a second later, and `c` hears 4 four seconds after that. The four are `soiled:0`, though they went down on floor 1.
+
+These were right:
+- Writes that fail, by a limit on file size in place of a full disk. Commands got `ERR down` and changed nothing, and reports still worked. Once there was room, the waiting movement was settled with its own time.
+- The server's clock set back an hour before each read of a trip, apart from the case above.
+- 25 rounds of sweeps of 100,000 items among 250,000, with six kills. The counts stayed exact, and the folder was never seen above 175 MB.
+- 300 RESTOCKs sent at once during those sweeps. No datagram was dropped, and a stray that was heard all the while stayed one read.
+- SIGTERM in mid-movement, a second server on the readers' port, a closet's reader moved to another floor, and two closets that hear the same shelf.
