@@ -11,6 +11,7 @@ with scenarios
 const token = "0123456789abcdef0123"
 
 const usual_flags: List<Text> = ["--min-wash", "1m"]
+const quick_wash: List<Text> = ["--min-wash", "30s"]
 
 fn with_server(flags: [Text] = usual_flags, scenario: fn()) {
   addresses = ["--listen", "127.0.0.1:8090", "--readers", "127.0.0.1:8091"]
@@ -386,6 +387,79 @@ test "no reply and no line of the log gives away the readers' key or a token" {
   })
 }
 
+// ## Movements that overlap
+
+// The tags A000 to A009 are sheets, and B000 to B009 are towels.
+fn sheets(first: Int = 0, last: Int = 9) -> Text {
+  List.filled_by(last - first + 1, i => "A00{first + i}").join(" ")
+}
+
+fn with_ten_sheets(scenario: fn()) {
+  with_server(quick_wash, () => {
+    for reader in [
+      "a closet 1", "b closet 2", "c chute 1", "d chute 0", "out dock-out", "in dock-in",
+    ] {
+      expect ask("READER {reader}") == "OK installed"
+    }
+
+    expect ask("ADD sheet {sheets()}") == "OK added 10"
+    expect ask("ADD towel {sheets().replace("A", "B")}") == "OK added 10"
+    expect ask("PAR 1 sheet 10") == "OK par-set"
+    scenario()
+  })
+}
+
+fn use_all_linen() {
+  pass("a", "{sheets()} {sheets().replace("A", "B")}")
+  for _ in 0..3 { pass("a", "") }
+}
+
+// A second goes by. The reader hears another towel in every eighth.
+fn keep_busy(reader: Str, second: Int) {
+  if second > 0 and second % 8 == 0 { transmit(burst(reader, "B00{second / 8}")) }
+  wait(1s)
+}
+
+fn all_have_status(tags: Str, status: Str) -> Bool {
+  tags.words().list().all(tag => has_status(tag, status))
+}
+
+test "a busy reader doesn't pull linen back from the laundry" {
+  is_chute_busy = each(true, false)
+  with_ten_sheets(() => {
+    use_all_linen()
+    for second in 0..=72 {
+      if second == (if is_chute_busy { 0 } else { 20 }) { transmit(burst("c", sheets())) }
+      if second == 65 { transmit(burst("out", sheets())) }
+      keep_busy(if is_chute_busy { "c" } else { "out" }, second)
+    }
+
+    wait(12s)
+    expect all_have_status(sheets(), "at-laundry")
+    expect ask("RESTOCK").ends_with("sheet total short=10 dock-left=0 due=10")
+    wait(30s)
+    for _ in 0..2 { pass("a", sheets()) }
+    expect all_have_status(sheets(), "stocked:1 washes=1")
+  })
+}
+
+test "linen is soiled on the floor that heard it first, even across a crash" {
+  crash_after = each(0s, 8s, 20s)
+  with_ten_sheets(() => {
+    use_all_linen()
+    transmit(burst("c", sheets(0, 3)))
+    wait(1s)
+    transmit(burst("d", sheets(0, 3)))
+    wait(4s)
+    transmit(burst("c", "A004"))
+    wait(crash_after)
+    kill()
+    start([])
+    wait(12s)
+    expect all_have_status(sheets(0, 4), "soiled:1")
+  })
+}
+
 // ## Pars
 
 test "a supervisor sets, replaces and removes pars, and they survive a power failure" {
@@ -492,8 +566,6 @@ test "the restock list changes no record, and follows the linen once it's read" 
 }
 
 // ## New tags
-
-const quick_wash: List<Text> = ["--min-wash", "30s"]
 
 fn retag(tags: Str) { expect ask("RETAG {tags}") == "OK retagged" }
 
