@@ -14,7 +14,13 @@ pub fn signed(body: Str) -> Text {
 }
 
 // `pace` is the time from one movement to the next.
-pub data Hotel { state: State, now: Moment, pace: Duration = 1m, min_wash: Duration = 2h }
+pub data Hotel {
+  state: State,
+  now: Moment,
+  pace: Duration = 1m,
+  min_wash: Duration = 2h,
+  bursts: Int = 0,
+}
 
 // It has a reader on each of the dock's lanes, and a closet and a chute on floors 2 and 3.
 pub fn Hotel.new() -> Hotel fails Rejection {
@@ -44,6 +50,17 @@ pub fn Hotel.read(edit self, reader: Name, heard: [Tag]) {
   expect @state.hear(Burst { reader, stamp: @now, tags: heard }, @now) is none
   @now += @pace
   expect @state.settle_next(@now, @min_wash)
+}
+
+// A reader sends one burst, and no time passes.
+pub fn Hotel.hear(edit self, reader: Name, heard: [Tag]) {
+  @bursts += 1
+  expect @state.hear(Burst { reader, stamp: @now + 1ms * @bursts, tags: heard }, @now) is none
+}
+
+pub fn Hotel.wait(edit self, time: Duration) {
+  @now += time
+  while @state.settle_next(@now, @min_wash) {}
 }
 
 pub fn Hotel.stage_of(self, number: Int) -> Text { @state.item(tag(number)).state_label() }

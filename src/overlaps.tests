@@ -1,0 +1,139 @@
+// Stories in which several readers' movements are open at once.
+import sim
+import ./helpers { Hotel, tag, tags }
+import ./names { Name, Tag }
+
+// It has 30 sheets that are in use.
+fn used_hotel() -> Hotel {
+  var hotel = Hotel { ..Hotel(), pace: 12s, min_wash: 30s }
+  hotel.add("sheet", tags(0, 30))
+  for end in [30, 0, 0, 0] { hotel.read("closet-3", tags(0, end)) }
+  hotel
+}
+
+type Gate = upper_chute | lower_chute | out_lane | in_lane
+
+table reader_at(gate: Gate) -> Name {
+  :upper_chute => "chute-3"
+  :lower_chute => "chute-2"
+  :out_lane    => "dock-out"
+  :in_lane     => "dock-in"
+}
+
+// The `busy` readers are never quiet meanwhile.
+fn Hotel.pass_time(edit self, seconds: Int, busy: [Gate]) {
+  for _ in 0..seconds {
+    for gate in Set.of(busy) { @hear(reader_at(gate), []) }
+    @wait(1s)
+  }
+}
+
+fn Hotel.timed_story_of(self, sheet: Int) -> List<Text> {
+  @state.events(tag(sheet), 0, 1000).map(((_, event)) => "{event}")
+}
+
+type Pause = Int where 0 <= it <= 40
+type Route = List<(Gate, Pause)> where it.size <= 12
+
+test "wherever a cart goes, it fares as if each of its reads had been settled at once" (
+  route: Route,
+  busy: List<Gate>,
+) {
+  var hotel = used_hotel(), twin = used_hotel()
+  for visits in route.chunks_by(((gate, _)) => gate) {
+    (gate, pause) = visits[0]
+    hotel.hear(reader_at(gate), tags(0, 10))
+    twin.now = hotel.now
+    twin.hear(reader_at(gate), tags(0, 10))
+    twin.wait(10s)
+    hotel.pass_time(pause, busy)
+  }
+
+  hotel.wait(10s)
+  for sheet in 0..10 {
+    expect hotel.timed_story_of(sheet) == twin.timed_story_of(sheet)
+    expect hotel.state.item(tag(sheet)).confirmed_at == twin.state.item(tag(sheet)).confirmed_at
+  }
+}
+
+type Sheet = Int where 0 <= it < 10
+
+test "each sheet is soiled where it was heard first, however two chutes' reads cross" (
+  bursts: List<(Bool, List<Sheet>)>,
+) {
+  var hotel = used_hotel(), floors = Map<Int, Int>()
+  for (is_upper, sheets) in bursts {
+    floor = if is_upper { 3 } else { 2 }
+    hotel.hear(Name("chute-{floor}"), sheets.map(sheet => tag(sheet)))
+    for sheet in sheets { _ = floors.get_or_insert(sheet, floor) }
+    hotel.wait(sim.one_of([0s, 1s, 6s]))
+  }
+
+  hotel.wait(10s)
+  for sheet, floor in floors {
+    expect hotel.story_of(sheet)[3..] == ["moved soiled:{floor}"]
+  }
+}
+
+test "a cart stays one cart, though another reader catches sheets before and after their reads" (
+  early: Sheet,
+  late: Sheet,
+  in_first_burst: Sheet,
+) {
+  var hotel = used_hotel()
+  hotel.read("dock-out", tags(0, 10))
+  hotel.wait(30s)
+  other = Name(each("dock-out", "chute-2", "closet-2"))
+  hotel.hear(other, [tag(early)])
+  hotel.hear("dock-in", tags(0, in_first_burst))
+  hotel.hear(other, [tag(late)])
+  hotel.wait(2s)
+  hotel.hear("dock-in", tags(each(0, in_first_burst), 10))
+  hotel.wait(10s)
+  for sheet in 0..10 {
+    expect hotel.story_of(sheet)[3..] == ["moved at-laundry", "washed received"]
+    expect hotel.state.item(tag(sheet)).cart == hotel.state.item(tag(0)).cart
+  }
+
+  expect hotel.state.item(tag(0)).cart.size == 10
+}
+
+test "a busy reader's stray has no help from the cart that it heard earlier" {
+  var hotel = used_hotel()
+  for (reader, end) in [("chute-3", 10), ("dock-out", 10), ("chute-3", 1)] {
+    hotel.hear(Name(reader), tags(0, end))
+    hotel.pass_time(20, [:upper_chute])
+  }
+
+  hotel.wait(10s)
+  for sheet in 0..10 {
+    expect hotel.story_of(sheet)[3..] == ["moved soiled:3", "moved at-laundry"]
+  }
+}
+
+test "one sweep isn't two, though another reader hears its stray between two bursts" {
+  var hotel = used_hotel()
+  hotel.read("chute-3", tags(0, 10))
+  for reader in ["closet-2", "chute-3", "closet-2"] {
+    hotel.hear(Name(reader), [tag(0)])
+    hotel.wait(1s)
+  }
+
+  hotel.wait(10s)
+  expect hotel.stage_of(0) == "soiled:3"
+}
+
+test "a closet's misses take their place among a busy chute's reads" {
+  sweeps_before = each(0..=3)
+  var hotel = used_hotel()
+  for _ in 0..2 { hotel.read("closet-3", tags(0, 30)) }
+  for sweep in 0..=3 {
+    if sweep == sweeps_before { hotel.hear("chute-3", tags(0, 30)) }
+    hotel.hear("closet-3", [])
+    hotel.pass_time(12, [:upper_chute])
+  }
+
+  hotel.wait(10s)
+  story: List<Text> = ["moved in-use:3", "moved soiled:3"]
+  expect hotel.story_of(0)[4..] == story.last_items(if sweeps_before == 3 { 2 } else { 1 })
+}
