@@ -20,6 +20,7 @@ None.
 12. A tag belongs to one item at most, and never passes to another.
 13. Retagging neither adds nor loses an item or a wash, and keeps all of the item's history.
 14. Only a supervisor can retag, and a confirmed new tag survives a crash.
+15. An earlier read never undoes a later read.
 
 ## Other rules that a user would notice
 - There's room for 500,000 items, 200 kinds and 2,000 readers, after which the reply is `ERR full`.
@@ -42,7 +43,11 @@ None.
 - A burst is timed when it's saved. So a restart, or one write, that takes 10 seconds ends a movement,
   and a silence that falls while others are being settled doesn't.
 - While a finished movement can't be saved, as on a full disk, every new burst is dropped.
-- Events are timed by the server's clock, at the last burst of their movement.
+- Events are timed by the server's clock: a read at the last burst that had the item, and a miss at
+  the last burst of its sweep.
+- If a movement hears an item again after another reader has, that's a new read, in its own place in
+  the order. But it never bears out that movement's own doubt.
+- A movement that has ended still counts if its reader is moved or retired while it waits.
 - Moving or retiring a reader drops its unfinished movement. What was on its shelves stays there
   until another reader hears it, and still counts as clean until `--stale-stock` has passed.
 - An item that's missed isn't moved along with its cart, since it may be the one that was lost. So if

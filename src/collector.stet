@@ -91,7 +91,7 @@ fn parse_all(datagrams: [List<u8>], key: Key, edit problems: Problems) -> List<B
 // movement, so it only settles the ones that were over when it began.
 fn settle_finished(socket: net.Socket, edit datagrams: List<List<u8>>, min_wash: Duration) {
   began = Clock.now()
-  while database.state().readers.next_finished(began) is not none {
+  while database.state().readers.has_work(began) {
     has_settled =
       database.change(rules.no_caller(), (state, _) => state.settle_next(began, min_wash))
     receive_waiting(socket, edit datagrams)

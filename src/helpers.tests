@@ -60,7 +60,7 @@ pub fn Hotel.hear(edit self, reader: Name, heard: [Tag]) {
 
 pub fn Hotel.wait(edit self, time: Duration) {
   @now += time
-  while @state.settle_next(@now, @min_wash) {}
+  while @state.readers.has_work(@now) and @state.settle_next(@now, @min_wash) {}
 }
 
 pub fn Hotel.stage_of(self, number: Int) -> Text { @state.item(tag(number)).state_label() }

@@ -17,7 +17,11 @@ const doubted_miss = 10
 // it follows them.
 const places_shown = 4
 
-pub data Sighting { place: Place, at: Moment }
+// `ended` is when its movement's last burst arrived. In older records, that's `at`.
+pub data Sighting { place: Place, at: Moment, ended: Moment? = none }
+
+// This is the same for all the items that one movement heard.
+pub fn Sighting.movement_end(self) -> Moment { @ended else @at }
 
 // A line of an item's history. `stage` is where that left it.
 pub data Event { at: Moment, kind: EventKind, stage: Stage }
@@ -68,16 +72,17 @@ pub fn Item.bundle_id(self) -> BundleId? {
   if @is_written_off { return none }
   match (@stage, @doubted) {
     (:soiled(_), _) => :believed(@cart.id)
-    (:stocked(_) | :in_use(_), some(Sighting { place: :chute(floor), at })) => :at_chute(floor, at)
+    (:stocked(_) | :in_use(_), some(seen)) if seen.place is :chute(floor) =>
+      :at_chute(floor, seen.movement_end())
     else => none
   }
 }
 
-// When the in lane heard it, if it's soiled and may be back clean.
+// Which of the in lane's movements heard it, if it's soiled and may be back clean.
 pub fn Item.came_in_at(self) -> Moment? {
   doubted = try @doubted
   if @stage is :soiled(_) and not @is_written_off and doubted.place is :dock_in {
-    doubted.at
+    doubted.movement_end()
   } else {
     none
   }
@@ -346,7 +351,7 @@ pub fn Item.observe(
   events
 }
 
-// What `observe` and `miss_sweep` make of an item, for claims.
+// What `observe`, `extend_trail` and `miss_sweep` make of an item, for claims.
 pub fn Item.after_read(
   self,
   seen: Sighting,
@@ -360,13 +365,19 @@ pub fn Item.after_read(
   item
 }
 
+pub fn Item.after_noting(self, seen: Sighting) -> Item? {
+  var item = copy self
+  item.extend_trail(seen)
+  item
+}
+
 pub fn Item.after_miss(self, closet: Closet, at: Moment) -> Item? {
   var item = copy self
   _ = item.miss_sweep(closet, at)
   item
 }
 
-// This is false if the clock was set back, or two movements of one item ended seconds apart.
+// This is false if the clock was set back.
 spec fn Item.is_in_order(self, seen: Sighting) -> Bool {
   if @doubted is some(doubted) { @confirmed_at <= doubted.at <= seen.at }
 }
@@ -490,7 +501,8 @@ pub spec fn Item.is_retagged(self, before: Item, new_tag: Tag) -> Bool {
   identical(self, Item { ..before, new_tag })
 }
 
-fn Item.extend_trail(edit self, seen: Sighting) {
+pub fn Item.extend_trail(edit self, seen: Sighting) {
+  claim self == Item { ..old self, trail: @trail }
   claim every earlier in @trail { earlier == seen or (old @trail).has(earlier) }
   claim @keeps_track(old self, seen, :chute)
   claim @keeps_track(old self, seen, :dock_out)

@@ -137,3 +137,18 @@ test "a closet's misses take their place among a busy chute's reads" {
   story: List<Text> = ["moved in-use:3", "moved soiled:3"]
   expect hotel.story_of(0)[4..] == story.last_items(if sweeps_before == 3 { 2 } else { 1 })
 }
+
+test "reads wait only for a movement that heard their items first, and not once it's dropped" {
+  var hotel = used_hotel()
+  hotel.hear("chute-3", tags(0, 10))
+  for first in [10, 0] {
+    hotel.hear("dock-out", tags(first, first + 10))
+    hotel.pass_time(12, [:upper_chute])
+  }
+
+  expect hotel.stage_of(0) == "in-use:3" and hotel.stage_of(10) == "at-laundry"
+  expect not hotel.state.readers.has_work(hotel.now)
+  for reader in ["dock-out", "chute-3"] { hotel.state.readers.retire(Name(reader)) }
+  hotel.wait(0s)
+  expect hotel.story_of(0)[3..] == ["moved at-laundry"]
+}

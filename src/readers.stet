@@ -1,6 +1,7 @@
 // The hotel's readers, and the grouping of their bursts into movements. A movement is what one
 // reader hears between two silences: a cart, a bundle in a chute, or a sweep of a closet's shelves.
 import server/store
+import ./backlog { are_distinct, Backlog, BurstNumber, Movement, MovementId }
 import ./names { Name, Tag }
 import ./places { Place }
 import ./rejection { Rejection }
@@ -18,20 +19,15 @@ const max_clock_skew = 5m
 // One datagram. `stamp` is by the reader's clock, and only serves to spot a copy.
 pub data Burst { reader: Name, stamp: Moment, tags: List<Tag> }
 
-// `at` is when its last burst arrived.
-pub data Movement { place: Place, at: Moment, tags: List<Tag> }
-
-pub spec fn Movement.has_no_repeats(self) -> Bool { are_distinct(@tags) }
-
-pub spec fn are_distinct(tags: [Tag]) -> Bool {
-  every j in 0..tags.size {
-    every i in 0..j { tags[i] != tags[j] }
-  }
-}
-
 pub type BurstRefusal = unknown_reader | wrong_clock | repeat | movement_full
 
-data OpenMovement { began: Moment, latest: Moment, newest_stamp: Moment }
+data OpenMovement {
+  began: Moment,
+  latest: Moment,
+  newest_stamp: Moment,
+  id: MovementId = 0,  // It's 0 in records from before there was a backlog.
+  last_burst: BurstNumber = 0,
+}
 
 pub type Reader {
   pub readonly place: Place,
@@ -53,6 +49,7 @@ pub type Readers {
   pub readonly by_name: store.Table<Name, Reader> = store.Table(max_rows: max_readers),
   open_reads: store.Table<(Name, Tag), Read> = store.Table(),
   retired: store.Table<Name, Retired> = store.Table(),
+  pub backlog: Backlog = Backlog(),
 }
 
 pub Readers is store.Tables
@@ -84,7 +81,8 @@ pub fn Readers.retire(edit self, name: Name) {
   reader = @by_name.get(name) else fail Rejection.unknown_reader
   @retired.put(name, Retired { newest_stamp: reader.newest_stamp() })
   @by_name.remove(name)
-  _ = @take_reads(name)
+  tags = @take_reads(name)
+  if reader.open is some(open) { @backlog.abandon(open.id, tags) }
 }
 
 // Once its movement has ended, a copy of a burst would pass for a second read.
@@ -134,17 +132,22 @@ pub fn Readers.hear(edit self, burst: Burst, now: Moment) -> BurstRefusal? {
   // A movement is settled in one change, which has to stay small enough to save.
   if @open_reads.count_under(burst.reader) >= max_movement_tags { return :movement_full }
 
-  open = reader.open else OpenMovement { began: now, latest: now, newest_stamp: burst.stamp }
+  number = @backlog.begin_burst()
+  open = reader.open
+    else OpenMovement { id: number, began: now, latest: now, newest_stamp: burst.stamp }
   reader.open = OpenMovement {
     ..open,
     latest: now,
+    last_burst: number,
     newest_stamp: max(open.newest_stamp, burst.stamp),
   }
 
   reader.last_heard = now
   @by_name.put(burst.reader, reader)
   for tag in burst.tags {
-    if not @open_reads.has((burst.reader, tag)) { @open_reads.insert((burst.reader, tag), Read {}) }
+    is_repeat = @open_reads.has((burst.reader, tag))
+    if not is_repeat { @open_reads.insert((burst.reader, tag), Read {}) }
+    @backlog.add(tag, backlog.Read { movement: open.id, at: now, is_repeat })
   }
 
   none
@@ -174,32 +177,58 @@ fn OpenMovement.is_over(self, tag_count: Int, now: Moment) -> Bool {
     or was_clock_set_back
 }
 
-// Returns the reader of the earliest movement that's over.
-pub fn Readers.next_finished(self, now: Moment) -> Name? {
-  var finished = List<(Moment, Name)>()
+// Returns the reader of the earliest movement that's over, or that the backlog doesn't have yet.
+fn Readers.next_due(self, now: Moment) -> Name? {
+  var due = List<(BurstNumber, Moment, Name)>()
   for row in @by_name.all() {
-    if row.value().open is some(open) and open.is_over(@open_reads.count_under(row.key()), now) {
-      finished.push((open.latest, row.key()))
+    open = row.value().open else continue
+    if open.id == 0 or open.is_over(@open_reads.count_under(row.key()), now) {
+      due.push((open.last_burst, open.latest, row.key()))
     }
   }
 
-  finished.min()?.1
+  due.min()?.2
 }
 
-// Removes the earliest movement that's over, and returns it.
-pub fn Readers.take_finished(edit self, now: Moment) -> Movement? {
+pub fn Readers.has_work(self, now: Moment) -> Bool {
+  @backlog.may_have_turn() or @next_due(now) is not none
+}
+
+// Passes the earliest movement that's over to the backlog. Returns false if there's none.
+pub fn Readers.hand_over(edit self, now: Moment) -> Bool {
   claim every burst: Burst {
     if (old self).knows(burst) { @knows(burst) }
   }
 
-  // However many of its bursts had a tag, it counts once.
-  claim if result is some(movement) { movement.has_no_repeats() }
+  name = @next_due(now) else return false
+  reader = @by_name.get(name) else panic("next_due returns a reader's name")
+  open = reader.open else panic("a movement that's due is still open")
+  if open.id == 0 {
+    @by_name.put(name, Reader { ..reader, open: @queue_old_reads(name, open) })
+    return true
+  }
 
-  name = try @next_finished(now)
-  reader = @by_name.get(name) else panic("next_finished returns a reader's name")
-  open = reader.open else panic("a finished movement is still open")
   @by_name.put(name, Reader { ..reader, open: none, closed_stamp: open.newest_stamp })
-  Movement { place: reader.place, at: open.latest, tags: @take_reads(name) }
+  tags = @take_reads(name)
+  @backlog.end(Movement {
+    id: open.id,
+    place: reader.place,
+    last_burst: open.last_burst,
+    ended: open.latest,
+    tags,
+  })
+
+  true
+}
+
+// Older records don't say when each item was heard, so all count as part of the latest burst.
+fn Readers.queue_old_reads(edit self, name: Name, open: OpenMovement) -> OpenMovement {
+  id = @backlog.begin_burst()
+  for (_, tag) in @open_reads.all().under(name).keys() {
+    @backlog.add(tag, backlog.Read { movement: id, at: open.latest, is_repeat: false })
+  }
+
+  OpenMovement { ..open, id, last_burst: id }
 }
 
 fn Readers.take_reads(edit self, name: Name) -> List<Tag> {

@@ -11,13 +11,20 @@ fn Readers.hear_at(edit self, reader: Name, at: Int, tags: List<Tag>) {
   expect @hear(Burst { reader, stamp: second(at), tags }, second(at)) is none
 }
 
+fn Readers.take_finished(edit self, now: Moment) -> backlog.Turn? {
+  _ = @hand_over(now)
+  @backlog.take_turn(try @backlog.oldest(), [])
+}
+
 test "bursts are one movement until the reader is quiet for ten seconds" {
   var readers = dock()
   readers.hear_at("out", 0, ["A002", "A001"])
   readers.hear_at("out", 9, ["A002", "A003"])
   expect readers.take_finished(second(18)) is none
-  expect readers.take_finished(second(19))
-    == Movement { place: :dock_out, at: second(9), tags: ["A001", "A002", "A003"] }
+  turn = readers.take_finished(second(19)) else panic("it's over")
+  expect turn.place is :dock_out and turn.ended == second(9)
+  expect turn.tags == ["A001", "A002", "A003"]
+  expect turn.tags.map(tag => turn.due[tag].at) == [second(0), second(9), second(9)]
   expect readers.take_finished(second(19)) is none
 }
 

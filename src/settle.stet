@@ -1,160 +1,162 @@
-// Applies a whole movement to the items.
+// Applies one turn of a movement to the items.
 part of state
 
-fn State.settle(edit self, movement: Movement, min_wash: Duration) {
-  proved require movement.has_no_repeats()
+// How many of each load and each bundle a movement heard.
+data Counts { loads: Map<Load, Size> = Map(), bundles: Map<BundleId, Size> = Map() }
 
-  // **Counts.** Each item that's heard is read just once, with the true counts of its load and its
+// What a movement's earlier turns found. Their items may have moved since, but are still company.
+data Progress { cart: Cart, counts: Counts = Counts {} }
+
+fn State.settle(edit self, turn: Turn, earlier: Progress, min_wash: Duration) -> Progress {
+  proved require turn.has_no_repeats()
+
+  // **Counts.** Each item that's due is read just once, with the true counts of its load and its
   // bundle, and of the cart that moves.
-  claim every tag in movement.tags { @has_read(old self, tag, movement, min_wash) }
+  claim every tag in turn.tags {
+    @has_read(old self, tag, turn, earlier.counts, result.cart, min_wash)
+  }
+
+  claim @is_cart_of(old self, turn, earlier.cart, result.cart)
 
   // Any other item is left alone, unless a closet that expects it has missed it, just once.
   claim every tag: Tag {
-    movement.tags.has(tag)
+    turn.tags.has(tag)
       or @items.row(tag) == (old @items).row(tag)
-      or (movement.place is :closet(closet) and @has_missed(old self, tag, closet, movement.at))
+      or (turn.place is :closet(closet)
+        and is_missed(tag, turn)
+        and @has_missed(old self, tag, closet, turn.ended))
   }
 
   // **Sweeps.** A closet misses all that it expects and doesn't hear, if the sweep has room for it.
-  claim if movement.place is :closet(closet) {
+  claim if turn.place is :closet(closet) {
     every tag: Tag {
-      if (old self).sweep_reaches(tag, closet, 50_000 - movement.tags.size)
-          and not movement.tags.has(tag) {
-        @has_missed(old self, tag, closet, movement.at)
+      if (old self).sweep_reaches(tag, closet, 50_000 - turn.tags.size) and is_missed(tag, turn) {
+        @has_missed(old self, tag, closet, turn.ended)
       }
     }
   }
 
   // However many items a closet expects, the change stays small. test/largest_sweep.stet shows that
   // the store has room for this many.
-  claim State.save.calls.size <= movement.tags.size + 50_000
+  claim State.save.calls.size <= turn.tags.size + 50_000
 
   // Nor can one of the store's rules refuse it, which would also hold up every later movement.
   claim @follows(old self)
 
-  // **Repeats.** A movement adds at most one wash to an item, and only if it hears the item and
+  // **Repeats.** A turn adds at most one wash to an item, and only if it hears the item and
   // brings it here from somewhere else. So a second movement here can't add another.
   claim every tag: Tag {
-    movement.tags.has(tag) or @items.row(tag)?.washes == (old @items).row(tag)?.washes
+    turn.tags.has(tag) or @items.row(tag)?.washes == (old @items).row(tag)?.washes
   }
 
-  claim every tag in movement.tags {
+  claim every tag in turn.tags {
     if (old @items).row(tag) is some(was) and @items.row(tag) is some(item) {
-      has_arrived = item.stage.is_at(movement.place) and not was.stage.is_at(movement.place)
+      has_arrived = item.stage.is_at(turn.place) and not was.stage.is_at(turn.place)
       item.washes == was.washes or (item.washes == was.washes + 1 and has_arrived)
     }
   }
 
   // **Strays.** A lone stray stays where it was, whatever else the movement hears.
-  claim every tag in movement.tags {
-    if (old @items).row(tag) is some(was) and (old self).is_lone_stray(was, movement, min_wash) {
+  claim every tag in turn.tags {
+    if (old @items).row(tag) is some(was)
+        and turn.due.get(tag) is some(read)
+        and (old self).is_lone_stray(was, sighting(turn, read), turn, earlier.counts, min_wash) {
       @items.row(tag) is some(item) and item.stage == was.stage and item.washes == was.washes
     }
   }
 
-  @note_heard(movement, min_wash)
+  progress = @note_heard(turn, earlier, min_wash)
   spec midway = self
-  if movement.place is :closet(closet) { @note_missed(closet, Set.of(movement.tags), movement.at) }
+  if turn.is_last and turn.place is :closet(closet) {
+    @note_missed(closet, Set.of(turn.tags + turn.settled), turn.ended)
+  }
 
   // The sweep doesn't undo what was heard.
-  prove every tag in movement.tags { @items.row(tag) == midway.items.row(tag) }
-  prove @moved_since(old self, movement) == midway.moved_since(old self, movement)
+  prove every tag in turn.tags { @items.row(tag) == midway.items.row(tag) }
+  prove @moved_since(old self, turn) == midway.moved_since(old self, turn)
+  progress
 }
 
 // ## What a movement hears
 
-fn State.note_heard(edit self, movement: Movement, min_wash: Duration) {
-  proved require movement.has_no_repeats()
-  claim every tag in movement.tags { @has_read(old self, tag, movement, min_wash) }
-  claim every tag: Tag {
-    movement.tags.has(tag) or @items.row(tag) == (old @items).row(tag)
-  }
-
-  claim @carts_made == old @carts_made + 1
-  claim @follows(old self)
-  claim State.save.calls.size <= movement.tags.size
-  claim @closet_grew_by_at_most(old self, movement.place, movement.tags.size)
-
-  seen = Sighting { place: movement.place, at: movement.at }
-  heard = movement.tags.map(tag => @items.get(tag) else panic("only our tags are kept"))
-
-  // Loads and bundles are counted before anything moves, so that the tags' order doesn't matter.
-  tally = @tally(heard, seen.place)
-  prove every i in 0..heard.size { @items.row(movement.tags[i]) == heard[i] }
-  prove every item in heard {
-    tally.loads.get(item.load(seen.place)) == some(@company_of(item, movement))
-  }
-
-  prove every item in heard { tally.bundle_of(item) == @bundle_of(item, movement) }
-  moving = heard.count(item => {
-    item.would_move(seen, tally.loads[item.load(seen.place)], tally.bundle_of(item), min_wash)
-  })
-
-  cart = @new_cart(moving)
-  for index, found in heard {
-    invariant @carts_made == cart.id
-    invariant @follows(old self)
-    invariant @closet_grew_by_at_most(old self, movement.place, index)
-    invariant every tag: Tag {
-      movement.tags[..index].has(tag) or @items.row(tag) == (old @items).row(tag)
-    }
-
-    invariant every i in 0..index {
-      was = heard[i]
-      (company, bundle) = (tally.loads[was.load(seen.place)], tally.bundle_of(was))
-      @items.row(movement.tags[i]) is some(now)
-        and was.after_read(seen, company, bundle, cart, min_wash) == now
-        and was.would_move(seen, company, bundle, min_wash) == (now.stage != was.stage)
-    }
-
-    var item = found
-    together = tally.loads[found.load(seen.place)]
-    events = item.observe(seen, together, tally.bundle_of(found), cart, min_wash)
-    @save(movement.tags[index], item, events)
-  }
-
-  prove moving == @moved_since(old self, movement)
+fn sighting(turn: Turn, read: Read) -> Sighting {
+  Sighting { place: turn.place, at: read.at, ended: turn.ended }
 }
 
-// How much of each load and each bundle a movement heard, and how many came in with its items.
-data Tally { loads: Map<Load, Int>, bundles: Map<BundleId, Bundle>, came_in: Map<Moment, Size> }
+// Any other read only shows among the item's last places. A movement can't bear out its own doubt.
+fn is_evidence(read: Read, place: Place, item: Item) -> Bool {
+  not (read.is_repeat and item.doubted?.place == place)
+}
 
-fn State.tally(self, heard: [Item], place: Place) -> Tally {
-  claim every item in heard {
-    result.loads.get(item.load(place))
-      == some(heard.count(other => travel_together(item, other, place)))
+fn State.note_heard(edit self, turn: Turn, earlier: Progress, min_wash: Duration) -> Progress {
+  proved require turn.has_no_repeats()
+  claim every tag in turn.tags {
+    @has_read(old self, tag, turn, earlier.counts, result.cart, min_wash)
   }
 
-  claim every item in heard {
-    if item.bundle_id() is some(id) {
-      result.bundles.get(id) is some(bundle)
-        and bundle.heard == heard.count(other => waits_in(other, id))
-        and bundle.waiting == @waiting_in(id)
+  claim @is_cart_of(old self, turn, earlier.cart, result.cart)
+  claim every tag: Tag {
+    turn.tags.has(tag) or @items.row(tag) == (old @items).row(tag)
+  }
+
+  claim @follows(old self)
+  claim State.save.calls.size <= turn.tags.size
+  claim @closet_grew_by_at_most(old self, turn.place, turn.tags.size)
+
+  heard = turn.tags.map(tag => @items.get(tag) else panic("only our tags are kept"))
+
+  // Loads and bundles are counted before anything moves, so that the tags' order doesn't matter.
+  tally = @tally(heard, turn.place, earlier.counts)
+  prove every i in 0..heard.size { @items.row(turn.tags[i]) == heard[i] }
+  prove every item in heard {
+    tally.company_of(item) == @company_of(item, turn, earlier.counts)
+  }
+
+  prove every item in heard {
+    tally.bundle_of(item) == @bundle_of(item, turn, earlier.counts)
+  }
+
+  moves = List.filled_by(heard.size, i => tally.is_moving(turn.tags[i], heard[i], turn, min_wash))
+  cart = Cart { ..earlier.cart, size: max(earlier.cart.size, moves.count(it => it)) }
+  for index, found in heard {
+    invariant @follows(old self)
+    invariant @closet_grew_by_at_most(old self, turn.place, index)
+    invariant every tag: Tag {
+      turn.tags[..index].has(tag) or @items.row(tag) == (old @items).row(tag)
     }
-  }
 
-  claim every item in heard {
-    if item.came_in_at() is some(at) { result.came_in.get(at) == some(@came_in(at)) }
-  }
-
-  var loads = Map<Load, Int>(), bundles = Map<BundleId, Bundle>()
-  for done, item in heard {
-    invariant every load: Load {
-      (loads.get(load) else 0) == heard[..done].count(other => other.load(place) == load)
+    read = turn.due.get(turn.tags[index]) else continue
+    seen = sighting(turn, read)
+    var item = found, events = List<Event>()
+    if is_evidence(read, turn.place, found) {
+      events = item.observe(seen, tally.company_of(found), tally.bundle_of(found), cart, min_wash)
+    } else {
+      item.extend_trail(seen)
     }
 
-    invariant every id: BundleId {
-      (bundles.get(id)?.heard else 0) == heard[..done].count(other => waits_in(other, id))
-    }
-
-    invariant every id, bundle in bundles { bundle.waiting == @waiting_in(id) }
-
-    loads.increment(item.load(place))
-    id = item.bundle_id() else continue
-    bundles.get_or_insert_by(id, () => @waiting_bundle(id)).heard += 1
+    @save(turn.tags[index], item, events)
   }
 
-  var came_in = Map<Moment, Size>()
+  Progress { cart, counts: tally.counts }
+}
+
+// A movement's counts, with how many of each bundle are waiting and how many came in with its
+// items.
+data Tally {
+  place: Place,
+  counts: Counts,
+  waiting: Map<BundleId, Size>,
+  came_in: Map<Moment, Size>,
+}
+
+fn State.tally(self, heard: [Item], place: Place, earlier: Counts) -> Tally {
+  counts = Counts {
+    loads: count_each(heard.map(item => some(item.load(place))), earlier.loads),
+    bundles: count_each(heard.map(item => item.bundle_id()), earlier.bundles),
+  }
+
+  var waiting = Map<BundleId, Size>(), came_in = Map<Moment, Size>()
+  for id, _ in counts.bundles { waiting[id] = @items.count_by(it => it.bundle, id.key()) }
   for done, item in heard {
     invariant every other in heard[..done] {
       if other.came_in_at() is some(at) { came_in.get(at) == some(@came_in(at)) }
@@ -163,22 +165,38 @@ fn State.tally(self, heard: [Item], place: Place) -> Tally {
     if item.came_in_at() is some(at) { came_in[at] = @items.count_by(it => it.came_in, at) }
   }
 
-  Tally { loads, bundles, came_in }
+  Tally { place, counts, waiting, came_in }
 }
 
-fn State.waiting_bundle(self, id: BundleId) -> Bundle {
-  Bundle { waiting: @items.count_by(it => it.bundle, id.key()) }
+// How often each key occurs, or its earlier count if that's more.
+fn count_each<K: Key + Copy>(keys: [K?], earlier: Map<K, Size>) -> Map<K, Size> {
+  var counts = Map<K, Size>()
+  for key in keys {
+    if key is some(found) { counts.get_or_insert(found, 0) += 1 }
+  }
+
+  for key, count in earlier { counts[key] = max(count, counts.get(key) else 0) }
+  counts
 }
+
+fn Tally.company_of(self, item: Item) -> Size { @counts.loads[item.load(@place)] }
 
 fn Tally.bundle_of(self, item: Item) -> Bundle {
   id = item.bundle_id() else return Bundle {}
-  Bundle { ..@bundles[id], came_in: if item.came_in_at() is some(at) { @came_in[at] } else { 0 } }
+  came_in = if item.came_in_at() is some(at) { @came_in[at] } else { 0 }
+  Bundle { waiting: @waiting[id], heard: @counts.bundles[id], came_in }
+}
+
+// Whether the item goes on the movement's cart. One that isn't due yet is judged as it is now.
+fn Tally.is_moving(self, tag: Tag, item: Item, turn: Turn, min_wash: Duration) -> Bool {
+  read = turn.due.get(tag) else Read { movement: turn.movement, at: turn.ended, is_repeat: false }
+  is_evidence(read, turn.place, item)
+    and item.would_move(sighting(turn, read), @company_of(item), @bundle_of(item), min_wash)
 }
 
 // ## What a sweep misses
 
 fn State.note_missed(edit self, closet: Closet, heard: Set<Tag>, at: Moment) {
-  claim @carts_made == old @carts_made
   claim @follows(old self)
   claim State.save.calls.size <= max_swept_items
   claim every tag: Tag { @items.row(tag)?.washes == (old @items).row(tag)?.washes }
@@ -213,7 +231,7 @@ fn State.note_missed(edit self, closet: Closet, heard: Set<Tag>, at: Moment) {
 
 // Its stock comes first, so that a pile of doubts can't keep what's been taken on the shelves.
 fn State.expected_in(self, closet: Closet) -> List<Tag> {
-  claim readers.are_distinct(result) and result.size <= max_swept_items
+  claim backlog.are_distinct(result) and result.size <= max_swept_items
   claim every tag in result { @items.row(tag) is some(item) and is_expected(item, closet) }
   claim every tag: Tag {
     if @sweep_reaches(tag, closet, max_swept_items) { result.has(tag) }
@@ -235,25 +253,36 @@ spec fn State.has_read(
   self,
   before: State,
   tag: Tag,
-  movement: Movement,
+  turn: Turn,
+  earlier: Counts,
+  cart: Cart,
   min_wash: Duration,
 ) -> Bool {
   was = before.items.row(tag) else return false
   item = @items.row(tag) else return false
-  seen = Sighting { place: movement.place, at: movement.at }
-  cart = Cart { id: @carts_made, size: @moved_since(before, movement) }
-  company = before.company_of(was, movement)
-  was.after_read(seen, company, before.bundle_of(was, movement), cart, min_wash) == item
+  read = turn.due.get(tag) else return item == was
+  seen = Sighting { place: turn.place, at: read.at, ended: turn.ended }
+  if not is_evidence(read, turn.place, was) { return was.after_noting(seen) == item }
+  company = before.company_of(was, turn, earlier)
+  was.after_read(seen, company, before.bundle_of(was, turn, earlier), cart, min_wash) == item
 }
 
-spec fn State.moved_since(self, before: State, movement: Movement) -> Int {
-  movement.tags.count(tag => @items.row(tag)?.stage != before.items.row(tag)?.stage)
+// A movement has one cart. If it needs only one turn, its size is the number that moved.
+spec fn State.is_cart_of(self, before: State, turn: Turn, earlier: Cart, cart: Cart) -> Bool {
+  is_whole = every tag in turn.tags { turn.due.has(tag) }
+  cart.id == earlier.id
+    and (if is_whole { cart.size == max(earlier.size, @moved_since(before, turn)) })
 }
 
-spec fn State.company_of(self, item: Item, movement: Movement) -> Int {
-  movement.tags.count(
-    tag => @items.row(tag) is some(other) and travel_together(item, other, movement.place)
+spec fn State.moved_since(self, before: State, turn: Turn) -> Int {
+  turn.tags.count(tag => @items.row(tag)?.stage != before.items.row(tag)?.stage)
+}
+
+spec fn State.company_of(self, item: Item, turn: Turn, earlier: Counts) -> Int {
+  count = turn.tags.count(
+    tag => @items.row(tag) is some(other) and travel_together(item, other, turn.place)
   )
+  max(count, earlier.loads.get(item.load(turn.place)) else 0)
 }
 
 // They came on one cart, except that at the out lane all used linen is a load of its own.
@@ -264,13 +293,14 @@ spec fn travel_together(a: Item, b: Item, place: Place) -> Bool {
 
 spec fn is_used(item: Item) -> Bool { item.stage is :soiled(_) | :in_use(_) }
 
-spec fn State.bundle_of(self, item: Item, movement: Movement) -> Bundle {
+spec fn State.bundle_of(self, item: Item, turn: Turn, earlier: Counts) -> Bundle {
   id = item.bundle_id() else return Bundle {}
+  heard = turn.tags.count(tag => @items.row(tag) is some(other) and waits_in(other, id))
   Bundle {
     waiting: @waiting_in(id),
-    heard: movement.tags.count(tag => @items.row(tag) is some(other) and waits_in(other, id)),
-    came_in: if item.doubted is some(seen) and came_in_at(item, seen.at) {
-      @came_in(seen.at)
+    heard: max(heard, earlier.bundles.get(id) else 0),
+    came_in: if item.doubted is some(seen) and came_in_at(item, seen.movement_end()) {
+      @came_in(seen.movement_end())
     } else {
       0
     },
@@ -278,17 +308,19 @@ spec fn State.bundle_of(self, item: Item, movement: Movement) -> Bundle {
 }
 
 spec fn came_in_at(item: Item, at: Moment) -> Bool {
-  item.stage is :soiled(_)
-    and not item.is_written_off
-    and item.doubted == Sighting { place: :dock_in, at }
+  item.stage is :soiled(_) and not item.is_written_off and is_doubted_by(item, :dock_in, at)
 }
 
 spec fn waits_in(item: Item, bundle_id: BundleId) -> Bool {
   not item.is_written_off and match bundle_id {
     :believed(cart_id) => item.stage is :soiled(_) and item.cart.id == cart_id
-    :at_chute(floor, at) => item.stage is :stocked(_) | :in_use(_)
-      and item.doubted == Sighting { place: :chute(floor), at }
+    :at_chute(floor, at) =>
+      item.stage is :stocked(_) | :in_use(_) and is_doubted_by(item, :chute(floor), at)
   }
+}
+
+spec fn is_doubted_by(item: Item, place: Place, ended: Moment) -> Bool {
+  item.doubted is some(seen) and seen.place == place and seen.movement_end() == ended
 }
 
 // The store only counts up to 1 << 50.
@@ -301,14 +333,25 @@ spec fn State.came_in(self, at: Moment) -> Int {
 }
 
 // It's all that was heard of a waiting bundle at the out lane, or of a larger cart anywhere.
-spec fn State.is_lone_stray(self, item: Item, movement: Movement, min_wash: Duration) -> Bool {
-  bundle = @bundle_of(item, movement)
-  if movement.place is :dock_out and bundle.heard == 1 and bundle.waiting >= 3 { return true }
-  @company_of(item, movement) == 1
+spec fn State.is_lone_stray(
+  self,
+  item: Item,
+  seen: Sighting,
+  turn: Turn,
+  earlier: Counts,
+  min_wash: Duration,
+) -> Bool {
+  bundle = @bundle_of(item, turn, earlier)
+  if turn.place is :dock_out and bundle.heard == 1 and bundle.waiting >= 3 { return true }
+  @company_of(item, turn, earlier) == 1
     and item.cart.size > 1
-    and not item.backs_up(Sighting { place: movement.place, at: movement.at }, min_wash)
+    and not item.backs_up(seen, min_wash)
     and not item.is_written_off
-    and not (item.stage is :in_use(_) and movement.place is :chute(_))
+    and not (item.stage is :in_use(_) and turn.place is :chute(_))
+}
+
+spec fn is_missed(tag: Tag, turn: Turn) -> Bool {
+  turn.is_last and not turn.tags.has(tag) and not turn.settled.has(tag)
 }
 
 spec fn State.has_missed(self, before: State, tag: Tag, closet: Closet, at: Moment) -> Bool {

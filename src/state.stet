@@ -3,11 +3,12 @@ part settle
 
 import server/saved_state
 import server/store
+import ./backlog { MovementId, Read, Turn }
 import ./evidence { Bundle, BundleId, BundleKey, Cart, Load }
 import ./items { Event, Item, Sighting }
 import ./names { Name, Tag }
 import ./places { Closet, Floor, Place }
-import ./readers { Burst, BurstRefusal, Movement, Readers }
+import ./readers { Burst, BurstRefusal, Readers }
 import ./rejection { Rejection }
 
 // The largest hotels own about half as many pieces.
@@ -80,6 +81,7 @@ pub type State {
   history: store.Table<(Tag, EventNumber), Entry, store.OnDisk> = store.Table(),
   last_event: EventNumber = 0,
   carts_made: Int = 0,
+  part_settled: store.Table<MovementId, Progress> = store.Table(),
 }
 
 pub State is store.Tables
@@ -353,10 +355,29 @@ pub fn State.hear(edit self, burst: Burst, now: Moment) -> BurstRefusal? {
   @readers.hear(Burst { ..burst, tags: burst.tags.filter_map(tag => @find_first_tag(tag)) }, now)
 }
 
-// Applies the earliest movement that's over to its items. Returns false if there's none.
+// Ends the earliest movement that's over, and applies the reads whose turn is next. Returns false
+// if there's neither.
 pub fn State.settle_next(edit self, now: Moment, min_wash: Duration) -> Bool {
   claim identical(@pars, old @pars) and identical(@new_tags, old @new_tags)
 
-  @settle(@readers.take_finished(now) else return false, min_wash)
+  has_handed_over = @readers.hand_over(now)
+  turn = @take_turn() else return has_handed_over
+  progress =
+    @settle(turn, @part_settled.get(turn.movement) else Progress { cart: @new_cart(0) }, min_wash)
+  if turn.is_last {
+    @part_settled.remove(turn.movement)
+  } else {
+    @part_settled.put(turn.movement, progress)
+  }
+
   true
+}
+
+fn State.take_turn(edit self) -> Turn? {
+  claim if result is some(turn) { turn.has_no_repeats() }
+
+  oldest = try @readers.backlog.oldest()
+  :closet(closet) = oldest.place else return @readers.backlog.take_turn(oldest, [])
+  heard = Set.of(oldest.tags)
+  @readers.backlog.take_turn(oldest, @expected_in(closet).filter(tag => not heard.has(tag)))
 }

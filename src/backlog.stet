@@ -1,0 +1,155 @@
+// The reads that haven't counted yet. A read is weighed with the rest of its movement, so it waits
+// for that to end, and it also waits for every earlier read of its item.
+//
+// Two movements may each have heard some item before the other did. So a movement counts in turns,
+// though nearly all need just one.
+import server/store
+import ./names { Tag }
+import ./places { Place }
+
+// Bursts are numbered from 1 as they arrive, since the clock may stand still or be set back.
+pub type BurstNumber = Size
+
+// The number of a movement's first burst.
+pub type MovementId = BurstNumber
+
+// `ended` is when its last burst arrived.
+pub data Movement {
+  id: MovementId,
+  place: Place,
+  last_burst: BurstNumber,
+  ended: Moment,
+  tags: List<Tag>,
+}
+
+// All the times in a row that one movement heard an item, with no other reader between. It has the
+// first one's place in line, and the last one's time.
+pub data Read {
+  movement: MovementId,
+  at: Moment,
+  is_repeat: Bool,  // Its movement has an earlier read of the item.
+}
+
+pub data Turn {
+  movement: MovementId,
+  place: Place,
+  ended: Moment,
+  tags: List<Tag>,      // the items that the movement still has a read of
+  due: Map<Tag, Read>,  // those of them that count now
+  settled: List<Tag>,   // the other items that it heard
+  is_last: Bool,
+}
+
+pub spec fn Turn.has_no_repeats(self) -> Bool { are_distinct(@tags) }
+
+pub spec fn are_distinct(tags: [Tag]) -> Bool {
+  every j in 0..tags.size {
+    every i in 0..j { tags[i] != tags[j] }
+  }
+}
+
+data MovementIndexes { last_burst: store.Index<BurstNumber> }
+
+MovementIndexes is store.Indexes<MovementId, Movement> {
+  fn add_keys(edit self, _id: MovementId, movement: Movement) {
+    @last_burst.add(movement.last_burst)
+  }
+}
+
+pub type Backlog {
+  reads: store.Table<(Tag, BurstNumber), Read> = store.Table(),
+  ended: store.Table<MovementId, Movement, store.InMemory, MovementIndexes> = store.Table(),
+  last_burst: BurstNumber = 0,
+  is_held: Bool = false,  // The next turn belongs to a movement that's still open.
+}
+
+pub Backlog is store.Tables
+
+pub fn Backlog.new() -> Backlog { Backlog {} }
+
+pub fn Backlog.begin_burst(edit self) -> BurstNumber {
+  @last_burst += 1
+  @last_burst
+}
+
+// Puts a read from the latest burst at the back of its item's line.
+pub fn Backlog.add(edit self, tag: Tag, read: Read) {
+  if read.is_repeat
+      and @reads.all().under(tag).reversed().limit(1).to_list() is [(key, last)]
+      and last.movement == read.movement {
+    @reads.put(key, Read { ..read, is_repeat: last.is_repeat })
+  } else {
+    @reads.insert((tag, @last_burst), read)
+  }
+}
+
+pub fn Backlog.end(edit self, take movement: Movement) {
+  @ended.insert(movement.id, movement)
+  @is_held = false
+}
+
+// Forgets the reads of a movement that will never end.
+pub fn Backlog.abandon(edit self, movement: MovementId, tags: [Tag]) {
+  for tag in tags {
+    for (key, read) in @reads.all().under(tag).to_list() {
+      if read.movement == movement { @reads.remove(key) }
+    }
+  }
+
+  @is_held = false
+}
+
+pub fn Backlog.may_have_turn(self) -> Bool { @ended.size() > 0 and not @is_held }
+
+// Movements are finished in the order that they ended, so that a closet's sweeps keep theirs.
+pub fn Backlog.oldest(self) -> Movement? {
+  @ended.all_by(it => it.last_burst).limit(1).values().first()
+}
+
+// Removes the reads that count next on the way to finishing `oldest`. `unheard` is the other items
+// that it will change. Returns none if those reads' movement is still open.
+pub fn Backlog.take_turn(edit self, oldest: Movement, unheard: [Tag]) -> Turn? {
+  affected = oldest.tags[..] + unheard
+  id = @first_to_hear(affected, oldest.last_burst) else oldest.id
+  movement = @ended.get(id) else {
+    @is_held = true
+    return none
+  }
+
+  var tags = Set<Tag>(), due = Map<Tag, Read>(), settled = List<Tag>()
+  for tag in movement.tags {
+    if @first_in_line(tag, oldest.last_burst) is some((number, read)) and read.movement == id {
+      @reads.remove((tag, number))
+      due[tag] = read
+    }
+
+    if due.has(tag) or @has_read(tag, id) { tags.add(tag) } else { settled.push(tag) }
+  }
+
+  is_last = id == oldest.id and @first_to_hear(affected, oldest.last_burst) is none
+  if is_last { @ended.remove(id) }
+  Turn {
+    movement: id,
+    place: movement.place,
+    ended: movement.ended,
+    tags: tags.keys(),
+    due,
+    settled,
+    is_last,
+  }
+}
+
+// Which movement has the earliest read of any of these items, up to the burst `through`.
+fn Backlog.first_to_hear(self, tags: [Tag], through: BurstNumber) -> MovementId? {
+  firsts = tags.filter_map(tag => @first_in_line(tag, through))
+  firsts.min_by(((number, _)) => number)?.1.movement
+}
+
+fn Backlog.first_in_line(self, tag: Tag, through: BurstNumber) -> (BurstNumber, Read)? {
+  [((_, number), read)] = @reads.all().under(tag).limit(1).to_list() else return none
+  if number <= through { (number, read) } else { none }
+}
+
+fn Backlog.has_read(self, tag: Tag, movement: MovementId) -> Bool {
+  @reads.all().under(tag).any(row => row.value().movement == movement)
+}
