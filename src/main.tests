@@ -460,6 +460,55 @@ test "linen is soiled on the floor that heard it first, even across a crash" {
   })
 }
 
+test "a read from before a write-off doesn't undo it, even after a crash" {
+  is_killed = each(false, true)
+  with_ten_sheets(() => {
+    transmit(burst("a", sheets()))
+    wait(3s)
+    expect ask("WRITEOFF A000") == "OK written-off 1"
+    if is_killed {
+      kill()
+      start([])
+    }
+
+    wait(12s)
+    expect story_of("A000") == ["added received", "written-off received"]
+    expect ask("STOCK").contains("1 sheet clean=9 ")
+    expect ask("LOSSES") == "OK 1\nreceived sheet overdue=0 written-off=1"
+  })
+}
+
+test "a read from after a write-off undoes it, even in the same movement" {
+  with_ten_sheets(() => {
+    transmit(burst("a", sheets()))
+    wait(3s)
+    expect ask("WRITEOFF A000") == "OK written-off 1"
+    wait(3s)
+    pass("a", "A000")
+    expect story_of("A000")[1..] == ["written-off received", "returned received", "moved stocked:1"]
+  })
+}
+
+test "a sheet that's written off at a busy in lane isn't on the restock list's dock" {
+  with_ten_sheets(() => {
+    pass("out", sheets())
+    wait(30s)
+    transmit(burst("in", sheets()))
+    for second in 0..=72 {
+      if second == 65 { expect ask("WRITEOFF A000") == "OK written-off 1" }
+      keep_busy("in", second)
+    }
+
+    pass("a", "")
+    expect has_status("A000", "written-off") and all_have_status(sheets(1, 9), "received washes=1")
+    expect ask("RESTOCK").lines()[1..] == [
+      "sheet move 9 from=dock to=1",
+      "sheet short 1 floor=1",
+      "sheet total short=1 dock-left=0 due=0",
+    ]
+  })
+}
+
 // ## Pars
 
 test "a supervisor sets, replaces and removes pars, and they survive a power failure" {
