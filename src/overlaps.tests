@@ -152,3 +152,57 @@ test "reads wait only for a movement that heard their items first, and not once 
   hotel.wait(0s)
   expect hotel.story_of(0)[3..] == ["moved at-laundry"]
 }
+
+// ## Write-offs
+
+type Step = hear(Gate, List<Sheet>) | sweep(List<Sheet>) | write_off(List<Sheet>) | wait(Pause)
+
+type Steps = List<Step> where it.size <= 30
+
+test "a sheet is written off just when nothing has heard it since its write-off" (
+  steps: Steps,
+  busy: List<Gate>,
+) {
+  var hotel = used_hotel(), written_off = Set<Int>()
+  for step in steps {
+    match step {
+      :hear(gate, sheets) => hotel.hear(reader_at(gate), sheets.map(sheet => tag(sheet)))
+      :sweep(sheets) => hotel.hear("closet-2", sheets.map(sheet => tag(sheet)))
+      :write_off(sheets) => _ = hotel.state.write_off(sheets.map(sheet => tag(sheet)), hotel.now)
+      :wait(seconds) => hotel.pass_time(seconds, busy)
+    }
+
+    match step {
+      :hear(_, sheets) | :sweep(sheets) => for sheet in sheets { written_off.swap_remove(sheet) }
+      :write_off(sheets) => for sheet in sheets { written_off.add(sheet) }
+      :wait(_) => {}
+    }
+
+    for sheet in written_off { expect hotel.stage_of(sheet) == "written-off" }
+  }
+
+  hotel.wait(10s)
+  for sheet in 0..10 {
+    expect hotel.state.item(tag(sheet)).is_written_off == written_off.has(sheet)
+  }
+}
+
+test "sheets that are written off just after a read are still company for the rest" {
+  var hotel = used_hotel()
+  hotel.add("sheet", tags(30, 40))
+  hotel.hear("closet-2", tags(30, 40))
+  _ = hotel.state.write_off(tags(30, 39), hotel.now)
+  hotel.wait(10s)
+  expect hotel.stage_of(39) == "stocked:2"
+}
+
+test "a sheet that's written off as it comes in has its wash if it reaches a shelf" {
+  var hotel = used_hotel()
+  hotel.read(each("chute-3", "dock-out"), tags(0, 10))
+  hotel.wait(30s)
+  hotel.hear("dock-in", tags(0, 10))
+  _ = hotel.state.write_off([tag(0)], hotel.now)
+  hotel.wait(10s)
+  hotel.read("closet-2", [tag(0)])
+  expect hotel.stage_of(0) == "stocked:2" and hotel.state.item(tag(0)).washes == 1
+}
