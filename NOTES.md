@@ -20,7 +20,7 @@ None.
 12. A tag belongs to one item at most, and never passes to another.
 13. Retagging neither adds nor loses an item or a wash, and keeps all of the item's history.
 14. Only a supervisor can retag, and a confirmed new tag survives a crash.
-15. An earlier read never undoes a later read.
+15. An earlier read never undoes a later read or a confirmed write-off.
 
 ## Other rules that a user would notice
 - There's room for 500,000 items, 200 kinds and 2,000 readers, after which the reply is `ERR full`.
@@ -47,6 +47,10 @@ None.
   the last burst of its sweep.
 - If a movement hears an item again after another reader has, that's a new read, in its own place in
   the order. But it never bears out that movement's own doubt.
+- A read that's still waiting when its item is written off moves nothing. It shows among the item's
+  last places, and is company for the rest of its cart.
+- In records from before reads were kept in order, an unfinished movement's reads count as of its
+  last burst, and don't undo a write-off that was made since it began.
 - A movement that has ended still counts if its reader is moved or retired while it waits.
 - Moving or retiring a reader drops its unfinished movement. What was on its shelves stays there
   until another reader hears it, and still counts as clean until `--stale-stock` has passed.

@@ -28,6 +28,7 @@ pub data Read {
   movement: MovementId,
   at: Moment,
   is_repeat: Bool,  // Its movement has an earlier read of the item.
+  is_before_write_off: Bool = false,
 }
 
 pub data Turn {
@@ -80,6 +81,13 @@ pub fn Backlog.add(edit self, tag: Tag, read: Read) {
     @reads.put(key, Read { ..read, is_repeat: last.is_repeat })
   } else {
     @reads.insert((tag, @last_burst), read)
+  }
+}
+
+// The item's reads stay in line, since they're still company for the rest of its cart.
+pub fn Backlog.note_write_off(edit self, tag: Tag) {
+  for (key, read) in @reads.all().under(tag).to_list() {
+    @reads.put(key, Read { ..read, is_before_write_off: true })
   }
 }
 

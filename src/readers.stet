@@ -178,7 +178,7 @@ fn OpenMovement.is_over(self, tag_count: Int, now: Moment) -> Bool {
 }
 
 // Returns the reader of the earliest movement that's over, or that the backlog doesn't have yet.
-fn Readers.next_due(self, now: Moment) -> Name? {
+pub fn Readers.next_due(self, now: Moment) -> Name? {
   var due = List<(BurstNumber, Moment, Name)>()
   for row in @by_name.all() {
     open = row.value().open else continue
@@ -194,20 +194,14 @@ pub fn Readers.has_work(self, now: Moment) -> Bool {
   @backlog.may_have_turn() or @next_due(now) is not none
 }
 
-// Passes the earliest movement that's over to the backlog. Returns false if there's none.
-pub fn Readers.hand_over(edit self, now: Moment) -> Bool {
+// Passes the reader's open movement to the backlog.
+pub fn Readers.end_movement(edit self, name: Name) {
   claim every burst: Burst {
     if (old self).knows(burst) { @knows(burst) }
   }
 
-  name = @next_due(now) else return false
   reader = @by_name.get(name) else panic("next_due returns a reader's name")
   open = reader.open else panic("a movement that's due is still open")
-  if open.id == 0 {
-    @by_name.put(name, Reader { ..reader, open: @queue_old_reads(name, open) })
-    return true
-  }
-
   @by_name.put(name, Reader { ..reader, open: none, closed_stamp: open.newest_stamp })
   tags = @take_reads(name)
   @backlog.end(Movement {
@@ -217,18 +211,26 @@ pub fn Readers.hand_over(edit self, now: Moment) -> Bool {
     ended: open.latest,
     tags,
   })
-
-  true
 }
 
-// Older records don't say when each item was heard, so all count as part of the latest burst.
-fn Readers.queue_old_reads(edit self, name: Name, open: OpenMovement) -> OpenMovement {
+// If the reader's open movement is from older records, which don't say when each item was heard,
+// this puts its reads in line as of its latest burst. It returns its items and when it began.
+pub fn Readers.queue_old_reads(edit self, name: Name) -> (List<Tag>, Moment)? {
+  claim every burst: Burst {
+    if (old self).knows(burst) { @knows(burst) }
+  }
+
+  reader = try @by_name.get(name)
+  open = try reader.open
+  if open.id != 0 { return none }
   id = @backlog.begin_burst()
-  for (_, tag) in @open_reads.all().under(name).keys() {
+  @by_name.put(name, Reader { ..reader, open: OpenMovement { ..open, id, last_burst: id } })
+  tags = @open_reads.all().under(name).keys().map(key => key.1)
+  for tag in tags {
     @backlog.add(tag, backlog.Read { movement: id, at: open.latest, is_repeat: false })
   }
 
-  OpenMovement { ..open, id, last_burst: id }
+  (tags, open.began)
 }
 
 fn Readers.take_reads(edit self, name: Name) -> List<Tag> {

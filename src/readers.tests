@@ -12,7 +12,7 @@ fn Readers.hear_at(edit self, reader: Name, at: Int, tags: List<Tag>) {
 }
 
 fn Readers.take_finished(edit self, now: Moment) -> backlog.Turn? {
-  _ = @hand_over(now)
+  if @next_due(now) is some(name) { @end_movement(name) }
   @backlog.take_turn(try @backlog.oldest(), [])
 }
 

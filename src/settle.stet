@@ -65,6 +65,14 @@ fn State.settle(edit self, turn: Turn, earlier: Progress, min_wash: Duration) ->
     }
   }
 
+  // **Write-offs.** An item returns just if it has a read that arrived after its write-off.
+  claim every tag in turn.tags {
+    if (old @items).row(tag) is some(was) and was.is_written_off {
+      is_heard_since = turn.due.get(tag) is some(read) and not read.is_before_write_off
+      @items.row(tag) is some(item) and item.is_written_off == not is_heard_since
+    }
+  }
+
   progress = @note_heard(turn, earlier, min_wash)
   spec midway = self
   if turn.is_last and turn.place is :closet(closet) {
@@ -83,9 +91,11 @@ fn sighting(turn: Turn, read: Read) -> Sighting {
   Sighting { place: turn.place, at: read.at, ended: turn.ended }
 }
 
-// Any other read only shows among the item's last places. A movement can't bear out its own doubt.
+// Any other read only shows among the item's last places.
 fn is_evidence(read: Read, place: Place, item: Item) -> Bool {
-  not (read.is_repeat and item.doubted?.place == place)
+  // A movement can't bear out its own doubt.
+  is_own_doubt = read.is_repeat and item.doubted?.place == place and not item.is_written_off
+  not read.is_before_write_off and not is_own_doubt
 }
 
 fn State.note_heard(edit self, turn: Turn, earlier: Progress, min_wash: Duration) -> Progress {

@@ -207,9 +207,19 @@ pub fn State.write_off(edit self, tags: [Tag], now: Moment) -> Size {
     if not item.is_written_off { count += 1 }
     events = item.write_off(now)
     @save(first_tag, item, events)
+    @readers.backlog.note_write_off(first_tag)
   }
 
   count
+}
+
+fn State.written_off_at(self, first_tag: Tag) -> Moment? {
+  if not (try @items.get(first_tag)).is_written_off { return none }
+  for row in @history.all().under(first_tag).reversed() {
+    if row.value().event.kind is :written_off { return row.value().event.at }
+  }
+
+  none
 }
 
 // Returns up to `limit` of an item's events, oldest first.
@@ -360,8 +370,9 @@ pub fn State.hear(edit self, burst: Burst, now: Moment) -> BurstRefusal? {
 pub fn State.settle_next(edit self, now: Moment, min_wash: Duration) -> Bool {
   claim identical(@pars, old @pars) and identical(@new_tags, old @new_tags)
 
-  has_handed_over = @readers.hand_over(now)
-  turn = @take_turn() else return has_handed_over
+  due = @readers.next_due(now)
+  if due is some(reader) { @hand_over(reader) }
+  turn = @take_turn() else return due is not none
   progress =
     @settle(turn, @part_settled.get(turn.movement) else Progress { cart: @new_cart(0) }, min_wash)
   if turn.is_last {
@@ -371,6 +382,15 @@ pub fn State.settle_next(edit self, now: Moment, min_wash: Duration) -> Bool {
   }
 
   true
+}
+
+fn State.hand_over(edit self, reader: Name) {
+  (tags, began) = @readers.queue_old_reads(reader) else return @readers.end_movement(reader)
+
+  // Nothing shows that these reads came after a write-off that was made during their movement.
+  for tag in tags {
+    if @written_off_at(tag) is some(at) and at >= began { @readers.backlog.note_write_off(tag) }
+  }
 }
 
 fn State.take_turn(edit self) -> Turn? {
