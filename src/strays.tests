@@ -6,15 +6,30 @@ import ./names { Name, Tag }
 import ./places { Closet }
 import ./stock
 
-// It has 20 new sheets. Closet A and the chute are on floor 1, and closet B is on floor 2.
-fn hotel_after(story: Str) -> Hotel {
+// Closet A and the chute are on floor 1, and closet B is on floor 2.
+fn empty_hotel() -> Hotel {
   var hotel = Hotel { ..Hotel(), pace: 12s, min_wash: 31s }
   hotel.state.readers.install("a", :closet(Closet { floor: 1, name: "a" }))
   hotel.state.readers.install("b", :closet(Closet { floor: 2, name: "b" }))
   hotel.state.readers.install("chute", :chute(1))
   hotel.state.readers.install("out", :dock_out)
   hotel.state.readers.install("in", :dock_in)
+  hotel
+}
+
+// It has 20 new sheets.
+fn hotel_after(story: Str) -> Hotel {
+  var hotel = empty_hotel()
   hotel.add("sheet", tags(0, 20))
+  hotel.play(story)
+  hotel
+}
+
+// It has the sheets 0 to 9, and the towels 10 to 29 from another delivery.
+fn ten_sheets_after(story: Str) -> Hotel {
+  var hotel = empty_hotel()
+  hotel.add("sheet", tags(0, 10))
+  hotel.add("towel", tags(10, 30))
   hotel.play(story)
   hotel
 }
@@ -286,6 +301,22 @@ test "a wash waits for the shelf, however many readers catch the sheet on its wa
   for corridor in route { hotel.play("{readers[corridor]} 0") }
   hotel.play("A 0; A 0")
   expect hotel.status("0") == "stocked:1 washes=1"
+}
+
+// ## A bundle that the chute doubted
+
+test "one stray doesn't make a dirty sheet clean stock" {
+  hotel = ten_sheets_after("A 0-9; chute 0-4; A 5-9; A 5-9; A 5-9; wait; in 0-2; B 0")
+  expect hotel.status("0-4") == "in-use:1 washes=0"
+  expect stock.by_floor(hotel.state, hotel.now, 1h)[(2, "sheet")].clean == 0
+}
+
+test "strays don't take sheets from such a bundle once it's back" {
+  var hotel = ten_sheets_after("A 0-29; chute 0-9; A 10-29; A 10-29; A 10-29; wait; in 0-9")
+  hotel.play(each("out 0-2", "chute 0", "chute 0-4", "B 0; chute 0"))
+  expect hotel.status("0-9") == "in-use:1 washes=0"
+  hotel.play("A 0-29; A 0-29")
+  expect hotel.status("0-9") == "stocked:1 washes=1"
 }
 
 // ## A closet's read that its sweeps disprove
