@@ -319,6 +319,28 @@ test "strays don't take sheets from such a bundle once it's back" {
   expect hotel.status("0-9") == "stocked:1 washes=1"
 }
 
+type BundleSize = Int where 3 <= it <= 10
+type Catcher = out | chute | b
+type Catches = List<(Catcher, Sheet)> where it.size <= 4
+
+test "once the in lane has heard it, strays do to it just what they'd do if it had been believed" (
+  size: BundleSize,
+  last_heard: Sheet,
+  catches: Catches,
+) {
+  dropped = "chute 0-{size - 1}"
+  var doubted = hotel_after("A all; {dropped}; A; A; A"), believed = hotel_after("used; {dropped}")
+  arrival: List<Text> = ["wait; in 0-{size / 2 + last_heard % (size - size / 2)}"]
+  strays = catches.map(((catcher, sheet)) => "{catcher} {sheet % (size / 2 + 1)}")
+  for step in arrival + strays + ["A all", "A all"] {
+    doubted.play(step)
+    believed.play(step)
+    for sheet in 0..size {
+      expect doubted.status("{sheet}").replace("in-use", "soiled") == believed.status("{sheet}")
+    }
+  }
+}
+
 // ## A closet's read that its sweeps disprove
 
 test "a soiled sheet that goes by a closet twice isn't clean stock" {
