@@ -38,6 +38,8 @@ pub fn Company.is_most_of_cart(self) -> Bool { 2 * @together > @cart_size }
 
 fn Company.is_crowd(self) -> Bool { @together >= crowd }
 
+pub fn Bundle.is_mostly_heard(self) -> Bool { 2 * @heard > @waiting }
+
 pub fn Bundle.is_mostly_elsewhere(self) -> Bool { 2 * @heard < @waiting }
 
 // A tag or two can be all of a small bundle, so they're weighed against what came in with them.

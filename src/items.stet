@@ -44,6 +44,7 @@ pub type Item {
   pub readonly trail: List<Sighting> = [],  // where it was last heard, strays too, newest first
   pub readonly cart: Cart,                  // what it came to this stage with
   pub readonly doubted: Sighting? = none,
+  fell: Sighting? = none,  // a chute's doubted read, once a later doubt has replaced it
   sweeps_missed: Int = 0,
   pub readonly new_tag: Tag? = none,  // its latest, if it has been retagged
 }
@@ -70,22 +71,21 @@ pub fn Item.load(self, place: Place) -> Load { load_of(@cart, @stage, place) }
 // What it went down the chute with, for as long as it waits to leave.
 pub fn Item.bundle_id(self) -> BundleId? {
   if @is_written_off { return none }
-  match (@stage, @doubted) {
-    (:soiled(_), _) => :believed(@cart.id)
-    (:stocked(_) | :in_use(_), some(seen)) if seen.place is :chute(floor) =>
-      :at_chute(floor, seen.movement_end())
-    else => none
-  }
+  if @stage is :soiled(_) { return :believed(@cart.id) }
+  fall = try @doubted_fall()
+  if fall.place is :chute(floor) { :at_chute(floor, fall.movement_end()) } else { none }
 }
 
-// Which of the in lane's movements heard it, if it's soiled and may be back clean.
+// The last read that a chute doubted, if it's stocked or in use and hasn't been confirmed since.
+pub fn Item.doubted_fall(self) -> Sighting? {
+  if @stage is not :stocked(_) | :in_use(_) { return none }
+  if @doubted?.place is some(:chute(_)) { @doubted } else { @fell }
+}
+
+// Which of the in lane's movements heard it, if it's in a bundle that may be back clean.
 pub fn Item.came_in_at(self) -> Moment? {
   doubted = try @doubted
-  if @stage is :soiled(_) and not @is_written_off and doubted.place is :dock_in {
-    doubted.movement_end()
-  } else {
-    none
-  }
+  if @bundle_id() is not none and doubted.place is :dock_in { doubted.movement_end() } else { none }
 }
 
 // `together` is how many items of this one's load the movement has, counting this one. `min_wash`
@@ -115,7 +115,7 @@ fn Item.judge(self, seen: Sighting, together: Size, bundle: Bundle, min_wash: Du
   }
 
   if @unbelieved_trip(seen, min_wash) is some(dock_read) { return :move_via(dock_read) }
-  if @judge_by_bundle(seen.place, bundle) is some(verdict) { return verdict }
+  if @judge_by_bundle(seen.place, bundle, min_wash) is some(verdict) { return verdict }
 
   if @doubted is some(doubted)
       and bears_out(doubted.place, seen.place, seen.at - doubted.at, min_wash) {
@@ -137,9 +137,15 @@ fn Item.is_found_at(self, place: Place) -> Bool {
 
 // Holds an item back when most of its bundle wasn't read with it. Returns none if the bundle
 // doesn't speak against the read.
-fn Item.judge_by_bundle(self, place: Place, bundle: Bundle) -> Verdict? {
-  if @bundle_id() is none or not bundle.is_mostly_elsewhere() { return none }
+fn Item.judge_by_bundle(self, place: Place, bundle: Bundle, min_wash: Duration) -> Verdict? {
+  if @bundle_id() is none { return none }
 
+  // It may be back clean and not in a room, so it needs most of its bundle, as a soiled one does.
+  if place is :chute(_) and @heard_back(min_wash) is not none and not bundle.is_mostly_heard() {
+    return :ignore
+  }
+
+  if not bundle.is_mostly_elsewhere() { return none }
   match (@doubted?.place, place) {
     // This leaves no doubt, so one from the in lane means that it heard the bundle itself.
     (_, :dock_in) => :ignore
@@ -160,8 +166,8 @@ fn Item.judge_by_bundle(self, place: Place, bundle: Bundle) -> Verdict? {
 // the closet's first read, replaces that one in `doubted`.
 fn Item.unbelieved_trip(self, seen: Sighting, min_wash: Duration) -> Sighting? {
   is_shelved = seen.place is :closet(_) and (@doubted?.place == seen.place or @is_written_off)
-  if is_shelved and @stage is :soiled(_) | :in_use(_) and @last_heard_at(:dock_in) is some(back) {
-    if back.at - @confirmed_at >= min_wash and back.at <= seen.at { return back }
+  if is_shelved and @stage is :soiled(_) | :in_use(_) and @heard_back(min_wash) is some(back) {
+    if back.at <= seen.at { return back }
   }
 
   is_back = is_shelved or seen.place is :dock_in
@@ -172,11 +178,17 @@ fn Item.unbelieved_trip(self, seen: Sighting, min_wash: Duration) -> Sighting? {
   none
 }
 
+// The in lane's last read, if the laundry could have sent it back by then.
+fn Item.heard_back(self, min_wash: Duration) -> Sighting? {
+  back = try @last_heard_at(:dock_in)
+  if back.at - @confirmed_at >= min_wash { back } else { none }
+}
+
 // It's soiled, or would be if a chute's read were believed.
 fn Item.may_be_soiled(self) -> Bool {
   match @stage {
     :soiled(_) => true
-    :stocked(_) | :in_use(_) => @doubted?.place is some(:chute(_))
+    :stocked(_) | :in_use(_) => @doubted_fall() is not none
       or (@last_heard_at(:chute) is some(dropped) and dropped.at >= @confirmed_at)
     :received | :at_laundry => false
   }
@@ -242,6 +254,11 @@ pub fn Item.observe(
   claim @keeps_track(old self, seen, :dock_out)
   claim @keeps_track(old self, seen, :dock_in)
 
+  // **Bundles.** Only a chute takes an item out of its bundle without moving or confirming it.
+  claim if (old self).bundle_id() is some(id) and seen.place is not :chute(_) {
+    @bundle_id() == id or @stage.is_at(seen.place)
+  }
+
   // The out lane doesn't move the only item that it reads of a bundle that's still waiting.
   spec is_lone_in_bundle =
     (old self).bundle_id() is not none and bundle.heard == 1 and bundle.waiting >= 3
@@ -251,17 +268,29 @@ pub fn Item.observe(
 
   // If the in lane may have brought it back, a tag or two of its bundle change nothing at the out
   // lane or a chute, unless they're with half as many as came in.
-  spec came_in = old @stage is :soiled(_) and (old @doubted)?.place is some(:dock_in)
+  spec is_bundled = (old self).bundle_id() is not none
+  spec came_in = is_bundled and (old @doubted)?.place is some(:dock_in)
   spec is_stray_of_return = came_in and bundle.heard < 3 and 2 * together < bundle.came_in
   claim if is_stray_of_return and seen.place is :chute(_) | :dock_out and not old @is_written_off {
     self == Item { ..old self, trail: @trail }
   }
 
+  // Nor does any reader take less than half of a bundle that it may have brought back, at one read.
+  spec is_under_half = came_in and 2 * bundle.heard < bundle.waiting
+  spec is_at_most_half = is_bundled
+    and (old self).heard_back(min_wash) is not none
+    and 2 * bundle.heard <= bundle.waiting
+  claim if (is_under_half and seen.place is :dock_out | :closet(_))
+      or (is_at_most_half and seen.place is :chute(_)) {
+    @stage == old @stage and @washes == old @washes
+  }
+
   // Otherwise, a cart of three or more that's mostly read is always believed, at a chute or on its
-  // way out. The out lane has to hear half of a bundle that the in lane may have brought back.
-  spec may_be_back = (came_in and 2 * bundle.heard < bundle.waiting) or is_stray_of_return
+  // way out.
+  spec is_held_back = is_stray_of_return
+    or if seen.place is :dock_out { is_lone_in_bundle or is_under_half } else { is_at_most_half }
   claim if together >= 3
-      and not ((is_lone_in_bundle or may_be_back) and seen.place is :dock_out)
+      and not is_held_back
       and 2 * together > (old @cart).size
       and seen.place is :chute(_) | :dock_out {
     @stage.is_at(seen.place)
@@ -344,7 +373,10 @@ pub fn Item.observe(
       @arrive(doubted, cart, min_wash, edit events)
       @arrive(seen, cart, min_wash, edit events)
     }
-    :doubt => @set_doubt(seen)
+    :doubt => {
+      @fell = @doubted_fall()
+      @set_doubt(seen)
+    }
     :ignore => {}
   }
 
@@ -533,6 +565,7 @@ fn Item.set_doubt(edit self, doubted: Sighting?) {
 fn Item.confirm(edit self, at: Moment) {
   @confirmed_at = at
   @doubted = none
+  @fell = none
   @sweeps_missed = 0
 }
 

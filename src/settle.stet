@@ -318,19 +318,18 @@ spec fn State.bundle_of(self, item: Item, turn: Turn, earlier: Counts) -> Bundle
 }
 
 spec fn came_in_at(item: Item, at: Moment) -> Bool {
-  item.stage is :soiled(_) and not item.is_written_off and is_doubted_by(item, :dock_in, at)
+  item.bundle_id() is not none and is_from(item.doubted, :dock_in, at)
 }
 
 spec fn waits_in(item: Item, bundle_id: BundleId) -> Bool {
   not item.is_written_off and match bundle_id {
     :believed(cart_id) => item.stage is :soiled(_) and item.cart.id == cart_id
-    :at_chute(floor, at) =>
-      item.stage is :stocked(_) | :in_use(_) and is_doubted_by(item, :chute(floor), at)
+    :at_chute(floor, at) => is_from(item.doubted_fall(), :chute(floor), at)
   }
 }
 
-spec fn is_doubted_by(item: Item, place: Place, ended: Moment) -> Bool {
-  item.doubted is some(seen) and seen.place == place and seen.movement_end() == ended
+spec fn is_from(read: Sighting?, place: Place, ended: Moment) -> Bool {
+  read is some(seen) and seen.place == place and seen.movement_end() == ended
 }
 
 // The store only counts up to 1 << 50.
