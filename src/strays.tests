@@ -341,6 +341,20 @@ test "once the in lane has heard it, strays do to it just what they'd do if it h
   }
 }
 
+// ## A returning cart that the out lane missed part of
+
+test "a stray doesn't take the sheet that the out lane missed" {
+  (missed, rest) = each(("0", "1-9"), ("0-1", "2-9"))
+  var hotel =
+    ten_sheets_after("A 0-9; A; A; A; chute {missed}; chute {rest}; out {rest}; wait; in 0-9")
+  hotel.play("{each("out", "chute")} {missed}")
+  expect hotel.status("0-9") == "soiled:1 washes=0, received washes=1"
+  has_really_left = each(false, true)
+  if has_really_left { hotel.play("wait; in {missed}") }
+  hotel.play("A 0-9; A 0-9")
+  expect hotel.status("0-9") == "stocked:1 washes=1"
+}
+
 // ## A closet's read that its sweeps disprove
 
 test "a soiled sheet that goes by a closet twice isn't clean stock" {
