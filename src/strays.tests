@@ -355,6 +355,45 @@ test "a stray doesn't take the sheet that the out lane missed" {
   expect hotel.status("0-9") == "stocked:1 washes=1"
 }
 
+type Passes = List<(Catcher, OneOrTwo)> where it.size <= 6
+
+test "a stray or two take nothing from a returning cart, however its sheets were heard leaving" (
+  bundle_starts: List<Sheet>,
+  missed_by_chute: Sheets,
+  missed_by_out_lane: Sheets,
+  heard_again: Sheets,
+  strays: Passes,
+) {
+  var hotel = hotel_after("used")
+  edges = Set.of(bundle_starts.map(start => Int(start)) + [0, 20]).keys().sorted()
+  for i in 1..edges.size {
+    hotel.read("chute", without(tags(edges[i - 1], edges[i]), missed_by_chute))
+  }
+
+  hotel.read("out", without(tags(0, 20), missed_by_out_lane))
+  hotel.play("wait; in all")
+  hotel.read("in", heard_again.map(sheet => tag(sheet)))
+  before = tags(0, 20).map(sheet => hotel.state.item(sheet).stage)
+  for (catcher, caught) in strays {
+    hotel.read(Name(catcher.name), caught.map(sheet => tag(sheet)))
+    if catcher is :b { hotel.play("B; B; B") }
+    expect tags(0, 20).map(sheet => hotel.state.item(sheet).stage) == before
+  }
+
+  hotel.play("A all; A all")
+  expect hotel.status("all") == "stocked:1 washes=1"
+}
+
+fn without(sheets: [Tag], missed: [Sheet]) -> List<Tag> {
+  sheets.filter(sheet => not missed.any(number => tag(number) == sheet))
+}
+
+test "such a sheet goes wherever most of that cart does" {
+  (reader, stage) = each(("A", "stocked:1"), ("out", "at-laundry"))
+  hotel = hotel_after("used; chute 0; chute 1-19; out 1-19; wait; in all; {reader} 0-10")
+  for sheet in 0..=10 { expect hotel.stage_of(sheet) == stage }
+}
+
 // ## A closet's read that its sweeps disprove
 
 test "a soiled sheet that goes by a closet twice isn't clean stock" {
