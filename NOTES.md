@@ -61,8 +61,9 @@ None.
 - Once the in lane has heard half or more of a waiting bundle, it may be back clean. So the out lane
   doesn't move less than half of it, and a closet that hears less than half has to hear them twice.
   A chute needs most of it. That's so whether or not the chute believed it at first.
-- The out lane doesn't move a tag or two of a bundle among fewer than half as many as the in lane
-  heard.
+- A used or soiled item that the in lane doubts belongs with all that it heard in that movement. Among
+  fewer than half as many, a tag or two don't move at the out lane or a chute, and a closet has to
+  hear them twice.
 - A sweep looks at up to 50,000 items, with its closet's stock first. If older records have more in
   doubt there, later sweeps work through the rest.
 - If the clock is set back, stock whose read is then over `--stale-stock` ahead is unconfirmed, and

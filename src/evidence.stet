@@ -27,9 +27,18 @@ pub fn BundleId.key(self) -> BundleKey {
 }
 
 // How many of an item's bundle are still waiting, and how many of those one movement read. Both are
-// 0 for an item that's in no bundle. If it's soiled and in doubt at the in lane, `came_in` is how
-// many soiled items of any bundle share that read, counting it.
-pub data Bundle { waiting: Size = 0, heard: Size = 0, came_in: Size = 0 }
+// 0 for an item that's in no bundle.
+pub data Bundle { waiting: Size = 0, heard: Size = 0 }
+
+// What a movement shows of the items that one of them may be traveling with. An item's intake is
+// all that the in lane heard with it.
+pub data Context {
+  together: Size,  // how many of its load were heard, counting it
+  bundle: Bundle = Bundle {},
+  intake_size: Size = 0,  // It's 0 unless the in lane has doubted the item.
+  intake_heard: Size = 0,
+  movement_size: Size = 1,
+}
 
 // This many tags of one load are unlikely to be strays.
 const crowd = 3
@@ -43,8 +52,9 @@ pub fn Bundle.is_mostly_heard(self) -> Bool { 2 * @heard > @waiting }
 pub fn Bundle.is_mostly_elsewhere(self) -> Bool { 2 * @heard < @waiting }
 
 // A tag or two can be all of a small bundle, so they're weighed against what came in with them.
-pub fn Bundle.is_stray_of_return(self, together: Size) -> Bool {
-  @heard < crowd and 2 * together < @came_in
+pub fn Context.is_stray_of_intake(self) -> Bool {
+  own = if @bundle.waiting > 0 { @bundle.heard } else { @together }
+  own < crowd and 2 * max(@together, @intake_heard) < @intake_size
 }
 
 // The chutes' bundles are tipped into bins, so at the dock all soiled linen is one load. That

@@ -2,7 +2,9 @@
 part trips
 
 import server/store
-import ./evidence { bears_out, Bundle, BundleId, Cart, Company, is_convincing, Load, load_of }
+import ./evidence {
+  bears_out, Bundle, BundleId, Cart, Company, Context, is_convincing, Load, load_of,
+}
 import ./names { Name, Tag }
 import ./places { Closet, Floor, passes_laundry, Place, Stage, Stop }
 
@@ -44,7 +46,8 @@ pub type Item {
   pub readonly trail: List<Sighting> = [],  // where it was last heard, strays too, newest first
   pub readonly cart: Cart,                  // what it came to this stage with
   pub readonly doubted: Sighting? = none,
-  fell: Sighting? = none,  // a chute's doubted read, once a later doubt has replaced it
+  fell: Sighting? = none,              // a chute's doubted read, once a later doubt has replaced it
+  pub readonly intake_size: Size = 0,  // the most that the in lane has heard while doubting it
   sweeps_missed: Int = 0,
   pub readonly new_tag: Tag? = none,  // its latest, if it has been retagged
 }
@@ -82,26 +85,32 @@ pub fn Item.doubted_fall(self) -> Sighting? {
   if @doubted?.place is some(:chute(_)) { @doubted } else { @fell }
 }
 
-// Which of the in lane's movements heard it, if it's in a bundle that may be back clean.
+// It may have gone to the laundry, though the records don't have it there.
+fn Item.may_have_slipped_out(self) -> Bool {
+  @bundle_id() is not none or (@stage is :in_use(_) and not @is_written_off)
+}
+
+// Which of the in lane's movements heard it last.
+pub fn Item.intake_id(self) -> Moment? { (try @last_heard_at(:dock_in)).movement_end() }
+
+// Which of the in lane's movements doubted it, if it's in a bundle that may be back clean.
 pub fn Item.came_in_at(self) -> Moment? {
   doubted = try @doubted
   if @bundle_id() is not none and doubted.place is :dock_in { doubted.movement_end() } else { none }
 }
 
-// `together` is how many items of this one's load the movement has, counting this one. `min_wash`
-// is the shortest time in which the laundry can send anything back.
-fn Item.judge(self, seen: Sighting, together: Size, bundle: Bundle, min_wash: Duration) -> Verdict {
+// `min_wash` is the shortest time in which the laundry can send anything back.
+fn Item.judge(self, seen: Sighting, context: Context, min_wash: Duration) -> Verdict {
   // A written-off item's cart is long gone, so it's a cart by itself.
   company = if @is_written_off {
     Company { together: 1, cart_size: 1 }
   } else {
-    Company { together, cart_size: @cart.size }
+    Company { together: context.together, cart_size: @cart.size }
   }
 
   // A stray mustn't take it from a cart that may be back clean, or undo that cart's read.
-  if seen.place is :chute(_) | :dock_out and @came_in_at() is not none {
-    if bundle.is_stray_of_return(together) { return :ignore }
-  }
+  is_stray_of_intake = @may_have_slipped_out() and context.is_stray_of_intake()
+  if is_stray_of_intake and seen.place is :chute(_) | :dock_out { return :ignore }
 
   if @stage.is_at(seen.place) {
     return if seen.place is :closet(_) or company.is_most_of_cart() { :confirm } else { :ignore }
@@ -115,7 +124,11 @@ fn Item.judge(self, seen: Sighting, together: Size, bundle: Bundle, min_wash: Du
   }
 
   if @unbelieved_trip(seen, min_wash) is some(dock_read) { return :move_via(dock_read) }
-  if @judge_by_bundle(seen.place, bundle, min_wash) is some(verdict) { return verdict }
+  if is_stray_of_intake and seen.place is :closet(_) and @doubted?.place != seen.place {
+    return :doubt
+  }
+
+  if @judge_by_bundle(seen.place, context.bundle, min_wash) is some(verdict) { return verdict }
 
   if @doubted is some(doubted)
       and bears_out(doubted.place, seen.place, seen.at - doubted.at, min_wash) {
@@ -199,14 +212,8 @@ fn Item.last_heard_at(self, stop: Stop) -> Sighting? {
 }
 
 // Whether `observe` would put the item on the movement's cart.
-pub fn Item.would_move(
-  self,
-  seen: Sighting,
-  together: Size,
-  bundle: Bundle,
-  min_wash: Duration,
-) -> Bool {
-  @judge(seen, together, bundle, min_wash) is :move | :move_via(_)
+pub fn Item.would_move(self, seen: Sighting, context: Context, min_wash: Duration) -> Bool {
+  @judge(seen, context, min_wash) is :move | :move_via(_)
 }
 
 // Fits a sighting to the loop, and returns what to add to the item's history. `cart` is all the
@@ -214,11 +221,13 @@ pub fn Item.would_move(
 pub fn Item.observe(
   edit self,
   seen: Sighting,
-  together: Size,
-  bundle: Bundle,
+  context: Context,
   cart: Cart,
   min_wash: Duration,
 ) -> List<Event> {
+  spec together = context.together
+  spec bundle = context.bundle
+
   // **Repeats.** A read at the place where an item already is adds no wash, and doesn't move it.
   claim if (old @stage).is_at(seen.place) { @washes == old @washes and @stage == old @stage }
 
@@ -266,16 +275,30 @@ pub fn Item.observe(
     @stage == old @stage and result.is_empty()
   }
 
-  // If the in lane may have brought it back, a tag or two of its bundle change nothing at the out
-  // lane or a chute, unless they're with half as many as came in.
+  // **Returning carts.** It remembers how many the in lane heard with it, until it's confirmed.
+  claim if seen.place is :dock_in and @doubted != old @doubted and @doubted is not none {
+    @intake_size == max(context.intake_size, context.movement_size)
+  }
+
+  claim @intake_size == old @intake_size or seen.place is :dock_in or @stage.is_at(seen.place)
+
+  // A tag or two then change nothing at the out lane or a chute, and a closet has to hear them
+  // twice, unless they're with half as many as came in.
   spec is_bundled = (old self).bundle_id() is not none
-  spec came_in = is_bundled and (old @doubted)?.place is some(:dock_in)
-  spec is_stray_of_return = came_in and bundle.heard < 3 and 2 * together < bundle.came_in
-  claim if is_stray_of_return and seen.place is :chute(_) | :dock_out and not old @is_written_off {
+  spec is_stray_of_return = (is_bundled or (old @stage is :in_use(_) and not old @is_written_off))
+    and (if bundle.waiting > 0 { bundle.heard < 3 } else { together < 3 })
+    and 2 * together < context.intake_size
+    and 2 * context.intake_heard < context.intake_size
+  claim if is_stray_of_return and seen.place is :chute(_) | :dock_out {
     self == Item { ..old self, trail: @trail }
   }
 
+  claim if is_stray_of_return and seen.place is :closet(_) and (old @doubted)?.place != seen.place {
+    @stage == old @stage and @washes == old @washes
+  }
+
   // Nor does any reader take less than half of a bundle that it may have brought back, at one read.
+  spec came_in = is_bundled and (old @doubted)?.place is some(:dock_in)
   spec is_under_half = came_in and 2 * bundle.heard < bundle.waiting
   spec is_at_most_half = is_bundled
     and (old self).heard_back(min_wash) is not none
@@ -334,7 +357,7 @@ pub fn Item.observe(
   }
 
   // **Carts.** An item joins the movement's cart just when its stage changes, as was foretold.
-  claim (old self).would_move(seen, together, bundle, min_wash) == (@stage != old @stage)
+  claim (old self).would_move(seen, context, min_wash) == (@stage != old @stage)
   claim if @stage == old @stage {
     @cart == old @cart
   } else {
@@ -358,7 +381,7 @@ pub fn Item.observe(
   // Its history gets a line for each wash.
   claim result.count(event => event.kind is :washed) == @washes - old @washes
 
-  verdict = @judge(seen, together, bundle, min_wash)
+  verdict = @judge(seen, context, min_wash)
   @extend_trail(seen)
   var events = List<Event>()
   if @is_written_off {
@@ -375,6 +398,10 @@ pub fn Item.observe(
     }
     :doubt => {
       @fell = @doubted_fall()
+      if seen.place is :dock_in {
+        @intake_size = max(context.intake_size, context.movement_size)
+      }
+
       @set_doubt(seen)
     }
     :ignore => {}
@@ -387,13 +414,12 @@ pub fn Item.observe(
 pub fn Item.after_read(
   self,
   seen: Sighting,
-  together: Size,
-  bundle: Bundle,
+  context: Context,
   cart: Cart,
   min_wash: Duration,
 ) -> Item? {
   var item = copy self
-  _ = item.observe(seen, together, bundle, cart, min_wash)
+  _ = item.observe(seen, context, cart, min_wash)
   item
 }
 
@@ -446,20 +472,18 @@ pub fn repeat_is_no_stronger(
   item: Item,
   first: Sighting,
   again: Sighting,
-  together: Size,
-  bundle: Bundle,
+  context: Context,
   cart: Cart,
   min_wash: Duration,
 ) -> Bool {
   require first.place is :dock_in | :dock_out and again.place == first.place
   require item.confirmed_at <= first.at <= again.at
-  require not item.would_move(first, together, bundle, min_wash)
+  require not item.would_move(first, context, min_wash)
   claim result
 
   var after = copy item
-  _ = after.observe(first, together, bundle, cart, min_wash)
-  item.would_move(again, together, bundle, min_wash)
-    or not after.would_move(again, together, bundle, min_wash)
+  _ = after.observe(first, context, cart, min_wash)
+  item.would_move(again, context, min_wash) or not after.would_move(again, context, min_wash)
 }
 
 // The two closets whose shelves it may be on, so that their sweeps count against it.
@@ -566,6 +590,7 @@ fn Item.confirm(edit self, at: Moment) {
   @confirmed_at = at
   @doubted = none
   @fell = none
+  @intake_size = 0
   @sweeps_missed = 0
 }
 

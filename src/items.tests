@@ -9,7 +9,7 @@ fn hour(n: Int) -> Moment { Moment.epoch() + 1h * n }
 fn new_sheet() -> Item { Item("sheet", cart, hour(0)) }
 
 fn Item.read_with(edit self, together: Size, place: Place, at: Int) -> List<EventKind> {
-  @observe(Sighting { place, at: hour(at) }, together, Bundle {}, cart, min_wash)
+  @observe(Sighting { place, at: hour(at) }, Context { together }, cart, min_wash)
     .map(event => event.kind)
 }
 
@@ -84,7 +84,12 @@ test "part of a delivery is stocked once the closet has heard it twice" {
 test "the next stop bears out a lone read, which keeps its own time" {
   var item = sheet_at(:at_laundry)
   expect item.read_alone(:dock_in, 30).is_empty()
-  expect item.observe(Sighting { place: :closet(east), at: hour(31) }, 1, Bundle {}, cart, min_wash)
+  expect item.observe(
+    Sighting { place: :closet(east), at: hour(31) },
+    Context { together: 1 },
+    cart,
+    min_wash,
+  )
     == [
       Event { at: hour(30), kind: :washed, stage: :received },
       Event { at: hour(31), kind: :moved, stage: :stocked(east) },
@@ -108,8 +113,7 @@ test "an ordinary trip meets the conditions of the proof about trips" {
   is_written_off = each(false, true)
   alone = [1, 2, 30, 31, 32].map(n => Pass {
     at: hour(n),
-    together: 1,
-    bundle: Bundle {},
+    context: Context { together: 1 },
     cart,
     is_written_off,
   })

@@ -1,8 +1,12 @@
 // Applies one turn of a movement to the items.
 part of state
 
-// How many of each load and each bundle a movement heard.
-data Counts { loads: Map<Load, Size> = Map(), bundles: Map<BundleId, Size> = Map() }
+// How many of each load, each bundle and each intake a movement heard.
+data Counts {
+  loads: Map<Load, Size> = Map(),
+  bundles: Map<BundleId, Size> = Map(),
+  intakes: Map<Moment, Size> = Map(),
+}
 
 // What a movement's earlier turns found. Their items may have moved since, but are still company.
 data Progress { cart: Cart, counts: Counts = Counts {} }
@@ -10,8 +14,8 @@ data Progress { cart: Cart, counts: Counts = Counts {} }
 fn State.settle(edit self, turn: Turn, earlier: Progress, min_wash: Duration) -> Progress {
   proved require turn.has_no_repeats()
 
-  // **Counts.** Each item that's due is read just once, with the true counts of its load and its
-  // bundle, and of the cart that moves.
+  // **Counts.** Each item that's due is read just once, with the true counts of its load, its
+  // bundle and its intake, and of the cart that moves.
   claim every tag in turn.tags {
     @has_read(old self, tag, turn, earlier.counts, result.cart, min_wash)
   }
@@ -119,11 +123,7 @@ fn State.note_heard(edit self, turn: Turn, earlier: Progress, min_wash: Duration
   tally = @tally(heard, turn.place, earlier.counts)
   prove every i in 0..heard.size { @items.row(turn.tags[i]) == heard[i] }
   prove every item in heard {
-    tally.company_of(item) == @company_of(item, turn, earlier.counts)
-  }
-
-  prove every item in heard {
-    tally.bundle_of(item) == @bundle_of(item, turn, earlier.counts)
+    tally.context_of(item, turn) == @context_of(item, turn, earlier.counts)
   }
 
   moves = List.filled_by(heard.size, i => tally.is_moving(turn.tags[i], heard[i], turn, min_wash))
@@ -139,7 +139,7 @@ fn State.note_heard(edit self, turn: Turn, earlier: Progress, min_wash: Duration
     seen = sighting(turn, read)
     var item = found, events = List<Event>()
     if is_evidence(read, turn.place, found) {
-      events = item.observe(seen, tally.company_of(found), tally.bundle_of(found), cart, min_wash)
+      events = item.observe(seen, tally.context_of(found, turn), cart, min_wash)
     } else {
       item.extend_trail(seen)
     }
@@ -152,17 +152,13 @@ fn State.note_heard(edit self, turn: Turn, earlier: Progress, min_wash: Duration
 
 // A movement's counts, with how many of each bundle are waiting and how many came in with its
 // items.
-data Tally {
-  place: Place,
-  counts: Counts,
-  waiting: Map<BundleId, Size>,
-  came_in: Map<Moment, Size>,
-}
+data Tally { counts: Counts, waiting: Map<BundleId, Size>, came_in: Map<Moment, Size> }
 
 fn State.tally(self, heard: [Item], place: Place, earlier: Counts) -> Tally {
   counts = Counts {
     loads: count_each(heard.map(item => some(item.load(place))), earlier.loads),
     bundles: count_each(heard.map(item => item.bundle_id()), earlier.bundles),
+    intakes: count_each(heard.map(item => item.intake_id()), earlier.intakes),
   }
 
   var waiting = Map<BundleId, Size>(), came_in = Map<Moment, Size>()
@@ -175,7 +171,7 @@ fn State.tally(self, heard: [Item], place: Place, earlier: Counts) -> Tally {
     if item.came_in_at() is some(at) { came_in[at] = @items.count_by(it => it.came_in, at) }
   }
 
-  Tally { place, counts, waiting, came_in }
+  Tally { counts, waiting, came_in }
 }
 
 // How often each key occurs, or its earlier count if that's more.
@@ -189,19 +185,28 @@ fn count_each<K: Key + Copy>(keys: [K?], earlier: Map<K, Size>) -> Map<K, Size> 
   counts
 }
 
-fn Tally.company_of(self, item: Item) -> Size { @counts.loads[item.load(@place)] }
+fn Tally.context_of(self, item: Item, turn: Turn) -> Context {
+  // Older records have no intake sizes, but the items that share a doubt came in together.
+  came_in = if item.came_in_at() is some(at) { @came_in[at] } else { 0 }
+  Context {
+    together: @counts.loads[item.load(turn.place)],
+    bundle: @bundle_of(item),
+    intake_size: max(item.intake_size, came_in),
+    intake_heard: if item.intake_id() is some(id) { @counts.intakes[id] } else { 0 },
+    movement_size: turn.tags.size + turn.settled.size,
+  }
+}
 
 fn Tally.bundle_of(self, item: Item) -> Bundle {
   id = item.bundle_id() else return Bundle {}
-  came_in = if item.came_in_at() is some(at) { @came_in[at] } else { 0 }
-  Bundle { waiting: @waiting[id], heard: @counts.bundles[id], came_in }
+  Bundle { waiting: @waiting[id], heard: @counts.bundles[id] }
 }
 
 // Whether the item goes on the movement's cart. One that isn't due yet is judged as it is now.
 fn Tally.is_moving(self, tag: Tag, item: Item, turn: Turn, min_wash: Duration) -> Bool {
   read = turn.due.get(tag) else Read { movement: turn.movement, at: turn.ended, is_repeat: false }
   is_evidence(read, turn.place, item)
-    and item.would_move(sighting(turn, read), @company_of(item), @bundle_of(item), min_wash)
+    and item.would_move(sighting(turn, read), @context_of(item, turn), min_wash)
 }
 
 // ## What a sweep misses
@@ -273,8 +278,7 @@ spec fn State.has_read(
   read = turn.due.get(tag) else return item == was
   seen = Sighting { place: turn.place, at: read.at, ended: turn.ended }
   if not is_evidence(read, turn.place, was) { return was.after_noting(seen) == item }
-  company = before.company_of(was, turn, earlier)
-  was.after_read(seen, company, before.bundle_of(was, turn, earlier), cart, min_wash) == item
+  was.after_read(seen, before.context_of(was, turn, earlier), cart, min_wash) == item
 }
 
 // A movement has one cart. If it needs only one turn, its size is the number that moved.
@@ -286,6 +290,25 @@ spec fn State.is_cart_of(self, before: State, turn: Turn, earlier: Cart, cart: C
 
 spec fn State.moved_since(self, before: State, turn: Turn) -> Int {
   turn.tags.count(tag => @items.row(tag)?.stage != before.items.row(tag)?.stage)
+}
+
+spec fn State.context_of(self, item: Item, turn: Turn, earlier: Counts) -> Context {
+  Context {
+    together: @company_of(item, turn, earlier),
+    bundle: @bundle_of(item, turn, earlier),
+    intake_size: max(
+      item.intake_size,
+      if item.came_in_at() is some(at) { @came_in(at) } else { 0 },
+    ),
+    intake_heard: @intake_heard(item, turn, earlier),
+    movement_size: turn.tags.size + turn.settled.size,
+  }
+}
+
+spec fn State.intake_heard(self, item: Item, turn: Turn, earlier: Counts) -> Int {
+  id = item.intake_id() else return 0
+  count = turn.tags.count(tag => @items.row(tag) is some(other) and other.intake_id() == id)
+  max(count, earlier.intakes.get(id) else 0)
 }
 
 spec fn State.company_of(self, item: Item, turn: Turn, earlier: Counts) -> Int {
@@ -306,15 +329,7 @@ spec fn is_used(item: Item) -> Bool { item.stage is :soiled(_) | :in_use(_) }
 spec fn State.bundle_of(self, item: Item, turn: Turn, earlier: Counts) -> Bundle {
   id = item.bundle_id() else return Bundle {}
   heard = turn.tags.count(tag => @items.row(tag) is some(other) and waits_in(other, id))
-  Bundle {
-    waiting: @waiting_in(id),
-    heard: max(heard, earlier.bundles.get(id) else 0),
-    came_in: if item.doubted is some(seen) and came_in_at(item, seen.movement_end()) {
-      @came_in(seen.movement_end())
-    } else {
-      0
-    },
-  }
+  Bundle { waiting: @waiting_in(id), heard: max(heard, earlier.bundles.get(id) else 0) }
 }
 
 spec fn came_in_at(item: Item, at: Moment) -> Bool {
