@@ -98,6 +98,19 @@ test "a cart of 200 gets one wash, though the other lane keeps catching 4% of it
   expect hotel.status("0-199") == "stocked:2 washes=1"
 }
 
+test "a clean sheet that a chute keeps catching gets no wash" {
+  var hotel = ten_sheets_after("chute 0")
+  for _ in 1..each(2, 4) { hotel.play("chute 0") }
+  expect hotel.status("0-9") == "received washes=0"
+  hotel.play("wait; in 0-9; A 0-9; A 0-9")
+  expect hotel.status("0-9") == "stocked:1 washes=0"
+}
+
+test "a sheet that a chute heard twice still gets the wash of a real trip" {
+  hotel = ten_sheets_after("A 0-9; chute 0; chute 0; out 0; wait; in 0; A 0-9; A 0-9")
+  expect hotel.status("0") == "stocked:1 washes=1" and hotel.status("1-9") == "stocked:1 washes=0"
+}
+
 test "a cart that's sent back is washed again" {
   hotel = hotel_after("A all; chute all; out all; wait; in all; out all; wait; in all")
   expect hotel.status("all") == "received washes=2"
