@@ -444,7 +444,7 @@ spec fn Item.is_in_order(self, seen: Sighting) -> Bool {
 pub spec fn Item.backs_up(self, seen: Sighting, min_wash: Duration) -> Bool {
   match seen.place {
     :closet(_) => @doubted?.place == seen.place or @doubted?.place is some(:dock_in)
-    :chute(_) => @doubted?.place == seen.place
+    :chute(_) => false
     :dock_out => @doubted?.place is some(:chute(_))
     :dock_in => (@doubted is some(left) and is_laundry_trip(left, seen, min_wash))
       or (@may_be_soiled() and any earlier in @trail {
@@ -466,8 +466,8 @@ spec fn Item.was_heard_leaving(self) -> Bool {
   @stage is :at_laundry or @doubted?.place is some(:dock_out) or @may_have_left()
 }
 
-// **Repeated strays.** If a dock lane's read didn't move an item, the same read moves it later only
-// if it would have done so without the first. This is only here to be proved.
+// **Repeated strays.** If a lane's or a chute's read didn't move an item, the same read moves it
+// later only if it would have done so without the first. This is only here to be proved.
 pub fn repeat_is_no_stronger(
   item: Item,
   first: Sighting,
@@ -476,7 +476,7 @@ pub fn repeat_is_no_stronger(
   cart: Cart,
   min_wash: Duration,
 ) -> Bool {
-  require first.place is :dock_in | :dock_out and again.place == first.place
+  require first.place is not :closet(_) and again.place == first.place
   require item.confirmed_at <= first.at <= again.at
   require not item.would_move(first, context, min_wash)
   claim result

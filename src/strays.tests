@@ -111,6 +111,20 @@ test "a sheet that a chute heard twice still gets the wash of a real trip" {
   expect hotel.status("0") == "stocked:1 washes=1" and hotel.status("1-9") == "stocked:1 washes=0"
 }
 
+test "a clean cart of 200 gets no wash, though a chute keeps catching 4% of it" (seed: u16) {
+  var hotel = Hotel(), rng = random.new(Int(seed))
+  cart = tags(0, 200)
+  hotel.add("sheet", cart)
+  for _ in 0..10 { hotel.read("chute-2", cart.filter(_ => rng.below(100) < 4)) }
+  hotel.play("wait; dock-in 0-199; closet-2 0-199; closet-2 0-199")
+  expect hotel.status("0-199") == "stocked:2 washes=0"
+}
+
+test "a chute that repeats part of a bundle that it doubted doesn't split it" {
+  hotel = hotel_after("A all; chute 0-4; chute {each("0", "1-4")}; out 0")
+  expect hotel.status("all") == "stocked:1 washes=0"
+}
+
 test "a cart that's sent back is washed again" {
   hotel = hotel_after("A all; chute all; out all; wait; in all; out all; wait; in all")
   expect hotel.status("all") == "received washes=2"
