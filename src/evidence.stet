@@ -51,6 +51,8 @@ pub fn Bundle.is_mostly_heard(self) -> Bool { 2 * @heard > @waiting }
 
 pub fn Bundle.is_mostly_elsewhere(self) -> Bool { 2 * @heard < @waiting }
 
+pub fn Bundle.is_partly_heard(self) -> Bool { @waiting >= crowd and @heard < @waiting }
+
 // A tag or two can be all of a small bundle, so they're weighed against what came in with them.
 pub fn Context.is_stray_of_intake(self) -> Bool {
   own = if @bundle.waiting > 0 { @bundle.heard } else { @together }
@@ -91,14 +93,15 @@ pub fn is_convincing(stage: Stage, place: Place, company: Company) -> Bool {
 }
 
 // Whether a read at `place` bears out a doubted one, `elapsed` earlier. It has to be at the same
-// place or the next stop. A closet has no next stop here, since one cart often passes both a closet
-// and a chute.
+// closet or the next stop. A closet has no next stop here, since one cart often passes both a
+// closet and a chute.
 pub fn bears_out(doubted: Place, place: Place, elapsed: Duration, min_wash: Duration) -> Bool {
   match (doubted, place) {
     (:chute(_), :dock_out) | (:dock_in, :closet(_)) => true
     (:dock_out, :dock_in) => elapsed >= min_wash
-    // A cart may stand within a lane's range all day, so the same stray proves nothing more.
-    (:dock_in | :dock_out, _) => false
-    else => doubted == place
+    (:closet(_), _) => doubted == place
+    // A cart may stand within a lane's range all day, and linen only falls once, so the same stray
+    // proves nothing more.
+    else => false
   }
 }

@@ -135,11 +135,11 @@ fn Item.judge(self, seen: Sighting, context: Context, min_wash: Duration) -> Ver
     return :move_via(doubted)
   }
 
-  if @is_found_at(seen.place) or is_convincing(@stage, seen.place, company) {
-    :move
-  } else {
-    :doubt
-  }
+  if @is_found_at(seen.place) or is_convincing(@stage, seen.place, company) { return :move }
+
+  // A new doubt would split the bundle that this chute has already doubted.
+  is_repeat = @doubted_fall()?.place == seen.place
+  if is_repeat and context.bundle.is_partly_heard() { :ignore } else { :doubt }
 }
 
 // Even a stray read shows where a written-off item is. But the in lane also hears what's on its way

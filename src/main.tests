@@ -151,7 +151,7 @@ test "a cart's bursts make one movement, even across a power failure" {
 
 test "a copy of a stray's datagram isn't a second read, even after a restart" {
   with_hotel(() => {
-    stray = burst("chute", "A001")
+    stray = burst("east", "A001")
     transmit(stray)
     wait(12s)
     send_sigterm()
@@ -160,8 +160,8 @@ test "a copy of a stray's datagram isn't a second read, even after a restart" {
     wait(12s)
     expect has_status("A001", "received")
 
-    pass("chute", "A001")
-    expect has_status("A001", "soiled:3")
+    pass("east", "A001")
+    expect has_status("A001", "stocked:3")
   })
 }
 
@@ -278,7 +278,7 @@ test "a stray that's heard all through one movement is one read, though many swe
     sweep_new_closets(60)
     set_disk_fault(:slow(250ms))
     for _ in 0..40 {
-      transmit(burst("chute", "A001"))
+      transmit(burst("east", "A001"))
       wait(1s)
     }
 

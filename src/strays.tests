@@ -401,8 +401,16 @@ test "a stray or two take nothing from a returning cart, however its sheets were
   hotel.play("wait; in all")
   hotel.read("in", heard_again.map(sheet => tag(sheet)))
   before = tags(0, 20).map(sheet => hotel.state.item(sheet).stage)
+
+  // The out lane bears out a chute's read of a received sheet, which is one of README.md's limits.
+  var past_chute = List<Sheet>()
   for (catcher, caught) in strays {
-    hotel.read(Name(catcher.name), caught.map(sheet => tag(sheet)))
+    if catcher is :chute {
+      past_chute.extend(caught.filter(sheet => before[sheet] is :received))
+    }
+
+    heard = caught.map(sheet => tag(sheet))
+    hotel.read(Name(catcher.name), if catcher is :out { without(heard, past_chute) } else { heard })
     if catcher is :b { hotel.play("B; B; B") }
     expect tags(0, 20).map(sheet => hotel.state.item(sheet).stage) == before
   }
