@@ -25,6 +25,9 @@ pub data Sighting { place: Place, at: Moment, ended: Moment? = none }
 // This is the same for all the items that one movement heard.
 pub fn Sighting.movement_end(self) -> Moment { @ended else @at }
 
+// One of a chute's movements.
+pub data Fall { floor: Floor, ended: Moment }
+
 // A line of an item's history. `stage` is where that left it.
 pub data Event { at: Moment, kind: EventKind, stage: Stage }
 pub type EventKind = added | moved | washed | written_off | returned | retagged
@@ -46,7 +49,7 @@ pub type Item {
   pub readonly trail: List<Sighting> = [],  // where it was last heard, strays too, newest first
   pub readonly cart: Cart,                  // what it came to this stage with
   pub readonly doubted: Sighting? = none,
-  fell: Sighting? = none,              // a chute's doubted read, once a later doubt has replaced it
+  fall: Fall? = none,                  // a chute's doubted read, once a later doubt has replaced it
   pub readonly intake_size: Size = 0,  // the most that the in lane has heard while doubting it
   sweeps_missed: Int = 0,
   pub readonly new_tag: Tag? = none,  // its latest, if it has been retagged
@@ -76,13 +79,17 @@ pub fn Item.bundle_id(self) -> BundleId? {
   if @is_written_off { return none }
   if @stage is :soiled(_) { return :believed(@cart.id) }
   fall = try @doubted_fall()
-  if fall.place is :chute(floor) { :at_chute(floor, fall.movement_end()) } else { none }
+  :at_chute(fall.floor, fall.ended)
 }
 
 // The last read that a chute doubted, if it's stocked or in use and hasn't been confirmed since.
-pub fn Item.doubted_fall(self) -> Sighting? {
+pub fn Item.doubted_fall(self) -> Fall? {
   if @stage is not :stocked(_) | :in_use(_) { return none }
-  if @doubted?.place is some(:chute(_)) { @doubted } else { @fell }
+  if @doubted is some(seen) and seen.place is :chute(floor) {
+    Fall { floor, ended: seen.movement_end() }
+  } else {
+    @fall
+  }
 }
 
 // It may have gone to the laundry, though the records don't have it there.
@@ -117,9 +124,7 @@ fn Item.judge(self, seen: Sighting, context: Context, min_wash: Duration) -> Ver
   }
 
   // It can't be back from the laundry yet, so the lane is hearing a cart that's on its way out.
-  if seen.place is :dock_in
-      and seen.at - @confirmed_at < min_wash
-      and not @is_found_at(seen.place) {
+  if @is_too_soon(seen, min_wash) and not @is_found_at(seen.place) {
     return if @stage is :at_laundry and company.is_most_of_cart() { :confirm } else { :ignore }
   }
 
@@ -131,6 +136,7 @@ fn Item.judge(self, seen: Sighting, context: Context, min_wash: Duration) -> Ver
   if @judge_by_bundle(seen.place, context.bundle, min_wash) is some(verdict) { return verdict }
 
   if @doubted is some(doubted)
+      and not @is_too_soon(doubted, min_wash)
       and bears_out(doubted.place, seen.place, seen.at - doubted.at, min_wash) {
     return :move_via(doubted)
   }
@@ -138,8 +144,12 @@ fn Item.judge(self, seen: Sighting, context: Context, min_wash: Duration) -> Ver
   if @is_found_at(seen.place) or is_convincing(@stage, seen.place, company) { return :move }
 
   // A new doubt would split the bundle that this chute has already doubted.
-  is_repeat = @doubted_fall()?.place == seen.place
+  is_repeat = seen.place is :chute(floor) and @doubted_fall()?.floor == floor
   if is_repeat and context.bundle.is_partly_heard() { :ignore } else { :doubt }
+}
+
+fn Item.is_too_soon(self, seen: Sighting, min_wash: Duration) -> Bool {
+  seen.place is :dock_in and seen.at - @confirmed_at < min_wash
 }
 
 // Even a stray read shows where a written-off item is. But the in lane also hears what's on its way
@@ -397,7 +407,7 @@ pub fn Item.observe(
       @arrive(seen, cart, min_wash, edit events)
     }
     :doubt => {
-      @fell = @doubted_fall()
+      @fall = @doubted_fall()
       if seen.place is :dock_in {
         @intake_size = max(context.intake_size, context.movement_size)
       }
@@ -589,7 +599,7 @@ fn Item.set_doubt(edit self, doubted: Sighting?) {
 fn Item.confirm(edit self, at: Moment) {
   @confirmed_at = at
   @doubted = none
-  @fell = none
+  @fall = none
   @intake_size = 0
   @sweeps_missed = 0
 }

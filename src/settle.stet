@@ -135,6 +135,20 @@ fn State.note_heard(edit self, turn: Turn, earlier: Progress, min_wash: Duration
       turn.tags[..index].has(tag) or @items.row(tag) == (old @items).row(tag)
     }
 
+    invariant every i in 0..index {
+      @items.row(turn.tags[i]) is some(now)
+        and is_read(
+          heard[i],
+          now,
+          turn.tags[i],
+          turn,
+          tally.context_of(heard[i], turn),
+          cart,
+          min_wash,
+        )
+        and (if turn.due.has(turn.tags[i]) { moves[i] == (now.stage != heard[i].stage) })
+    }
+
     read = turn.due.get(turn.tags[index]) else continue
     seen = sighting(turn, read)
     var item = found, events = List<Event>()
@@ -155,6 +169,31 @@ fn State.note_heard(edit self, turn: Turn, earlier: Progress, min_wash: Duration
 data Tally { counts: Counts, waiting: Map<BundleId, Size>, came_in: Map<Moment, Size> }
 
 fn State.tally(self, heard: [Item], place: Place, earlier: Counts) -> Tally {
+  claim every item in heard {
+    count = heard.count(other => travel_together(item, other, place))
+    result.counts.loads.get(item.load(place))
+      == some(max(count, earlier.loads.get(item.load(place)) else 0))
+  }
+
+  claim every item in heard {
+    if item.bundle_id() is some(id) {
+      count = heard.count(other => waits_in(other, id))
+      result.counts.bundles.get(id) == some(max(count, earlier.bundles.get(id) else 0))
+        and result.waiting.get(id) == some(@waiting_in(id))
+    }
+  }
+
+  claim every item in heard {
+    if item.intake_id() is some(id) {
+      count = heard.count(other => other.intake_id() == id)
+      result.counts.intakes.get(id) == some(max(count, earlier.intakes.get(id) else 0))
+    }
+  }
+
+  claim every item in heard {
+    if item.came_in_at() is some(at) { result.came_in.get(at) == some(@came_in(at)) }
+  }
+
   counts = Counts {
     loads: count_each(heard.map(item => some(item.load(place))), earlier.loads),
     bundles: count_each(heard.map(item => item.bundle_id()), earlier.bundles),
@@ -162,12 +201,16 @@ fn State.tally(self, heard: [Item], place: Place, earlier: Counts) -> Tally {
   }
 
   var waiting = Map<BundleId, Size>(), came_in = Map<Moment, Size>()
-  for id, _ in counts.bundles { waiting[id] = @items.count_by(it => it.bundle, id.key()) }
   for done, item in heard {
     invariant every other in heard[..done] {
       if other.came_in_at() is some(at) { came_in.get(at) == some(@came_in(at)) }
     }
 
+    invariant every other in heard[..done] {
+      if other.bundle_id() is some(id) { waiting.get(id) == some(@waiting_in(id)) }
+    }
+
+    if item.bundle_id() is some(id) { waiting[id] = @items.count_by(it => it.bundle, id.key()) }
     if item.came_in_at() is some(at) { came_in[at] = @items.count_by(it => it.came_in, at) }
   }
 
@@ -176,13 +219,28 @@ fn State.tally(self, heard: [Item], place: Place, earlier: Counts) -> Tally {
 
 // How often each key occurs, or its earlier count if that's more.
 fn count_each<K: Key + Copy>(keys: [K?], earlier: Map<K, Size>) -> Map<K, Size> {
-  var counts = Map<K, Size>()
-  for key in keys {
-    if key is some(found) { counts.get_or_insert(found, 0) += 1 }
+  claim every key: K {
+    if keys.has(some(key)) {
+      result.get(key) == some(max(keys.count(it => it == some(key)), earlier.get(key) else 0))
+    }
   }
 
-  for key, count in earlier { counts[key] = max(count, counts.get(key) else 0) }
-  counts
+  var counts = Map<K, Size>(), most = copy earlier
+  for done, found in keys {
+    invariant every key: K {
+      count = keys[..done].count(it => it == some(key))
+      (counts.get(key) else 0) == count
+        and most.get(key)
+          == if count > 0 { some(max(count, earlier.get(key) else 0)) } else { earlier.get(key) }
+    }
+
+    key = found else continue
+    count = (counts.get(key) else 0) + 1
+    counts[key] = count
+    most[key] = max(count, most.get(key) else 0)
+  }
+
+  most
 }
 
 fn Tally.context_of(self, item: Item, turn: Turn) -> Context {
@@ -275,10 +333,22 @@ spec fn State.has_read(
 ) -> Bool {
   was = before.items.row(tag) else return false
   item = @items.row(tag) else return false
+  is_read(was, item, tag, turn, before.context_of(was, turn, earlier), cart, min_wash)
+}
+
+spec fn is_read(
+  was: Item,
+  item: Item,
+  tag: Tag,
+  turn: Turn,
+  context: Context,
+  cart: Cart,
+  min_wash: Duration,
+) -> Bool {
   read = turn.due.get(tag) else return item == was
   seen = Sighting { place: turn.place, at: read.at, ended: turn.ended }
   if not is_evidence(read, turn.place, was) { return was.after_noting(seen) == item }
-  was.after_read(seen, before.context_of(was, turn, earlier), cart, min_wash) == item
+  was.after_read(seen, context, cart, min_wash) == item
 }
 
 // A movement has one cart. If it needs only one turn, its size is the number that moved.
@@ -333,18 +403,17 @@ spec fn State.bundle_of(self, item: Item, turn: Turn, earlier: Counts) -> Bundle
 }
 
 spec fn came_in_at(item: Item, at: Moment) -> Bool {
-  item.bundle_id() is not none and is_from(item.doubted, :dock_in, at)
+  item.bundle_id() is not none
+    and item.doubted is some(seen)
+    and seen.place is :dock_in
+    and seen.movement_end() == at
 }
 
 spec fn waits_in(item: Item, bundle_id: BundleId) -> Bool {
   not item.is_written_off and match bundle_id {
     :believed(cart_id) => item.stage is :soiled(_) and item.cart.id == cart_id
-    :at_chute(floor, at) => is_from(item.doubted_fall(), :chute(floor), at)
+    :at_chute(floor, at) => item.doubted_fall() == items.Fall { floor, ended: at }
   }
-}
-
-spec fn is_from(read: Sighting?, place: Place, ended: Moment) -> Bool {
-  read is some(seen) and seen.place == place and seen.movement_end() == ended
 }
 
 // The store only counts up to 1 << 50.

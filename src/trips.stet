@@ -87,12 +87,11 @@ fn Item.reach_shelf(edit self, trip: Trip, min_wash: Duration) {
 // What the records can say of an item that's at the laundry until `back`.
 spec fn Item.is_away(self, back: Moment, min_wash: Duration) -> Bool {
   back - @confirmed_at >= min_wash
-    and @doubted?.place is not some(:dock_in)
     and (if @doubted is some(left) and left.place is :dock_out { back - left.at >= min_wash })
     and match @stage {
       :received => false
       :stocked(_) =>
-        @doubted?.place is some(:dock_out) or (@may_be_soiled() and @left_by(back, min_wash))
+        (@doubted?.place is some(:dock_out) or @may_be_soiled()) and @left_by(back, min_wash)
       :in_use(_) | :soiled(_) => true
       :at_laundry => @doubted is none
     }
@@ -104,15 +103,12 @@ spec fn Item.is_owed_wash(self, back: Moment, min_wash: Duration) -> Bool {
     and seen.at - @confirmed_at >= min_wash
     and seen.at <= back
   went_down = @last_heard_at(:chute) is some(dropped) and dropped.at >= @confirmed_at
-  (if @doubted is some(doubted) and doubted.place is :dock_in {
-    doubted.at - @confirmed_at >= min_wash
-  })
-    and match @stage {
-      :received | :stocked(_) => false
-      :at_laundry => back - @confirmed_at >= min_wash and @doubted?.place is not some(:closet(_))
-      :soiled(_) => came_in or @left_by(back, min_wash)
-      :in_use(_) => came_in or (went_down and @left_by(back, min_wash))
-    }
+  match @stage {
+    :received | :stocked(_) => false
+    :at_laundry => back - @confirmed_at >= min_wash and @doubted?.place is not some(:closet(_))
+    :soiled(_) => came_in or @left_by(back, min_wash)
+    :in_use(_) => came_in or (went_down and @left_by(back, min_wash))
+  }
 }
 
 spec fn Item.left_by(self, back: Moment, min_wash: Duration) -> Bool {
