@@ -86,9 +86,27 @@ pub fn Backlog.add(edit self, tag: Tag, read: Read) {
 
 // The item's reads stay in line, since they're still company for the rest of its cart.
 pub fn Backlog.note_write_off(edit self, tag: Tag) {
-  for (key, read) in @reads.all().under(tag).to_list() {
-    @reads.put(key, Read { ..read, is_before_write_off: true })
+  claim every key: (Tag, BurstNumber) {
+    if key.0 == tag { @is_marked(old self, key) } else { @reads.row(key) == (old @reads).row(key) }
   }
+
+  keys = @reads.all().under(tag).keys()
+  for done, key in keys {
+    invariant every other: (Tag, BurstNumber) {
+      if keys[..done].has(other) {
+        @is_marked(old self, other)
+      } else {
+        @reads.row(other) == (old @reads).row(other)
+      }
+    }
+
+    _ = @reads.update(key, read => { read.is_before_write_off = true })
+  }
+}
+
+spec fn Backlog.is_marked(self, before: Backlog, key: (Tag, BurstNumber)) -> Bool {
+  was = before.reads.row(key) else return @reads.row(key) is none
+  @reads.row(key) == Read { ..was, is_before_write_off: true }
 }
 
 pub fn Backlog.end(edit self, take movement: Movement) {
@@ -126,11 +144,7 @@ pub fn Backlog.take_turn(edit self, oldest: Movement, unheard: [Tag]) -> Turn? {
 
   var tags = Set<Tag>(), due = Map<Tag, Read>(), settled = List<Tag>()
   for tag in movement.tags {
-    if @first_in_line(tag, oldest.last_burst) is some((number, read)) and read.movement == id {
-      @reads.remove((tag, number))
-      due[tag] = read
-    }
-
+    if @take_first(tag, id, oldest.last_burst) is some(read) { due[tag] = read }
     if due.has(tag) or @has_read(tag, id) { tags.add(tag) } else { settled.push(tag) }
   }
 
@@ -145,6 +159,25 @@ pub fn Backlog.take_turn(edit self, oldest: Movement, unheard: [Tag]) -> Turn? {
     settled,
     is_last,
   }
+}
+
+// Removes the item's next read, if it's this movement's and no later than the burst `through`.
+fn Backlog.take_first(edit self, tag: Tag, movement: MovementId, through: BurstNumber) -> Read? {
+  // **Order.** No read is taken while an earlier read of its item waits, and no other read is lost.
+  spec first = (old self).first_in_line(tag, through)?.0
+  claim every key: (Tag, BurstNumber) {
+    was = (old @reads).row(key)
+    if result is none or key.0 != tag or (first is some(number) and key.1 > number) {
+      @reads.row(key) == was
+    } else {
+      @reads.row(key) is none and was == if first == key.1 { result } else { none }
+    }
+  }
+
+  (number, read) = try @first_in_line(tag, through)
+  if read.movement != movement { return none }
+  @reads.remove((tag, number))
+  read
 }
 
 // Which movement has the earliest read of any of these items, up to the burst `through`.
