@@ -509,6 +509,23 @@ test "a sheet that's written off at a busy in lane isn't on the restock list's d
   })
 }
 
+test "a write-off comes between the reads on each side of it, though the collector is behind" {
+  (pause, is_heard_again) = (each(0ms, 9_500ms, 11s, 12_100ms), each(false, true))
+  with_hotel(() => {
+    sweep_new_closets(20)
+    set_disk_fault(:slow(250ms))
+    wait(pause)
+    transmit(burst("chute", ""))
+    transmit(burst("east", all_sheets))
+    expect ask("WRITEOFF A001") == "OK written-off 1"
+    if is_heard_again { transmit(burst("east", "A001")) }
+    set_disk_fault(:ok)
+    wait(20s)
+    expect has_status("A001", if is_heard_again { "stocked:3" } else { "written-off" })
+    expect has_status("A002", "stocked:3")
+  })
+}
+
 // ## Pars
 
 test "a supervisor sets, replaces and removes pars, and they survive a power failure" {
