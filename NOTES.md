@@ -47,6 +47,8 @@ None.
   the last burst of its sweep.
 - If a movement hears an item again after another reader has, that's a new read, in its own place in
   the order. But it never bears out that movement's own doubt.
+- WRITEOFF first waits for the bursts that have reached the server to be saved. One that arrives
+  between the request and its reply may count as earlier or later.
 - A read that's still waiting when its item is written off moves nothing. It shows among the item's
   last places, and is company for the rest of its cart.
 - In records from before reads were kept in order, an unfinished movement's reads count as of its

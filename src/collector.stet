@@ -24,6 +24,35 @@ fn Problems.log_if_due(edit self, now: MonotonicTime) {
   @logged_at = now
 }
 
+// In each round, the collector saves the datagrams that arrived before it began.
+type RoundCount { begun: Int = 0, is_idle: Bool = false }
+
+pub shared port Rounds = RoundCount { begin, rest, next, has_finished }
+default Rounds = RoundCount {}
+
+const rounds_changed = tasks.Notify.new()
+
+fn RoundCount.begin(edit self) {
+  @begun += 1
+  @is_idle = false
+  rounds_changed.wake_all()
+}
+
+fn RoundCount.rest(edit self) {
+  @is_idle = true
+  rounds_changed.wake_all()
+}
+
+fn RoundCount.next(self) -> Int { @begun + 1 }
+
+fn RoundCount.has_finished(self, round: Int) -> Bool { @is_idle or @begun > round }
+
+// Waits until every burst that has reached the server has been saved or dropped.
+pub fn catch_up() {
+  round = Rounds.next()
+  _ = rounds_changed.wait_until(forever, () => Rounds.has_finished(round))
+}
+
 // Runs until it's canceled or the socket fails.
 pub fn run(socket: net.Socket, key: Key, min_wash: Duration) {
   // **Only our readers.** Each burst that reaches the records was parsed under our key.
@@ -37,6 +66,7 @@ pub fn run(socket: net.Socket, key: Key, min_wash: Duration) {
   var problems = Problems {}
   loop {
     var datagrams = receive_batch(socket) else return
+    Rounds.begin()
     {
       settle_finished(socket, edit datagrams, min_wash)
       for batch in datagrams.chunks(max_batch) {
@@ -53,6 +83,11 @@ pub fn run(socket: net.Socket, key: Key, min_wash: Duration) {
 // Waits up to a tick for a datagram, and returns all that have arrived, or none if it's time to
 // stop.
 fn receive_batch(socket: net.Socket) -> List<List<u8>>? {
+  var batch = List<List<u8>>()
+  if not tasks.is_canceled() { receive_waiting(socket, edit batch) }
+  if not batch.is_empty() { return batch }
+
+  Rounds.rest()
   var first = List<u8>()
   match tasks.limit_waits(tick, () => Udp.receive(socket, edit first, datagram.max_size)) {
     :ok(_, _) => {}
@@ -60,7 +95,7 @@ fn receive_batch(socket: net.Socket) -> List<List<u8>>? {
     :closed | :canceled | :malformed => return none
   }
 
-  var batch: List<List<u8>> = [first]
+  batch.push(first)
   receive_waiting(socket, edit batch)
   batch
 }

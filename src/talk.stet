@@ -6,6 +6,7 @@ import server/config
 import server/listener
 import server/rules
 import server/store
+import ./collector
 import ./protocol { Command }
 import ./rejection { Rejection }
 import ./reports { Patience }
@@ -70,8 +71,11 @@ pub fn send_goodbye(socket: net.Conn, reason: listener.EndReason) {
 
 fn respond(line: [u8], patience: Patience) -> Text {
   match protocol.parse(line) {
-    :command(command) =>
+    :command(command) => {
+      // A read that was saved after a write-off would pass for a later one.
+      if command is :write_off(_) { collector.catch_up() }
       database.change(rules.no_caller(), (state, tx) => carry_out(edit state, command, tx.now))
+    }
     :query(query) => {
       now = Clock.now()
       listing(store.read_state(database.state(), state => reports.run(state, query, now, patience)))
