@@ -152,6 +152,24 @@ with Server("--overdue", "1ms") as server:
     server.process.terminate()
     assert server.process.wait(30) == 0
 
+# The largest movements cross: each reader hears half of the cart before the other does.
+with Server("--data", "crossing") as server:
+    server.sign_in()
+    deliver_sheets(server, MOVEMENT)
+    for place in ["upper chute 2", "lower chute 1"]:
+        assert server.ask(f"READER {place}") == "OK installed"
+    for number, first in enumerate(range(0, MOVEMENT, 250)):
+        for reader in ["upper", "lower"] if number % 2 else ["lower", "upper"]:
+            server.send_burst(reader, tags(first, first + 250))
+        assert server.ask(f"WRITEOFF {tag(first)}") == "OK written-off 1"
+    for _ in range(60):
+        if f"soiled {MOVEMENT - 40}" in server.report("COUNT"):
+            break
+        time.sleep(0.5)
+    assert server.report("COUNT")[3:] == [f"soiled {MOVEMENT - 40}", "at-laundry 0", "written-off 40"]
+    for number, first in enumerate(range(0, MOVEMENT, 250)):
+        assert f" soiled:{1 + number % 2} " in server.report(f"ITEM {tag(first + 1)}")[0]
+
 # Every item is shared out, among a thousand floors that are equally short.
 with Server("--data", "one-kind") as server:
     server.sign_in()
