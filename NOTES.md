@@ -4,6 +4,8 @@
 None.
 
 ## Rules that must always hold
+Where the reads can't settle an answer, rules 2, 3, 5 and 7 give way to the limits below and in
+README.md.
 1. Every item is in exactly one state.
 2. Repeated reads never add a wash, and that includes a repeated stray.
 3. A lone stray read can't move an item against stronger evidence from its cart.
@@ -30,7 +32,7 @@ None.
 - An item counts once in a movement or a WRITEOFF, however many of its tags are there. So a stray
   with three tags is still a lone stray.
 - A new tag counts from when it's given. An earlier read of it is ignored, even if that movement is
-  still open.
+  still open. But until it ends, a copy of that datagram counts as a read.
 - Giving an item one of its own tags again doesn't make that its latest, and is `OK retagged` even
   when there's no room for new tags.
 - OVERDUE's `after-tag` is only a place in the order of the tags that items were added with. A new tag
@@ -63,9 +65,10 @@ None.
 - Once the in lane has heard half or more of a waiting bundle, it may be back clean. So the out lane
   doesn't move less than half of it, and a closet that hears less than half has to hear them twice.
   A chute needs most of it. That's so whether or not the chute believed it at first.
-- A used or soiled item that the in lane doubts belongs with all that it heard in that movement. Among
-  fewer than half as many, a tag or two don't move at the out lane or a chute, and a closet has to
-  hear them twice.
+- A used or soiled item that the in lane doubts belongs with all that it heard in that movement, or
+  the largest such movement, until it's moved or confirmed. Among fewer than half as many, a tag or
+  two don't move at the out lane or a chute, and a closet has to hear them twice.
+- A chute that repeats part of a waiting bundle that it doubted, and still doubts it, doesn't split it.
 - A sweep looks at up to 50,000 items, with its closet's stock first. If older records have more in
   doubt there, later sweeps work through the rest.
 - If the clock is set back, stock whose read is then over `--stale-stock` ahead is unconfirmed, and

@@ -31,7 +31,7 @@ ask STOCK "HISTORY A001"      # Floor 3 has three clean sheets, and A001 was nev
 kill $!
 ```
 
-The records go in ./data, or the folder that `--data` names. Those from before there were pars or new tags open with none, but an older build may then refuse them. `--help` lists the other flags.
+The records go in ./data, or the folder that `--data` names. Those that an older build saved still open, even with an unfinished movement, but that build may then refuse them. `--help` lists the other flags.
 
 ## Readers
 A burst is one datagram of up to 8,192 bytes, and gets no reply:
@@ -42,7 +42,9 @@ The signature is the HMAC-SHA-256, in hex, of everything after the first space. 
 
 Each of the dock's two lanes has its own reader. **Install the out lane at the truck's door, and don't let carts wait beyond it.** Linen that has passed it counts as gone, so the in lane could take a waiting cart for one that's back, and add a wash.
 
-A closet's reader should send everything that it hears every few minutes, even if that's nothing.
+A closet's reader should send everything that it hears every few minutes, even if that's nothing, and never just what's new. A sweep that doesn't fit in one datagram has to be split.
+
+**Destroy the tags of linen that you throw out.** Any later read brings a written-off item back, so one that leaves by the dock would be blamed on the laundry.
 
 ## Supervisors
 A request is a line of up to 32 KB. The first has to be `LOGIN token`, with a token from `SUPERVISORS` (`name:token,name:token`). The connection isn't encrypted, so keep it on this machine or in a tunnel.
@@ -52,7 +54,7 @@ A request is a line of up to 32 KB. The first has to be `LOGIN token`, with a to
 | `READER name closet FLOOR`, `… chute FLOOR`, `… dock-out`, `… dock-in` | Installs a reader, or moves it |
 | `RETIRE name` | Removes a reader |
 | `ADD kind TAG...` | Adds a delivery of new items, as `received` |
-| `WRITEOFF TAG...` | Writes items off, until they're read again |
+| `WRITEOFF TAG...` | Writes items off, until a read of them arrives afterward |
 | `RETAG old new` | Gives the item that has the tag `old` the tag `new` as well |
 | `PAR floor kind n`, `… none` | Sets or removes a *par*: how many clean items of that kind the floor should have, from 0 to 100,000. There's room for 10,000 pars |
 | `PARS` | The pars, by floor and kind |
@@ -101,49 +103,58 @@ It has such lines for each kind that has a par. `short` and `dock-left` are as t
 The list is only advice, and changes no record. Linen still moves only when it's read, so **the list lags a sweep or two behind what's been carried.** Until then it shows a move that's already been made, so don't make it twice.
 
 ## How it decides
-A *movement* is what one reader hears until it's quiet for 10 seconds. All of an item's tags count as one, here and in the rules below. The items that a movement takes to a new stage are a *cart*, or at a chute a *bundle*. The stocked or used items that one movement at a chute leaves in doubt are a bundle too. A bundle is *waiting* while three or more of it are still soiled, or still in that doubt.
+A *movement* is what one reader hears until it's quiet for 10 seconds. All of an item's tags count as one, here and in the rules below. The items that a movement takes to a new stage are a *cart*, or at a chute a *bundle*. The stocked or used items that one movement at a chute leaves in doubt are a bundle too. A bundle is *waiting* while three or more of it are still soiled, or haven't been moved or confirmed since that doubt.
+- **An item's reads count in the order that they reached the server.** Each waits for its movement to end, and for the item's earlier reads. So a busy reader can make the reports lag by up to two minutes, when its movement is cut. A read's company is whatever that whole movement hears.
 - **A read needs company.** To move an item to its next stop, most of its cart has to be read with it. At the dock, three of its cart will do, or on the way out any three used items, but the out lane never moves the only tag that it hears of a waiting bundle. To skip a stop or go backward takes both most of the cart and three items. An item that's in use can go down a chute alone.
-- **Any other read is doubted,** and moves nothing until a second movement bears it out, at the next stop, or at the same closet or chute. A dock lane never bears out its own read, since carts stand there. A closet needs that second read for all but a newly received cart. Better evidence clears the doubt, and at a closet so do three sweeps in a row that miss the item.
+- **Any other read is doubted,** and moves nothing until a second movement bears it out, at the next stop, or at the same closet. A dock lane never bears out its own read, since carts stand there, and nor does a chute, since linen only falls once. A closet needs that second read for all but a newly received cart. Better evidence clears the doubt, and at a closet so do three sweeps in a row that miss the item, unless it's written off.
+- **Used linen that the in lane doubts may be back clean.** So it stays with its bundle, and a tag or two only move with at least half as many items as the in lane heard, or at a closet's second read.
 - **An item is in use** once three sweeps of its closet in a row have missed it. It stops counting as clean stock then, or when it hasn't been heard for an hour (`--stale-stock`), which STOCK shows as `unconfirmed`.
 - **A wash** is counted when an item comes back from the laundry. That takes a read on at least one of the dock's lanes, and two hours away (`--min-wash`). If the out lane never heard it leave, it stays soiled or in use until it's on a shelf, and gets its wash then.
-- **A written-off item** returns at its next read, to wherever that is. But at the in lane, one that may be on its way out returns to its old stage, and gets its wash as any other item would.
+- **A written-off item** returns at the first read that arrives after its write-off, to wherever that is. An earlier read that hadn't counted yet moves nothing, so LOSSES has the item at the stage before it. At the in lane, one that may be on its way out returns to its old stage, and gets its wash as any other item would.
 - **An item is overdue** after 7 days in use (`--overdue-in-use`), 5 at the laundry (`--overdue-laundry`) or 2 unconfirmed anywhere else (`--overdue`).
 
 Some reads can't be told from the truth. The rule is that **strays which pass those tests are believed**, and true reads which fail them aren't. So these are the limits:
 - An item that the out lane catches, and the in lane `--min-wash` later, gets a wash, unless it's still `received`. So does a soiled one that a lane catches, or a used one that the in lane does, if a closet then stocks it.
-- An item that a closet or a chute catches twice moves there, and one that a chute and then the out lane catch goes to the laundry. Either may gain or lose a wash by it.
+- An item that a closet catches twice moves there, even in one pass that's cut at two minutes. So does one of a small bundle that the in lane catches by itself, and a closet then catches once. One that a chute and then the out lane catch goes to the laundry, and one in use that a chute catches is soiled. Any of them may gain or lose a wash by it.
+- A second reader on a chute splits a doubted bundle if it hears only part of it. The out lane then moves a lone stray of a part that has one or two items.
+- A dirty item or two that the in lane catches beside a larger cart look as if they came in with it. If they then leave among fewer than half as many, they stay soiled or in use until they're back.
 - Among other used linen, the out lane moves two tags of a waiting bundle, or one tag that's in no waiting bundle, as when the chute missed it, or doubted an item that no closet had stocked.
 - Once the out lane has passed a cart, three of it that the in lane catches `--min-wash` later count as back. Most of a clean cart at the out lane counts as a rewash.
 - A wash that waits for the shelf is lost if the item never reaches one. It can also be lost if a stray of it is believed first, or if the in lane misses it and the out lane catches it on its way back.
+- A write-off that overtakes a read can cost a wash, if the item then skips its shelf or another reader misses it.
+- If a closet doubted an item before its write-off, and hears it afterward, its history dates the move at the earlier read.
+- Less than half of a cart doesn't confirm its items at a lane, so they can go overdue though they're heard there.
 
-NOTES.md lists the seven limits that the owner has accepted.
+The owner has accepted these, the seven in NOTES.md, and the other cases that REVIEWS.md leaves as limits.
 
 ## What's proved, and what isn't
 The proofs take the word of the store, the sign-in library and the HMAC for what they do, and say nothing of a call that panics.
 
-**It isn't proved that reads take effect in the order they were made, and they don't always.** A read takes effect when its movement ends, which at a busy reader can be two minutes later. So it can undo a write-off or another reader's read that came in between, and a trip can lose its wash that way. REVIEWS.md has the cases.
+**Of the order of reads,** it's proved that none is taken while an earlier one of its item waits, and that marking an item's waiting reads for a write-off misses none. A written-off item returns just when a read that isn't so marked has its turn. The rest is only tested: that reads join the line as they arrive, that each gets its turn, where a sweep's misses come, and that WRITEOFF waits for earlier bursts and marks their reads.
 
-**Of one item whose reads take effect in order,** it's proved that:
+**Of one item,** it's proved of the reads that are judged that:
 - A read at the place where it already is adds no wash. A read that adds a wash adds just one, and leaves it at that place.
-- A dock lane's read that didn't move it is no stronger for being repeated. That isn't so at a closet or a chute.
+- A lane's or a chute's read that didn't move it is no stronger for being repeated in the same company. That isn't so at a closet.
 - The in lane adds no wash if the out lane didn't hear it leave.
 - No read elsewhere makes it forget its last read by each lane, or by a chute.
-- A wash is at least `--min-wash` after it was last confirmed.
-- A chute always believes three or more items that are most of their cart.
-- So does the out lane, but it counts a cart's stocked and used items apart, so it may doubt a small cart that has some of each. This rule also leaves out the only tag heard of a waiting bundle, less than half of a bundle that the in lane has heard, and the next case.
-- A soiled item that's in doubt at the in lane may be back clean. So a tag or two of its bundle, at the out lane or a chute, neither move nor confirm it, unless they're among at least half as many items as came in with it.
+- A wash is at least `--min-wash` after it was last confirmed, unless the clock was set back.
+- Only a chute's read takes it out of its bundle without moving or confirming it.
+- While it's in doubt at the in lane, neither the out lane nor a closet moves it with less than half of its bundle. Nor does a chute with half or less, once the in lane has heard it `--min-wash` after it was confirmed.
+- If it's soiled, in use or in a doubted bundle, and the in lane has doubted it, it may be back clean. So a tag or two of its bundle, at the out lane, a chute or a closet's first read, don't move it, unless they're among at least half as many items as the in lane heard with it. With no bundle, that's a tag or two of its cart, or at the out lane of used linen.
+- Apart from those two rules, a chute always believes three or more items that are most of their cart.
+- So does the out lane, but it counts a cart's stocked and used items apart, so it may doubt a small cart that has some of each. This rule also leaves out the only tag heard of a waiting bundle.
 - If it's at the laundry with no read in doubt, it always gets its wash when the in lane hears it with most of its cart, `--min-wash` or more after it was last confirmed.
 - A closet always stocks it on hearing it with most of its received cart, or on hearing it again while its read there is in doubt.
-- **A trip is exactly one wash, and ends on a shelf, though one reader misses it.** It starts stocked or in use, passes a chute and then both lanes, `--min-wash` apart, and reaches a closet that hears it twice with up to two misses between. The reader that misses it may be the chute, either lane or its old closet. It may travel in any company, and be written off before any of those reads. Strays before the trip are covered. Strays and extra reads during it are only tested, and some change its washes, as the limits above say.
+- **A trip is exactly one wash, and ends on a shelf, though one reader misses it.** It starts stocked or in use, passes a chute and then both lanes, `--min-wash` apart, and reaches a closet that hears it twice with up to two misses between. The reader that misses it may be the chute, either lane or its old closet. It may travel in any company, and be written off before any of those reads, once the one before has counted. Strays before the trip are covered. Strays and extra reads during it are only tested, and some change its washes, as the limits above say.
 - The third sweep in a row to miss it takes it off that closet's shelf, or clears its doubt there, and no earlier one does. One closet's misses don't count at another. Only a closet's own read stocks or confirms it there.
-- Writing it off changes nothing else about it. Any read brings it back, as the same kind and with no fewer washes.
+- Writing it off changes nothing else about it. Any later read brings it back, as the same kind and with no fewer washes.
 - Unless it's written off, it's overdue just when its deadline has passed, or if it was confirmed further in the future than that. Choosing the deadline and listing the items are only tested.
 
-**Of a whole movement,** it's proved that:
-- Each item that's heard is judged once, by the rules above, with the true counts of its cart or the used linen, of its bundle, and of what came in with it. The new cart's size is the number that moved.
-- Every other item is left alone, except that a closet counts one miss against what's stocked or in doubt there. It counts none against a written-off item, so sweeps never clear that item's doubt. It reaches all of its stock if that and what it heard come to at most 50,000, and all of its doubts if they fit in that too.
+**Of a movement,** which counts in several turns if another reader's reads come among its own, it's proved of each turn that:
+- Each read whose turn it is gets judged once, by the rules above, unless it came before a write-off or repeats its own movement's doubt. It has the true counts of its cart or the used linen, of its bundle, and of what came in with it, or an earlier turn's if those are larger. If there's just one turn, the new cart's size is the number that moved. Passing the counts from turn to turn is only tested.
+- Every other item is left alone, except that a closet's last turn counts one miss against what's stocked or in doubt there. It counts none against a written-off item, so sweeps never clear that item's doubt. It reaches all of its stock if that and what it heard come to at most 50,000, and all of its doubts if they fit in that too.
 - It adds at most one wash to an item, and only by bringing it here from somewhere else.
-- **The only item heard of a larger cart stays where it was.** The exceptions are an item in use that goes down a chute, a used one that leaves the dock among other used linen, one that's written off, and a read that bears out an earlier one, even if both are strays. Those pairs are the same closet or chute twice, a chute and then the out lane, the in lane and then a closet, or the out lane and then the in lane `--min-wash` later.
+- **The only item heard of a larger cart stays where it was.** The exceptions are an item in use that goes down a chute, a used one that leaves the dock among other used linen, one that's written off, and a read that bears out an earlier one, even if both are strays. Those pairs are the same closet twice, a chute and then the out lane, the in lane and then a closet, or the out lane and then the in lane `--min-wash` later.
 - The out lane never moves the only tag that it hears of a waiting bundle, whatever else it hears.
 - It saves at most 50,000 items besides those that it heard. That the store has room for so many is only tested, on the built server with the longest tags and names.
 
@@ -181,6 +192,6 @@ Which source each floor draws on, the order of the moves, the `check` lines, and
 **The rest is only tested.** That includes parsing a burst's words and a request, when a movement ends and what place and time it's given, when a reader was last heard, the reports' other numbers and all their text, that no reply or log line has the key or a token, and surviving a crash. In a simulated hotel whose readers miss 10% of tags and catch 4% of passing ones, no wash is made up, at least 98% are counted, and each floor's stock is within three sheets of the truth after each delivery.
 
 ## The code
-- **datagram**, **collector** and **readers** turn datagrams into movements.
-- **places**, **evidence** and **items** have the rules for one item, and **trips** states the one about a whole trip. **settle** applies them to a movement, and **state** stores the result.
+- **datagram**, **collector** and **readers** turn datagrams into movements, and **backlog** keeps each item's reads in order.
+- **places**, **evidence** and **items** have the rules for one item, and **trips** states the one about a whole trip. **settle** applies them to a movement's turn, and **state** stores the result.
 - **talk** and **protocol** serve a supervisor, with the **reports** that **stock**, **losses** and **restock** work out. **sharing** plans the restock list's moves.

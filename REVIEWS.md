@@ -1,4 +1,5 @@
 # Reviews
+Bugs 1 and 2 of both reviews have been fixed, and so has a chute's repeated stray (the first review's items 1 and 2, though a closet can still hear one pass twice). The owner has left the rest as limits, including each review's bug 3.
 
 ## 2027-01-08, at 3a6a34a
 I found three bugs, none of them in RETAG. All that follows was seen on the built server.

@@ -177,7 +177,7 @@ fn Item.judge_by_bundle(self, place: Place, bundle: Bundle, min_wash: Duration) 
     (some(:dock_in), :dock_out) => :ignore
     (some(:dock_in), :closet(_)) => :doubt
 
-    // Its own bundle hasn't left, whatever else has. A chute's doubt is what keeps it in one.
+    // Its own bundle hasn't left, whatever else has. The chute's doubt may yet be borne out.
     (some(:chute(_)), :dock_out) if bundle.heard == 1 => :ignore
     (_, :dock_out) if bundle.heard == 1 => :doubt
     else => none
