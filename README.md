@@ -140,7 +140,7 @@ The proofs take the word of the store, the sign-in library and the HMAC for what
 - A wash is at least `--min-wash` after it was last confirmed, unless the clock was set back.
 - Only a chute's read takes it out of its bundle without moving or confirming it.
 - While it's in doubt at the in lane, neither the out lane nor a closet moves it with less than half of its bundle. Nor does a chute with half or less, once the in lane has heard it `--min-wash` after it was confirmed.
-- If it's soiled, in use or in a doubted bundle, and the in lane has doubted it, it may be back clean. So a tag or two of its bundle, at the out lane, a chute or a closet's first read, don't move it, unless they're among at least half as many items as the in lane heard with it. With no bundle, that's a tag or two of its cart, or at the out lane of used linen.
+- If it's soiled, in use or in a doubted bundle, and the in lane has doubted it since it was last confirmed, it may be back clean. So a tag or two of its bundle, at the out lane, a chute or a closet's first read, don't move it, unless they're among at least half as many items as the in lane heard with it. With no bundle, that's a tag or two of its cart, or at the out lane of used linen.
 - Apart from those two rules, a chute always believes three or more items that are most of their cart.
 - So does the out lane, but it counts a cart's stocked and used items apart, so it may doubt a small cart that has some of each. This rule also leaves out the only tag heard of a waiting bundle.
 - If it's at the laundry with no read in doubt, it always gets its wash when the in lane hears it with most of its cart, `--min-wash` or more after it was last confirmed.

@@ -21,6 +21,7 @@ fn State.settle(edit self, turn: Turn, earlier: Progress, min_wash: Duration) ->
   }
 
   claim @is_cart_of(old self, turn, earlier.cart, result.cart)
+  claim @carts_made == old @carts_made
 
   // Any other item is left alone, unless a closet that expects it has missed it, just once.
   claim every tag: Tag {
@@ -109,6 +110,7 @@ fn State.note_heard(edit self, turn: Turn, earlier: Progress, min_wash: Duration
   }
 
   claim @is_cart_of(old self, turn, earlier.cart, result.cart)
+  claim @carts_made == old @carts_made
   claim every tag: Tag {
     turn.tags.has(tag) or @items.row(tag) == (old @items).row(tag)
   }
@@ -270,6 +272,7 @@ fn Tally.is_moving(self, tag: Tag, item: Item, turn: Turn, min_wash: Duration) -
 // ## What a sweep misses
 
 fn State.note_missed(edit self, closet: Closet, heard: Set<Tag>, at: Moment) {
+  claim @carts_made == old @carts_made
   claim @follows(old self)
   claim State.save.calls.size <= max_swept_items
   claim every tag: Tag { @items.row(tag)?.washes == (old @items).row(tag)?.washes }

@@ -373,8 +373,8 @@ pub fn State.settle_next(edit self, now: Moment, min_wash: Duration) -> Bool {
   due = @readers.next_due(now)
   if due is some(reader) { @hand_over(reader) }
   turn = @take_turn() else return due is not none
-  progress =
-    @settle(turn, @part_settled.get(turn.movement) else Progress { cart: @new_cart(0) }, min_wash)
+  earlier = @progress_of(turn.movement)
+  progress = @settle(turn, earlier, min_wash)
   if turn.is_last {
     @part_settled.remove(turn.movement)
   } else {
@@ -391,6 +391,16 @@ fn State.hand_over(edit self, reader: Name) {
   for tag in tags {
     if @written_off_at(tag) is some(at) and at >= began { @readers.backlog.note_write_off(tag) }
   }
+}
+
+fn State.progress_of(edit self, movement: MovementId) -> Progress {
+  // A movement's first turn starts a cart of its own, with no counts.
+  claim if @part_settled.row(movement) is none {
+    @carts_made == old @carts_made + 1
+      and result == Progress { cart: Cart { id: @carts_made, size: 0 } }
+  }
+
+  @part_settled.get(movement) else Progress { cart: @new_cart(0) }
 }
 
 fn State.take_turn(edit self) -> Turn? {
