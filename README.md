@@ -40,11 +40,7 @@ A burst is one datagram of up to 8,192 bytes, and gets no reply:
 
 The signature is the HMAC-SHA-256, in hex, of everything after the first space. Its key is `READER_KEY`, of 16 bytes or more. The reader's clock has to be within five minutes of the server's. A tag is 4 to 124 hex digits, and one that no item has is ignored. Dropped bursts are counted in the log.
 
-Each of the dock's two lanes has its own reader. **Install the out lane at the truck's door, and don't let carts wait beyond it.** Linen that has passed it counts as gone, so the in lane could take a waiting cart for one that's back, and add a wash.
-
-A closet's reader should send everything that it hears every few minutes, even if that's nothing, and never just what's new. A sweep that doesn't fit in one datagram has to be split.
-
-**Destroy the tags of linen that you throw out.** Any later read brings a written-off item back, so one that leaves by the dock would be blamed on the laundry.
+Each of the dock's two lanes has its own reader.
 
 ## Supervisors
 A request is a line of up to 32 KB. The first has to be `LOGIN token`, with a token from `SUPERVISORS` (`name:token,name:token`). The connection isn't encrypted, so keep it on this machine or in a tunnel.
@@ -67,6 +63,8 @@ A request is a line of up to 32 KB. The first has to be `LOGIN token`, with a to
 | `COUNT` | How many items are in each state |
 | `READERS` | Each reader, and when it was last heard |
 
+A reader's name or a kind is 1 to 32 of `a-z`, `0-9`, `-` and `_`, and a floor is from -99 to 999.
+
 A report is `OK n` and then n lines. A command gets `OK` and a few words once it's on disk, and is safe to repeat. `ERR word` means that nothing changed, except that after `ERR down` a command may have been saved.
 
 ## New tags
@@ -80,7 +78,7 @@ When a tag starts to fail, sew a new one in beside it, and send `RETAG`:
 
 From then on any of the item's tags stands for it, in a burst and in ITEM, HISTORY, WRITEOFF, ADD and RETAG. ITEM and OVERDUE show it under the tag that it was added with, and end with its latest. Its history gains a `retagged` line. Retagging isn't a read, so an item that's overdue or written off stays so.
 
-If the item already has `new`, nothing changes. The refusals, in order, are `bad_arguments`, `unknown_tag` if no item has `old`, `tag_in_use` if another has `new`, and `full` once 100,000 new tags have been given. **A tag can't be taken back or passed to another item,** so check both numbers first.
+If the item already has `new`, nothing changes. The refusals, in order, are `bad_arguments`, `unknown_tag` if no item has `old`, `tag_in_use` if another has `new`, and `full` once 100,000 new tags have been given.
 
 ## The restock list
 Say that the dock has 5 sheets. Floor 1 has 2 and a par of 10, floor 2 has 10 of 40, and floor 4 has 14 of 10. Floor 5 has a par too, but its closet's reader is silent. `RESTOCK` gives:
@@ -100,32 +98,63 @@ It has such lines for each kind that has a par. `short` and `dock-left` are as t
 - Any other floor has STOCK's `clean` number, and what's above its par is spare. The dock has the `received` items.
 - The dock's linen and the spare are shared out an item at a time, each to the short floor that then has the smallest fraction of its par. Then the floors draw their shares, lowest first, from the dock and then from the nearest floor with spare left. Ties go to the lower floor.
 
-The list is only advice, and changes no record. Linen still moves only when it's read, so **the list lags a sweep or two behind what's been carried.** Until then it shows a move that's already been made, so don't make it twice.
+The list is only advice, and changes no record. Linen still moves only when it's read.
 
 ## How it decides
 A *movement* is what one reader hears until it's quiet for 10 seconds. All of an item's tags count as one, here and in the rules below. The items that a movement takes to a new stage are a *cart*, or at a chute a *bundle*. The stocked or used items that one movement at a chute leaves in doubt are a bundle too. A bundle is *waiting* while three or more of it are still soiled, or haven't been moved or confirmed since that doubt.
 - **An item's reads count in the order that they reached the server.** Each waits for its movement to end, and for the item's earlier reads. So a busy reader can make the reports lag by up to two minutes, when its movement is cut. A read's company is whatever that whole movement hears.
 - **A read needs company.** To move an item to its next stop, most of its cart has to be read with it. At the dock, three of its cart will do, or on the way out any three used items, but the out lane never moves the only tag that it hears of a waiting bundle. To skip a stop or go backward takes both most of the cart and three items. An item that's in use can go down a chute alone.
 - **Any other read is doubted,** and moves nothing until a second movement bears it out, at the next stop, or at the same closet. A dock lane never bears out its own read, since carts stand there, and nor does a chute, since linen only falls once. A closet needs that second read for all but a newly received cart. Better evidence clears the doubt, and at a closet so do three sweeps in a row that miss the item, unless it's written off.
-- **Used linen that the in lane doubts may be back clean.** So it stays with its bundle, and a tag or two only move with at least half as many items as the in lane heard, or at a closet's second read.
+- **Nothing is back before `--min-wash`.** An earlier read at the in lane moves nothing, unless the item was written off from a shelf.
+- **Linen only falls once.** A chute that repeats part of a waiting bundle that it doubted, and still doubts it, doesn't split it.
+- **Used linen that the in lane doubts may be back clean.** So the out lane doesn't move less than half of its bundle, a closet has to hear that few twice, and a chute needs most of it. A tag or two only move with at least half as many items as the in lane heard, or at a closet's second read.
 - **An item is in use** once three sweeps of its closet in a row have missed it. It stops counting as clean stock then, or when it hasn't been heard for an hour (`--stale-stock`), which STOCK shows as `unconfirmed`.
 - **A wash** is counted when an item comes back from the laundry. That takes a read on at least one of the dock's lanes, and two hours away (`--min-wash`). If the out lane never heard it leave, it stays soiled or in use until it's on a shelf, and gets its wash then.
 - **A written-off item** returns at the first read that arrives after its write-off, to wherever that is. An earlier read that hadn't counted yet moves nothing, so LOSSES has the item at the stage before it. At the in lane, one that may be on its way out returns to its old stage, and gets its wash as any other item would.
 - **An item is overdue** after 7 days in use (`--overdue-in-use`), 5 at the laundry (`--overdue-laundry`) or 2 unconfirmed anywhere else (`--overdue`).
 
-Some reads can't be told from the truth. The rule is that **strays which pass those tests are believed**, and true reads which fail them aren't. So these are the limits:
-- An item that the out lane catches, and the in lane `--min-wash` later, gets a wash, unless it's still `received`. So does a soiled one that a lane catches, or a used one that the in lane does, if a closet then stocks it.
-- An item that a closet catches twice moves there, even in one pass that's cut at two minutes. So does one of a small bundle that the in lane catches by itself, and a closet then catches once. One that a chute and then the out lane catch goes to the laundry, and one in use that a chute catches is soiled. Any of them may gain or lose a wash by it.
-- A second reader on a chute splits a doubted bundle if it hears only part of it. The out lane then moves a lone stray of a part that has one or two items.
-- A dirty item or two that the in lane catches beside a larger cart look as if they came in with it. If they then leave among fewer than half as many, they stay soiled or in use until they're back.
-- Among other used linen, the out lane moves two tags of a waiting bundle, or one tag that's in no waiting bundle, as when the chute missed it, or doubted an item that no closet had stocked.
-- Once the out lane has passed a cart, three of it that the in lane catches `--min-wash` later count as back. Most of a clean cart at the out lane counts as a rewash.
-- A wash that waits for the shelf is lost if the item never reaches one. It can also be lost if a stray of it is believed first, or if the in lane misses it and the out lane catches it on its way back.
-- A write-off that overtakes a read can cost a wash, if the item then skips its shelf or another reader misses it.
-- If a closet doubted an item before its write-off, and hears it afterward, its history dates the move at the earlier read.
-- Less than half of a cart doesn't confirm its items at a lane, so they can go overdue though they're heard there.
+## Limits
 
-The owner has accepted these, the seven in NOTES.md, and the other cases that REVIEWS.md leaves as limits.
+### What staff must do
+- **Install the out lane at the truck's door, and don't let carts wait beyond it.** Linen that has passed it counts as gone. If a cart stands there for `--min-wash` and the in lane catches three of its tags, they count as back, and get a second wash when they really return.
+- **Keep clean carts away from the out lane.** If it hears most of one, that counts as a rewash. A returning cart that it hears just before the in lane does loses its wash.
+- **Destroy the tags of linen that you throw out.** Any later read brings a written-off item back, so one that left by the dock would be blamed on the laundry.
+- **Destroy an old tag that comes off.** It still stands for its item, so the server would take a read of the loose tag for a read of the linen.
+- **Check each ADD and RETAG before you send it.** A tag can't be taken back, or passed to another item or kind. An ADD that leaves out the kind may have its first tag taken for the kind.
+- **Don't make a move on the restock list twice.** The list lags a sweep or two behind what's been carried, and until then it still shows that move.
+- **Ask for OVERDUE's next page by the tag that begins the last line.** The pages go by the tags that items were added with, so giving a new tag can skip items without warning.
+- **Have each closet's reader send all that it hears, every few minutes, even if that's nothing.** Any burst counts as a sweep, so a reader that sent only what's new would soon have its full shelves shown as in use.
+- **Have readers split a long list of tags into several bursts.** A burst has room for about 320 tags of the usual 24 digits, and one that's too long is dropped whole.
+- **When you replace a closet's reader, give the new one the same name.** Under another name its sweeps don't miss the old reader's stock, which counts as clean until `--stale-stock` has passed.
+- **Keep the clocks right.** If a reader's clock is set back a few minutes, its bursts are dropped until it catches up. If the server's is set back, that comes off the time at the laundry, which can cost a cart its wash, and copies of old bursts can get in.
+
+### Where the records can be wrong
+The same reads can sometimes mean two things. A stray that passes the rules above is believed, and a true read that fails them isn't. The owner has accepted the cases that follow.
+
+**Strays can move an item,** and it may gain or lose a wash by that.
+- An item that a closet catches twice moves there, even in one long pass that's cut into two movements. So does one of a small bundle that the in lane catches by itself, and a closet then catches once.
+- An item that's in use becomes soiled if a chute catches it. It's then overdue sooner, and LOSSES puts it at the chute.
+- An item that a chute and then the out lane catch goes to the laundry.
+- An item that the out lane catches, and the in lane `--min-wash` later, gets a wash, unless it's still `received`. So does a soiled one that either lane catches, or a used one that the in lane does, if a closet then stocks it.
+- Along with other used linen, the out lane moves two tags of a waiting bundle, or one tag that's in no waiting bundle. An item is in none if the chute missed it, or doubted it when no closet had stocked it.
+- One stray moves a written-off item, or one that's a cart by itself. So a written-off soiled sheet that passes a closet is clean stock for three sweeps.
+- A second reader on a chute splits a doubted bundle if it hears only part of it, and a sheet that only the second reader hears is a bundle of one. A part that has one or two items doesn't hold back a stray at the out lane.
+
+**A real wash can go uncounted.**
+- Less than half of a clean cart at the out lane is taken for strays, so its rewash can be missed.
+- A wash that waits for the shelf is lost if the item goes down a chute again without reaching one. It can also be lost if a stray of the item is believed first, or if the in lane misses it and the out lane catches it on its way back.
+- A write-off that overtakes a read can cost a wash, if the item then skips its shelf or another reader misses it.
+
+**The reports can be behind, or have the wrong time.**
+- Linen that comes back from a larger cart in ones and twos stays `at-laundry` until it's on a shelf, and can go overdue there.
+- Less than half of a cart doesn't confirm its items at a lane, so they can go overdue though they're heard there. RESTOCK then leaves them off the dock.
+- A dirty item or two that the in lane catches beside a larger cart look as if they came in with it. If they then leave among fewer than half as many, they stay soiled or in use until they're back.
+- A chute's doubt doesn't expire. If a chute catches a sheet on its way to a room and misses its real fall, HISTORY dates `soiled` at the stray.
+- If a closet doubted an item before its write-off, and hears it afterward, HISTORY dates the move at the earlier read.
+- A read of a tag from before its ADD or RETAG is ignored, but a copy of that burst counts if it arrives before the movement ends.
+
+### Sizes
+There's room for 500,000 items, 100,000 new tags, 200 kinds, 2,000 readers and 10,000 pars, after which the reply is `ERR full`. Items, tags, kinds and history are never removed. A movement ends at 10,000 items, so one closet's reader has to cover fewer than that.
 
 ## What's proved, and what isn't
 The proofs take the word of the store, the sign-in library and the HMAC for what they do, and say nothing of a call that panics.
