@@ -45,15 +45,15 @@ pub fn Hotel.add(edit self, kind: Name, new_tags: [Tag]) {
   expect @state.add_items(kind, new_tags, @now) == new_tags.size
 }
 
-// A reader sends one burst, and its movement ends.
-pub fn Hotel.read(edit self, reader: Name, heard: [Tag]) {
+// The tags pass a reader, which sends one burst. Its movement then ends, and is settled.
+pub fn Hotel.pass(edit self, reader: Name, heard: [Tag]) {
   expect @state.hear(Burst { reader, stamp: @now, tags: heard }, @now) is none
   @now += @pace
   expect @state.settle_next(@now, @min_wash)
 }
 
-// A reader sends one burst, and no time passes.
-pub fn Hotel.hear(edit self, reader: Name, heard: [Tag]) {
+// No time passes, so the reader's movement stays open.
+pub fn Hotel.send_burst(edit self, reader: Name, heard: [Tag]) {
   @bursts += 1
   expect @state.hear(Burst { reader, stamp: @now + 1ms * @bursts, tags: heard }, @now) is none
 }
@@ -63,7 +63,7 @@ pub fn Hotel.wait(edit self, time: Duration) {
   while @state.readers.has_work(@now) and @state.settle_next(@now, @min_wash) {}
 }
 
-pub fn Hotel.stage_of(self, number: Int) -> Text { @state.item(tag(number)).state_label() }
+pub fn Hotel.state_of(self, number: Int) -> Text { @state.item(tag(number)).state_label() }
 
 pub fn Hotel.story_of(self, number: Int) -> List<Text> {
   @state.events(tag(number), 0, 1000).map(((_, event)) => "{event.kind.name} {event.stage.label()}")

@@ -54,7 +54,7 @@ test "a cart that waits on the dock isn't washed by waiting" {
   expect item.washes == 0
 }
 
-test "nor by waiting where only the other lane hears it" {
+test "a cart that waits where only the in lane hears it isn't washed by waiting" {
   var item = sheet_at(:at_laundry)
   for at in 1..10 { expect item.ride(:dock_in, at).is_empty() }
   expect item.stage == :at_laundry

@@ -7,9 +7,9 @@ fn scattered_hotel() -> Hotel {
   var hotel = Hotel()
   hotel.add("sheet", tags(0, 8))
   hotel.add("towel", [tag(8)])
-  hotel.read("closet-3", tags(0, 8))
-  for _ in 0..3 { hotel.read("closet-3", []) }
-  for reader in ["chute-3", "dock-out"] { hotel.read(Name(reader), tags(3, 8)) }
+  hotel.pass("closet-3", tags(0, 8))
+  for _ in 0..3 { hotel.pass("closet-3", []) }
+  for reader in ["chute-3", "dock-out"] { hotel.pass(Name(reader), tags(3, 8)) }
   hotel
 }
 
@@ -30,12 +30,12 @@ test "each stage has its own deadline" {
 test "a stray read doesn't hide an overdue item, but shows where it was heard" {
   var hotel = scattered_hotel()
   hotel.now += 21h
-  for reader in ["chute-2", "closet-2"] { hotel.read(Name(reader), [tag(3)]) }
+  for reader in ["chute-2", "closet-2"] { hotel.pass(Name(reader), [tag(3)]) }
   expect overdue_tags(hotel).has(tag(3))
   expect hotel.state.item(tag(3)).last_places().map(seen => seen.place.label())
     == ["closet:2:closet-2", "chute:2", "dock-out", "chute:3"]
 
-  for reader in ["chute-3", "closet-3"] { hotel.read(Name(reader), [tag(3)]) }
+  for reader in ["chute-3", "closet-3"] { hotel.pass(Name(reader), [tag(3)]) }
   expect hotel.state.item(tag(3)).last_places().map(seen => seen.place.label())
     == ["closet:3:closet-3", "chute:3", "closet:2:closet-2", "chute:2"]
 }
@@ -51,7 +51,7 @@ test "losses are put where the items were last confirmed, until they come back" 
     Loss { stage: "received", kind: "towel", overdue: 1 },
   ]
 
-  hotel.read("dock-in", tags(3, 8))
+  hotel.pass("dock-in", tags(3, 8))
   expect by_stage(hotel.state, hotel.now, deadlines).map(loss => loss.stage)
     == ["in-use:3", "received"]
 }
@@ -59,7 +59,7 @@ test "losses are put where the items were last confirmed, until they come back" 
 test "a read from when the clock was far ahead doesn't hide a lost item" {
   var hotel = scattered_hotel()
   hotel.now += 24h * 365
-  hotel.read("dock-out", tags(3, 8))
+  hotel.pass("dock-out", tags(3, 8))
   hotel.now -= 24h * 360
   expect overdue_tags(hotel) == tags(0, 9)
 }

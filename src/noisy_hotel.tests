@@ -29,13 +29,13 @@ fn World.sample(edit self, sheets: [Int], percent: Int) -> List<Int> {
   sheets.filter(_ => @rng.below(100) < percent)
 }
 
-fn World.read(edit self, reader: Str, through: [Int], nearby: [Int] = []) {
+fn World.pass(edit self, reader: Str, through: [Int], nearby: [Int] = []) {
   heard = @sample(through, 100 - miss_percent) + @sample(nearby, stray_percent)
-  @hotel.read(Name(reader), heard.map(tag))
+  @hotel.pass(Name(reader), heard.map(tag))
 }
 
 fn World.sweep(edit self, floor: Int, nearby: [Int] = []) {
-  @read("closet-{@floors[floor].number}", @floors[floor].shelf, nearby)
+  @pass("closet-{@floors[floor].number}", @floors[floor].shelf, nearby)
 }
 
 fn World.sweep_for_a_while(edit self) {
@@ -50,7 +50,7 @@ fn World.deliver(edit self, take clean: List<Int>) {
   upper = clean.split_off(clean.size / 2)
   @floors[0].shelf.append(clean)
   @sweep(0, nearby: upper)
-  @read("chute-2", [], nearby: upper)
+  @pass("chute-2", [], nearby: upper)
   @floors[1].shelf.append(upper)
   @sweep_for_a_while()
 }
@@ -61,7 +61,7 @@ fn World.change_beds(edit self, floor: Int) -> List<Int> {
   lost = @sample(stripped, loss_percent)
   @lost_in_rooms.extend(lost)
   soiled = stripped.filter(sheet => not lost.has(sheet))
-  for bundle in soiled.chunks(2) { @read("chute-{@floors[floor].number}", bundle) }
+  for bundle in soiled.chunks(2) { @pass("chute-{@floors[floor].number}", bundle) }
 
   edit place = @floors[floor]
   @rng.shuffle(edit place.shelf)
@@ -71,18 +71,18 @@ fn World.change_beds(edit self, floor: Int) -> List<Int> {
 
 // Each of the dock's lanes catches strays from the other.
 fn World.meet_truck(edit self, take soiled: List<Int>) {
-  @read("dock-in", [], nearby: soiled)
-  @read("dock-out", soiled)
-  @read("dock-in", [], nearby: soiled)
+  @pass("dock-in", [], nearby: soiled)
+  @pass("dock-out", soiled)
+  @pass("dock-in", [], nearby: soiled)
 
   sent = replace(edit @laundry, soiled)
   lost = @sample(sent, loss_percent)
   @lost_at_laundry.extend(lost)
   clean = sent.filter(sheet => not lost.has(sheet))
   for sheet in clean { @washes[sheet] += 1 }
-  @read("dock-out", [], nearby: clean)
-  for _ in 0..2 { @read("dock-in", clean) }
-  @read("dock-out", [], nearby: clean)
+  @pass("dock-out", [], nearby: clean)
+  for _ in 0..2 { @pass("dock-in", clean) }
+  @pass("dock-out", [], nearby: clean)
   @deliver(clean)
 }
 
@@ -129,11 +129,11 @@ test "the overdue sheets are the lost ones, and each is put where it was last re
   expect lost_long_ago.all(sheet => reported.has(tag(sheet)))
   expect Set.of((world.lost_in_rooms + world.lost_at_laundry).map(tag)).has_all(reported)
 
-  for sheet in world.lost_in_rooms { expect world.hotel.stage_of(sheet).starts_with("in-use") }
+  for sheet in world.lost_in_rooms { expect world.hotel.state_of(sheet).starts_with("in-use") }
 
   // If the dock missed a sheet on its way out, nothing shows that it left the hotel.
   for sheet in world.lost_at_laundry {
     last_place = world.hotel.state.item(tag(sheet)).trail[0].place
-    if last_place is :dock_out { expect world.hotel.stage_of(sheet) == "at-laundry" }
+    if last_place is :dock_out { expect world.hotel.state_of(sheet) == "at-laundry" }
   }
 }

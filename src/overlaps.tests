@@ -7,7 +7,7 @@ import ./names { Name, Tag }
 fn used_hotel() -> Hotel {
   var hotel = Hotel { ..Hotel(), pace: 12s, min_wash: 30s }
   hotel.add("sheet", tags(0, 30))
-  for end in [30, 0, 0, 0] { hotel.read("closet-3", tags(0, end)) }
+  for end in [30, 0, 0, 0] { hotel.pass("closet-3", tags(0, end)) }
   hotel
 }
 
@@ -21,9 +21,9 @@ table reader_at(gate: Gate) -> Name {
 }
 
 // The `busy` readers are never quiet meanwhile.
-fn Hotel.pass_time(edit self, seconds: Int, busy: [Gate]) {
+fn Hotel.wait_with_busy_readers(edit self, seconds: Int, busy: [Gate]) {
   for _ in 0..seconds {
-    for gate in Set.of(busy) { @hear(reader_at(gate), []) }
+    for gate in Set.of(busy) { @send_burst(reader_at(gate), []) }
     @wait(1s)
   }
 }
@@ -42,11 +42,11 @@ test "wherever a cart goes, it fares as if each of its reads had been settled at
   var hotel = used_hotel(), twin = used_hotel()
   for visits in route.chunks_by(((gate, _)) => gate) {
     (gate, pause) = visits[0]
-    hotel.hear(reader_at(gate), tags(0, 10))
+    hotel.send_burst(reader_at(gate), tags(0, 10))
     twin.now = hotel.now
-    twin.hear(reader_at(gate), tags(0, 10))
+    twin.send_burst(reader_at(gate), tags(0, 10))
     twin.wait(10s)
-    hotel.pass_time(pause, busy)
+    hotel.wait_with_busy_readers(pause, busy)
   }
 
   hotel.wait(10s)
@@ -64,7 +64,7 @@ test "each sheet is soiled where it was heard first, however two chutes' reads c
   var hotel = used_hotel(), floors = Map<Int, Int>()
   for (is_upper, sheets) in bursts {
     floor = if is_upper { 3 } else { 2 }
-    hotel.hear(Name("chute-{floor}"), sheets.map(sheet => tag(sheet)))
+    hotel.send_burst(Name("chute-{floor}"), sheets.map(sheet => tag(sheet)))
     for sheet in sheets { _ = floors.get_or_insert(sheet, floor) }
     hotel.wait(sim.one_of([0s, 1s, 6s]))
   }
@@ -81,14 +81,14 @@ test "a cart stays one cart, though another reader catches sheets before and aft
   in_first_burst: Sheet,
 ) {
   var hotel = used_hotel()
-  hotel.read("dock-out", tags(0, 10))
+  hotel.pass("dock-out", tags(0, 10))
   hotel.wait(30s)
   other = Name(each("dock-out", "chute-2", "closet-2"))
-  hotel.hear(other, [tag(early)])
-  hotel.hear("dock-in", tags(0, in_first_burst))
-  hotel.hear(other, [tag(late)])
+  hotel.send_burst(other, [tag(early)])
+  hotel.send_burst("dock-in", tags(0, in_first_burst))
+  hotel.send_burst(other, [tag(late)])
   hotel.wait(2s)
-  hotel.hear("dock-in", tags(each(0, in_first_burst), 10))
+  hotel.send_burst("dock-in", tags(each(0, in_first_burst), 10))
   hotel.wait(10s)
   for sheet in 0..10 {
     expect hotel.story_of(sheet)[3..] == ["moved at-laundry", "washed received"]
@@ -101,8 +101,8 @@ test "a cart stays one cart, though another reader catches sheets before and aft
 test "a busy reader's stray has no help from the cart that it heard earlier" {
   var hotel = used_hotel()
   for (reader, end) in [("chute-3", 10), ("dock-out", 10), ("chute-3", 1)] {
-    hotel.hear(Name(reader), tags(0, end))
-    hotel.pass_time(20, [:upper_chute])
+    hotel.send_burst(Name(reader), tags(0, end))
+    hotel.wait_with_busy_readers(20, [:upper_chute])
   }
 
   hotel.wait(10s)
@@ -113,24 +113,24 @@ test "a busy reader's stray has no help from the cart that it heard earlier" {
 
 test "one sweep isn't two, though another reader hears its stray between two bursts" {
   var hotel = used_hotel()
-  hotel.read("chute-3", tags(0, 10))
+  hotel.pass("chute-3", tags(0, 10))
   for reader in ["closet-2", "chute-3", "closet-2"] {
-    hotel.hear(Name(reader), [tag(0)])
+    hotel.send_burst(Name(reader), [tag(0)])
     hotel.wait(1s)
   }
 
   hotel.wait(10s)
-  expect hotel.stage_of(0) == "soiled:3"
+  expect hotel.state_of(0) == "soiled:3"
 }
 
 test "a closet's misses take their place among a busy chute's reads" {
   sweeps_before = each(0..=3)
   var hotel = used_hotel()
-  for _ in 0..2 { hotel.read("closet-3", tags(0, 30)) }
+  for _ in 0..2 { hotel.pass("closet-3", tags(0, 30)) }
   for sweep in 0..=3 {
-    if sweep == sweeps_before { hotel.hear("chute-3", tags(0, 30)) }
-    hotel.hear("closet-3", [])
-    hotel.pass_time(12, [:upper_chute])
+    if sweep == sweeps_before { hotel.send_burst("chute-3", tags(0, 30)) }
+    hotel.send_burst("closet-3", [])
+    hotel.wait_with_busy_readers(12, [:upper_chute])
   }
 
   hotel.wait(10s)
@@ -140,13 +140,13 @@ test "a closet's misses take their place among a busy chute's reads" {
 
 test "reads wait only for a movement that heard their items first, and not once it's dropped" {
   var hotel = used_hotel()
-  hotel.hear("chute-3", tags(0, 10))
+  hotel.send_burst("chute-3", tags(0, 10))
   for first in [10, 0] {
-    hotel.hear("dock-out", tags(first, first + 10))
-    hotel.pass_time(12, [:upper_chute])
+    hotel.send_burst("dock-out", tags(first, first + 10))
+    hotel.wait_with_busy_readers(12, [:upper_chute])
   }
 
-  expect hotel.stage_of(0) == "in-use:3" and hotel.stage_of(10) == "at-laundry"
+  expect hotel.state_of(0) == "in-use:3" and hotel.state_of(10) == "at-laundry"
   expect not hotel.state.readers.has_work(hotel.now)
   for reader in ["dock-out", "chute-3"] { hotel.state.readers.retire(Name(reader)) }
   hotel.wait(0s)
@@ -166,10 +166,10 @@ test "a sheet is written off just when nothing has heard it since its write-off"
   var hotel = used_hotel(), written_off = Set<Int>()
   for step in steps {
     match step {
-      :hear(gate, sheets) => hotel.hear(reader_at(gate), sheets.map(sheet => tag(sheet)))
-      :sweep(sheets) => hotel.hear("closet-2", sheets.map(sheet => tag(sheet)))
+      :hear(gate, sheets) => hotel.send_burst(reader_at(gate), sheets.map(sheet => tag(sheet)))
+      :sweep(sheets) => hotel.send_burst("closet-2", sheets.map(sheet => tag(sheet)))
       :write_off(sheets) => _ = hotel.state.write_off(sheets.map(sheet => tag(sheet)), hotel.now)
-      :wait(seconds) => hotel.pass_time(seconds, busy)
+      :wait(seconds) => hotel.wait_with_busy_readers(seconds, busy)
     }
 
     match step {
@@ -178,7 +178,7 @@ test "a sheet is written off just when nothing has heard it since its write-off"
       :wait(_) => {}
     }
 
-    for sheet in written_off { expect hotel.stage_of(sheet) == "written-off" }
+    for sheet in written_off { expect hotel.state_of(sheet) == "written-off" }
   }
 
   hotel.wait(10s)
@@ -190,19 +190,19 @@ test "a sheet is written off just when nothing has heard it since its write-off"
 test "sheets that are written off just after a read are still company for the rest" {
   var hotel = used_hotel()
   hotel.add("sheet", tags(30, 40))
-  hotel.hear("closet-2", tags(30, 40))
+  hotel.send_burst("closet-2", tags(30, 40))
   _ = hotel.state.write_off(tags(30, 39), hotel.now)
   hotel.wait(10s)
-  expect hotel.stage_of(39) == "stocked:2"
+  expect hotel.state_of(39) == "stocked:2"
 }
 
 test "a sheet that's written off as it comes in has its wash if it reaches a shelf" {
   var hotel = used_hotel()
-  hotel.read(each("chute-3", "dock-out"), tags(0, 10))
+  hotel.pass(each("chute-3", "dock-out"), tags(0, 10))
   hotel.wait(30s)
-  hotel.hear("dock-in", tags(0, 10))
+  hotel.send_burst("dock-in", tags(0, 10))
   _ = hotel.state.write_off([tag(0)], hotel.now)
   hotel.wait(10s)
-  hotel.read("closet-2", [tag(0)])
-  expect hotel.stage_of(0) == "stocked:2" and hotel.state.item(tag(0)).washes == 1
+  hotel.pass("closet-2", [tag(0)])
+  expect hotel.state_of(0) == "stocked:2" and hotel.state.item(tag(0)).washes == 1
 }

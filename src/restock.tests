@@ -26,7 +26,7 @@ fn Hotel.install_closet(edit self, name: Name, floor: Floor) {
 fn Hotel.stock_floor(edit self, floor: Floor, count: Int, par: Par?) -> List<Tag> {
   (closet, sheets) = (Name("closet-{floor}"), @deliver(count))
   @install_closet(closet, floor)
-  @read(closet, sheets)
+  @pass(closet, sheets)
   @state.set_par(floor, "sheet", par)
   sheets
 }
@@ -44,9 +44,9 @@ test "the dock is drawn on first, and the list only changes once the linen is re
   expect hotel.list() == expected
 
   hotel.state.readers.install("chute", :chute(1))
-  hotel.read("chute", dock[..1])
+  hotel.pass("chute", dock[..1])
   expect hotel.list() == expected
-  hotel.read("closet-1", shelved + each(dock[..6], dock[2..]))
+  hotel.pass("closet-1", shelved + each(dock[..6], dock[2..]))
   expect hotel.list() == expected[1..]
 }
 
@@ -102,7 +102,7 @@ test "a blind floor neither gives nor gets, and unconfirmed linen doesn't count"
   hotel.install_closet(each("annex", "west"), 3)
   hotel.state.set_par(4, "sheet", 10)
   hotel.state.readers.install("chute", :chute(4))
-  hotel.read("chute", [])
+  hotel.pass("chute", [])
   expect hotel.list(patience) == [
     "sheet move 6 from=2 to=1",
     "sheet check floor=3",
@@ -111,7 +111,7 @@ test "a blind floor neither gives nor gets, and unconfirmed linen doesn't count"
   ]
 
   hotel.pace = 20s
-  for _ in 0..2 { hotel.read("closet-1", shelved) }
+  for _ in 0..2 { hotel.pass("closet-1", shelved) }
   expect hotel.list(patience) == [
     "sheet short 6 floor=1",
     "sheet check floor=2",
@@ -120,7 +120,7 @@ test "a blind floor neither gives nor gets, and unconfirmed linen doesn't count"
     "sheet total short=6 dock-left=0 due=0",
   ]
 
-  hotel.read("closet-2", [])
+  hotel.pass("closet-2", [])
   expect hotel.list(patience) == [
     "sheet short 6 floor=1",
     "sheet short 10 floor=2",
@@ -151,16 +151,16 @@ test "moving a floor's only closet reader leaves both floors blind" {
   _ = hotel.stock_floor(2, 4, 10)
   hotel.install_closet("closet-1", 2)
   expect hotel.list()[..2] == ["sheet check floor=1", "sheet check floor=2"]
-  hotel.read("closet-1", [])
+  hotel.pass("closet-1", [])
   expect hotel.list()[..2] == ["sheet short 6 floor=2", "sheet check floor=1"]
 }
 
 test "linen that's in use or soiled is neither on a floor nor due" {
   var hotel = empty_hotel()
   sheets = hotel.stock_floor(1, 10, 10)
-  for _ in 0..3 { hotel.read("closet-1", sheets[4..]) }
+  for _ in 0..3 { hotel.pass("closet-1", sheets[4..]) }
   hotel.state.readers.install("chute", :chute(1))
-  hotel.read("chute", sheets[..2])
+  hotel.pass("chute", sheets[..2])
   expect hotel.list() == ["sheet short 4 floor=1", "sheet total short=4 dock-left=0 due=0"]
 }
 
@@ -172,7 +172,7 @@ test "overdue and written-off linen is neither on the dock nor due" {
   hotel.now += 70s
   sent_out = hotel.deliver(5)
   hotel.state.readers.install("out", :dock_out)
-  hotel.read("out", sent_out)
+  hotel.pass("out", sent_out)
   newest = hotel.deliver(4)
   expect hotel.state.write_off([sent_out[0], newest[0]], hotel.now) == 2
   expect hotel.list(patience) == [

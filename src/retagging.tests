@@ -39,8 +39,8 @@ fn Twins.take_step(edit self, step: Step) {
   match step {
     :retag(known, new) => @retag(known, new)
     :read(reader, heard) => {
-      @retagged.read(readers[reader], heard.map(number => tag(number)))
-      @plain.read(readers[reader], heard.filter_map(number => @sheet_with(number)).map(tag))
+      @retagged.pass(readers[reader], heard.map(number => tag(number)))
+      @plain.pass(readers[reader], heard.filter_map(number => @sheet_with(number)).map(tag))
     }
     :write_off(number) => if @sheet_with(number) is some(sheet) {
       count = @retagged.state.write_off([tag(number)], @retagged.now)

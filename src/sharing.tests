@@ -56,7 +56,7 @@ test "the plan agrees with sharing and fetching one item at a time" (floors: Flo
   expect plan(levels, dock) == slow_plan(levels, dock)
 }
 
-test "it agrees for every small hotel of four floors" {
+test "the plan agrees with the slow model for every small hotel of four floors" {
   choices = [(0, 0), (2, 0), (0, 2), (1, 2), (2, 4), (1, 3), (3, 2)]
   for number in 0..choices.size.pow(4) {
     levels = List.filled_by(4, at => {

@@ -9,13 +9,13 @@ fn stocked_hotel() -> Hotel {
   var hotel = Hotel()
   hotel.add("sheet", tags(0, 10))
   hotel.add("towel", tags(10, 15))
-  for first in [0, 4, 4, 4] { hotel.read("closet-3", tags(first, 10)) }
+  for first in [0, 4, 4, 4] { hotel.pass("closet-3", tags(first, 10)) }
   hotel
 }
 
 test "clean stock leaves out what's been taken, soiled or written off" {
   var hotel = stocked_hotel()
-  hotel.read("chute-3", [tag(0)])
+  hotel.pass("chute-3", [tag(0)])
   _ = hotel.state.write_off([tag(9)], hotel.now)
   expect stock_of(hotel, 3, "sheet") == Stock { clean: 5, in_use: 3 }
   expect stock_of(hotel, 3, "towel") == Stock {} and stock_of(hotel, 2, "sheet") == Stock {}
@@ -29,7 +29,7 @@ test "a closet whose reader has gone silent has no clean stock until it's heard 
   expect stock_of(hotel, 3, "sheet") == Stock { clean: 6, in_use: 4 }
   hotel.now += 1s
   expect stock_of(hotel, 3, "sheet") == Stock { unconfirmed: 6, in_use: 4 }
-  hotel.read("closet-3", tags(5, 10))
+  hotel.pass("closet-3", tags(5, 10))
   expect stock_of(hotel, 3, "sheet") == Stock { clean: 5, unconfirmed: 1, in_use: 4 }
 }
 
@@ -39,6 +39,6 @@ test "a read from when the clock was far ahead doesn't keep a silent closet's st
   expect stock_of(hotel, 3, "sheet") == Stock { clean: 6, in_use: 4 }
   hotel.now -= 24h
   expect stock_of(hotel, 3, "sheet") == Stock { unconfirmed: 6, in_use: 4 }
-  hotel.read("closet-3", tags(5, 10))
+  hotel.pass("closet-3", tags(5, 10))
   expect stock_of(hotel, 3, "sheet") == Stock { clean: 5, unconfirmed: 1, in_use: 4 }
 }

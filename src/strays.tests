@@ -42,7 +42,7 @@ fn Hotel.play(edit self, story: Str) {
     match words[0] {
       "wait" => @now += @min_wash
       "writeoff" => _ = @state.write_off(sheets, @now)
-      else => @read(Name(words[0].lower_ascii()), sheets)
+      else => @pass(Name(words[0].lower_ascii()), sheets)
     }
   }
 }
@@ -82,19 +82,19 @@ test "a cart of 200 gets one wash, though the other lane keeps catching 4% of it
   var hotel = Hotel(), rng = random.new(Int(seed))
   cart = tags(0, 200)
   hotel.add("sheet", cart)
-  for reader in ["closet-2", "chute-2"] { hotel.read(Name(reader), cart) }
+  for reader in ["closet-2", "chute-2"] { hotel.pass(Name(reader), cart) }
   hotel.now += 24h
-  for _ in 0..10 { hotel.read("dock-in", cart.filter(_ => rng.below(100) < 4)) }
+  for _ in 0..10 { hotel.pass("dock-in", cart.filter(_ => rng.below(100) < 4)) }
   expect hotel.status("0-199") == "soiled:2 washes=0"
 
-  hotel.read("dock-out", cart)
+  hotel.pass("dock-out", cart)
   hotel.now += 24h
-  hotel.read("dock-in", cart)
-  for _ in 0..10 { hotel.read("dock-out", cart.filter(_ => rng.below(100) < 4)) }
+  hotel.pass("dock-in", cart)
+  for _ in 0..10 { hotel.pass("dock-out", cart.filter(_ => rng.below(100) < 4)) }
   expect hotel.status("0-199") == "received washes=1"
 
   hotel.now += 24h
-  hotel.read("closet-2", cart)
+  hotel.pass("closet-2", cart)
   expect hotel.status("0-199") == "stocked:2 washes=1"
 }
 
@@ -115,7 +115,7 @@ test "a clean cart of 200 gets no wash, though a chute keeps catching 4% of it" 
   var hotel = Hotel(), rng = random.new(Int(seed))
   cart = tags(0, 200)
   hotel.add("sheet", cart)
-  for _ in 0..10 { hotel.read("chute-2", cart.filter(_ => rng.below(100) < 4)) }
+  for _ in 0..10 { hotel.pass("chute-2", cart.filter(_ => rng.below(100) < 4)) }
   hotel.play("wait; dock-in 0-199; closet-2 0-199; closet-2 0-199")
   expect hotel.status("0-199") == "stocked:2 washes=0"
 }
@@ -173,7 +173,7 @@ data Split { heard: Count, unheard: Count, noticed: Noticed }
 type Noticed = before_chute | after_chute | not_yet
 type Splits = List<Split> where it.size <= 8
 
-test "all that's heard with a cart leaves with it, but for lone tags of three or more" (
+test "all that the out lane hears with a cart leaves, except a waiting bundle's lone tag" (
   bundles: Splits,
   repeats: Count,
   is_heard_back: Bool,
@@ -185,9 +185,9 @@ test "all that's heard with a cart leaves with it, but for lone tags of three or
     delivery = tags(end, end + 2 * bundle.size)  // so that the bundle isn't most of its cart
     end += delivery.size
     hotel.add("sheet", delivery)
-    hotel.read("a", delivery)
+    hotel.pass("a", delivery)
     if split.noticed is :before_chute { hotel.play("A; A; A") }
-    hotel.read("chute", bundle)
+    hotel.pass("chute", bundle)
     is_believed = split.noticed is :before_chute
     expect bundle.all(sheet => (hotel.state.item(sheet).stage is :soiled(1)) == is_believed)
     if split.noticed is :after_chute { hotel.play("A; A; A") }
@@ -200,16 +200,16 @@ test "all that's heard with a cart leaves with it, but for lone tags of three or
 
   stages = staying.map(sheet => hotel.state.item(sheet).stage)
   for _ in 0..=repeats {
-    hotel.read("out", heard)
+    hotel.pass("out", heard)
     expect leaving.all(sheet => hotel.state.item(sheet).stage is :at_laundry)
     expect staying.map(sheet => hotel.state.item(sheet).stage) == stages
   }
 
   // If the lone tags did leave after all, they get their wash, even if the in lane misses them.
   hotel.play("wait")
-  if is_heard_back { hotel.read("in", heard) }
+  if is_heard_back { hotel.pass("in", heard) }
   hotel.play("A; A; A")
-  for _ in 0..2 { hotel.read("b", heard) }
+  for _ in 0..2 { hotel.pass("b", heard) }
   expect heard.all(sheet => hotel.state.item(sheet).washes == 1)
 }
 
@@ -229,14 +229,14 @@ test "a cart that the out lane missed gets its wash" {
   expect hotel_after("{back_unannounced}; A all; A all").status("all") == "stocked:1 washes=1"
 }
 
-test "strays don't take sheets from such a cart on its way to the shelf" {
+test "strays don't take sheets from a returning cart that the out lane missed" {
   strays = each("out 0", "out 0-2; out 0-2", "chute 0", "B 0", "out 0; wait; B 0")
   hotel = hotel_after("{back_unannounced}; {strays}; A all; A all")
   expect hotel.status("all") == "stocked:1 washes=1"
   expect hotel.story_of(0) == hotel.story_of(19)
 }
 
-test "nor does a stray take a sheet that went down the chute by itself" {
+test "a stray doesn't take a sheet from a returning cart, though it went down the chute alone" {
   var hotel = hotel_after("used; chute 0; chute 1-19; wait; in all")
   hotel.play("{each("out", "chute")} 0")
   expect hotel.status("all") == "soiled:1 washes=0"
@@ -262,8 +262,8 @@ type Runs = List<(Sheet, Sheet)> where it.size <= 4
 // This reader misses the sheets from 0 to `last_missed`.
 data Fault { reader: Text, last_missed: Sheet }
 
-fn Hotel.pass(edit self, reader: Name, sheets: [Tag], fault: Fault) {
-  @read(reader, sheets.filter(sheet => reader != fault.reader or sheet > tag(fault.last_missed)))
+fn Hotel.pass_with_fault(edit self, reader: Name, sheets: [Tag], fault: Fault) {
+  @pass(reader, sheets.filter(sheet => reader != fault.reader or sheet > tag(fault.last_missed)))
 }
 
 test "one trip is one wash, whatever the in lane catches first and whichever reader misses" (
@@ -274,12 +274,12 @@ test "one trip is one wash, whatever the in lane catches first and whichever rea
   bundle_size = sim.one_of([2, 3, 5, 10, 20])
   fault = Fault { reader: sim.one_of(["none", "chute", "out", "in"]), last_missed }
   var hotel = hotel_after("used")
-  for bundle in tags(0, 20).chunks(bundle_size) { hotel.pass("chute", bundle, fault) }
+  for bundle in tags(0, 20).chunks(bundle_size) { hotel.pass_with_fault("chute", bundle, fault) }
   hotel.play("wait")
   for (a, b) in caught_soiled { hotel.play("in {min(a, b)}-{max(a, b)}") }
-  hotel.pass("out", tags(0, 20), fault)
+  hotel.pass_with_fault("out", tags(0, 20), fault)
   hotel.play("wait")
-  hotel.pass("in", tags(0, 20), fault)
+  hotel.pass_with_fault("in", tags(0, 20), fault)
   for sheet in caught_clean { hotel.play("out {sheet}") }
   hotel.play("A all; A all")
   expect hotel.status("all") == "stocked:1 washes=1"
@@ -294,10 +294,10 @@ test "a stray or two take nothing from a returning cart, whatever bundles it lef
 ) {
   var hotel = hotel_after("used")
   edges = Set.of(bundle_starts.map(start => Int(start)) + [0, 20]).keys().sorted()
-  for i in 1..edges.size { hotel.read("chute", tags(edges[i - 1], edges[i])) }
+  for i in 1..edges.size { hotel.pass("chute", tags(edges[i - 1], edges[i])) }
   hotel.play("wait; in all")
   for caught in strays {
-    hotel.read(Name(sim.one_of(["out", "chute"])), caught.map(sheet => tag(sheet)))
+    hotel.pass(Name(sim.one_of(["out", "chute"])), caught.map(sheet => tag(sheet)))
   }
 
   expect hotel.status("all") == "soiled:1 washes=0"
@@ -312,10 +312,10 @@ test "a returning cart of 100 pairs gets its wash, though the out lane keeps cat
   cart = tags(0, 200)
   hotel.add("sheet", cart)
   hotel.play("closet-2 0-199; closet-2; closet-2; closet-2")
-  for pair in cart.chunks(2) { hotel.read("chute-2", pair) }
+  for pair in cart.chunks(2) { hotel.pass("chute-2", pair) }
   hotel.play("wait; dock-in 0-199")
-  for _ in 0..10 { hotel.read("dock-out", cart.filter(_ => rng.below(100) < 4)) }
-  for _ in 0..2 { hotel.read("closet-2", cart) }
+  for _ in 0..10 { hotel.pass("dock-out", cart.filter(_ => rng.below(100) < 4)) }
+  for _ in 0..2 { hotel.pass("closet-2", cart) }
   expect hotel.status("0-199") == "stocked:2 washes=1"
 }
 
@@ -332,13 +332,13 @@ test "a wash waits for the shelf, however many readers catch the sheet on its wa
 
 // ## A bundle that the chute doubted
 
-test "one stray doesn't make a dirty sheet clean stock" {
+test "one stray doesn't make clean stock of a dirty sheet that the chute doubted" {
   hotel = ten_sheets_after("A 0-9; chute 0-4; A 5-9; A 5-9; A 5-9; wait; in 0-2; B 0")
   expect hotel.status("0-4") == "in-use:1 washes=0"
   expect stock.by_floor(hotel.state, hotel.now, 1h)[(2, "sheet")].clean == 0
 }
 
-test "strays don't take sheets from such a bundle once it's back" {
+test "strays don't take sheets from a bundle that the chute doubted, once it's back" {
   var hotel = ten_sheets_after("A 0-29; chute 0-9; A 10-29; A 10-29; A 10-29; wait; in 0-9")
   hotel.play(each("out 0-2", "chute 0", "chute 0-4", "B 0; chute 0"))
   expect hotel.status("0-9") == "in-use:1 washes=0"
@@ -350,7 +350,7 @@ type BundleSize = Int where 3 <= it <= 10
 type Catcher = out | chute | b
 type Catches = List<(Catcher, Sheet)> where it.size <= 4
 
-test "once the in lane has heard it, strays do to it just what they'd do if it had been believed" (
+test "after the in lane, strays do to a doubted bundle just what they'd do to a believed one" (
   size: BundleSize,
   last_heard: Sheet,
   catches: Catches,
@@ -370,7 +370,7 @@ test "once the in lane has heard it, strays do to it just what they'd do if it h
 
 // ## A returning cart that the out lane missed part of
 
-test "a stray doesn't take the sheet that the out lane missed" {
+test "a stray doesn't take from a returning cart the sheet that the out lane missed" {
   (missed, rest) = each(("0", "1-9"), ("0-1", "2-9"))
   var hotel =
     ten_sheets_after("A 0-9; A; A; A; chute {missed}; chute {rest}; out {rest}; wait; in 0-9")
@@ -394,12 +394,12 @@ test "a stray or two take nothing from a returning cart, however its sheets were
   var hotel = hotel_after("used")
   edges = Set.of(bundle_starts.map(start => Int(start)) + [0, 20]).keys().sorted()
   for i in 1..edges.size {
-    hotel.read("chute", without(tags(edges[i - 1], edges[i]), missed_by_chute))
+    hotel.pass("chute", without(tags(edges[i - 1], edges[i]), missed_by_chute))
   }
 
-  hotel.read("out", without(tags(0, 20), missed_by_out_lane))
+  hotel.pass("out", without(tags(0, 20), missed_by_out_lane))
   hotel.play("wait; in all")
-  hotel.read("in", heard_again.map(sheet => tag(sheet)))
+  hotel.pass("in", heard_again.map(sheet => tag(sheet)))
   before = tags(0, 20).map(sheet => hotel.state.item(sheet).stage)
 
   // The out lane bears out a chute's read of a received sheet, which is one of README.md's limits.
@@ -410,7 +410,7 @@ test "a stray or two take nothing from a returning cart, however its sheets were
     }
 
     heard = caught.map(sheet => tag(sheet))
-    hotel.read(Name(catcher.name), if catcher is :out { without(heard, past_chute) } else { heard })
+    hotel.pass(Name(catcher.name), if catcher is :out { without(heard, past_chute) } else { heard })
     if catcher is :b { hotel.play("B; B; B") }
     expect tags(0, 20).map(sheet => hotel.state.item(sheet).stage) == before
   }
@@ -423,10 +423,10 @@ fn without(sheets: [Tag], missed: [Sheet]) -> List<Tag> {
   sheets.filter(sheet => not missed.any(number => tag(number) == sheet))
 }
 
-test "such a sheet goes wherever most of that cart does" {
-  (reader, stage) = each(("A", "stocked:1"), ("out", "at-laundry"))
+test "a sheet that the out lane missed goes wherever most of its returning cart does" {
+  (reader, state) = each(("A", "stocked:1"), ("out", "at-laundry"))
   hotel = hotel_after("used; chute 0; chute 1-19; out 1-19; wait; in all; {reader} 0-10")
-  for sheet in 0..=10 { expect hotel.stage_of(sheet) == stage }
+  for sheet in 0..=10 { expect hotel.state_of(sheet) == state }
 }
 
 // ## A closet's read that its sweeps disprove
@@ -444,12 +444,12 @@ test "a sheet that's moved to another closet is stocked there, though a sweep mi
 type Sweep = b_hears | b_misses | a_misses
 type Sweeps = List<Sweep> where it.size <= 30
 
-test "a closet stocks a stranger just when it hears it twice, fewer than three misses apart" (
+test "a closet stocks a lone sheet just when it hears it twice, fewer than three misses apart" (
   sweeps: Sweeps,
 ) {
   start = each("wait", "A all", "used", "A all; chute all", "out all; wait")
   var hotel = hotel_after("{start}; B 0"), missed_by_a = 0, missed_by_b = 0
-  var expected = hotel.stage_of(0)
+  var expected = hotel.state_of(0)
   for sweep in sweeps {
     match sweep {
       :a_misses => {
@@ -469,7 +469,7 @@ test "a closet stocks a stranger just when it hears it twice, fewer than three m
       }
     }
 
-    expect hotel.stage_of(0) == expected
+    expect hotel.state_of(0) == expected
   }
 }
 
