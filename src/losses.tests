@@ -4,12 +4,10 @@ const deadlines = Deadlines { in_use: 30h, at_laundry: 20h, elsewhere: 10h }
 
 // Sheets 0 to 2 are in rooms, 3 to 7 are at the laundry, and a towel was never shelved.
 fn scattered_hotel() -> Hotel {
-  var hotel = Hotel()
-  hotel.add("sheet", tags(0, 8))
-  hotel.add("towel", [tag(8)])
+  var hotel = Hotel(sheets: 8, towels: 1)
   hotel.pass("closet-3", tags(0, 8))
   for _ in 0..3 { hotel.pass("closet-3", []) }
-  for reader in ["chute-3", "dock-out"] { hotel.pass(Name(reader), tags(3, 8)) }
+  for reader in ["chute-3", "out"] { hotel.pass(Name(reader), tags(3, 8)) }
   hotel
 }
 
@@ -51,7 +49,7 @@ test "losses are put where the items were last confirmed, until they come back" 
     Loss { stage: "received", kind: "towel", overdue: 1 },
   ]
 
-  hotel.pass("dock-in", tags(3, 8))
+  hotel.pass("in", tags(3, 8))
   expect by_stage(hotel.state, hotel.now, deadlines).map(loss => loss.stage)
     == ["in-use:3", "received"]
 }
@@ -59,7 +57,7 @@ test "losses are put where the items were last confirmed, until they come back" 
 test "a read from when the clock was far ahead doesn't hide a lost item" {
   var hotel = scattered_hotel()
   hotel.now += 24h * 365
-  hotel.pass("dock-out", tags(3, 8))
+  hotel.pass("out", tags(3, 8))
   hotel.now -= 24h * 360
   expect overdue_tags(hotel) == tags(0, 9)
 }

@@ -133,7 +133,7 @@ fn pass(reader: Str, tags: Str) {
 fn has_status(tag: Str, status: Str) -> Bool { ask("ITEM {tag}").contains(" sheet {status}") }
 
 // An item's history, without the numbers and times.
-fn story_of(tag: Str) -> List<Text> {
+fn history_of(tag: Str) -> List<Text> {
   ask("HISTORY {tag}").lines()[1..].map(line => line.words().list()[2..].join(" "))
 }
 
@@ -208,7 +208,7 @@ test "a write-off is all or nothing, and a read undoes it after a restart" {
     expect has_status("A001", "written-off") and has_status("A002", "received")
 
     pass("chute", "A001")
-    expect story_of("A001")
+    expect history_of("A001")
       == ["added received", "written-off received", "returned received", "moved soiled:3"]
   })
 }
@@ -472,7 +472,7 @@ test "a read from before a write-off doesn't undo it, even after a crash" {
     }
 
     wait(12s)
-    expect story_of("A000") == ["added received", "written-off received"]
+    expect history_of("A000") == ["added received", "written-off received"]
     expect ask("STOCK").contains("1 sheet clean=9 ")
     expect ask("LOSSES") == "OK 1\nreceived sheet overdue=0 written-off=1"
   })
@@ -485,7 +485,8 @@ test "a read from after a write-off undoes it, even in the same movement" {
     expect ask("WRITEOFF A000") == "OK written-off 1"
     wait(3s)
     pass("a", "A000")
-    expect story_of("A000")[1..] == ["written-off received", "returned received", "moved stocked:1"]
+    expect history_of("A000")[1..]
+      == ["written-off received", "returned received", "moved stocked:1"]
   })
 }
 
@@ -644,8 +645,8 @@ test "a retagged item is found by either tag, and shown under its first, even af
     for _ in 0..2 {
       for tag in ["A001", "b001"] { expect ask("ITEM {tag}") == "OK 1\n{line}" }
       expect ask("ITEM A002").ends_with(" seen=never")
-      expect story_of("B001") == ["added received", "retagged received"]
-      expect story_of("B001 1") == ["retagged received"]
+      expect history_of("B001") == ["added received", "retagged received"]
+      expect history_of("B001 1") == ["retagged received"]
       expect ask("COUNT")
         == "OK 6\nreceived 3\nstocked 0\nin-use 0\nsoiled 0\nat-laundry 0\nwritten-off 0"
       expect ask("LOSSES") == "OK 0"
@@ -725,7 +726,7 @@ test "a written-off item that's retagged stays written off until it's read" {
     expect ask("WRITEOFF B001") == "OK written-off 0"
     pass("east", "B001")
     expect has_status("A001", "stocked:3")
-    expect story_of("A001") == [
+    expect history_of("A001") == [
       "added received",
       "written-off received",
       "retagged received",
@@ -777,7 +778,7 @@ test "an item is written off once, however many of its tags are named" {
     retag("A001 B001")
     expect ask("WRITEOFF B001 A001") == "OK written-off 1"
     expect ask("LOSSES") == "OK 1\nreceived sheet overdue=0 written-off=1"
-    expect story_of("A001") == ["added received", "retagged received", "written-off received"]
+    expect history_of("A001") == ["added received", "retagged received", "written-off received"]
   })
 }
 
@@ -815,9 +816,9 @@ test "whatever fails, a retag is all or nothing, and one that's confirmed is kep
     is_saved = item.ends_with(" new-tag=B001")
     expect is_saved or not reply.starts_with("OK")
     expect ask("ITEM B001") == if is_saved { item } else { "ERR unknown_tag" }
-    expect story_of("A001").has("retagged received") == is_saved
+    expect history_of("A001").has("retagged received") == is_saved
 
     retag("A001 B001")
-    expect story_of("B001") == ["added received", "retagged received"]
+    expect history_of("B001") == ["added received", "retagged received"]
   })
 }

@@ -71,18 +71,18 @@ fn World.change_beds(edit self, floor: Int) -> List<Int> {
 
 // Each of the dock's lanes catches strays from the other.
 fn World.meet_truck(edit self, take soiled: List<Int>) {
-  @pass("dock-in", [], nearby: soiled)
-  @pass("dock-out", soiled)
-  @pass("dock-in", [], nearby: soiled)
+  @pass("in", [], nearby: soiled)
+  @pass("out", soiled)
+  @pass("in", [], nearby: soiled)
 
   sent = replace(edit @laundry, soiled)
   lost = @sample(sent, loss_percent)
   @lost_at_laundry.extend(lost)
   clean = sent.filter(sheet => not lost.has(sheet))
   for sheet in clean { @washes[sheet] += 1 }
-  @pass("dock-out", [], nearby: clean)
-  for _ in 0..2 { @pass("dock-in", clean) }
-  @pass("dock-out", [], nearby: clean)
+  @pass("out", [], nearby: clean)
+  for _ in 0..2 { @pass("in", clean) }
+  @pass("out", [], nearby: clean)
   @deliver(clean)
 }
 
@@ -96,8 +96,7 @@ fn World.live_a_day(edit self) {
 }
 
 fn World.open(seed: Int) -> World {
-  var world = World { hotel: Hotel(), rng: random.new(seed) }
-  world.hotel.add("sheet", tags(0, sheet_count))
+  var world = World { hotel: Hotel(sheets: sheet_count), rng: random.new(seed) }
   world.deliver(List.filled_by(sheet_count, number => number))
   world
 }

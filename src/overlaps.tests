@@ -1,23 +1,15 @@
 // Stories in which several readers' movements are open at once.
 import sim
-import ./helpers { Hotel, tag, tags }
+import ./helpers { Hotel, hotel_after, tag, tags }
 import ./names { Name, Tag }
-
-// It has 30 sheets that are in use.
-fn used_hotel() -> Hotel {
-  var hotel = Hotel { ..Hotel(), pace: 12s, min_wash: 30s }
-  hotel.add("sheet", tags(0, 30))
-  for end in [30, 0, 0, 0] { hotel.pass("closet-3", tags(0, end)) }
-  hotel
-}
 
 type Gate = upper_chute | lower_chute | out_lane | in_lane
 
 table reader_at(gate: Gate) -> Name {
   :upper_chute => "chute-3"
   :lower_chute => "chute-2"
-  :out_lane    => "dock-out"
-  :in_lane     => "dock-in"
+  :out_lane    => "out"
+  :in_lane     => "in"
 }
 
 // The `busy` readers are never quiet meanwhile.
@@ -28,7 +20,7 @@ fn Hotel.wait_with_busy_readers(edit self, seconds: Int, busy: [Gate]) {
   }
 }
 
-fn Hotel.timed_story_of(self, sheet: Int) -> List<Text> {
+fn Hotel.timed_history_of(self, sheet: Int) -> List<Text> {
   @state.events(tag(sheet), 0, 1000).map(((_, event)) => "{event}")
 }
 
@@ -39,7 +31,7 @@ test "wherever a cart goes, it fares as if each of its reads had been settled at
   route: Route,
   busy: List<Gate>,
 ) {
-  var hotel = used_hotel(), twin = used_hotel()
+  var hotel = hotel_after("used", sheets: 30), twin = hotel_after("used", sheets: 30)
   for visits in route.chunks_by(((gate, _)) => gate) {
     (gate, pause) = visits[0]
     hotel.send_burst(reader_at(gate), tags(0, 10))
@@ -51,7 +43,7 @@ test "wherever a cart goes, it fares as if each of its reads had been settled at
 
   hotel.wait(10s)
   for sheet in 0..10 {
-    expect hotel.timed_story_of(sheet) == twin.timed_story_of(sheet)
+    expect hotel.timed_history_of(sheet) == twin.timed_history_of(sheet)
     expect hotel.state.item(tag(sheet)).confirmed_at == twin.state.item(tag(sheet)).confirmed_at
   }
 }
@@ -61,7 +53,7 @@ type Sheet = Int where 0 <= it < 10
 test "each sheet is soiled where it was heard first, however two chutes' reads cross" (
   bursts: List<(Bool, List<Sheet>)>,
 ) {
-  var hotel = used_hotel(), floors = Map<Int, Int>()
+  var hotel = hotel_after("used", sheets: 30), floors = Map<Int, Int>()
   for (is_upper, sheets) in bursts {
     floor = if is_upper { 3 } else { 2 }
     hotel.send_burst(Name("chute-{floor}"), sheets.map(sheet => tag(sheet)))
@@ -71,7 +63,7 @@ test "each sheet is soiled where it was heard first, however two chutes' reads c
 
   hotel.wait(10s)
   for sheet, floor in floors {
-    expect hotel.story_of(sheet)[3..] == ["moved soiled:{floor}"]
+    expect hotel.history_of(sheet)[3..] == ["moved soiled:{floor}"]
   }
 }
 
@@ -80,18 +72,18 @@ test "a cart stays one cart, though another reader catches sheets before and aft
   late: Sheet,
   in_first_burst: Sheet,
 ) {
-  var hotel = used_hotel()
-  hotel.pass("dock-out", tags(0, 10))
+  var hotel = hotel_after("used", sheets: 30)
+  hotel.pass("out", tags(0, 10))
   hotel.wait(30s)
-  other = Name(each("dock-out", "chute-2", "closet-2"))
+  other = Name(each("out", "chute-2", "closet-2"))
   hotel.send_burst(other, [tag(early)])
-  hotel.send_burst("dock-in", tags(0, in_first_burst))
+  hotel.send_burst("in", tags(0, in_first_burst))
   hotel.send_burst(other, [tag(late)])
   hotel.wait(2s)
-  hotel.send_burst("dock-in", tags(each(0, in_first_burst), 10))
+  hotel.send_burst("in", tags(each(0, in_first_burst), 10))
   hotel.wait(10s)
   for sheet in 0..10 {
-    expect hotel.story_of(sheet)[3..] == ["moved at-laundry", "washed received"]
+    expect hotel.history_of(sheet)[3..] == ["moved at-laundry", "washed received"]
     expect hotel.state.item(tag(sheet)).cart == hotel.state.item(tag(0)).cart
   }
 
@@ -99,20 +91,20 @@ test "a cart stays one cart, though another reader catches sheets before and aft
 }
 
 test "a busy reader's stray has no help from the cart that it heard earlier" {
-  var hotel = used_hotel()
-  for (reader, end) in [("chute-3", 10), ("dock-out", 10), ("chute-3", 1)] {
+  var hotel = hotel_after("used", sheets: 30)
+  for (reader, end) in [("chute-3", 10), ("out", 10), ("chute-3", 1)] {
     hotel.send_burst(Name(reader), tags(0, end))
     hotel.wait_with_busy_readers(20, [:upper_chute])
   }
 
   hotel.wait(10s)
   for sheet in 0..10 {
-    expect hotel.story_of(sheet)[3..] == ["moved soiled:3", "moved at-laundry"]
+    expect hotel.history_of(sheet)[3..] == ["moved soiled:3", "moved at-laundry"]
   }
 }
 
 test "one sweep isn't two, though another reader hears its stray between two bursts" {
-  var hotel = used_hotel()
+  var hotel = hotel_after("used", sheets: 30)
   hotel.pass("chute-3", tags(0, 10))
   for reader in ["closet-2", "chute-3", "closet-2"] {
     hotel.send_burst(Name(reader), [tag(0)])
@@ -125,32 +117,32 @@ test "one sweep isn't two, though another reader hears its stray between two bur
 
 test "a closet's misses take their place among a busy chute's reads" {
   sweeps_before = each(0..=3)
-  var hotel = used_hotel()
-  for _ in 0..2 { hotel.pass("closet-3", tags(0, 30)) }
+  var hotel = hotel_after("used", sheets: 30)
+  for _ in 0..2 { hotel.pass("closet-1", tags(0, 30)) }
   for sweep in 0..=3 {
     if sweep == sweeps_before { hotel.send_burst("chute-3", tags(0, 30)) }
-    hotel.send_burst("closet-3", [])
+    hotel.send_burst("closet-1", [])
     hotel.wait_with_busy_readers(12, [:upper_chute])
   }
 
   hotel.wait(10s)
-  story: List<Text> = ["moved in-use:3", "moved soiled:3"]
-  expect hotel.story_of(0)[4..] == story.last_items(if sweeps_before == 3 { 2 } else { 1 })
+  history: List<Text> = ["moved in-use:1", "moved soiled:3"]
+  expect hotel.history_of(0)[4..] == history.last_items(if sweeps_before == 3 { 2 } else { 1 })
 }
 
 test "reads wait only for a movement that heard their items first, and not once it's dropped" {
-  var hotel = used_hotel()
+  var hotel = hotel_after("used", sheets: 30)
   hotel.send_burst("chute-3", tags(0, 10))
   for first in [10, 0] {
-    hotel.send_burst("dock-out", tags(first, first + 10))
+    hotel.send_burst("out", tags(first, first + 10))
     hotel.wait_with_busy_readers(12, [:upper_chute])
   }
 
-  expect hotel.state_of(0) == "in-use:3" and hotel.state_of(10) == "at-laundry"
+  expect hotel.state_of(0) == "in-use:1" and hotel.state_of(10) == "at-laundry"
   expect not hotel.state.readers.has_work(hotel.now)
-  for reader in ["dock-out", "chute-3"] { hotel.state.readers.retire(Name(reader)) }
+  for reader in ["out", "chute-3"] { hotel.state.readers.retire(Name(reader)) }
   hotel.wait(0s)
-  expect hotel.story_of(0)[3..] == ["moved at-laundry"]
+  expect hotel.history_of(0)[3..] == ["moved at-laundry"]
 }
 
 // ## Write-offs
@@ -163,7 +155,7 @@ test "a sheet is written off just when nothing has heard it since its write-off"
   steps: Steps,
   busy: List<Gate>,
 ) {
-  var hotel = used_hotel(), written_off = Set<Int>()
+  var hotel = hotel_after("used", sheets: 30), written_off = Set<Int>()
   for step in steps {
     match step {
       :hear(gate, sheets) => hotel.send_burst(reader_at(gate), sheets.map(sheet => tag(sheet)))
@@ -188,7 +180,7 @@ test "a sheet is written off just when nothing has heard it since its write-off"
 }
 
 test "sheets that are written off just after a read are still company for the rest" {
-  var hotel = used_hotel()
+  var hotel = hotel_after("used", sheets: 30)
   hotel.add("sheet", tags(30, 40))
   hotel.send_burst("closet-2", tags(30, 40))
   _ = hotel.state.write_off(tags(30, 39), hotel.now)
@@ -197,10 +189,10 @@ test "sheets that are written off just after a read are still company for the re
 }
 
 test "a sheet that's written off as it comes in has its wash if it reaches a shelf" {
-  var hotel = used_hotel()
-  hotel.pass(each("chute-3", "dock-out"), tags(0, 10))
+  var hotel = hotel_after("used", sheets: 30)
+  hotel.pass(each("chute-3", "out"), tags(0, 10))
   hotel.wait(30s)
-  hotel.send_burst("dock-in", tags(0, 10))
+  hotel.send_burst("in", tags(0, 10))
   _ = hotel.state.write_off([tag(0)], hotel.now)
   hotel.wait(10s)
   hotel.pass("closet-2", [tag(0)])

@@ -1,5 +1,4 @@
 import ./helpers { Hotel, tags }
-import ./places { Closet }
 import ./reports { Patience }
 import ./state { Par }
 
@@ -8,18 +7,10 @@ const usual = Patience {
   deadlines: Deadlines { in_use: 168h, at_laundry: 120h, elsewhere: 48h },
 }
 
-fn empty_hotel() -> Hotel {
-  Hotel { state: State(), now: Moment.epoch() + 24h, pace: 10s }
-}
-
 fn Hotel.deliver(edit self, count: Int, kind: Name = "sheet") -> List<Tag> {
   delivery = tags(@state.items.size(), @state.items.size() + count)
   @add(kind, delivery)
   delivery
-}
-
-fn Hotel.install_closet(edit self, name: Name, floor: Floor) {
-  @state.readers.install(name, :closet(Closet { floor, name }))
 }
 
 // The floor gets a closet, which hears a whole delivery of sheets. Returns their tags.
@@ -36,7 +27,7 @@ fn Hotel.list(self, patience: Patience = usual, only: Name? = none) -> List<Text
 }
 
 test "the dock is drawn on first, and the list only changes once the linen is read" {
-  var hotel = empty_hotel()
+  var hotel = Hotel(floors: 0, pace: 10s)
   shelved = hotel.stock_floor(1, 4, 10)
   _ = hotel.stock_floor(2, 15, 10)
   dock = hotel.deliver(8)
@@ -51,7 +42,7 @@ test "the dock is drawn on first, and the list only changes once the linen is re
 }
 
 test "a floor then draws on the nearest spare, and each kind has its own list" {
-  var hotel = empty_hotel()
+  var hotel = Hotel(floors: 0, pace: 10s)
   _ = hotel.deliver(3, "towel")
   hotel.state.set_par(1, "towel", 5)
   for (floor, count, par) in [(-1, 5, 0), (1, 12, 10), (2, 1, 10), (3, 13, 10)] {
@@ -76,7 +67,7 @@ test "a floor then draws on the nearest spare, and each kind has its own list" {
 }
 
 test "when there's too little, it goes to the floors with the least of their pars" {
-  var hotel = empty_hotel()
+  var hotel = Hotel(floors: 0, pace: 10s)
   for (floor, count, par) in [(1, 2, 10), (2, 10, 40), (3, 9, 10), (4, 14, 10)] {
     _ = hotel.stock_floor(floor, count, par)
   }
@@ -95,7 +86,7 @@ test "when there's too little, it goes to the floors with the least of their par
 
 test "a blind floor neither gives nor gets, and unconfirmed linen doesn't count" {
   patience = Patience { ..usual, stale_stock: 60s }
-  var hotel = empty_hotel()
+  var hotel = Hotel(floors: 0, pace: 10s)
   shelved = hotel.stock_floor(1, 4, 10)
   _ = hotel.stock_floor(2, 20, 10)
   _ = hotel.stock_floor(3, 0, 10)
@@ -131,7 +122,7 @@ test "a blind floor neither gives nor gets, and unconfirmed linen doesn't count"
 }
 
 test "a floor is blind just when its reader was heard too far from now, either way" {
-  var hotel = empty_hotel()
+  var hotel = Hotel(floors: 0, pace: 10s)
   heard_at = hotel.now
   _ = hotel.stock_floor(1, 4, 10)
   for distance in [1h, -1h] {
@@ -146,7 +137,7 @@ test "a floor is blind just when its reader was heard too far from now, either w
 }
 
 test "moving a floor's only closet reader leaves both floors blind" {
-  var hotel = empty_hotel()
+  var hotel = Hotel(floors: 0, pace: 10s)
   _ = hotel.stock_floor(1, 20, 10)
   _ = hotel.stock_floor(2, 4, 10)
   hotel.install_closet("closet-1", 2)
@@ -156,7 +147,7 @@ test "moving a floor's only closet reader leaves both floors blind" {
 }
 
 test "linen that's in use or soiled is neither on a floor nor due" {
-  var hotel = empty_hotel()
+  var hotel = Hotel(floors: 0, pace: 10s)
   sheets = hotel.stock_floor(1, 10, 10)
   for _ in 0..3 { hotel.pass("closet-1", sheets[4..]) }
   hotel.state.readers.install("chute", :chute(1))
@@ -166,12 +157,11 @@ test "linen that's in use or soiled is neither on a floor nor due" {
 
 test "overdue and written-off linen is neither on the dock nor due" {
   patience = Patience { ..usual, deadlines: Deadlines { ..usual.deadlines, elsewhere: 60s } }
-  var hotel = empty_hotel()
+  var hotel = Hotel(floors: 0, pace: 10s)
   _ = hotel.stock_floor(1, 0, 10)
   _ = hotel.deliver(5)
   hotel.now += 70s
   sent_out = hotel.deliver(5)
-  hotel.state.readers.install("out", :dock_out)
   hotel.pass("out", sent_out)
   newest = hotel.deliver(4)
   expect hotel.state.write_off([sent_out[0], newest[0]], hotel.now) == 2

@@ -4,7 +4,7 @@ import ./items { Item }
 import ./names { Name }
 
 const sheet_count = 4
-const readers: List<Name> = ["closet-2", "closet-3", "chute-3", "dock-out", "dock-in"]
+const readers: List<Name> = ["closet-2", "closet-3", "chute-3", "out", "in"]
 
 // The first four are the sheets' own.
 type TagNumber = Int where 0 <= it < 10
@@ -62,9 +62,9 @@ fn Twins.expect_alike(self) {
     expect item.new_tag == own[1..].last().map(tag)
     expect with_same_tag(item) == with_same_tag(@plain.state.item(tag(sheet)))
 
-    story = @retagged.story_of(sheet)
-    expect story.filter(line => not line.starts_with("retagged")) == @plain.story_of(sheet)
-    expect story.count(line => line.starts_with("retagged")) == own.size - 1
+    history = @retagged.history_of(sheet)
+    expect history.filter(line => not line.starts_with("retagged")) == @plain.history_of(sheet)
+    expect history.count(line => line.starts_with("retagged")) == own.size - 1
   }
 }
 
@@ -74,8 +74,7 @@ fn with_same_tag(take item: Item) -> Item {
 }
 
 test "whichever of its tags are used, a sheet fares as if it had only one" (steps: List<Step>) {
-  var hotel = Hotel()
-  hotel.add("sheet", tags(0, sheet_count))
+  hotel = Hotel(sheets: sheet_count)
   var twins = Twins { retagged: copy hotel, plain: hotel, sewn_in: [[0], [1], [2], [3]] }
   for (known, new) in [(0, 4), (4, 5), (1, 6)] { twins.retag(known, new) }
   for step in steps {

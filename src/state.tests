@@ -1,70 +1,64 @@
 import ./helpers { Hotel, tag, tags }
 
-fn hotel_with_sheets(count: Int) -> Hotel {
-  var hotel = Hotel()
-  hotel.add("sheet", tags(0, count))
-  hotel
-}
-
 test "a cart goes around the loop, and a missed item catches up" {
-  var hotel = hotel_with_sheets(10)
+  var hotel = Hotel(sheets: 10)
   for reader in ["closet-3", "chute-3"] { hotel.pass(Name(reader), tags(0, 10)) }
-  hotel.pass("dock-out", tags(1, 10) + ["FFFF"])
+  hotel.pass("out", tags(1, 10) + ["FFFF"])
   expect hotel.state_of(0) == "soiled:3" and hotel.state_of(1) == "at-laundry"
 
   hotel.now += 24h
-  for _ in 0..3 { hotel.pass("dock-in", tags(0, 10)) }
+  for _ in 0..3 { hotel.pass("in", tags(0, 10)) }
   hotel.pass("closet-3", tags(0, 10))
-  expect hotel.story_of(0)
+  expect hotel.history_of(0)
     == ["added received", "moved stocked:3", "moved soiled:3", "washed received", "moved stocked:3"]
   expect hotel.state.items.all().values().all(item => item.washes == 1)
   expect hotel.state.item("FFFF") fails :unknown_tag
 }
 
 test "a stray from a passing cart stays with its cart, even in a busy movement" {
-  var hotel = hotel_with_sheets(10)
+  var hotel = Hotel(sheets: 10)
   hotel.add("towel", tags(10, 20))
   hotel.pass("closet-2", tags(10, 20) + [tag(0)])
   expect hotel.state_of(0) == "received" and hotel.state_of(10) == "stocked:2"
 
   hotel.pass("closet-3", tags(0, 10))
-  expect hotel.story_of(0) == ["added received", "moved stocked:3"]
+  expect hotel.history_of(0) == ["added received", "moved stocked:3"]
 }
 
 test "an item that its cart left behind isn't moved by a stray" {
-  var hotel = hotel_with_sheets(10)
+  var hotel = Hotel(sheets: 10)
   hotel.pass("closet-3", tags(1, 10))
-  hotel.pass(each("closet-2", "chute-2", "dock-out"), [tag(0)])
+  hotel.pass(each("closet-2", "chute-2", "out"), [tag(0)])
   expect hotel.state_of(0) == "received"
 }
 
 test "soiled linen from many bundles leaves as one cart" {
-  var hotel = hotel_with_sheets(0)
+  var hotel = Hotel()
   for first in [0, 10, 20] {
     hotel.add("sheet", tags(first, first + 10))
     hotel.pass("chute-2", tags(first, first + 10))
   }
 
-  hotel.pass("dock-out", [tag(1)])
+  hotel.pass("out", [tag(1)])
   expect hotel.state_of(1) == "soiled:2"
-  hotel.pass("dock-out", [tag(0), tag(10), tag(20)])
+  hotel.pass("out", [tag(0), tag(10), tag(20)])
   expect [0, 10, 20].all(number => hotel.state_of(number) == "soiled:2")
 
   pairs = [2, 3, 12, 13, 22, 23]
-  hotel.pass("dock-out", pairs.map(tag))
+  hotel.pass("out", pairs.map(tag))
   expect pairs.all(number => hotel.state_of(number) == "at-laundry")
 }
 
 test "used linen that the chute missed leaves with the soiled cart" {
-  var hotel = hotel_with_sheets(10)
+  var hotel = Hotel(sheets: 10)
   for first in [0, 10, 10, 10] { hotel.pass("closet-3", tags(first, 10)) }
   hotel.pass("chute-3", tags(1, 10))
-  hotel.pass("dock-out", tags(0, 10))
+  hotel.pass("out", tags(0, 10))
   expect hotel.state_of(0) == "at-laundry"
 }
 
 test "an item is in use once three sweeps in a row have missed it" {
-  var hotel = hotel_with_sheets(10)
+  var hotel = Hotel(sheets: 10)
   for first in [0, 2, 2] { hotel.pass("closet-3", tags(first, 10)) }
   expect hotel.state_of(0) == "stocked:3"
   hotel.pass("closet-3", tags(1, 10))
@@ -77,8 +71,8 @@ test "an item is in use once three sweeps in a row have missed it" {
 }
 
 test "an empty sweep empties only its own closet" {
-  var hotel = hotel_with_sheets(10)
-  hotel.state.readers.install("annex", :closet(Closet { floor: 3, name: "annex" }))
+  var hotel = Hotel(sheets: 10)
+  hotel.install_closet("annex", 3)
   hotel.pass("closet-3", tags(0, 10))
   for _ in 0..3 { hotel.pass("annex", []) }
   expect hotel.state_of(0) == "stocked:3"
@@ -88,7 +82,7 @@ test "an empty sweep empties only its own closet" {
 
 test "sweeps work through a pile of old doubts, and still notice what leaves the shelves" {
   set_time_limit(120s)
-  var hotel = hotel_with_sheets(10)
+  var hotel = Hotel(sheets: 10)
   hotel.add("sheet", ["FFFF"])
   hotel.pass("closet-3", [tag(0), "FFFF"])
   in_doubt = hotel.state.item(tag(0))
@@ -103,43 +97,43 @@ test "sweeps work through a pile of old doubts, and still notice what leaves the
 }
 
 test "a chute's read is borne out later, if it came before the closet noticed the item was gone" {
-  var hotel = hotel_with_sheets(10)
+  var hotel = Hotel(sheets: 10)
   hotel.pass("closet-3", tags(0, 10))
   hotel.pass("chute-3", [tag(0)])
   for _ in 0..3 { hotel.pass("closet-3", tags(1, 10)) }
-  hotel.pass("dock-out", [tag(0)])
-  expect hotel.story_of(0)[2..] == ["moved in-use:3", "moved soiled:3", "moved at-laundry"]
+  hotel.pass("out", [tag(0)])
+  expect hotel.history_of(0)[2..] == ["moved in-use:3", "moved soiled:3", "moved at-laundry"]
 }
 
 test "a written-off item comes back with its history and its washes" {
-  var hotel = hotel_with_sheets(10)
-  for reader in ["dock-out", "dock-in", "dock-out"] {
+  var hotel = Hotel(sheets: 10)
+  for reader in ["out", "in", "out"] {
     hotel.now += 24h
     hotel.pass(Name(reader), tags(0, 10))
   }
 
-  earlier = hotel.story_of(0)
+  earlier = hotel.history_of(0)
   expect hotel.state.write_off([tag(0), tag(0)], hotel.now) == 1
   expect hotel.state.add_items("sheet", [tag(0)], hotel.now) == 0
   expect hotel.state_of(0) == "written-off"
 
   hotel.now += 24h * 400
-  hotel.pass("dock-in", [tag(0)])
-  expect hotel.story_of(0)
+  hotel.pass("in", [tag(0)])
+  expect hotel.history_of(0)
     == earlier + ["written_off at-laundry", "returned at-laundry", "washed received"]
   expect hotel.state.item(tag(0)).washes == 2
 }
 
 test "sweeps don't move a written-off item until one hears it" {
-  var hotel = hotel_with_sheets(10)
+  var hotel = Hotel(sheets: 10)
   hotel.pass("closet-3", tags(0, 10))
   _ = hotel.state.write_off([tag(0)], hotel.now)
   for first in [1, 1, 1, 0] { hotel.pass("closet-3", tags(first, 10)) }
-  expect hotel.story_of(0)[2..] == ["written_off stocked:3", "returned stocked:3"]
+  expect hotel.history_of(0)[2..] == ["written_off stocked:3", "returned stocked:3"]
 }
 
 test "written-off items that turn up where they were aren't counted in the arriving cart" {
-  var hotel = hotel_with_sheets(10)
+  var hotel = Hotel(sheets: 10)
   hotel.pass("closet-3", tags(0, 10))
   _ = hotel.state.write_off(tags(0, 10), hotel.now)
   hotel.add("sheet", tags(10, 15))
@@ -157,7 +151,7 @@ test "there's room for 200 kinds" {
 
 test "there's room for 100,000 new tags in all, and the other refusals come first" {
   set_time_limit(120s)
-  var hotel = hotel_with_sheets(2)
+  var hotel = Hotel(sheets: 2)
   for number in 2..100_002 { hotel.state.retag(tag(number % 2), tag(number), hotel.now) }
   expect hotel.state.retag(tag(0), "FFFF", hotel.now) fails :full
   expect hotel.state.retag("EEEE", "FFFF", hotel.now) fails :unknown_tag
@@ -188,7 +182,7 @@ test "there's room for 10,000 pars, and then the old ones can still change" {
 
 // Returns whether the rules allow this edit, which the server's own code may never make.
 fn is_allowed(make_edit: fn(edit State) fails Rejection) -> Bool {
-  var before = hotel_with_sheets(2).state
+  var before = Hotel(sheets: 2).state
   before.retag(tag(0), "B000", Moment.epoch())
   var after = copy before, tx = saved_state.fake_tx("", Moment.epoch())
   make_edit(edit after)

@@ -6,9 +6,7 @@ fn stock_of(hotel: Hotel, floor: Floor, kind: Name) -> Stock {
 
 // Floor 3 was given ten sheets, and four of them have been taken.
 fn stocked_hotel() -> Hotel {
-  var hotel = Hotel()
-  hotel.add("sheet", tags(0, 10))
-  hotel.add("towel", tags(10, 15))
+  var hotel = Hotel(sheets: 10, towels: 5)
   for first in [0, 4, 4, 4] { hotel.pass("closet-3", tags(first, 10)) }
   hotel
 }

@@ -1,76 +1,21 @@
-// Stories in which readers catch tags that only go by.
+// Stories in which readers catch tags that only go by. helpers.tests says how to read a story.
 import random
 import sim
-import ./helpers { Hotel, tag, tags }
+import ./helpers { Hotel, hotel_after, tag, tags }
 import ./names { Name, Tag }
-import ./places { Closet }
 import ./stock
-
-// Closet A and the chute are on floor 1, and closet B is on floor 2.
-fn empty_hotel() -> Hotel {
-  var hotel = Hotel { ..Hotel(), pace: 12s, min_wash: 31s }
-  hotel.state.readers.install("a", :closet(Closet { floor: 1, name: "a" }))
-  hotel.state.readers.install("b", :closet(Closet { floor: 2, name: "b" }))
-  hotel.state.readers.install("chute", :chute(1))
-  hotel.state.readers.install("out", :dock_out)
-  hotel.state.readers.install("in", :dock_in)
-  hotel
-}
-
-// It has 20 new sheets.
-fn hotel_after(story: Str) -> Hotel {
-  var hotel = empty_hotel()
-  hotel.add("sheet", tags(0, 20))
-  hotel.play(story)
-  hotel
-}
-
-// It has the sheets 0 to 9, and the towels 10 to 29 from another delivery.
-fn ten_sheets_after(story: Str) -> Hotel {
-  var hotel = empty_hotel()
-  hotel.add("sheet", tags(0, 10))
-  hotel.add("towel", tags(10, 30))
-  hotel.play(story)
-  hotel
-}
-
-// A step such as "out 0 10-19" is one movement: a reader, and the sheets that it hears.
-fn Hotel.play(edit self, story: Str) {
-  for step in story.replace("used", "A all; A; A; A").split(';') {
-    words = step.words().list()
-    sheets = words[1..].flat_map(word => parse_sheets(word))
-    match words[0] {
-      "wait" => @now += @min_wash
-      "writeoff" => _ = @state.write_off(sheets, @now)
-      else => @pass(Name(words[0].lower_ascii()), sheets)
-    }
-  }
-}
-
-fn parse_sheets(word: Str) -> List<Tag> {
-  if word == "all" { return tags(0, 20) }
-  ends = word.split('-').map(number => Int(u8(number.to_int() else panic("not a number"))))
-  tags(ends[0], ends[ends.size - 1] + 1)
-}
-
-// Each different status among these sheets, so just one if they're all alike.
-fn Hotel.status(self, sheets: Str) -> Text {
-  items =
-    sheets.words().list().flat_map(word => parse_sheets(word)).map(sheet => @state.item(sheet))
-  Set.of(items.map(item => "{item.state_label()} washes={item.washes}")).keys().join(", ")
-}
 
 // ## A stray that's read again
 
 test "a clean sheet that the out lane catches twice stays with its cart" {
-  var hotel = hotel_after("A all; chute all; out all; wait; in all; out 0; out 0")
+  var hotel = hotel_after("closet-1 all; chute-1 all; out all; wait; in all; out 0; out 0")
   expect hotel.status("all") == "received washes=1"
-  hotel.play("wait; A all; A all")
+  hotel.play("wait; closet-1 all; closet-1 all")
   expect hotel.status("all") == "stocked:1 washes=1"
 }
 
 test "a soiled sheet that the in lane catches twice stays with its cart" {
-  var hotel = hotel_after("A all; chute all; wait; in 0; in 0")
+  var hotel = hotel_after("closet-1 all; chute-1 all; wait; in 0; in 0")
   expect hotel.status("all") == "soiled:1 washes=0"
   hotel.play("out all")
   expect hotel.status("all") == "at-laundry washes=0"
@@ -79,63 +24,62 @@ test "a soiled sheet that the in lane catches twice stays with its cart" {
 }
 
 test "a cart of 200 gets one wash, though the other lane keeps catching 4% of it" (seed: u16) {
-  var hotel = Hotel(), rng = random.new(Int(seed))
+  var hotel = Hotel(sheets: 200), rng = random.new(Int(seed))
   cart = tags(0, 200)
-  hotel.add("sheet", cart)
   for reader in ["closet-2", "chute-2"] { hotel.pass(Name(reader), cart) }
   hotel.now += 24h
-  for _ in 0..10 { hotel.pass("dock-in", cart.filter(_ => rng.below(100) < 4)) }
-  expect hotel.status("0-199") == "soiled:2 washes=0"
+  for _ in 0..10 { hotel.pass("in", cart.filter(_ => rng.below(100) < 4)) }
+  expect hotel.status("all") == "soiled:2 washes=0"
 
-  hotel.pass("dock-out", cart)
+  hotel.pass("out", cart)
   hotel.now += 24h
-  hotel.pass("dock-in", cart)
-  for _ in 0..10 { hotel.pass("dock-out", cart.filter(_ => rng.below(100) < 4)) }
-  expect hotel.status("0-199") == "received washes=1"
+  hotel.pass("in", cart)
+  for _ in 0..10 { hotel.pass("out", cart.filter(_ => rng.below(100) < 4)) }
+  expect hotel.status("all") == "received washes=1"
 
   hotel.now += 24h
   hotel.pass("closet-2", cart)
-  expect hotel.status("0-199") == "stocked:2 washes=1"
+  expect hotel.status("all") == "stocked:2 washes=1"
 }
 
 test "a clean sheet that a chute keeps catching gets no wash" {
-  var hotel = ten_sheets_after("chute 0")
-  for _ in 1..each(2, 4) { hotel.play("chute 0") }
+  var hotel = hotel_after("chute-1 0", sheets: 10)
+  for _ in 1..each(2, 4) { hotel.play("chute-1 0") }
   expect hotel.status("0-9") == "received washes=0"
-  hotel.play("wait; in 0-9; A 0-9; A 0-9")
+  hotel.play("wait; in 0-9; closet-1 0-9; closet-1 0-9")
   expect hotel.status("0-9") == "stocked:1 washes=0"
 }
 
 test "a sheet that a chute heard twice still gets the wash of a real trip" {
-  hotel = ten_sheets_after("A 0-9; chute 0; chute 0; out 0; wait; in 0; A 0-9; A 0-9")
+  var hotel = hotel_after("closet-1 all; chute-1 0; chute-1 0", sheets: 10)
+  hotel.play("out 0; wait; in 0; closet-1 all; closet-1 all")
   expect hotel.status("0") == "stocked:1 washes=1" and hotel.status("1-9") == "stocked:1 washes=0"
 }
 
 test "a clean cart of 200 gets no wash, though a chute keeps catching 4% of it" (seed: u16) {
-  var hotel = Hotel(), rng = random.new(Int(seed))
+  var hotel = Hotel(sheets: 200), rng = random.new(Int(seed))
   cart = tags(0, 200)
-  hotel.add("sheet", cart)
   for _ in 0..10 { hotel.pass("chute-2", cart.filter(_ => rng.below(100) < 4)) }
-  hotel.play("wait; dock-in 0-199; closet-2 0-199; closet-2 0-199")
-  expect hotel.status("0-199") == "stocked:2 washes=0"
+  hotel.play("wait; in all; closet-2 all; closet-2 all")
+  expect hotel.status("all") == "stocked:2 washes=0"
 }
 
 test "a chute that repeats part of a bundle that it doubted doesn't split it" {
-  hotel = hotel_after("A all; chute 0-4; chute {each("0", "1-4")}; out 0")
+  hotel = hotel_after("closet-1 all; chute-1 0-4; chute-1 {each("0", "1-4")}; out 0")
   expect hotel.status("all") == "stocked:1 washes=0"
 }
 
 test "a cart that's sent back is washed again" {
-  hotel = hotel_after("A all; chute all; out all; wait; in all; out all; wait; in all")
+  hotel = hotel_after("closet-1 all; chute-1 all; out all; wait; in all; out all; wait; in all")
   expect hotel.status("all") == "received washes=2"
 }
 
 // ## A bundle that's still waiting
 
-const one_bundle_leaves = "used; chute 0-9; chute 10-19; wait; out 0 10-19"
+const one_bundle_leaves = "used; chute-1 0-9; chute-1 10-19; wait; out 0 10-19"
 
 test "one tag of a waiting bundle doesn't leave with another bundle, unless it comes back too" {
-  var hotel = hotel_after("used; chute 0-9; chute 10-19; out 0 10-19")
+  var hotel = hotel_after("used; chute-1 0-9; chute-1 10-19; out 0 10-19")
   expect hotel.status("0-9") == "soiled:1 washes=0"
   expect hotel.status("10-19") == "at-laundry washes=0"
   hotel.play("wait; in 0 10-19")
@@ -143,7 +87,7 @@ test "one tag of a waiting bundle doesn't leave with another bundle, unless it c
 }
 
 test "one tag stays with its waiting bundle, though the chute's read of them is still in doubt" {
-  var hotel = hotel_after("A all; chute 0-9; chute 10-19; out 0 10-19")
+  var hotel = hotel_after("closet-1 all; chute-1 0-9; chute-1 10-19; out 0 10-19")
   expect hotel.status("0-9") == "stocked:1 washes=0"
   expect hotel.status("10-19") == "at-laundry washes=0"
   hotel.play("wait; in 0 10-19")
@@ -151,17 +95,18 @@ test "one tag stays with its waiting bundle, though the chute's read of them is 
 }
 
 test "a sheet that really left its bundle gets its wash, whatever else caught it as it left" {
-  hotel = hotel_after("{one_bundle_leaves}; {each("in", "chute", "B")} 0; wait; in 0 10-19")
+  catcher = each("in", "chute-1", "closet-2")
+  hotel = hotel_after("{one_bundle_leaves}; {catcher} 0; wait; in 0 10-19")
   expect hotel.status("0 10-19") == "received washes=1"
 }
 
 test "a sheet that really left its bundle gets its wash, though the in lane misses it" {
-  hotel = hotel_after("{one_bundle_leaves}; wait; in 10-19; A 0 10-19; A 0 10-19")
+  hotel = hotel_after("{one_bundle_leaves}; wait; in 10-19; closet-1 0 10-19; closet-1 0 10-19")
   expect hotel.status("0 10-19") == "stocked:1 washes=1"
 }
 
 test "the last sheet of a bundle leaves with any other soiled linen" {
-  hotel = hotel_after("used; chute 0-9; chute 10-19; out 1-9; out 0 10-19")
+  hotel = hotel_after("used; chute-1 0-9; chute-1 10-19; out 1-9; out 0 10-19")
   expect hotel.status("all") == "at-laundry washes=0"
 }
 
@@ -178,19 +123,19 @@ test "all that the out lane hears with a cart leaves, except a waiting bundle's 
   repeats: Count,
   is_heard_back: Bool,
 ) {
-  var hotel = hotel_after("A all; chute all"), end = 20
+  var hotel = hotel_after("closet-1 all; chute-1 all"), end = 20
   var leaving = tags(0, 20), staying = List<Tag>(), heard = tags(0, 20)
   for split in bundles {
     bundle = tags(end, end + split.heard + split.unheard)
     delivery = tags(end, end + 2 * bundle.size)  // so that the bundle isn't most of its cart
     end += delivery.size
     hotel.add("sheet", delivery)
-    hotel.pass("a", delivery)
-    if split.noticed is :before_chute { hotel.play("A; A; A") }
-    hotel.pass("chute", bundle)
+    hotel.pass("closet-1", delivery)
+    if split.noticed is :before_chute { hotel.play("closet-1; closet-1; closet-1") }
+    hotel.pass("chute-1", bundle)
     is_believed = split.noticed is :before_chute
     expect bundle.all(sheet => (hotel.state.item(sheet).stage is :soiled(1)) == is_believed)
-    if split.noticed is :after_chute { hotel.play("A; A; A") }
+    if split.noticed is :after_chute { hotel.play("closet-1; closet-1; closet-1") }
 
     heard.extend(bundle[..split.heard])
     leavers = if split.heard == 1 and bundle.size >= 3 { 0 } else { split.heard }
@@ -208,50 +153,53 @@ test "all that the out lane hears with a cart leaves, except a waiting bundle's 
   // If the lone tags did leave after all, they get their wash, even if the in lane misses them.
   hotel.play("wait")
   if is_heard_back { hotel.pass("in", heard) }
-  hotel.play("A; A; A")
-  for _ in 0..2 { hotel.pass("b", heard) }
+  hotel.play("closet-1; closet-1; closet-1")
+  for _ in 0..2 { hotel.pass("closet-2", heard) }
   expect heard.all(sheet => hotel.state.item(sheet).washes == 1)
 }
 
 // ## A soiled cart that the in lane hears
 
 test "a bundle that the in lane catches on its way out gets one wash" {
-  hotel = hotel_after("used; chute 0-2; chute 3-19; wait; in 0-2; out all; wait; in all")
+  hotel = hotel_after("used; chute-1 0-2; chute-1 3-19; wait; in 0-2; out all; wait; in all")
   expect hotel.status("all") == "received washes=1"
   for sheet in 0..20 {
-    expect hotel.story_of(sheet).count(line => line.starts_with("washed")) == 1
+    expect hotel.history_of(sheet).count(line => line.starts_with("washed")) == 1
   }
 }
 
-const back_unannounced = "A all; chute all; wait; in all"
+const back_unannounced = "closet-1 all; chute-1 all; wait; in all"
 
 test "a cart that the out lane missed gets its wash" {
-  expect hotel_after("{back_unannounced}; A all; A all").status("all") == "stocked:1 washes=1"
+  hotel = hotel_after("{back_unannounced}; closet-1 all; closet-1 all")
+  expect hotel.status("all") == "stocked:1 washes=1"
 }
 
 test "strays don't take sheets from a returning cart that the out lane missed" {
-  strays = each("out 0", "out 0-2; out 0-2", "chute 0", "B 0", "out 0; wait; B 0")
-  hotel = hotel_after("{back_unannounced}; {strays}; A all; A all")
+  strays = each("out 0", "out 0-2; out 0-2", "chute-1 0", "closet-2 0", "out 0; wait; closet-2 0")
+  hotel = hotel_after("{back_unannounced}; {strays}; closet-1 all; closet-1 all")
   expect hotel.status("all") == "stocked:1 washes=1"
-  expect hotel.story_of(0) == hotel.story_of(19)
+  expect hotel.history_of(0) == hotel.history_of(19)
 }
 
 test "a stray doesn't take a sheet from a returning cart, though it went down the chute alone" {
-  var hotel = hotel_after("used; chute 0; chute 1-19; wait; in all")
-  hotel.play("{each("out", "chute")} 0")
+  var hotel = hotel_after("used; chute-1 0; chute-1 1-19; wait; in all")
+  hotel.play("{each("out", "chute-1")} 0")
   expect hotel.status("all") == "soiled:1 washes=0"
-  hotel.play("A all; A all")
+  hotel.play("closet-1 all; closet-1 all")
   expect hotel.status("all") == "stocked:1 washes=1"
 }
 
 test "if strays crowd the in lane out of a sheet's last places, its read still counts" {
-  hotel = hotel_after("{back_unannounced}; out 0; chute 0; B 0; A all; A all")
+  var hotel = hotel_after("{back_unannounced}; out 0; chute-1 0; closet-2 0")
+  hotel.play("closet-1 all; closet-1 all")
   expect hotel.status("all") == "stocked:1 washes=1"
-  expect hotel.story_of(0)[3..] == ["washed received", "moved stocked:1"]
+  expect hotel.history_of(0)[3..] == ["washed received", "moved stocked:1"]
 }
 
 test "a sheet that the out lane missed gets its wash, though three floors' readers catch it" {
-  hotel = hotel_after("{back_unannounced}; chute 0; B 0; chute-2 0; A all; A all")
+  var hotel = hotel_after("{back_unannounced}; chute-1 0; closet-2 0; chute-2 0")
+  hotel.play("closet-1 all; closet-1 all")
   expect hotel.status("all") == "stocked:1 washes=1"
 }
 
@@ -272,16 +220,16 @@ test "one trip is one wash, whatever the in lane catches first and whichever rea
   last_missed: Sheet,
 ) {
   bundle_size = sim.one_of([2, 3, 5, 10, 20])
-  fault = Fault { reader: sim.one_of(["none", "chute", "out", "in"]), last_missed }
+  fault = Fault { reader: sim.one_of(["none", "chute-1", "out", "in"]), last_missed }
   var hotel = hotel_after("used")
-  for bundle in tags(0, 20).chunks(bundle_size) { hotel.pass_with_fault("chute", bundle, fault) }
+  for bundle in tags(0, 20).chunks(bundle_size) { hotel.pass_with_fault("chute-1", bundle, fault) }
   hotel.play("wait")
   for (a, b) in caught_soiled { hotel.play("in {min(a, b)}-{max(a, b)}") }
   hotel.pass_with_fault("out", tags(0, 20), fault)
   hotel.play("wait")
   hotel.pass_with_fault("in", tags(0, 20), fault)
   for sheet in caught_clean { hotel.play("out {sheet}") }
-  hotel.play("A all; A all")
+  hotel.play("closet-1 all; closet-1 all")
   expect hotel.status("all") == "stocked:1 washes=1"
 }
 
@@ -294,29 +242,28 @@ test "a stray or two take nothing from a returning cart, whatever bundles it lef
 ) {
   var hotel = hotel_after("used")
   edges = Set.of(bundle_starts.map(start => Int(start)) + [0, 20]).keys().sorted()
-  for i in 1..edges.size { hotel.pass("chute", tags(edges[i - 1], edges[i])) }
+  for i in 1..edges.size { hotel.pass("chute-1", tags(edges[i - 1], edges[i])) }
   hotel.play("wait; in all")
   for caught in strays {
-    hotel.pass(Name(sim.one_of(["out", "chute"])), caught.map(sheet => tag(sheet)))
+    hotel.pass(Name(sim.one_of(["out", "chute-1"])), caught.map(sheet => tag(sheet)))
   }
 
   expect hotel.status("all") == "soiled:1 washes=0"
-  hotel.play("A all; A all")
+  hotel.play("closet-1 all; closet-1 all")
   expect hotel.status("all") == "stocked:1 washes=1"
 }
 
 test "a returning cart of 100 pairs gets its wash, though the out lane keeps catching 4%" (
   seed: u16,
 ) {
-  var hotel = Hotel(), rng = random.new(Int(seed))
+  var hotel = Hotel(sheets: 200), rng = random.new(Int(seed))
   cart = tags(0, 200)
-  hotel.add("sheet", cart)
-  hotel.play("closet-2 0-199; closet-2; closet-2; closet-2")
+  hotel.play("closet-2 all; closet-2; closet-2; closet-2")
   for pair in cart.chunks(2) { hotel.pass("chute-2", pair) }
-  hotel.play("wait; dock-in 0-199")
-  for _ in 0..10 { hotel.pass("dock-out", cart.filter(_ => rng.below(100) < 4)) }
+  hotel.play("wait; in all")
+  for _ in 0..10 { hotel.pass("out", cart.filter(_ => rng.below(100) < 4)) }
   for _ in 0..2 { hotel.pass("closet-2", cart) }
-  expect hotel.status("0-199") == "stocked:2 washes=1"
+  expect hotel.status("all") == "stocked:2 washes=1"
 }
 
 type Corridor = Int where 0 <= it < 4
@@ -324,30 +271,40 @@ type Route = List<Corridor> where it.size <= 12
 
 test "a wash waits for the shelf, however many readers catch the sheet on its way" (route: Route) {
   var hotel = hotel_after(each(back_unannounced, "{one_bundle_leaves}; wait; in 10-19"))
-  readers = ["B", "chute-2", "closet-3", "chute-3"]
+  readers = ["closet-2", "chute-2", "closet-3", "chute-3"]
   for corridor in route { hotel.play("{readers[corridor]} 0") }
-  hotel.play("A 0; A 0")
+  hotel.play("closet-1 0; closet-1 0")
   expect hotel.status("0") == "stocked:1 washes=1"
 }
 
 // ## A bundle that the chute doubted
 
 test "one stray doesn't make clean stock of a dirty sheet that the chute doubted" {
-  hotel = ten_sheets_after("A 0-9; chute 0-4; A 5-9; A 5-9; A 5-9; wait; in 0-2; B 0")
+  var hotel = hotel_after("closet-1 all; chute-1 0-4", sheets: 10)
+  for _ in 0..3 { hotel.play("closet-1 5-9") }
+  hotel.play("wait; in 0-2; closet-2 0")
   expect hotel.status("0-4") == "in-use:1 washes=0"
   expect stock.by_floor(hotel.state, hotel.now, 1h)[(2, "sheet")].clean == 0
 }
 
 test "strays don't take sheets from a bundle that the chute doubted, once it's back" {
-  var hotel = ten_sheets_after("A 0-29; chute 0-9; A 10-29; A 10-29; A 10-29; wait; in 0-9")
-  hotel.play(each("out 0-2", "chute 0", "chute 0-4", "B 0; chute 0"))
+  var hotel = hotel_after("closet-1 all; chute-1 0-9", sheets: 10, towels: 20)
+  for _ in 0..3 { hotel.play("closet-1 10-29") }
+  hotel.play("wait; in 0-9")
+  hotel.play(each("out 0-2", "chute-1 0", "chute-1 0-4", "closet-2 0; chute-1 0"))
   expect hotel.status("0-9") == "in-use:1 washes=0"
-  hotel.play("A 0-29; A 0-29")
+  hotel.play("closet-1 all; closet-1 all")
   expect hotel.status("0-9") == "stocked:1 washes=1"
 }
 
 type BundleSize = Int where 3 <= it <= 10
-type Catcher = out | chute | b
+
+table Catcher  | reader: Str {
+  out_lane     | "out"
+  chute        | "chute-1"
+  other_closet | "closet-2"
+}
+
 type Catches = List<(Catcher, Sheet)> where it.size <= 4
 
 test "after the in lane, strays do to a doubted bundle just what they'd do to a believed one" (
@@ -355,11 +312,12 @@ test "after the in lane, strays do to a doubted bundle just what they'd do to a 
   last_heard: Sheet,
   catches: Catches,
 ) {
-  dropped = "chute 0-{size - 1}"
-  var doubted = hotel_after("A all; {dropped}; A; A; A"), believed = hotel_after("used; {dropped}")
+  dropped = "chute-1 0-{size - 1}"
+  var doubted = hotel_after("closet-1 all; {dropped}; closet-1; closet-1; closet-1")
+  var believed = hotel_after("used; {dropped}")
   arrival: List<Text> = ["wait; in 0-{size / 2 + last_heard % (size - size / 2)}"]
-  strays = catches.map(((catcher, sheet)) => "{catcher} {sheet % (size / 2 + 1)}")
-  for step in arrival + strays + ["A all", "A all"] {
+  strays = catches.map(((catcher, sheet)) => "{catcher.reader} {sheet % (size / 2 + 1)}")
+  for step in arrival + strays + ["closet-1 all", "closet-1 all"] {
     doubted.play(step)
     believed.play(step)
     for sheet in 0..size {
@@ -373,12 +331,12 @@ test "after the in lane, strays do to a doubted bundle just what they'd do to a 
 test "a stray doesn't take from a returning cart the sheet that the out lane missed" {
   (missed, rest) = each(("0", "1-9"), ("0-1", "2-9"))
   var hotel =
-    ten_sheets_after("A 0-9; A; A; A; chute {missed}; chute {rest}; out {rest}; wait; in 0-9")
-  hotel.play("{each("out", "chute")} {missed}")
+    hotel_after("used; chute-1 {missed}; chute-1 {rest}; out {rest}; wait; in 0-9", sheets: 10)
+  hotel.play("{each("out", "chute-1")} {missed}")
   expect hotel.status("0-9") == "soiled:1 washes=0, received washes=1"
   has_really_left = each(false, true)
   if has_really_left { hotel.play("wait; in {missed}") }
-  hotel.play("A 0-9; A 0-9")
+  hotel.play("closet-1 0-9; closet-1 0-9")
   expect hotel.status("0-9") == "stocked:1 washes=1"
 }
 
@@ -394,7 +352,7 @@ test "a stray or two take nothing from a returning cart, however its sheets were
   var hotel = hotel_after("used")
   edges = Set.of(bundle_starts.map(start => Int(start)) + [0, 20]).keys().sorted()
   for i in 1..edges.size {
-    hotel.pass("chute", without(tags(edges[i - 1], edges[i]), missed_by_chute))
+    hotel.pass("chute-1", without(tags(edges[i - 1], edges[i]), missed_by_chute))
   }
 
   hotel.pass("out", without(tags(0, 20), missed_by_out_lane))
@@ -410,12 +368,15 @@ test "a stray or two take nothing from a returning cart, however its sheets were
     }
 
     heard = caught.map(sheet => tag(sheet))
-    hotel.pass(Name(catcher.name), if catcher is :out { without(heard, past_chute) } else { heard })
-    if catcher is :b { hotel.play("B; B; B") }
+    hotel.pass(
+      Name(catcher.reader),
+      if catcher is :out_lane { without(heard, past_chute) } else { heard },
+    )
+    if catcher is :other_closet { hotel.play("closet-2; closet-2; closet-2") }
     expect tags(0, 20).map(sheet => hotel.state.item(sheet).stage) == before
   }
 
-  hotel.play("A all; A all")
+  hotel.play("closet-1 all; closet-1 all")
   expect hotel.status("all") == "stocked:1 washes=1"
 }
 
@@ -424,48 +385,51 @@ fn without(sheets: [Tag], missed: [Sheet]) -> List<Tag> {
 }
 
 test "a sheet that the out lane missed goes wherever most of its returning cart does" {
-  (reader, state) = each(("A", "stocked:1"), ("out", "at-laundry"))
-  hotel = hotel_after("used; chute 0; chute 1-19; out 1-19; wait; in all; {reader} 0-10")
+  (reader, state) = each(("closet-1", "stocked:1"), ("out", "at-laundry"))
+  hotel = hotel_after("used; chute-1 0; chute-1 1-19; out 1-19; wait; in all; {reader} 0-10")
   for sheet in 0..=10 { expect hotel.state_of(sheet) == state }
 }
 
 // ## A closet's read that its sweeps disprove
 
 test "a soiled sheet that goes by a closet twice isn't clean stock" {
-  hotel = hotel_after("A all; chute all; B 0; B; B; B; B; B 0")
+  var hotel = hotel_after("closet-1 all; chute-1 all; closet-2 0")
+  for _ in 0..4 { hotel.play("closet-2") }
+  hotel.play("closet-2 0")
   expect hotel.status("all") == "soiled:1 washes=0"
   expect stock.by_floor(hotel.state, hotel.now, 1h)[(2, "sheet")].clean == 0
 }
 
 test "a sheet that's moved to another closet is stocked there, though a sweep misses it" {
-  expect hotel_after("A all; B 0; B; B 0").status("0") == "stocked:2 washes=0"
+  hotel = hotel_after("closet-1 all; closet-2 0; closet-2; closet-2 0")
+  expect hotel.status("0") == "stocked:2 washes=0"
 }
 
-type Sweep = b_hears | b_misses | a_misses
+type Sweep = other_hears | other_misses | own_misses
 type Sweeps = List<Sweep> where it.size <= 30
 
 test "a closet stocks a lone sheet just when it hears it twice, fewer than three misses apart" (
   sweeps: Sweeps,
 ) {
-  start = each("wait", "A all", "used", "A all; chute all", "out all; wait")
-  var hotel = hotel_after("{start}; B 0"), missed_by_a = 0, missed_by_b = 0
+  start = each("wait", "closet-1 all", "used", "closet-1 all; chute-1 all", "out all; wait")
+  var hotel = hotel_after("{start}; closet-2 0"), missed_by_own = 0, missed_by_other = 0
   var expected = hotel.state_of(0)
   for sweep in sweeps {
     match sweep {
-      :a_misses => {
-        hotel.play("A")
-        missed_by_a += 1
-        if expected == "stocked:1" and missed_by_a == 3 { expected = "in-use:1" }
+      :own_misses => {
+        hotel.play("closet-1")
+        missed_by_own += 1
+        if expected == "stocked:1" and missed_by_own == 3 { expected = "in-use:1" }
       }
-      :b_misses => {
-        hotel.play("B")
-        missed_by_b += 1
-        if expected == "stocked:2" and missed_by_b == 3 { expected = "in-use:2" }
+      :other_misses => {
+        hotel.play("closet-2")
+        missed_by_other += 1
+        if expected == "stocked:2" and missed_by_other == 3 { expected = "in-use:2" }
       }
-      :b_hears => {
-        hotel.play("B 0")
-        if missed_by_b < 3 { expected = "stocked:2" }
-        missed_by_b = 0
+      :other_hears => {
+        hotel.play("closet-2 0")
+        if missed_by_other < 3 { expected = "stocked:2" }
+        missed_by_other = 0
       }
     }
 
@@ -476,7 +440,7 @@ test "a closet stocks a lone sheet just when it hears it twice, fewer than three
 // ## A written-off sheet
 
 test "written-off sheets that the in lane catches on their way out get one wash" {
-  var hotel = hotel_after("used; chute 0-2; chute 3-19; wait; writeoff 0-2; in 0-2; out all")
+  var hotel = hotel_after("used; chute-1 0-2; chute-1 3-19; wait; writeoff 0-2; in 0-2; out all")
   expect hotel.status("all") == "at-laundry washes=0"
   hotel.play("wait; in all")
   expect hotel.status("all") == "received washes=1"
@@ -484,5 +448,5 @@ test "written-off sheets that the in lane catches on their way out get one wash"
 
 test "a write-off doesn't cost a sheet the wash that was waiting for its shelf" {
   trip = each(back_unannounced, "{one_bundle_leaves}; wait")
-  expect hotel_after("{trip}; writeoff 0; A 0").status("0") == "stocked:1 washes=1"
+  expect hotel_after("{trip}; writeoff 0; closet-1 0").status("0") == "stocked:1 washes=1"
 }
