@@ -4,7 +4,7 @@ import server/scenarios {
   checkpoint, kill, move_clock, power_loss, send_sigterm, set_disk_fault, start, udp_connect_to,
   wait, write_bytes,
 }
-import ./helpers { reader_key, signed }
+import ./helpers { numbers_in, reader_key, signed }
 
 with scenarios
 
@@ -103,16 +103,27 @@ test "a supervisor installs and retires readers" {
 
 // ## Readers
 
-const all_sheets = "A001 A002 A003"
+// Sheets go by their last digit, so "0-2" is the tags A000, A001 and A002.
+fn sheets(list: Str) -> Text { numbers_in(list).map(number => "A00{number}").join(" ") }
 
-// The hotel has three sheets, a closet, a chute and the dock.
-fn with_hotel(flags: [Text] = usual_flags, scenario: fn()) {
+const three_sheets = sheets("1-3")
+const ten_sheets = sheets("0-9")
+
+// chute-0 is lower down the same chute as chute-1.
+const hotel_readers: List<Text> = [
+  "closet-1 closet 1",
+  "closet-2 closet 2",
+  "chute-1 chute 1",
+  "chute-0 chute 0",
+  "out dock-out",
+  "in dock-in",
+]
+
+// Runs a server that has those readers, and one delivery of sheets.
+fn with_hotel(flags: [Text] = usual_flags, delivery: Str = three_sheets, scenario: fn()) {
   with_server(flags, () => {
-    for reader in ["east closet 3", "chute chute 3", "out dock-out", "in dock-in"] {
-      expect ask("READER {reader}") == "OK installed"
-    }
-
-    expect ask("ADD sheet {all_sheets}") == "OK added 3"
+    for reader in hotel_readers { expect ask("READER {reader}") == "OK installed" }
+    expect ask("ADD sheet {delivery}") == "OK added {delivery.words().count()}"
     scenario()
   })
 }
@@ -132,6 +143,14 @@ fn pass(reader: Str, tags: Str) {
 
 fn has_status(tag: Str, status: Str) -> Bool { ask("ITEM {tag}").contains(" sheet {status}") }
 
+fn all_have_status(tags: Str, status: Str) -> Bool {
+  tags.words().list().all(tag => has_status(tag, status))
+}
+
+fn expect_stock_on_floor_1(counts: Str) {
+  expect ask("STOCK") == "OK 2\n1 sheet {counts}\n2 sheet clean=0 unconfirmed=0 in-use=0"
+}
+
 // An item's history, without the numbers and times.
 fn history_of(tag: Str) -> List<Text> {
   ask("HISTORY {tag}").lines()[1..].map(line => line.words().list()[2..].join(" "))
@@ -139,19 +158,19 @@ fn history_of(tag: Str) -> List<Text> {
 
 test "a cart's bursts make one movement, even across a power failure" {
   with_hotel(() => {
-    transmit(burst("east", "A001"))
+    transmit(burst("closet-1", "A001"))
     power_loss()
     start([])
-    transmit(burst("east", "A002 FFFF"))
+    transmit(burst("closet-1", "A002 FFFF"))
     expect has_status("A001", "received")
     wait(12s)
-    expect has_status("A001", "stocked:3") and has_status("A003", "received")
+    expect has_status("A001", "stocked:1") and has_status("A003", "received")
   })
 }
 
 test "a copy of a stray's datagram isn't a second read, even after a restart" {
   with_hotel(() => {
-    stray = burst("east", "A001")
+    stray = burst("closet-1", "A001")
     transmit(stray)
     wait(12s)
     send_sigterm()
@@ -160,15 +179,15 @@ test "a copy of a stray's datagram isn't a second read, even after a restart" {
     wait(12s)
     expect has_status("A001", "received")
 
-    pass("east", "A001")
-    expect has_status("A001", "stocked:3")
+    pass("closet-1", "A001")
+    expect has_status("A001", "stocked:1")
   })
 }
 
 test "copies of a datagram don't stretch its movement into a wash" {
   with_hotel(() => {
-    pass("out", all_sheets)
-    leaving = burst("in", all_sheets)
+    pass("out", three_sheets)
+    leaving = burst("in", three_sheets)
     for _ in 0..12 {
       transmit(leaving)
       wait(5s)
@@ -182,19 +201,19 @@ test "copies of a datagram don't stretch its movement into a wash" {
 test "a copy of a datagram moves nothing once its reader has been moved" {
   (pause, is_retired) = (each(0s, 12s), each(false, true))
   with_hotel(() => {
-    sweep = burst("east", all_sheets)
+    sweep = burst("closet-1", three_sheets)
     transmit(sweep)
     wait(pause)
     before = ask("HISTORY A001")
-    if is_retired { expect ask("RETIRE east") == "OK retired" }
+    if is_retired { expect ask("RETIRE closet-1") == "OK retired" }
     power_loss()
     start([])
-    expect ask("READER east dock-out") == "OK installed"
+    expect ask("READER closet-1 dock-out") == "OK installed"
     transmit(sweep)
     wait(12s)
     expect ask("HISTORY A001") == before
 
-    pass("east", all_sheets)
+    pass("closet-1", three_sheets)
     expect has_status("A001", "at-laundry")
   })
 }
@@ -207,19 +226,20 @@ test "a write-off is all or nothing, and a read undoes it after a restart" {
     start([])
     expect has_status("A001", "written-off") and has_status("A002", "received")
 
-    pass("chute", "A001")
+    pass("chute-1", "A001")
     expect history_of("A001")
-      == ["added received", "written-off received", "returned received", "moved soiled:3"]
+      == ["added received", "written-off received", "returned received", "moved soiled:1"]
   })
 }
 
 test "the supervisor reads clean stock by floor" {
   with_hotel(() => {
-    expect ask("READER west closet 12") == "OK installed"
-    pass("west", "A001 A002")
+    expect ask("READER closet-12 closet 12") == "OK installed"
+    pass("closet-12", "A001 A002")
     expect ask("STOCK").lines() == [
-      "OK 2",
-      "3 sheet clean=0 unconfirmed=0 in-use=0",
+      "OK 3",
+      "1 sheet clean=0 unconfirmed=0 in-use=0",
+      "2 sheet clean=0 unconfirmed=0 in-use=0",
       "12 sheet clean=2 unconfirmed=0 in-use=0",
     ]
     expect ask("COUNT")
@@ -232,7 +252,7 @@ test "the supervisor reads clean stock by floor" {
 
 test "the supervisor reads what's overdue, where it was last seen and where linen is lost" {
   with_hotel(() => {
-    for reader in ["east", "chute", "out"] { pass(reader, all_sheets) }
+    for reader in ["closet-1", "chute-1", "out"] { pass(reader, three_sheets) }
     move_clock(119h)
     pass("in", "A001 A002")
     expect ask("OVERDUE") == "OK 0"
@@ -241,7 +261,8 @@ test "the supervisor reads what's overdue, where it was last seen and where line
     reply = ask("OVERDUE")
     expect reply.starts_with("OK 1\nA003 sheet at-laundry washes=0 confirmed=")
     trail = reply.cut_text(" seen=").1 else panic("no trail")
-    expect trail.split(',').map(seen => seen.cut('@').0) == ["dock-out", "chute:3", "closet:3:east"]
+    expect trail.split(',').map(seen => seen.cut('@').0)
+      == ["dock-out", "chute:1", "closet:1:closet-1"]
     expect ask("OVERDUE A003") == "OK 0"
     expect ask("LOSSES") == "OK 1\nat-laundry sheet overdue=1 written-off=0"
   })
@@ -249,27 +270,27 @@ test "the supervisor reads what's overdue, where it was last seen and where line
 
 test "a forged burst moves nothing" {
   with_hotel(() => {
-    transmit(burst("east", "A001").replace("A001", all_sheets))
-    pass("nobody", all_sheets)
+    transmit(burst("closet-1", "A001").replace("A001", three_sheets))
+    pass("nobody", three_sheets)
     expect has_status("A001", "received")
-    expect ask("READERS").count("heard=never") == 4
+    expect ask("READERS").count("heard=never") == 6
   })
 }
 
 test "the collector carries on once a full disk has room" {
   with_hotel(() => {
-    transmit(burst("east", all_sheets))
+    transmit(burst("closet-1", three_sheets))
     set_disk_fault(:full)
     wait(15s)
     expect has_status("A001", "received")
     set_disk_fault(:ok)
     wait(15s)
-    expect has_status("A001", "stocked:3")
+    expect has_status("A001", "stocked:1")
   })
 }
 
 fn sweep_new_closets(count: Int) {
-  for number in 0..count { expect ask("READER c{number} closet 1") == "OK installed" }
+  for number in 0..count { expect ask("READER c{number} closet 9") == "OK installed" }
   for number in 0..count { transmit(burst("c{number}", "")) }
 }
 
@@ -278,7 +299,7 @@ test "a stray that's heard all through one movement is one read, though many swe
     sweep_new_closets(60)
     set_disk_fault(:slow(250ms))
     for _ in 0..40 {
-      transmit(burst("east", "A001"))
+      transmit(burst("closet-1", "A001"))
       wait(1s)
     }
 
@@ -314,14 +335,14 @@ test "readers and a supervisor may all act at once" {
   with_hotel(() => {
     simulate(only: [], () => {
       _ = tasks.all(
-        () => transmit(burst("east", all_sheets), from: "east"),
-        () => transmit(burst("chute", "A002"), from: "chute"),
+        () => transmit(burst("closet-1", three_sheets), from: "closet-1"),
+        () => transmit(burst("chute-1", "A002"), from: "chute-1"),
         () => ask("ADD sheet A003 A004"),
       )
     })
 
     wait(12s)
-    expect has_status("A002", "stocked:3") and has_status("A004", "received")
+    expect has_status("A002", "stocked:1") and has_status("A004", "received")
   })
 }
 
@@ -329,12 +350,12 @@ test "readers and a supervisor may all act at once" {
 test "whatever fails, a trip to the laundry is one wash" {
   set_time_limit(120s)
   with_hotel(() => {
-    pass("out", all_sheets)
+    pass("out", three_sheets)
     wait(1m)
-    simulate(() => pass("in", all_sheets))
+    simulate(() => pass("in", three_sheets))
 
-    pass("in", all_sheets)
-    for tag in all_sheets.words() {
+    pass("in", three_sheets)
+    for tag in three_sheets.words() {
       expect has_status(tag, "received washes=1")
       expect ask("HISTORY {tag}").count("washed") == 1
     }
@@ -344,8 +365,8 @@ test "whatever fails, a trip to the laundry is one wash" {
 test "whatever fails, a read from before an outage isn't taken for one after it" {
   set_time_limit(120s)
   with_hotel(() => {
-    pass("out", all_sheets)
-    transmit(burst("in", all_sheets))  // It catches the cart on its way out.
+    pass("out", three_sheets)
+    transmit(burst("in", three_sheets))  // It catches the cart on its way out.
     send_sigterm()
     wait(2m)
     start([])
@@ -372,7 +393,7 @@ test "whatever fails, a write-off is all or nothing, and one that's confirmed is
 test "no reply and no line of the log gives away the readers' key or a token" {
   with_hotel(() => {
     since = checkpoint()
-    genuine = burst("east", all_sheets)
+    genuine = burst("closet-1", three_sheets)
     transmit("{"0".repeat(64)}{genuine[64..]}")
     var told = send("stranger", "LOGIN {token}x")
     expect told == "ERR bad_token"
@@ -389,29 +410,17 @@ test "no reply and no line of the log gives away the readers' key or a token" {
 
 // ## Movements that overlap
 
-// The tags A000 to A009 are sheets, and B000 to B009 are towels.
-fn sheets(first: Int = 0, last: Int = 9) -> Text {
-  List.filled_by(last - first + 1, i => "A00{first + i}").join(" ")
+const ten_towels = ten_sheets.replace("A", "B")
+
+fn add_towels_and_a_par() {
+  expect ask("ADD towel {ten_towels}") == "OK added 10"
+  expect ask("PAR 1 sheet 10") == "OK par-set"
 }
 
-fn with_ten_sheets(scenario: fn()) {
-  with_server(quick_wash, () => {
-    for reader in [
-      "a closet 1", "b closet 2", "c chute 1", "d chute 0", "out dock-out", "in dock-in",
-    ] {
-      expect ask("READER {reader}") == "OK installed"
-    }
-
-    expect ask("ADD sheet {sheets()}") == "OK added 10"
-    expect ask("ADD towel {sheets().replace("A", "B")}") == "OK added 10"
-    expect ask("PAR 1 sheet 10") == "OK par-set"
-    scenario()
-  })
-}
-
-fn use_all_linen() {
-  pass("a", "{sheets()} {sheets().replace("A", "B")}")
-  for _ in 0..3 { pass("a", "") }
+// closet-1 stocks them, and then misses them until they're in use.
+fn take_to_rooms(tags: Str) {
+  pass("closet-1", tags)
+  for _ in 0..3 { pass("closet-1", "") }
 }
 
 // A second goes by. The reader hears another towel in every eighth.
@@ -420,50 +429,47 @@ fn keep_busy(reader: Str, second: Int) {
   wait(1s)
 }
 
-fn all_have_status(tags: Str, status: Str) -> Bool {
-  tags.words().list().all(tag => has_status(tag, status))
-}
-
 test "a busy reader doesn't pull linen back from the laundry" {
   is_chute_busy = each(true, false)
-  with_ten_sheets(() => {
-    use_all_linen()
+  with_hotel(quick_wash, ten_sheets, () => {
+    add_towels_and_a_par()
+    take_to_rooms("{ten_sheets} {ten_towels}")
     for second in 0..=72 {
-      if second == (if is_chute_busy { 0 } else { 20 }) { transmit(burst("c", sheets())) }
-      if second == 65 { transmit(burst("out", sheets())) }
-      keep_busy(if is_chute_busy { "c" } else { "out" }, second)
+      if second == (if is_chute_busy { 0 } else { 20 }) { transmit(burst("chute-1", ten_sheets)) }
+      if second == 65 { transmit(burst("out", ten_sheets)) }
+      keep_busy(if is_chute_busy { "chute-1" } else { "out" }, second)
     }
 
     wait(12s)
-    expect all_have_status(sheets(), "at-laundry")
+    expect all_have_status(ten_sheets, "at-laundry")
     expect ask("RESTOCK").ends_with("sheet total short=10 dock-left=0 due=10")
     wait(30s)
-    for _ in 0..2 { pass("a", sheets()) }
-    expect all_have_status(sheets(), "stocked:1 washes=1")
+    for _ in 0..2 { pass("closet-1", ten_sheets) }
+    expect all_have_status(ten_sheets, "stocked:1 washes=1")
   })
 }
 
 test "linen is soiled on the floor that heard it first, even across a crash" {
   crash_after = each(0s, 8s, 20s)
-  with_ten_sheets(() => {
-    use_all_linen()
-    transmit(burst("c", sheets(0, 3)))
+  with_hotel(quick_wash, ten_sheets, () => {
+    take_to_rooms(ten_sheets)
+    transmit(burst("chute-1", sheets("0-3")))
     wait(1s)
-    transmit(burst("d", sheets(0, 3)))
+    transmit(burst("chute-0", sheets("0-3")))
     wait(4s)
-    transmit(burst("c", "A004"))
+    transmit(burst("chute-1", "A004"))
     wait(crash_after)
     kill()
     start([])
     wait(12s)
-    expect all_have_status(sheets(0, 4), "soiled:1")
+    expect all_have_status(sheets("0-4"), "soiled:1")
   })
 }
 
 test "a read from before a write-off doesn't undo it, even after a crash" {
   is_killed = each(false, true)
-  with_ten_sheets(() => {
-    transmit(burst("a", sheets()))
+  with_hotel(quick_wash, ten_sheets, () => {
+    transmit(burst("closet-1", ten_sheets))
     wait(3s)
     expect ask("WRITEOFF A000") == "OK written-off 1"
     if is_killed {
@@ -479,29 +485,30 @@ test "a read from before a write-off doesn't undo it, even after a crash" {
 }
 
 test "a read from after a write-off undoes it, even in the same movement" {
-  with_ten_sheets(() => {
-    transmit(burst("a", sheets()))
+  with_hotel(quick_wash, ten_sheets, () => {
+    transmit(burst("closet-1", ten_sheets))
     wait(3s)
     expect ask("WRITEOFF A000") == "OK written-off 1"
     wait(3s)
-    pass("a", "A000")
+    pass("closet-1", "A000")
     expect history_of("A000")[1..]
       == ["written-off received", "returned received", "moved stocked:1"]
   })
 }
 
 test "a sheet that's written off at a busy in lane isn't on the restock list's dock" {
-  with_ten_sheets(() => {
-    pass("out", sheets())
+  with_hotel(quick_wash, ten_sheets, () => {
+    add_towels_and_a_par()
+    pass("out", ten_sheets)
     wait(30s)
-    transmit(burst("in", sheets()))
+    transmit(burst("in", ten_sheets))
     for second in 0..=72 {
       if second == 65 { expect ask("WRITEOFF A000") == "OK written-off 1" }
       keep_busy("in", second)
     }
 
-    pass("a", "")
-    expect has_status("A000", "written-off") and all_have_status(sheets(1, 9), "received washes=1")
+    pass("closet-1", "")
+    expect has_status("A000", "written-off") and all_have_status(sheets("1-9"), "received washes=1")
     expect ask("RESTOCK").lines()[1..] == [
       "sheet move 9 from=dock to=1",
       "sheet short 1 floor=1",
@@ -516,14 +523,14 @@ test "a write-off comes between the reads on each side of it, though the collect
     sweep_new_closets(20)
     set_disk_fault(:slow(250ms))
     wait(pause)
-    transmit(burst("chute", ""))
-    transmit(burst("east", all_sheets))
+    transmit(burst("chute-1", ""))
+    transmit(burst("closet-1", three_sheets))
     expect ask("WRITEOFF A001") == "OK written-off 1"
-    if is_heard_again { transmit(burst("east", "A001")) }
+    if is_heard_again { transmit(burst("closet-1", "A001")) }
     set_disk_fault(:ok)
     wait(20s)
-    expect has_status("A001", if is_heard_again { "stocked:3" } else { "written-off" })
-    expect has_status("A002", "stocked:3")
+    expect has_status("A001", if is_heard_again { "stocked:1" } else { "written-off" })
+    expect has_status("A002", "stocked:1")
   })
 }
 
@@ -572,9 +579,9 @@ test "pars are listed in STOCK's order" {
 
 test "neither a stranger nor a reader can change a par" {
   with_hotel(() => {
-    expect send("stranger", "PAR 3 sheet 5") == "ERR login_first"
-    expect send("guesser", "LOGIN {token}x\nPAR 3 sheet 5") == "ERR bad_token"
-    transmit(signed("PAR 3 sheet 5"))
+    expect send("stranger", "PAR 1 sheet 5") == "ERR login_first"
+    expect send("guesser", "LOGIN {token}x\nPAR 1 sheet 5") == "ERR bad_token"
+    transmit(signed("PAR 1 sheet 5"))
     expect ask("PARS") == "OK 0"
   })
 }
@@ -592,15 +599,15 @@ test "when supervisors set pars at once, each floor gets one that was asked for"
 
 test "whatever fails, a confirmed change to a par is kept" {
   set_time_limit(120s)
-  (par, changed) = each(("8", "OK 1\n3 sheet par=8"), ("none", "OK 0"))
+  (par, changed) = each(("8", "OK 1\n1 sheet par=8"), ("none", "OK 0"))
   with_hotel(() => {
-    expect ask("PAR 3 sheet 5") == "OK par-set"
+    expect ask("PAR 1 sheet 5") == "OK par-set"
     sign_in("ann")
-    reply = simulate(() => send("ann", "PAR 3 sheet {par}"))
+    reply = simulate(() => send("ann", "PAR 1 sheet {par}"))
     power_loss()
     start([])
     listed = ask("PARS")
-    expect listed == changed or (listed == "OK 1\n3 sheet par=5" and not reply.starts_with("OK"))
+    expect listed == changed or (listed == "OK 1\n1 sheet par=5" and not reply.starts_with("OK"))
   })
 }
 
@@ -615,20 +622,20 @@ test "RESTOCK refuses a kind that was never added, and has no lines for one with
 
 test "the restock list changes no record, and follows the linen once it's read" {
   with_hotel(() => {
-    expect ask("PAR 3 sheet 2") == "OK par-set"
-    pass("east", "")
+    expect ask("PAR 1 sheet 2") == "OK par-set"
+    pass("closet-1", "")
     others = ["STOCK", "COUNT", "PARS", "ITEM A001", "HISTORY A001"]
     before = others.map(request => ask(request))
     total = "sheet total short=0 dock-left=1 due=0"
     for request in ["RESTOCK", "RESTOCK", "RESTOCK sheet"] {
-      expect ask(request) == "OK 2\nsheet move 2 from=dock to=3\n{total}"
+      expect ask(request) == "OK 2\nsheet move 2 from=dock to=1\n{total}"
     }
 
     expect others.map(request => ask(request)) == before
-    pass("east", "A001 A002")
+    pass("closet-1", "A001 A002")
     expect ask("RESTOCK") == "OK 1\n{total}"
     move_clock(1h)
-    expect ask("RESTOCK") == "OK 2\nsheet check floor=3\n{total}"
+    expect ask("RESTOCK") == "OK 2\nsheet check floor=1\n{total}"
   })
 }
 
@@ -659,7 +666,8 @@ test "a retagged item is found by either tag, and shown under its first, even af
 test "a retag that's refused or repeated changes nothing, and nor does adding a new tag" {
   with_hotel(quick_wash, () => {
     retag("A001 B001")
-    reports = all_sheets.words().list().flat_map(tag => ["ITEM {tag}", "HISTORY {tag}"]) + ["COUNT"]
+    reports =
+      three_sheets.words().list().flat_map(tag => ["ITEM {tag}", "HISTORY {tag}"]) + ["COUNT"]
     before = reports.map(report => ask(report))
     for (request, reply) in [
       ("RETAG", "ERR bad_arguments"),
@@ -684,37 +692,37 @@ test "a retag that's refused or repeated changes nothing, and nor does adding a 
 }
 
 fn go_round_the_loop(tags: Str) {
-  for reader in ["chute", "out"] { pass(reader, tags) }
+  for reader in ["chute-1", "out"] { pass(reader, tags) }
   wait(28s)  // So the lanes are 40 seconds apart.
-  for reader in ["in", "east"] { pass(reader, tags) }
+  for reader in ["in", "closet-1"] { pass(reader, tags) }
 }
 
 test "an item's washes carry on under its new tag" {
   with_hotel(quick_wash, () => {
-    pass("east", all_sheets)
-    go_round_the_loop(all_sheets)
+    pass("closet-1", three_sheets)
+    go_round_the_loop(three_sheets)
     retag("A001 B001")
     go_round_the_loop("B001 A002 A003")
-    expect ask("ITEM B001").starts_with("OK 1\nA001 sheet stocked:3 washes=2 ")
-    expect ask("STOCK") == "OK 1\n3 sheet clean=3 unconfirmed=0 in-use=0"
+    expect ask("ITEM B001").starts_with("OK 1\nA001 sheet stocked:1 washes=2 ")
+    expect_stock_on_floor_1("clean=3 unconfirmed=0 in-use=0")
   })
 }
 
 test "an item stays on its shelf while any of its tags is heard" {
   with_hotel(quick_wash, () => {
-    pass("east", all_sheets)
+    pass("closet-1", three_sheets)
     retag("A001 B001")
     retag("B001 C001")
     expect ask("ITEM B001").ends_with(" new-tag=C001")
     for tag in ["C001", "A001"] {
       for _ in 0..3 {
-        pass("east", "{tag} A002 A003")
-        expect ask("STOCK") == "OK 1\n3 sheet clean=3 unconfirmed=0 in-use=0"
+        pass("closet-1", "{tag} A002 A003")
+        expect_stock_on_floor_1("clean=3 unconfirmed=0 in-use=0")
       }
     }
 
-    for _ in 0..3 { pass("east", "A002 A003") }
-    expect ask("STOCK") == "OK 1\n3 sheet clean=2 unconfirmed=0 in-use=1"
+    for _ in 0..3 { pass("closet-1", "A002 A003") }
+    expect_stock_on_floor_1("clean=2 unconfirmed=0 in-use=1")
   })
 }
 
@@ -724,14 +732,14 @@ test "a written-off item that's retagged stays written off until it's read" {
     retag("A001 B001")
     expect has_status("A001", "written-off")
     expect ask("WRITEOFF B001") == "OK written-off 0"
-    pass("east", "B001")
-    expect has_status("A001", "stocked:3")
+    pass("closet-1", "B001")
+    expect has_status("A001", "stocked:1")
     expect history_of("A001") == [
       "added received",
       "written-off received",
       "retagged received",
       "returned received",
-      "moved stocked:3",
+      "moved stocked:1",
     ]
   })
 }
@@ -739,16 +747,16 @@ test "a written-off item that's retagged stays written off until it's read" {
 test "a stray with three tags is still a lone stray, even if it's retagged as it's heard" {
   with_hotel(() => {
     retag("A001 B001")
-    transmit(burst("chute", "A001 B001"))
+    transmit(burst("chute-1", "A001 B001"))
     retag("A001 C001")
-    pass("chute", "A001 B001 C001")
-    expect has_status("A001", "received") and ask("ITEM A001").contains(" seen=chute:3@")
+    pass("chute-1", "A001 B001 C001")
+    expect has_status("A001", "received") and ask("ITEM A001").contains(" seen=chute:1@")
   })
 }
 
 test "a read from before a tag was given doesn't count, and nor does a later copy of it" {
   with_hotel(() => {
-    early = burst("east", "B001")
+    early = burst("closet-1", "B001")
     transmit(early)
     retag("A001 B001")
     wait(12s)
