@@ -1,5 +1,7 @@
 // These tests run the real main on a simulated network, disk and clock.
+import io
 import tasks
+import time
 import server/scenarios {
   checkpoint, kill, move_clock, power_loss, send_sigterm, set_disk_fault, start, udp_connect_to,
   wait, write_bytes,
@@ -10,11 +12,11 @@ with scenarios
 
 const token = "0123456789abcdef0123"
 
+const addresses: List<Text> = ["--listen", "127.0.0.1:8090", "--readers", "127.0.0.1:8091"]
 const usual_flags: List<Text> = ["--min-wash", "1m"]
 const quick_wash: List<Text> = ["--min-wash", "30s"]
 
 fn with_server(flags: [Text] = usual_flags, scenario: fn()) {
-  addresses = ["--listen", "127.0.0.1:8090", "--readers", "127.0.0.1:8091"]
   secrets = ["SUPERVISORS=ann:{token}", "READER_KEY={reader_key}"]
   scenarios.run(main, settings: addresses[..] + secrets + flags, scenario)
 }
@@ -98,6 +100,22 @@ test "a supervisor installs and retires readers" {
     expect ask("RETIRE out") == "OK retired"
     expect ask("RETIRE out") == "ERR unknown_reader"
     expect ask("READERS") == "OK 1\neast closet:3:east heard=never"
+  })
+}
+
+test "a bad setting stops the server before it makes a folder for its records" {
+  (key, flags, complaint) = each(
+    ("", "", "READER_KEY isn't set"),
+    ("READER_KEY={reader_key[..15]}", "", "READER_KEY needs at least 16 bytes"),
+    ("READER_KEY={reader_key}", "--min-wash 0s", "--min-wash has to be more than 0s"),
+  )
+  scenarios.run(main, autostart: false, settings: ["SUPERVISORS=ann:{token}"], () => {
+    server = scenarios.start_command("{key} {addresses.join(" ")} --data records {flags}")
+    expect server.wait_for_exit(1s) == 2 and server.stderr().contains(complaint)
+    expect not io.exists("records")
+
+    start(addresses + ["--data", "records", "READER_KEY={reader_key}"])
+    expect io.exists("records")
   })
 }
 
@@ -265,6 +283,65 @@ test "the supervisor reads what's overdue, where it was last seen and where line
       == ["dock-out", "chute:1", "closet:1:closet-1"]
     expect ask("OVERDUE A003") == "OK 0"
     expect ask("LOSSES") == "OK 1\nat-laundry sheet overdue=1 written-off=0"
+  })
+}
+
+test "two closets keep their own counts of the sweeps that miss a sheet, even across a crash" {
+  with_hotel(quick_wash, ten_sheets, () => {
+    pass("closet-1", ten_sheets)
+    pass("closet-2", sheets("0-1"))
+    for _ in 0..2 { pass("closet-1", sheets("2-9")) }
+    for _ in 0..2 { pass("closet-2", "") }
+    kill()
+    start([])
+    expect all_have_status(ten_sheets, "stocked:1")
+
+    pass("closet-2", "A001")
+    pass("closet-1", sheets("2-9"))
+    pass("closet-2", sheets("0-1"))
+    expect has_status("A000", "in-use:1 washes=0") and has_status("A001", "stocked:2 washes=0")
+    expect all_have_status(sheets("2-9"), "stocked:1 washes=0")
+  })
+}
+
+test "a retired closet keeps its par, and its stock until that's stale, but its floor is blind" {
+  with_hotel(quick_wash + ["--stale-stock", "60s"], ten_sheets, () => {
+    expect ask("PAR 1 sheet 4") == "OK par-set"
+    pass("closet-1", ten_sheets)
+    expect ask("RETIRE closet-1") == "OK retired"
+    expect_stock_on_floor_1("clean=10 unconfirmed=0 in-use=0")
+    expect ask("PARS") == "OK 1\n1 sheet par=4"
+    expect ask("RESTOCK") == "OK 2\nsheet check floor=1\nsheet total short=0 dock-left=0 due=0"
+    wait(1m)
+    expect_stock_on_floor_1("clean=0 unconfirmed=10 in-use=0")
+  })
+}
+
+test "installing a reader where it is changes nothing, and moving it leaves its stock behind" {
+  with_hotel(quick_wash, ten_sheets, () => {
+    heard =
+      "closet-1 closet:1:closet-1 heard={time.format(Moment.from_seconds(Clock.now().seconds()))}"
+    transmit(burst("closet-1", ten_sheets))
+    wait(2s)
+    expect ask("READERS").lines().has(heard)
+    expect ask("READER closet-1 closet 1") == "OK installed"
+    expect ask("READERS").lines().has(heard)
+    wait(12s)
+    expect all_have_status(ten_sheets, "stocked:1")
+
+    expect ask("READER closet-1 closet 3") == "OK installed"
+    expect ask("READERS").lines().has("closet-1 closet:3:closet-1 heard=never")
+    expect all_have_status(ten_sheets, "stocked:1")
+  })
+}
+
+test "a burst may have 8,192 bytes, and no more" {
+  (size, is_heard) = each((8_192, true), (8_193, false))
+  with_hotel(quick_wash, ten_sheets, () => {
+    padding = " ".repeat(size - burst("closet-1", ten_sheets).size)
+    pass("closet-1", ten_sheets + padding)
+    expect all_have_status(ten_sheets, if is_heard { "stocked:1" } else { "received" })
+    expect ask("READERS").lines().has("closet-1 closet:1:closet-1 heard=never") == not is_heard
   })
 }
 
@@ -481,6 +558,25 @@ test "a read from before a write-off doesn't undo it, even after a crash" {
     expect history_of("A000") == ["added received", "written-off received"]
     expect ask("STOCK").contains("1 sheet clean=9 ")
     expect ask("LOSSES") == "OK 1\nreceived sheet overdue=0 written-off=1"
+  })
+}
+
+test "a write-off among two chutes' crossing reads keeps its place, even across a crash" {
+  with_hotel(quick_wash, ten_sheets, () => {
+    take_to_rooms(ten_sheets)
+    for (reader, heard) in [("chute-1", "0-1"), ("chute-0", "0-3"), ("chute-1", "2-4")] {
+      transmit(burst(reader, sheets(heard)))
+      wait(1s)
+    }
+
+    expect ask("WRITEOFF A004") == "OK written-off 1"
+    wait(1s)
+    kill()
+    start([])
+    wait(12s)
+    expect all_have_status(sheets("0-1"), "soiled:1") and all_have_status(sheets("2-3"), "soiled:0")
+    expect has_status("A004", "written-off") and all_have_status(sheets("5-9"), "in-use:1")
+    expect ask("LOSSES") == "OK 1\nin-use:1 sheet overdue=0 written-off=1"
   })
 }
 
@@ -787,6 +883,22 @@ test "an item is written off once, however many of its tags are named" {
     expect ask("WRITEOFF B001 A001") == "OK written-off 1"
     expect ask("LOSSES") == "OK 1\nreceived sheet overdue=0 written-off=1"
     expect history_of("A001") == ["added received", "retagged received", "written-off received"]
+  })
+}
+
+test "a long history comes 1,000 events at a time, by any of the item's tags" {
+  set_time_limit(120s)
+  with_hotel(quick_wash, ten_sheets, () => {
+    sign_in("ann")
+    for number in 0..1000 {
+      expect send("ann", "RETAG A000 C{number.zero_pad(3)}") == "OK retagged"
+    }
+
+    page = ask("HISTORY A000").lines()
+    expect page[0] == "OK 1000" and page[1].starts_with("1 ") and page[1000].starts_with("1009 ")
+    rest = ask("HISTORY C500 1009")
+    expect rest.starts_with("OK 1\n1010 ") and rest.ends_with(" retagged received")
+    expect ask("HISTORY A000 1010") == "OK 0"
   })
 }
 
