@@ -145,7 +145,7 @@ pub fn Backlog.take_turn(edit self, oldest: Movement, unheard: [Tag]) -> Turn? {
   var tags = Set<Tag>(), due = Map<Tag, Read>(), settled = List<Tag>()
   for tag in movement.tags {
     if @take_first(tag, id, oldest.last_burst) is some(read) { due[tag] = read }
-    if due.has(tag) or @has_read(tag, id) { tags.add(tag) } else { settled.push(tag) }
+    if due.has(tag) or @has_waiting_read(tag, id) { tags.add(tag) } else { settled.push(tag) }
   }
 
   is_last = id == oldest.id and @first_to_hear(affected, oldest.last_burst) is none
@@ -191,6 +191,6 @@ fn Backlog.first_in_line(self, tag: Tag, through: BurstNumber) -> (BurstNumber, 
   if number <= through { (number, read) } else { none }
 }
 
-fn Backlog.has_read(self, tag: Tag, movement: MovementId) -> Bool {
+fn Backlog.has_waiting_read(self, tag: Tag, movement: MovementId) -> Bool {
   @reads.all().under(tag).any(row => row.value().movement == movement)
 }

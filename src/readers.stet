@@ -1,7 +1,7 @@
 // The hotel's readers, and the grouping of their bursts into movements. A movement is what one
 // reader hears between two silences: a cart, a bundle in a chute, or a sweep of a closet's shelves.
 import server/store
-import ./backlog { are_distinct, Backlog, BurstNumber, Movement, MovementId }
+import ./backlog { are_distinct, Backlog, BurstNumber, Movement, MovementId, Read }
 import ./names { Name, Tag }
 import ./places { Place }
 import ./rejection { Rejection }
@@ -38,7 +38,8 @@ pub type Reader {
 
 pub Reader is store.Row, Equal
 
-data Read {}
+// Marks an item that a reader's open movement has heard. The reads themselves are in the backlog.
+data Heard {}
 
 // If its name is installed again, copies of a retired reader's bursts still have to be known.
 data Retired { newest_stamp: Moment }
@@ -47,12 +48,12 @@ fn Reader.newest_stamp(self) -> Moment { @open?.newest_stamp else @closed_stamp 
 
 pub type Readers {
   pub readonly by_name: store.Table<Name, Reader> = store.Table(max_rows: max_readers),
-  open_reads: store.Table<(Name, Tag), Read> = store.Table(),
+  open_tags: store.Table<(Name, Tag), Heard> = store.Table(),
   retired: store.Table<Name, Retired> = store.Table(),
   pub backlog: Backlog = Backlog(),
 }
 
-pub Readers is store.Tables
+pub Readers is store.Tables { open_tags as "open_reads" }
 
 pub fn Readers.new() -> Readers { Readers {} }
 
@@ -81,7 +82,7 @@ pub fn Readers.retire(edit self, name: Name) {
   reader = @by_name.get(name) else fail Rejection.unknown_reader
   @retired.put(name, Retired { newest_stamp: reader.newest_stamp() })
   @by_name.remove(name)
-  tags = @take_reads(name)
+  tags = @take_open_tags(name)
   if reader.open is some(open) { @backlog.abandon(open.id, tags) }
 }
 
@@ -101,14 +102,14 @@ pub fn Readers.hear(edit self, burst: Burst, now: Moment) -> BurstRefusal? {
   claim if result is none { is_valid } else { identical(self, old self) }
   claim if is_valid
       and (old self).is_newest(burst)
-      and (old @open_reads).count_under(burst.reader) < 10_000 {
+      and (old @open_tags).count_under(burst.reader) < 10_000 {
     result is none
   }
 
   // It adds its own tags to its own reader's movement, and nothing else.
   claim every key: (Name, Tag) {
     is_added = result is none and key.0 == burst.reader and burst.tags.has(key.1)
-    @has_read(key) == ((old self).has_read(key) or is_added)
+    @is_in_open_movement(key) == ((old self).is_in_open_movement(key) or is_added)
   }
 
   // **Copies.** Once it's accepted it's known, no method forgets it, and what's known is refused.
@@ -127,10 +128,10 @@ pub fn Readers.hear(edit self, burst: Burst, now: Moment) -> BurstRefusal? {
 
   // A copy mustn't keep its movement open either, or anyone could make the read seem later.
   is_stale = reader.open is some(ongoing) and burst.stamp <= ongoing.newest_stamp
-  if is_stale and burst.tags.all(tag => @open_reads.has((burst.reader, tag))) { return :repeat }
+  if is_stale and burst.tags.all(tag => @open_tags.has((burst.reader, tag))) { return :repeat }
 
   // A movement is settled in one change, which has to stay small enough to save.
-  if @open_reads.count_under(burst.reader) >= max_movement_tags { return :movement_full }
+  if @open_tags.count_under(burst.reader) >= max_movement_tags { return :movement_full }
 
   number = @backlog.begin_burst()
   open = reader.open
@@ -145,9 +146,9 @@ pub fn Readers.hear(edit self, burst: Burst, now: Moment) -> BurstRefusal? {
   reader.last_heard = now
   @by_name.put(burst.reader, reader)
   for tag in burst.tags {
-    is_repeat = @open_reads.has((burst.reader, tag))
-    if not is_repeat { @open_reads.insert((burst.reader, tag), Read {}) }
-    @backlog.add(tag, backlog.Read { movement: open.id, at: now, is_repeat })
+    is_repeat = @open_tags.has((burst.reader, tag))
+    if not is_repeat { @open_tags.insert((burst.reader, tag), Heard {}) }
+    @backlog.add(tag, Read { movement: open.id, at: now, is_repeat })
   }
 
   none
@@ -158,11 +159,13 @@ spec fn Readers.knows(self, burst: Burst) -> Bool {
   reader = @by_name.row(burst.reader)
     else return @retired.row(burst.reader) is some(retired) and burst.stamp <= retired.newest_stamp
 
-  is_in_movement = every tag in burst.tags { @has_read((burst.reader, tag)) }
+  is_in_movement = every tag in burst.tags { @is_in_open_movement((burst.reader, tag)) }
   burst.stamp <= reader.newest_stamp() and (burst.stamp <= reader.closed_stamp or is_in_movement)
 }
 
-pub spec fn Readers.has_read(self, key: (Name, Tag)) -> Bool { @open_reads.row(key) is not none }
+pub spec fn Readers.is_in_open_movement(self, key: (Name, Tag)) -> Bool {
+  @open_tags.row(key) is not none
+}
 
 spec fn Readers.is_newest(self, burst: Burst) -> Bool {
   @by_name.row(burst.reader) is some(reader)
@@ -182,7 +185,7 @@ pub fn Readers.next_due(self, now: Moment) -> Name? {
   var due = List<(BurstNumber, Moment, Name)>()
   for row in @by_name.all() {
     open = row.value().open else continue
-    if open.id == 0 or open.is_over(@open_reads.count_under(row.key()), now) {
+    if open.id == 0 or open.is_over(@open_tags.count_under(row.key()), now) {
       due.push((open.last_burst, open.latest, row.key()))
     }
   }
@@ -203,7 +206,7 @@ pub fn Readers.end_movement(edit self, name: Name) {
   reader = @by_name.get(name) else panic("next_due returns a reader's name")
   open = reader.open else panic("a movement that's due is still open")
   @by_name.put(name, Reader { ..reader, open: none, closed_stamp: open.newest_stamp })
-  tags = @take_reads(name)
+  tags = @take_open_tags(name)
   @backlog.end(Movement {
     id: open.id,
     place: reader.place,
@@ -225,28 +228,32 @@ pub fn Readers.queue_old_reads(edit self, name: Name) -> (List<Tag>, Moment)? {
   if open.id != 0 { return none }
   id = @backlog.begin_burst()
   @by_name.put(name, Reader { ..reader, open: OpenMovement { ..open, id, last_burst: id } })
-  tags = @open_reads.all().under(name).keys().map(key => key.1)
+  tags = @open_tags.all().under(name).keys().map(key => key.1)
   for tag in tags {
-    @backlog.add(tag, backlog.Read { movement: id, at: open.latest, is_repeat: false })
+    @backlog.add(tag, Read { movement: id, at: open.latest, is_repeat: false })
   }
 
   (tags, open.began)
 }
 
-fn Readers.take_reads(edit self, name: Name) -> List<Tag> {
+fn Readers.take_open_tags(edit self, name: Name) -> List<Tag> {
   claim are_distinct(result)
-  claim every tag: Tag { result.has(tag) == (old self).has_read((name, tag)) }
-  claim every key: (Name, Tag) {
-    @has_read(key) == (key.0 != name and (old self).has_read(key))
+  claim every tag: Tag {
+    result.has(tag) == (old self).is_in_open_movement((name, tag))
   }
 
-  keys = @open_reads.all().under(name).keys()
+  claim every key: (Name, Tag) {
+    @is_in_open_movement(key) == (key.0 != name and (old self).is_in_open_movement(key))
+  }
+
+  keys = @open_tags.all().under(name).keys()
   for done, key in keys {
     invariant every other: (Name, Tag) {
-      @has_read(other) == ((old self).has_read(other) and not keys[..done].has(other))
+      @is_in_open_movement(other)
+        == ((old self).is_in_open_movement(other) and not keys[..done].has(other))
     }
 
-    @open_reads.remove(key)
+    @open_tags.remove(key)
   }
 
   keys.map(key => key.1)

@@ -17,7 +17,7 @@ fn State.settle(edit self, turn: Turn, earlier: Progress, min_wash: Duration) ->
   // **Counts.** Each item that's due is read just once, with the true counts of its load, its
   // bundle and its intake, and of the cart that moves.
   claim every tag in turn.tags {
-    @has_read(old self, tag, turn, earlier.counts, result.cart, min_wash)
+    @has_had_turn(old self, tag, turn, earlier.counts, result.cart, min_wash)
   }
 
   claim @is_cart_of(old self, turn, earlier.cart, result.cart)
@@ -106,7 +106,7 @@ fn is_evidence(read: Read, place: Place, item: Item) -> Bool {
 fn State.note_heard(edit self, turn: Turn, earlier: Progress, min_wash: Duration) -> Progress {
   proved require turn.has_no_repeats()
   claim every tag in turn.tags {
-    @has_read(old self, tag, turn, earlier.counts, result.cart, min_wash)
+    @has_had_turn(old self, tag, turn, earlier.counts, result.cart, min_wash)
   }
 
   claim @is_cart_of(old self, turn, earlier.cart, result.cart)
@@ -139,7 +139,7 @@ fn State.note_heard(edit self, turn: Turn, earlier: Progress, min_wash: Duration
 
     invariant every i in 0..index {
       @items.row(turn.tags[i]) is some(now)
-        and is_read(
+        and is_turn_applied(
           heard[i],
           now,
           turn.tags[i],
@@ -325,7 +325,7 @@ fn State.expected_in(self, closet: Closet) -> List<Tag> {
 
 // ## The terms that the claims use
 
-spec fn State.has_read(
+spec fn State.has_had_turn(
   self,
   before: State,
   tag: Tag,
@@ -336,10 +336,10 @@ spec fn State.has_read(
 ) -> Bool {
   was = before.items.row(tag) else return false
   item = @items.row(tag) else return false
-  is_read(was, item, tag, turn, before.context_of(was, turn, earlier), cart, min_wash)
+  is_turn_applied(was, item, tag, turn, before.context_of(was, turn, earlier), cart, min_wash)
 }
 
-spec fn is_read(
+spec fn is_turn_applied(
   was: Item,
   item: Item,
   tag: Tag,

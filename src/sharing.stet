@@ -110,10 +110,12 @@ spec fn Plan.leaves_other_floors_alone(self) -> Bool {
 }
 
 // A short floor's place in the queue. `at` is its index, and `has` includes its share so far.
-data Turn { at: Size, has: Size, par: Par } where has < par
+data QueueEntry { at: Size, has: Size, par: Par } where has < par
 
 // The fractions are cross-multiplied, so that they're compared exactly.
-fn goes_first(a: Turn, b: Turn) -> Bool { (a.has * b.par, a.at) < (b.has * a.par, b.at) }
+fn goes_first(a: QueueEntry, b: QueueEntry) -> Bool {
+  (a.has * b.par, a.at) < (b.has * a.par, b.at)
+}
 
 // Returns how much of `supply` each floor gets. Each pass allots an item that the hotel owns, so
 // the pars don't affect how long this can take.
@@ -124,7 +126,7 @@ fn share_out(levels: [Level], supply: Size) -> List<Size> {
   claim result.sum() == supply or every i in 0..levels.size { result[i] == levels[i].short() }
   claim is_fair(levels, result)
 
-  var shares = List.filled(levels.size, Size(0)), queue = Heap<Turn>()
+  var shares = List.filled(levels.size, Size(0)), queue = Heap<QueueEntry>()
   for at, level in levels {
     invariant is_queue_of(queue.items(), levels, shares, at)
     invariant is_heap(queue.items(), goes_first)
@@ -139,30 +141,30 @@ fn share_out(levels: [Level], supply: Size) -> List<Size> {
     invariant is_heap(queue.items(), goes_first) and is_fair(levels, shares)
 
     proof queue_has_short_floors(queue.items(), levels, shares)
-    proof turns_are_ordered(queue.items())
+    proof entries_are_ordered(queue.items())
     spec waiting = queue.items()
     spec earlier = shares
-    turn = queue.pop(goes_first) else break
-    prove waiting.count_of(turn) > 0
-    shares[turn.at] += 1
-    queue_if_short(edit queue, turn.at, turn.has + 1, turn.par)
-    proof stays_fair(waiting, levels, earlier, shares, turn)
-    proof stays_queue(waiting, queue.items(), levels, earlier, shares, turn)
+    entry = queue.pop(goes_first) else break
+    prove waiting.count_of(entry) > 0
+    shares[entry.at] += 1
+    queue_if_short(edit queue, entry.at, entry.has + 1, entry.par)
+    proof stays_fair(waiting, levels, earlier, shares, entry)
+    proof stays_queue(waiting, queue.items(), levels, earlier, shares, entry)
   }
 
   shares
 }
 
-fn queue_if_short(edit queue: Heap<Turn>, at: Size, has: Size, par: Par) {
+fn queue_if_short(edit queue: Heap<QueueEntry>, at: Size, has: Size, par: Par) {
   claim if is_heap((old queue).items(), goes_first) { is_heap(queue.items(), goes_first) }
-  claim every turn: Turn {
-    is_added = turn.at == at and turn.has == has and turn.par == par
-    queue.items().count_of(turn)
-      == (old queue).items().count_of(turn) + if is_added { 1 } else { 0 }
+  claim every entry: QueueEntry {
+    is_added = entry.at == at and entry.has == has and entry.par == par
+    queue.items().count_of(entry)
+      == (old queue).items().count_of(entry) + if is_added { 1 } else { 0 }
   }
 
   if has >= par { return }
-  queue.push(Turn { at, has, par }, goes_first)
+  queue.push(QueueEntry { at, has, par }, goes_first)
 }
 
 // Adds the moves that bring the floor at index `at` its share.

@@ -359,7 +359,7 @@ pub fn State.hear(edit self, burst: Burst, now: Moment) -> BurstRefusal? {
   claim every key: (Name, Tag) {
     is_named = any tag in burst.tags { (old self).owner(tag) == key.1 }
     is_added = result is none and key.0 == burst.reader and is_named
-    @readers.has_read(key) == ((old @readers).has_read(key) or is_added)
+    @readers.is_in_open_movement(key) == ((old @readers).is_in_open_movement(key) or is_added)
   }
 
   @readers.hear(Burst { ..burst, tags: burst.tags.filter_map(tag => @find_first_tag(tag)) }, now)
@@ -372,7 +372,7 @@ pub fn State.settle_next(edit self, now: Moment, min_wash: Duration) -> Bool {
 
   due = @readers.next_due(now)
   if due is some(reader) { @hand_over(reader) }
-  turn = @take_turn() else return due is not none
+  turn = @next_turn() else return due is not none
   earlier = @progress_of(turn.movement)
   progress = @settle(turn, earlier, min_wash)
   if turn.is_last {
@@ -403,7 +403,8 @@ fn State.progress_of(edit self, movement: MovementId) -> Progress {
   @part_settled.get(movement) else Progress { cart: @new_cart(0) }
 }
 
-fn State.take_turn(edit self) -> Turn? {
+// A sweep also changes the items that it misses, so it has to wait for their earlier reads.
+fn State.next_turn(edit self) -> Turn? {
   claim if result is some(turn) { turn.has_no_repeats() }
 
   oldest = try @readers.backlog.oldest()

@@ -18,14 +18,14 @@ spec fn is_fair(levels: [Level], shares: [Size]) -> Bool {
   }
 }
 
-// The queue has one turn for each of the first `count` floors that's still short, and no others.
-spec fn is_queue_of(turns: [Turn], levels: [Level], shares: [Size], count: Int) -> Bool {
-  count <= levels.size and shares.size == levels.size and every turn: Turn {
-    is_due = turn.at < count
-      and turn.par == levels[turn.at].par
-      and turn.has == levels[turn.at].clean + shares[turn.at]
-      and turn.has < turn.par
-    turns.count_of(turn) == if is_due { 1 } else { 0 }
+// The queue has one entry for each of the first `count` floors that's still short, and no others.
+spec fn is_queue_of(entries: [QueueEntry], levels: [Level], shares: [Size], count: Int) -> Bool {
+  count <= levels.size and shares.size == levels.size and every entry: QueueEntry {
+    is_due = entry.at < count
+      and entry.par == levels[entry.at].par
+      and entry.has == levels[entry.at].clean + shares[entry.at]
+      and entry.has < entry.par
+    entries.count_of(entry) == if is_due { 1 } else { 0 }
   }
 }
 
@@ -35,50 +35,58 @@ spec fn is_one_more(after: [Size], before: [Size], at: Size) -> Bool {
   }
 }
 
-proof fn stays_fair(turns: [Turn], levels: [Level], before: [Size], after: [Size], first: Turn) {
-  require is_queue_of(turns, levels, before, levels.size) and Size.of(levels.size) is not none
-  require turns.count_of(first) > 0 and is_minimum(first, turns, goes_first)
+proof fn stays_fair(
+  entries: [QueueEntry],
+  levels: [Level],
+  before: [Size],
+  after: [Size],
+  first: QueueEntry,
+) {
+  require is_queue_of(entries, levels, before, levels.size) and Size.of(levels.size) is not none
+  require entries.count_of(first) > 0 and is_minimum(first, entries, goes_first)
   require is_lowest_first(levels)
     and is_fair(levels, before)
     and is_one_more(after, before, first.at)
   claim is_fair(levels, after)
 
   prove every i in 0..levels.size {
-    if before[i] < levels[i].short() { not goes_first(turn_of(levels, before, i), first) }
+    if before[i] < levels[i].short() { not goes_first(entry_of(levels, before, i), first) }
   }
 }
 
 proof fn stays_queue(
-  turns: [Turn],
-  next: [Turn],
+  entries: [QueueEntry],
+  next: [QueueEntry],
   levels: [Level],
   before: [Size],
   after: [Size],
-  first: Turn,
+  first: QueueEntry,
 ) {
-  require is_queue_of(turns, levels, before, levels.size)
-  require turns.count_of(first) > 0 and is_one_more(after, before, first.at)
-  require every turn: Turn {
-    is_added = turn.at == first.at and turn.has == first.has + 1 and turn.par == first.par
-    next.count_of(turn)
-      == turns.count_of(turn) + if is_added { 1 } else if turn == first { -1 } else { 0 }
+  require is_queue_of(entries, levels, before, levels.size)
+  require entries.count_of(first) > 0 and is_one_more(after, before, first.at)
+  require every entry: QueueEntry {
+    is_added = entry.at == first.at and entry.has == first.has + 1 and entry.par == first.par
+    next.count_of(entry)
+      == entries.count_of(entry) + if is_added { 1 } else if entry == first { -1 } else { 0 }
   }
 
   claim is_queue_of(next, levels, after, levels.size)
 }
 
-proof fn turns_are_ordered(turns: [Turn]) { claim is_strict_weak_order(turns, goes_first) }
-
-spec fn turn_of(levels: [Level], shares: [Size], at: Size) -> Turn {
-  require at < levels.size and at < shares.size and shares[at] < levels[at].short()
-
-  Turn { at, has: levels[at].clean + shares[at], par: levels[at].par }
+proof fn entries_are_ordered(entries: [QueueEntry]) {
+  claim is_strict_weak_order(entries, goes_first)
 }
 
-proof fn queue_has_short_floors(turns: [Turn], levels: [Level], shares: [Size]) {
-  require is_queue_of(turns, levels, shares, levels.size) and Size.of(levels.size) is not none
+spec fn entry_of(levels: [Level], shares: [Size], at: Size) -> QueueEntry {
+  require at < levels.size and at < shares.size and shares[at] < levels[at].short()
+
+  QueueEntry { at, has: levels[at].clean + shares[at], par: levels[at].par }
+}
+
+proof fn queue_has_short_floors(entries: [QueueEntry], levels: [Level], shares: [Size]) {
+  require is_queue_of(entries, levels, shares, levels.size) and Size.of(levels.size) is not none
   claim every i in 0..levels.size {
-    if shares[i] < levels[i].short() { turns.has(turn_of(levels, shares, i)) }
+    if shares[i] < levels[i].short() { entries.has(entry_of(levels, shares, i)) }
   }
 }
 
