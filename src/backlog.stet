@@ -31,17 +31,20 @@ pub data Read {
   is_before_write_off: Bool = false,
 }
 
+// One turn of a movement. Each item that the movement heard is in one of the two lists.
 pub data Turn {
   movement: MovementId,
   place: Place,
   ended: Moment,
-  tags: List<Tag>,      // the items that the movement still has a read of
-  due: Map<Tag, Read>,  // those of them that count now
-  settled: List<Tag>,   // the other items that it heard
-  is_last: Bool,
+  settled_earlier: List<Tag>,      // Earlier turns applied all of its reads of these items.
+  unsettled: List<Tag>,            // It still had a read of each of these as this turn began.
+  reads_to_apply: Map<Tag, Read>,  // those reads that were at the front of their items' lines
+  is_last: Bool = false,
 }
 
-pub spec fn Turn.has_no_repeats(self) -> Bool { are_distinct(@tags) }
+pub fn Turn.movement_size(self) -> Size { @unsettled.size + @settled_earlier.size }
+
+pub spec fn Turn.has_no_repeats(self) -> Bool { are_distinct(@unsettled) }
 
 pub spec fn are_distinct(tags: [Tag]) -> Bool {
   every j in 0..tags.size {
@@ -136,29 +139,51 @@ pub fn Backlog.oldest(self) -> Movement? {
 // that it will change. Returns none if those reads' movement is still open.
 pub fn Backlog.take_turn(edit self, oldest: Movement, unheard: [Tag]) -> Turn? {
   affected = oldest.tags[..] + unheard
-  id = @first_to_hear(affected, oldest.last_burst) else oldest.id
-  movement = @ended.get(id) else {
+  movement = @next_to_count(oldest, affected) else {
     @is_held = true
     return none
   }
 
-  var tags = Set<Tag>(), due = Map<Tag, Read>(), settled = List<Tag>()
+  var turn = @take_reads(movement, through: oldest.last_burst)
+  if movement.id == oldest.id { turn.is_last = @finish_if_done(oldest, affected) }
+  turn
+}
+
+// That's `oldest` itself, unless another movement heard one of the affected items first. Returns
+// none if that one is still open.
+fn Backlog.next_to_count(self, oldest: Movement, affected: [Tag]) -> Movement? {
+  @ended.get(@first_to_hear(affected, oldest.last_burst) else oldest.id)
+}
+
+// Removes each of the movement's reads that's at the front of its line, up to the burst `through`.
+fn Backlog.take_reads(edit self, movement: Movement, through: BurstNumber) -> Turn {
+  var settled_earlier = List<Tag>(), unsettled = Set<Tag>(), reads_to_apply = Map<Tag, Read>()
   for tag in movement.tags {
-    if @take_first(tag, id, oldest.last_burst) is some(read) { due[tag] = read }
-    if due.has(tag) or @has_waiting_read(tag, id) { tags.add(tag) } else { settled.push(tag) }
+    if @take_first(tag, movement.id, through) is some(read) {
+      reads_to_apply[tag] = read
+      unsettled.add(tag)
+    } else if @has_waiting_read(tag, movement.id) {
+      unsettled.add(tag)
+    } else {
+      settled_earlier.push(tag)
+    }
   }
 
-  is_last = id == oldest.id and @first_to_hear(affected, oldest.last_burst) is none
-  if is_last { @ended.remove(id) }
   Turn {
-    movement: id,
+    movement: movement.id,
     place: movement.place,
     ended: movement.ended,
-    tags: tags.keys(),
-    due,
-    settled,
-    is_last,
+    settled_earlier,
+    unsettled: unsettled.keys(),
+    reads_to_apply,
   }
+}
+
+// A movement is done once no item that it affects has a read waiting from before its end.
+fn Backlog.finish_if_done(edit self, movement: Movement, affected: [Tag]) -> Bool {
+  is_done = @first_to_hear(affected, movement.last_burst) is none
+  if is_done { @ended.remove(movement.id) }
+  is_done
 }
 
 // Removes the item's next read, if it's this movement's and no later than the burst `through`.

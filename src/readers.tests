@@ -23,8 +23,8 @@ test "bursts are one movement until the reader is quiet for ten seconds" {
   expect readers.take_finished(second(18)) is none
   turn = readers.take_finished(second(19)) else panic("it's over")
   expect turn.place is :dock_out and turn.ended == second(9)
-  expect turn.tags == ["A001", "A002", "A003"]
-  expect turn.tags.map(tag => turn.due[tag].at) == [second(0), second(9), second(9)]
+  expect turn.unsettled == ["A001", "A002", "A003"]
+  expect turn.unsettled.map(tag => turn.reads_to_apply[tag].at) == [second(0), second(9), second(9)]
   expect readers.take_finished(second(19)) is none
 }
 
@@ -32,8 +32,8 @@ test "each reader has its own movements, and they come out in order of time" {
   var readers = dock()
   readers.hear_at("out", 0, ["A001"])
   readers.hear_at("in", 1, ["A002"])
-  expect readers.take_finished(second(60))?.tags == ["A001"]
-  expect readers.take_finished(second(60))?.tags == ["A002"]
+  expect readers.take_finished(second(60))?.unsettled == ["A001"]
+  expect readers.take_finished(second(60))?.unsettled == ["A002"]
 }
 
 test "a reader that's never quiet ends a movement after two minutes" {
@@ -50,7 +50,7 @@ test "a movement ends at once when it has 10,000 tags" {
   readers.hear_at("out", 0, ["A001"])
   extra = Burst { reader: "out", stamp: second(0), tags: ["A002"] }
   expect readers.hear(extra, second(0)) == :movement_full
-  expect readers.take_finished(second(0))?.tags.size == 10_000
+  expect readers.take_finished(second(0))?.unsettled.size == 10_000
 }
 
 test "bursts may come out of order, but not again once their movement has ended" {
@@ -58,7 +58,7 @@ test "bursts may come out of order, but not again once their movement has ended"
   readers.hear_at("out", 1, ["A001"])
   early = Burst { reader: "out", stamp: second(0), tags: ["A002"] }
   expect readers.hear(early, second(2)) is none
-  expect readers.take_finished(second(20))?.tags == ["A001", "A002"]
+  expect readers.take_finished(second(20))?.unsettled == ["A001", "A002"]
 
   readers.install("out", :dock_out)
   expect readers.hear(Burst { ..early, stamp: second(each(0, 1)) }, second(30)) == :repeat
@@ -78,7 +78,7 @@ test "a reader that's moved or retired forgets its open movement" {
   readers.hear_at("out", 0, ["A001"])
   readers.install("out", :chute(2))
   readers.hear_at("out", 1, ["A002"])
-  expect readers.take_finished(second(60))?.tags == ["A002"]
+  expect readers.take_finished(second(60))?.unsettled == ["A002"]
 
   readers.retire("out")
   burst = Burst { reader: "out", stamp: second(61), tags: [] }

@@ -14,9 +14,9 @@ data Progress { cart: Cart, counts: Counts = Counts {} }
 fn State.settle(edit self, turn: Turn, earlier: Progress, min_wash: Duration) -> Progress {
   proved require turn.has_no_repeats()
 
-  // **Counts.** Each item that's due is read just once, with the true counts of its load, its
-  // bundle and its intake, and of the cart that moves.
-  claim every tag in turn.tags {
+  // **Counts.** Each of the turn's reads is applied just once, with the true counts of its load,
+  // its bundle and its intake, and of the cart that moves.
+  claim every tag in turn.unsettled {
     @has_had_turn(old self, tag, turn, earlier.counts, result.cart, min_wash)
   }
 
@@ -25,7 +25,7 @@ fn State.settle(edit self, turn: Turn, earlier: Progress, min_wash: Duration) ->
 
   // Any other item is left alone, unless a closet that expects it has missed it, just once.
   claim every tag: Tag {
-    turn.tags.has(tag)
+    turn.unsettled.has(tag)
       or @items.row(tag) == (old @items).row(tag)
       or (turn.place is :closet(closet)
         and is_missed(tag, turn)
@@ -35,7 +35,8 @@ fn State.settle(edit self, turn: Turn, earlier: Progress, min_wash: Duration) ->
   // **Sweeps.** A closet misses all that it expects and doesn't hear, if the sweep has room for it.
   claim if turn.place is :closet(closet) {
     every tag: Tag {
-      if (old self).sweep_reaches(tag, closet, 50_000 - turn.tags.size) and is_missed(tag, turn) {
+      if (old self).sweep_reaches(tag, closet, 50_000 - turn.unsettled.size)
+          and is_missed(tag, turn) {
         @has_missed(old self, tag, closet, turn.ended)
       }
     }
@@ -43,7 +44,7 @@ fn State.settle(edit self, turn: Turn, earlier: Progress, min_wash: Duration) ->
 
   // However many items a closet expects, the change stays small. test/largest_sweep.stet shows that
   // the store has room for this many.
-  claim State.save.calls.size <= turn.tags.size + 50_000
+  claim State.save.calls.size <= turn.unsettled.size + 50_000
 
   // Nor can one of the store's rules refuse it, which would also hold up every later movement.
   claim @follows(old self)
@@ -51,10 +52,10 @@ fn State.settle(edit self, turn: Turn, earlier: Progress, min_wash: Duration) ->
   // **Repeats.** A turn adds at most one wash to an item, and only if it hears the item and
   // brings it here from somewhere else. So a second movement here can't add another.
   claim every tag: Tag {
-    turn.tags.has(tag) or @items.row(tag)?.washes == (old @items).row(tag)?.washes
+    turn.unsettled.has(tag) or @items.row(tag)?.washes == (old @items).row(tag)?.washes
   }
 
-  claim every tag in turn.tags {
+  claim every tag in turn.unsettled {
     if (old @items).row(tag) is some(was) and @items.row(tag) is some(item) {
       has_arrived = item.stage.is_at(turn.place) and not was.stage.is_at(turn.place)
       item.washes == was.washes or (item.washes == was.washes + 1 and has_arrived)
@@ -62,18 +63,18 @@ fn State.settle(edit self, turn: Turn, earlier: Progress, min_wash: Duration) ->
   }
 
   // **Strays.** A lone stray stays where it was, whatever else the movement hears.
-  claim every tag in turn.tags {
+  claim every tag in turn.unsettled {
     if (old @items).row(tag) is some(was)
-        and turn.due.get(tag) is some(read)
+        and turn.reads_to_apply.get(tag) is some(read)
         and (old self).is_lone_stray(was, sighting(turn, read), turn, earlier.counts, min_wash) {
       @items.row(tag) is some(item) and item.stage == was.stage and item.washes == was.washes
     }
   }
 
   // **Write-offs.** An item returns just if it has a read that arrived after its write-off.
-  claim every tag in turn.tags {
+  claim every tag in turn.unsettled {
     if (old @items).row(tag) is some(was) and was.is_written_off {
-      is_heard_since = turn.due.get(tag) is some(read) and not read.is_before_write_off
+      is_heard_since = turn.reads_to_apply.get(tag) is some(read) and not read.is_before_write_off
       @items.row(tag) is some(item) and item.is_written_off == not is_heard_since
     }
   }
@@ -81,11 +82,11 @@ fn State.settle(edit self, turn: Turn, earlier: Progress, min_wash: Duration) ->
   progress = @note_heard(turn, earlier, min_wash)
   spec midway = self
   if turn.is_last and turn.place is :closet(closet) {
-    @note_missed(closet, Set.of(turn.tags + turn.settled), turn.ended)
+    @note_missed(closet, Set.of(turn.unsettled + turn.settled_earlier), turn.ended)
   }
 
   // The sweep doesn't undo what was heard.
-  prove every tag in turn.tags { @items.row(tag) == midway.items.row(tag) }
+  prove every tag in turn.unsettled { @items.row(tag) == midway.items.row(tag) }
   prove @moved_since(old self, turn) == midway.moved_since(old self, turn)
   progress
 }
@@ -105,53 +106,56 @@ fn is_evidence(read: Read, place: Place, item: Item) -> Bool {
 
 fn State.note_heard(edit self, turn: Turn, earlier: Progress, min_wash: Duration) -> Progress {
   proved require turn.has_no_repeats()
-  claim every tag in turn.tags {
+  claim every tag in turn.unsettled {
     @has_had_turn(old self, tag, turn, earlier.counts, result.cart, min_wash)
   }
 
   claim @is_cart_of(old self, turn, earlier.cart, result.cart)
   claim @carts_made == old @carts_made
   claim every tag: Tag {
-    turn.tags.has(tag) or @items.row(tag) == (old @items).row(tag)
+    turn.unsettled.has(tag) or @items.row(tag) == (old @items).row(tag)
   }
 
   claim @follows(old self)
-  claim State.save.calls.size <= turn.tags.size
-  claim @closet_grew_by_at_most(old self, turn.place, turn.tags.size)
+  claim State.save.calls.size <= turn.unsettled.size
+  claim @closet_grew_by_at_most(old self, turn.place, turn.unsettled.size)
 
-  heard = turn.tags.map(tag => @items.get(tag) else panic("only our tags are kept"))
+  heard = turn.unsettled.map(tag => @items.get(tag) else panic("only our tags are kept"))
 
   // Loads and bundles are counted before anything moves, so that the tags' order doesn't matter.
   tally = @tally(heard, turn.place, earlier.counts)
-  prove every i in 0..heard.size { @items.row(turn.tags[i]) == heard[i] }
+  prove every i in 0..heard.size { @items.row(turn.unsettled[i]) == heard[i] }
   prove every item in heard {
     tally.context_of(item, turn) == @context_of(item, turn, earlier.counts)
   }
 
-  moves = List.filled_by(heard.size, i => tally.is_moving(turn.tags[i], heard[i], turn, min_wash))
+  moves =
+    List.filled_by(heard.size, i => tally.is_moving(turn.unsettled[i], heard[i], turn, min_wash))
   cart = Cart { ..earlier.cart, size: max(earlier.cart.size, moves.count(it => it)) }
   for index, found in heard {
     invariant @follows(old self)
     invariant @closet_grew_by_at_most(old self, turn.place, index)
     invariant every tag: Tag {
-      turn.tags[..index].has(tag) or @items.row(tag) == (old @items).row(tag)
+      turn.unsettled[..index].has(tag) or @items.row(tag) == (old @items).row(tag)
     }
 
     invariant every i in 0..index {
-      @items.row(turn.tags[i]) is some(now)
+      @items.row(turn.unsettled[i]) is some(now)
         and is_turn_applied(
           heard[i],
           now,
-          turn.tags[i],
+          turn.unsettled[i],
           turn,
           tally.context_of(heard[i], turn),
           cart,
           min_wash,
         )
-        and (if turn.due.has(turn.tags[i]) { moves[i] == (now.stage != heard[i].stage) })
+        and (if turn.reads_to_apply.has(turn.unsettled[i]) {
+          moves[i] == (now.stage != heard[i].stage)
+        })
     }
 
-    read = turn.due.get(turn.tags[index]) else continue
+    read = turn.reads_to_apply.get(turn.unsettled[index]) else continue
     seen = sighting(turn, read)
     var item = found, events = List<Event>()
     if is_evidence(read, turn.place, found) {
@@ -160,7 +164,7 @@ fn State.note_heard(edit self, turn: Turn, earlier: Progress, min_wash: Duration
       item.extend_trail(seen)
     }
 
-    @save(turn.tags[index], item, events)
+    @save(turn.unsettled[index], item, events)
   }
 
   Progress { cart, counts: tally.counts }
@@ -253,7 +257,7 @@ fn Tally.context_of(self, item: Item, turn: Turn) -> Context {
     bundle: @bundle_of(item),
     intake_size: max(item.intake_size, came_in),
     intake_heard: if item.intake_id() is some(id) { @counts.intakes[id] } else { 0 },
-    movement_size: turn.tags.size + turn.settled.size,
+    movement_size: turn.movement_size(),
   }
 }
 
@@ -262,9 +266,10 @@ fn Tally.bundle_of(self, item: Item) -> Bundle {
   Bundle { waiting: @waiting[id], heard: @counts.bundles[id] }
 }
 
-// Whether the item goes on the movement's cart. One that isn't due yet is judged as it is now.
+// Whether the item goes on the movement's cart. If its read has to wait, it's judged as it is now.
 fn Tally.is_moving(self, tag: Tag, item: Item, turn: Turn, min_wash: Duration) -> Bool {
-  read = turn.due.get(tag) else Read { movement: turn.movement, at: turn.ended, is_repeat: false }
+  read = turn.reads_to_apply.get(tag)
+    else Read { movement: turn.movement, at: turn.ended, is_repeat: false }
   is_evidence(read, turn.place, item)
     and item.would_move(sighting(turn, read), @context_of(item, turn), min_wash)
 }
@@ -348,7 +353,7 @@ spec fn is_turn_applied(
   cart: Cart,
   min_wash: Duration,
 ) -> Bool {
-  read = turn.due.get(tag) else return item == was
+  read = turn.reads_to_apply.get(tag) else return item == was
   seen = Sighting { place: turn.place, at: read.at, ended: turn.ended }
   if not is_evidence(read, turn.place, was) { return was.after_noting(seen) == item }
   was.after_read(seen, context, cart, min_wash) == item
@@ -356,13 +361,13 @@ spec fn is_turn_applied(
 
 // A movement has one cart. If it needs only one turn, its size is the number that moved.
 spec fn State.is_cart_of(self, before: State, turn: Turn, earlier: Cart, cart: Cart) -> Bool {
-  is_whole = every tag in turn.tags { turn.due.has(tag) }
+  is_whole = every tag in turn.unsettled { turn.reads_to_apply.has(tag) }
   cart.id == earlier.id
     and (if is_whole { cart.size == max(earlier.size, @moved_since(before, turn)) })
 }
 
 spec fn State.moved_since(self, before: State, turn: Turn) -> Int {
-  turn.tags.count(tag => @items.row(tag)?.stage != before.items.row(tag)?.stage)
+  turn.unsettled.count(tag => @items.row(tag)?.stage != before.items.row(tag)?.stage)
 }
 
 spec fn State.context_of(self, item: Item, turn: Turn, earlier: Counts) -> Context {
@@ -374,18 +379,18 @@ spec fn State.context_of(self, item: Item, turn: Turn, earlier: Counts) -> Conte
       if item.came_in_at() is some(at) { @came_in(at) } else { 0 },
     ),
     intake_heard: @intake_heard(item, turn, earlier),
-    movement_size: turn.tags.size + turn.settled.size,
+    movement_size: turn.unsettled.size + turn.settled_earlier.size,
   }
 }
 
 spec fn State.intake_heard(self, item: Item, turn: Turn, earlier: Counts) -> Int {
   id = item.intake_id() else return 0
-  count = turn.tags.count(tag => @items.row(tag) is some(other) and other.intake_id() == id)
+  count = turn.unsettled.count(tag => @items.row(tag) is some(other) and other.intake_id() == id)
   max(count, earlier.intakes.get(id) else 0)
 }
 
 spec fn State.company_of(self, item: Item, turn: Turn, earlier: Counts) -> Int {
-  count = turn.tags.count(
+  count = turn.unsettled.count(
     tag => @items.row(tag) is some(other) and travel_together(item, other, turn.place)
   )
   max(count, earlier.loads.get(item.load(turn.place)) else 0)
@@ -401,7 +406,7 @@ spec fn is_used(item: Item) -> Bool { item.stage is :soiled(_) | :in_use(_) }
 
 spec fn State.bundle_of(self, item: Item, turn: Turn, earlier: Counts) -> Bundle {
   id = item.bundle_id() else return Bundle {}
-  heard = turn.tags.count(tag => @items.row(tag) is some(other) and waits_in(other, id))
+  heard = turn.unsettled.count(tag => @items.row(tag) is some(other) and waits_in(other, id))
   Bundle { waiting: @waiting_in(id), heard: max(heard, earlier.bundles.get(id) else 0) }
 }
 
@@ -447,7 +452,7 @@ spec fn State.is_lone_stray(
 }
 
 spec fn is_missed(tag: Tag, turn: Turn) -> Bool {
-  turn.is_last and not turn.tags.has(tag) and not turn.settled.has(tag)
+  turn.is_last and not turn.unsettled.has(tag) and not turn.settled_earlier.has(tag)
 }
 
 spec fn State.has_missed(self, before: State, tag: Tag, closet: Closet, at: Moment) -> Bool {
