@@ -1,9 +1,12 @@
 // Receives the readers' datagrams, saves them, and settles each movement once it's over. It never
 // replies, so a forged sender can't use it to flood anyone.
+part older_records/collector
+
 import net
 import tasks
 import server/rules
 import ./datagram { Key }
+import ./names { Name }
 import ./readers { Burst }
 import ./state { database, State }
 
@@ -63,12 +66,12 @@ pub fn run(socket: net.Socket, key: Key, min_wash: Duration) {
   // Settling comes first, or new bursts could join an old movement, and give it their time.
   claim before save(_, _) { last settle_finished returned _ }
 
-  var problems = Problems {}
+  var problems = Problems {}, older = OlderMovements.find()
   loop {
     var datagrams = receive_batch(socket) else return
     Rounds.begin()
     {
-      settle_finished(socket, edit datagrams, min_wash)
+      settle_finished(socket, edit datagrams, edit older, min_wash)
       for batch in datagrams.chunks(max_batch) {
         save(parse_all(batch, key, edit problems), edit problems)
       }
@@ -124,8 +127,14 @@ fn parse_all(datagrams: [List<u8>], key: Key, edit problems: Problems) -> List<B
 
 // This may take a while, so it adds what arrives meanwhile to `datagrams`. Those may continue a
 // movement, so it only settles the ones that were over when it began.
-fn settle_finished(socket: net.Socket, edit datagrams: List<List<u8>>, min_wash: Duration) {
+fn settle_finished(
+  socket: net.Socket,
+  edit datagrams: List<List<u8>>,
+  edit older: OlderMovements,
+  min_wash: Duration,
+) {
   began = Clock.now()
+  older.upgrade(socket, edit datagrams)
   while database.state().readers.has_work(began) {
     has_settled =
       database.change(rules.no_caller(), (state, _) => state.settle_next(began, min_wash))

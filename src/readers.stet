@@ -1,5 +1,7 @@
 // The hotel's readers, and the grouping of their bursts into movements. A movement is what one
 // reader hears between two silences: a cart, a bundle in a chute, or a sweep of a closet's shelves.
+part older_records/readers
+
 import server/store
 import ./backlog { are_distinct, Backlog, BurstNumber, Movement, MovementId, Read }
 import ./names { Name, Tag }
@@ -21,11 +23,12 @@ pub data Burst { reader: Name, stamp: Moment, tags: List<Tag> }
 
 pub type BurstRefusal = unknown_reader | wrong_clock | repeat | movement_full
 
+// The two defaults are only for older records.
 data OpenMovement {
   began: Moment,
   latest: Moment,
   newest_stamp: Moment,
-  id: MovementId = 0,  // It's 0 in records from before there was a backlog.
+  id: MovementId = 0,
   last_burst: BurstNumber = 0,
 }
 
@@ -180,31 +183,32 @@ fn OpenMovement.is_over(self, tag_count: Int, now: Moment) -> Bool {
     or was_clock_set_back
 }
 
-// Returns the reader of the earliest movement that's over, or that the backlog doesn't have yet.
-pub fn Readers.next_due(self, now: Moment) -> Name? {
-  var due = List<(BurstNumber, Moment, Name)>()
+// Returns the reader of the earliest movement that's over.
+fn Readers.next_to_end(self, now: Moment) -> Name? {
+  var over = List<(BurstNumber, Name)>()
   for row in @by_name.all() {
     open = row.value().open else continue
-    if open.id == 0 or open.is_over(@open_tags.count_under(row.key()), now) {
-      due.push((open.last_burst, open.latest, row.key()))
+    if open.is_over(@open_tags.count_under(row.key()), now) {
+      over.push((open.last_burst, row.key()))
     }
   }
 
-  due.min()?.2
+  over.min()?.1
 }
 
 pub fn Readers.has_work(self, now: Moment) -> Bool {
-  @backlog.may_have_turn() or @next_due(now) is not none
+  @backlog.may_have_turn() or @next_to_end(now) is not none
 }
 
-// Passes the reader's open movement to the backlog.
-pub fn Readers.end_movement(edit self, name: Name) {
+// Passes the earliest movement that's over to the backlog. Returns false if none is over.
+pub fn Readers.end_next_movement(edit self, now: Moment) -> Bool {
   claim every burst: Burst {
     if (old self).knows(burst) { @knows(burst) }
   }
 
-  reader = @by_name.get(name) else panic("next_due returns a reader's name")
-  open = reader.open else panic("a movement that's due is still open")
+  name = @next_to_end(now) else return false
+  reader = @by_name.get(name) else panic("next_to_end returns a reader's name")
+  open = reader.open else panic("a movement that's over is still open")
   @by_name.put(name, Reader { ..reader, open: none, closed_stamp: open.newest_stamp })
   tags = @take_open_tags(name)
   @backlog.end(Movement {
@@ -214,26 +218,8 @@ pub fn Readers.end_movement(edit self, name: Name) {
     ended: open.latest,
     tags,
   })
-}
 
-// If the reader's open movement is from older records, which don't say when each item was heard,
-// this puts its reads in line as of its latest burst. It returns its items and when it began.
-pub fn Readers.queue_old_reads(edit self, name: Name) -> (List<Tag>, Moment)? {
-  claim every burst: Burst {
-    if (old self).knows(burst) { @knows(burst) }
-  }
-
-  reader = try @by_name.get(name)
-  open = try reader.open
-  if open.id != 0 { return none }
-  id = @backlog.begin_burst()
-  @by_name.put(name, Reader { ..reader, open: OpenMovement { ..open, id, last_burst: id } })
-  tags = @open_tags.all().under(name).keys().map(key => key.1)
-  for tag in tags {
-    @backlog.add(tag, Read { movement: id, at: open.latest, is_repeat: false })
-  }
-
-  (tags, open.began)
+  true
 }
 
 fn Readers.take_open_tags(edit self, name: Name) -> List<Tag> {

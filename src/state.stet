@@ -1,5 +1,5 @@
 // The stored data, and the rules that every change to it has to follow.
-part settle
+part settle, older_records/state
 
 import server/saved_state
 import server/store
@@ -213,15 +213,6 @@ pub fn State.write_off(edit self, tags: [Tag], now: Moment) -> Size {
   count
 }
 
-fn State.written_off_at(self, first_tag: Tag) -> Moment? {
-  if not (try @items.get(first_tag)).is_written_off { return none }
-  for row in @history.all().under(first_tag).reversed() {
-    if row.value().event.kind is :written_off { return row.value().event.at }
-  }
-
-  none
-}
-
 // Returns up to `limit` of an item's events, oldest first.
 pub fn State.events(
   self,
@@ -370,9 +361,8 @@ pub fn State.hear(edit self, burst: Burst, now: Moment) -> BurstRefusal? {
 pub fn State.settle_next(edit self, now: Moment, min_wash: Duration) -> Bool {
   claim identical(@pars, old @pars) and identical(@new_tags, old @new_tags)
 
-  due = @readers.next_due(now)
-  if due is some(reader) { @hand_over(reader) }
-  turn = @next_turn() else return due is not none
+  has_ended_one = @readers.end_next_movement(now)
+  turn = @next_turn() else return has_ended_one
   earlier = @progress_of(turn.movement)
   progress = @settle(turn, earlier, min_wash)
   if turn.is_last {
@@ -382,15 +372,6 @@ pub fn State.settle_next(edit self, now: Moment, min_wash: Duration) -> Bool {
   }
 
   true
-}
-
-fn State.hand_over(edit self, reader: Name) {
-  (tags, began) = @readers.queue_old_reads(reader) else return @readers.end_movement(reader)
-
-  // Nothing shows that these reads came after a write-off that was made during their movement.
-  for tag in tags {
-    if @written_off_at(tag) is some(at) and at >= began { @readers.backlog.note_write_off(tag) }
-  }
 }
 
 fn State.progress_of(edit self, movement: MovementId) -> Progress {
