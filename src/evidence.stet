@@ -8,9 +8,6 @@ pub data Cart { id: Int, size: Size }
 // The items that are expected to travel together.
 pub type Load = cart(id: Int) | soiled_linen
 
-// How many of an item's load were read in one movement, counting the item, and its cart's size.
-pub data Company { together: Size, cart_size: Size }
-
 // The items that went down a chute together.
 pub type BundleId =
   | believed(cart_id: Int)
@@ -26,37 +23,32 @@ pub fn BundleId.key(self) -> BundleKey {
   }
 }
 
-// How many of an item's bundle are still waiting, and how many of those one movement read. Both are
-// 0 for an item that's in no bundle.
-pub data Bundle { waiting: Size = 0, heard: Size = 0 }
+// How many of a group of items one movement heard, and how large that group is.
+pub data Headcount { heard: Size = 0, size: Size = 0 }
 
-// What a movement shows of the items that one of them may be traveling with. An item's intake is
-// all that the in lane heard with it.
-pub data Context {
-  together: Size,  // how many of its load were heard, counting it
-  bundle: Bundle = Bundle {},
-  intake_size: Size = 0,  // It's 0 unless the in lane has doubted the item.
-  intake_heard: Size = 0,
+// This many tags of one group are unlikely to be strays.
+const crowd = 3
+
+pub fn Headcount.is_most(self) -> Bool { 2 * @heard > @size }
+
+pub fn Headcount.is_under_half(self) -> Bool { 2 * @heard < @size }
+
+pub fn Headcount.is_part_of_crowd(self) -> Bool { @size >= crowd and @heard < @size }
+
+fn Headcount.is_crowd(self) -> Bool { @heard >= crowd }
+
+// What a movement heard of each group that an item may be traveling with, counting the item itself.
+pub data Company {
+  load_heard: Size,
+  bundle: Headcount = Headcount {},  // Its size is how many are still waiting, or 0 with no bundle.
+  intake: Headcount = Headcount {},  // Its size is 0 unless the in lane has doubted the item.
   movement_size: Size = 1,
 }
 
-// This many tags of one load are unlikely to be strays.
-const crowd = 3
-
-pub fn Company.is_most_of_cart(self) -> Bool { 2 * @together > @cart_size }
-
-fn Company.is_crowd(self) -> Bool { @together >= crowd }
-
-pub fn Bundle.is_mostly_heard(self) -> Bool { 2 * @heard > @waiting }
-
-pub fn Bundle.is_mostly_elsewhere(self) -> Bool { 2 * @heard < @waiting }
-
-pub fn Bundle.is_partly_heard(self) -> Bool { @waiting >= crowd and @heard < @waiting }
-
 // A tag or two can be all of a small bundle, so they're weighed against what came in with them.
-pub fn Context.is_stray_of_intake(self) -> Bool {
-  own = if @bundle.waiting > 0 { @bundle.heard } else { @together }
-  own < crowd and 2 * max(@together, @intake_heard) < @intake_size
+pub fn Company.is_stray_of_intake(self) -> Bool {
+  own = if @bundle.size > 0 { @bundle.heard } else { @load_heard }
+  own < crowd and 2 * max(@load_heard, @intake.heard) < @intake.size
 }
 
 // The chutes' bundles are tipped into bins, so at the dock all soiled linen is one load. That
@@ -70,25 +62,25 @@ pub fn load_of(cart: Cart, stage: Stage, place: Place) -> Load {
 }
 
 // Whether one movement is enough to take an item from `stage` to `place`.
-pub fn is_convincing(stage: Stage, place: Place, company: Company) -> Bool {
+pub fn is_convincing(stage: Stage, place: Place, cart: Headcount) -> Bool {
   match (stage, place) {
     // Linen leaves a room by itself, so it has no cart to contradict the read.
     (:in_use(_), :chute(_)) => true
 
     // Loads are sorted into new carts on each side of the dock, so part of one is enough.
     (:soiled(_) | :in_use(_), :dock_out) | (:at_laundry, :dock_in) =>
-      company.is_most_of_cart() or company.is_crowd()
+      cart.is_most() or cart.is_crowd()
 
     // Used linen goes by this lane on its way out, and any amount of it may be heard.
     (:soiled(_) | :in_use(_), :dock_in) => false
 
-    (:received, :closet(_)) => company.is_most_of_cart()
+    (:received, :closet(_)) => cart.is_most()
 
     // All kinds of carts pass a closet, and what's really on its shelves will be read again.
     (_, :closet(_)) => false
 
     // This skips a stop or goes backward.
-    else => company.is_most_of_cart() and company.is_crowd()
+    else => cart.is_most() and cart.is_crowd()
   }
 }
 

@@ -2,9 +2,7 @@
 part trips
 
 import server/store
-import ./evidence {
-  bears_out, Bundle, BundleId, Cart, Company, Context, is_convincing, Load, load_of,
-}
+import ./evidence { bears_out, BundleId, Cart, Company, Headcount, is_convincing, Load, load_of }
 import ./names { Name, Tag }
 import ./places { Closet, Floor, passes_laundry, Place, Stage, Stop }
 
@@ -107,25 +105,20 @@ pub fn Item.came_in_at(self) -> Moment? {
 }
 
 // `min_wash` is the shortest time in which the laundry can send anything back.
-fn Item.judge(self, seen: Sighting, context: Context, min_wash: Duration) -> Verdict {
-  // A written-off item's cart is long gone, so it's a cart by itself.
-  company = if @is_written_off {
-    Company { together: 1, cart_size: 1 }
-  } else {
-    Company { together: context.together, cart_size: @cart.size }
-  }
+fn Item.judge(self, seen: Sighting, company: Company, min_wash: Duration) -> Verdict {
+  cart = @cart_count(company)
 
   // A stray mustn't take it from a cart that may be back clean, or undo that cart's read.
-  is_stray_of_intake = @may_have_slipped_out() and context.is_stray_of_intake()
+  is_stray_of_intake = @may_have_slipped_out() and company.is_stray_of_intake()
   if is_stray_of_intake and seen.place is :chute(_) | :dock_out { return :ignore }
 
   if @stage.is_at(seen.place) {
-    return if seen.place is :closet(_) or company.is_most_of_cart() { :confirm } else { :ignore }
+    return if seen.place is :closet(_) or cart.is_most() { :confirm } else { :ignore }
   }
 
   // It can't be back from the laundry yet, so the lane is hearing a cart that's on its way out.
   if @is_too_soon(seen, min_wash) and not @is_found_at(seen.place) {
-    return if @stage is :at_laundry and company.is_most_of_cart() { :confirm } else { :ignore }
+    return if @stage is :at_laundry and cart.is_most() { :confirm } else { :ignore }
   }
 
   if @unbelieved_trip(seen, min_wash) is some(dock_read) { return :move_via(dock_read) }
@@ -133,7 +126,7 @@ fn Item.judge(self, seen: Sighting, context: Context, min_wash: Duration) -> Ver
     return :doubt
   }
 
-  if @judge_by_bundle(seen.place, context.bundle, min_wash) is some(verdict) { return verdict }
+  if @judge_by_bundle(seen.place, company.bundle, min_wash) is some(verdict) { return verdict }
 
   if @doubted is some(doubted)
       and not @is_too_soon(doubted, min_wash)
@@ -141,11 +134,17 @@ fn Item.judge(self, seen: Sighting, context: Context, min_wash: Duration) -> Ver
     return :move_via(doubted)
   }
 
-  if @is_found_at(seen.place) or is_convincing(@stage, seen.place, company) { return :move }
+  if @is_found_at(seen.place) or is_convincing(@stage, seen.place, cart) { return :move }
 
   // A new doubt would split the bundle that this chute has already doubted.
   is_repeat = seen.place is :chute(floor) and @doubted_fall()?.floor == floor
-  if is_repeat and context.bundle.is_partly_heard() { :ignore } else { :doubt }
+  if is_repeat and company.bundle.is_part_of_crowd() { :ignore } else { :doubt }
+}
+
+// A written-off item's cart is long gone, so it's a cart by itself.
+fn Item.cart_count(self, company: Company) -> Headcount {
+  if @is_written_off { return Headcount { heard: 1, size: 1 } }
+  Headcount { heard: company.load_heard, size: @cart.size }
 }
 
 fn Item.is_too_soon(self, seen: Sighting, min_wash: Duration) -> Bool {
@@ -160,15 +159,15 @@ fn Item.is_found_at(self, place: Place) -> Bool {
 
 // Holds an item back when most of its bundle wasn't read with it. Returns none if the bundle
 // doesn't speak against the read.
-fn Item.judge_by_bundle(self, place: Place, bundle: Bundle, min_wash: Duration) -> Verdict? {
+fn Item.judge_by_bundle(self, place: Place, bundle: Headcount, min_wash: Duration) -> Verdict? {
   if @bundle_id() is none { return none }
 
   // It may be back clean and not in a room, so it needs most of its bundle, as a soiled one does.
-  if place is :chute(_) and @heard_back(min_wash) is not none and not bundle.is_mostly_heard() {
+  if place is :chute(_) and @heard_back(min_wash) is not none and not bundle.is_most() {
     return :ignore
   }
 
-  if not bundle.is_mostly_elsewhere() { return none }
+  if not bundle.is_under_half() { return none }
   match (@doubted?.place, place) {
     // This leaves no doubt, so one from the in lane means that it heard the bundle itself.
     (_, :dock_in) => :ignore
@@ -222,8 +221,8 @@ fn Item.last_heard_at(self, stop: Stop) -> Sighting? {
 }
 
 // Whether `observe` would put the item on the movement's cart.
-pub fn Item.would_move(self, seen: Sighting, context: Context, min_wash: Duration) -> Bool {
-  @judge(seen, context, min_wash) is :move | :move_via(_)
+pub fn Item.would_move(self, seen: Sighting, company: Company, min_wash: Duration) -> Bool {
+  @judge(seen, company, min_wash) is :move | :move_via(_)
 }
 
 // Fits a sighting to the loop, and returns what to add to the item's history. `cart` is all the
@@ -231,12 +230,12 @@ pub fn Item.would_move(self, seen: Sighting, context: Context, min_wash: Duratio
 pub fn Item.observe(
   edit self,
   seen: Sighting,
-  context: Context,
+  company: Company,
   cart: Cart,
   min_wash: Duration,
 ) -> List<Event> {
-  spec together = context.together
-  spec bundle = context.bundle
+  spec together = company.load_heard
+  spec bundle = company.bundle
 
   // **Repeats.** A read at the place where an item already is adds no wash, and doesn't move it.
   claim if (old @stage).is_at(seen.place) { @washes == old @washes and @stage == old @stage }
@@ -280,14 +279,14 @@ pub fn Item.observe(
 
   // The out lane doesn't move the only item that it reads of a bundle that's still waiting.
   spec is_lone_in_bundle =
-    (old self).bundle_id() is not none and bundle.heard == 1 and bundle.waiting >= 3
+    (old self).bundle_id() is not none and bundle.heard == 1 and bundle.size >= 3
   claim if is_lone_in_bundle and seen.place is :dock_out {
     @stage == old @stage and result.is_empty()
   }
 
   // **Returning carts.** It remembers how many the in lane heard with it, until it's confirmed.
   claim if seen.place is :dock_in and @doubted != old @doubted and @doubted is not none {
-    @intake_size == max(context.intake_size, context.movement_size)
+    @intake_size == max(company.intake.size, company.movement_size)
   }
 
   claim @intake_size == old @intake_size or seen.place is :dock_in or @stage.is_at(seen.place)
@@ -296,9 +295,9 @@ pub fn Item.observe(
   // twice, unless they're with half as many as came in.
   spec is_bundled = (old self).bundle_id() is not none
   spec is_stray_of_return = (is_bundled or (old @stage is :in_use(_) and not old @is_written_off))
-    and (if bundle.waiting > 0 { bundle.heard < 3 } else { together < 3 })
-    and 2 * together < context.intake_size
-    and 2 * context.intake_heard < context.intake_size
+    and (if bundle.size > 0 { bundle.heard < 3 } else { together < 3 })
+    and 2 * together < company.intake.size
+    and 2 * company.intake.heard < company.intake.size
   claim if is_stray_of_return and seen.place is :chute(_) | :dock_out {
     self == Item { ..old self, trail: @trail }
   }
@@ -309,10 +308,9 @@ pub fn Item.observe(
 
   // Nor does any reader take less than half of a bundle that it may have brought back, at one read.
   spec came_in = is_bundled and (old @doubted)?.place is some(:dock_in)
-  spec is_under_half = came_in and 2 * bundle.heard < bundle.waiting
-  spec is_at_most_half = is_bundled
-    and (old self).heard_back(min_wash) is not none
-    and 2 * bundle.heard <= bundle.waiting
+  spec is_under_half = came_in and 2 * bundle.heard < bundle.size
+  spec is_at_most_half =
+    is_bundled and (old self).heard_back(min_wash) is not none and 2 * bundle.heard <= bundle.size
   claim if (is_under_half and seen.place is :dock_out | :closet(_))
       or (is_at_most_half and seen.place is :chute(_)) {
     @stage == old @stage and @washes == old @washes
@@ -367,7 +365,7 @@ pub fn Item.observe(
   }
 
   // **Carts.** An item joins the movement's cart just when its stage changes, as was foretold.
-  claim (old self).would_move(seen, context, min_wash) == (@stage != old @stage)
+  claim (old self).would_move(seen, company, min_wash) == (@stage != old @stage)
   claim if @stage == old @stage {
     @cart == old @cart
   } else {
@@ -391,7 +389,7 @@ pub fn Item.observe(
   // Its history gets a line for each wash.
   claim result.count(event => event.kind is :washed) == @washes - old @washes
 
-  verdict = @judge(seen, context, min_wash)
+  verdict = @judge(seen, company, min_wash)
   @extend_trail(seen)
   var events = List<Event>()
   if @is_written_off {
@@ -409,7 +407,7 @@ pub fn Item.observe(
     :doubt => {
       @fall = @doubted_fall()
       if seen.place is :dock_in {
-        @intake_size = max(context.intake_size, context.movement_size)
+        @intake_size = max(company.intake.size, company.movement_size)
       }
 
       @set_doubt(seen)
@@ -424,12 +422,12 @@ pub fn Item.observe(
 pub fn Item.after_read(
   self,
   seen: Sighting,
-  context: Context,
+  company: Company,
   cart: Cart,
   min_wash: Duration,
 ) -> Item? {
   var item = copy self
-  _ = item.observe(seen, context, cart, min_wash)
+  _ = item.observe(seen, company, cart, min_wash)
   item
 }
 
@@ -482,18 +480,18 @@ pub fn repeat_is_no_stronger(
   item: Item,
   first: Sighting,
   again: Sighting,
-  context: Context,
+  company: Company,
   cart: Cart,
   min_wash: Duration,
 ) -> Bool {
   require first.place is not :closet(_) and again.place == first.place
   require item.confirmed_at <= first.at <= again.at
-  require not item.would_move(first, context, min_wash)
+  require not item.would_move(first, company, min_wash)
   claim result
 
   var after = copy item
-  _ = after.observe(first, context, cart, min_wash)
-  item.would_move(again, context, min_wash) or not after.would_move(again, context, min_wash)
+  _ = after.observe(first, company, cart, min_wash)
+  item.would_move(again, company, min_wash) or not after.would_move(again, company, min_wash)
 }
 
 // The two closets whose shelves it may be on, so that their sweeps count against it.

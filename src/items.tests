@@ -9,7 +9,7 @@ fn hour(n: Int) -> Moment { Moment.epoch() + 1h * n }
 fn new_sheet() -> Item { Item("sheet", cart, hour(0)) }
 
 fn Item.read_with(edit self, together: Size, place: Place, at: Int) -> List<EventKind> {
-  @observe(Sighting { place, at: hour(at) }, Context { together }, cart, min_wash)
+  @observe(Sighting { place, at: hour(at) }, Company { load_heard: together }, cart, min_wash)
     .map(event => event.kind)
 }
 
@@ -86,7 +86,7 @@ test "the next stop bears out a lone read, which keeps its own time" {
   expect item.read_alone(:dock_in, 30).is_empty()
   expect item.observe(
     Sighting { place: :closet(east), at: hour(31) },
-    Context { together: 1 },
+    Company { load_heard: 1 },
     cart,
     min_wash,
   )
@@ -113,7 +113,7 @@ test "an ordinary trip meets the conditions of the proof about trips" {
   is_written_off = each(false, true)
   alone = [1, 2, 30, 31, 32].map(n => Pass {
     at: hour(n),
-    context: Context { together: 1 },
+    company: Company { load_heard: 1 },
     cart,
     is_written_off,
   })

@@ -126,7 +126,7 @@ fn State.note_heard(edit self, turn: Turn, earlier: Progress, min_wash: Duration
   tally = @tally(heard, turn.place, earlier.counts)
   prove every i in 0..heard.size { @items.row(turn.unsettled[i]) == heard[i] }
   prove every item in heard {
-    tally.context_of(item, turn) == @context_of(item, turn, earlier.counts)
+    tally.company_of(item, turn) == @company_of(item, turn, earlier.counts)
   }
 
   moves =
@@ -146,7 +146,7 @@ fn State.note_heard(edit self, turn: Turn, earlier: Progress, min_wash: Duration
           now,
           turn.unsettled[i],
           turn,
-          tally.context_of(heard[i], turn),
+          tally.company_of(heard[i], turn),
           cart,
           min_wash,
         )
@@ -159,7 +159,7 @@ fn State.note_heard(edit self, turn: Turn, earlier: Progress, min_wash: Duration
     seen = sighting(turn, read)
     var item = found, events = List<Event>()
     if is_evidence(read, turn.place, found) {
-      events = item.observe(seen, tally.context_of(found, turn), cart, min_wash)
+      events = item.observe(seen, tally.company_of(found, turn), cart, min_wash)
     } else {
       item.extend_trail(seen)
     }
@@ -249,21 +249,23 @@ fn count_each<K: Key + Copy>(keys: [K?], earlier: Map<K, Size>) -> Map<K, Size> 
   most
 }
 
-fn Tally.context_of(self, item: Item, turn: Turn) -> Context {
+fn Tally.company_of(self, item: Item, turn: Turn) -> Company {
   // Older records have no intake sizes, but the items that share a doubt came in together.
   came_in = if item.came_in_at() is some(at) { @came_in[at] } else { 0 }
-  Context {
-    together: @counts.loads[item.load(turn.place)],
+  Company {
+    load_heard: @counts.loads[item.load(turn.place)],
     bundle: @bundle_of(item),
-    intake_size: max(item.intake_size, came_in),
-    intake_heard: if item.intake_id() is some(id) { @counts.intakes[id] } else { 0 },
+    intake: Headcount {
+      heard: if item.intake_id() is some(id) { @counts.intakes[id] } else { 0 },
+      size: max(item.intake_size, came_in),
+    },
     movement_size: turn.movement_size(),
   }
 }
 
-fn Tally.bundle_of(self, item: Item) -> Bundle {
-  id = item.bundle_id() else return Bundle {}
-  Bundle { waiting: @waiting[id], heard: @counts.bundles[id] }
+fn Tally.bundle_of(self, item: Item) -> Headcount {
+  id = item.bundle_id() else return Headcount {}
+  Headcount { size: @waiting[id], heard: @counts.bundles[id] }
 }
 
 // Whether the item goes on the movement's cart. If its read has to wait, it's judged as it is now.
@@ -271,7 +273,7 @@ fn Tally.is_moving(self, tag: Tag, item: Item, turn: Turn, min_wash: Duration) -
   read = turn.reads_to_apply.get(tag)
     else Read { movement: turn.movement, at: turn.ended, is_repeat: false }
   is_evidence(read, turn.place, item)
-    and item.would_move(sighting(turn, read), @context_of(item, turn), min_wash)
+    and item.would_move(sighting(turn, read), @company_of(item, turn), min_wash)
 }
 
 // ## What a sweep misses
@@ -341,7 +343,7 @@ spec fn State.has_had_turn(
 ) -> Bool {
   was = before.items.row(tag) else return false
   item = @items.row(tag) else return false
-  is_turn_applied(was, item, tag, turn, before.context_of(was, turn, earlier), cart, min_wash)
+  is_turn_applied(was, item, tag, turn, before.company_of(was, turn, earlier), cart, min_wash)
 }
 
 spec fn is_turn_applied(
@@ -349,14 +351,14 @@ spec fn is_turn_applied(
   item: Item,
   tag: Tag,
   turn: Turn,
-  context: Context,
+  company: Company,
   cart: Cart,
   min_wash: Duration,
 ) -> Bool {
   read = turn.reads_to_apply.get(tag) else return item == was
   seen = Sighting { place: turn.place, at: read.at, ended: turn.ended }
   if not is_evidence(read, turn.place, was) { return was.after_noting(seen) == item }
-  was.after_read(seen, context, cart, min_wash) == item
+  was.after_read(seen, company, cart, min_wash) == item
 }
 
 // A movement has one cart. If it needs only one turn, its size is the number that moved.
@@ -370,15 +372,14 @@ spec fn State.moved_since(self, before: State, turn: Turn) -> Int {
   turn.unsettled.count(tag => @items.row(tag)?.stage != before.items.row(tag)?.stage)
 }
 
-spec fn State.context_of(self, item: Item, turn: Turn, earlier: Counts) -> Context {
-  Context {
-    together: @company_of(item, turn, earlier),
+spec fn State.company_of(self, item: Item, turn: Turn, earlier: Counts) -> Company {
+  Company {
+    load_heard: @load_heard(item, turn, earlier),
     bundle: @bundle_of(item, turn, earlier),
-    intake_size: max(
-      item.intake_size,
-      if item.came_in_at() is some(at) { @came_in(at) } else { 0 },
-    ),
-    intake_heard: @intake_heard(item, turn, earlier),
+    intake: Headcount {
+      heard: @intake_heard(item, turn, earlier),
+      size: max(item.intake_size, if item.came_in_at() is some(at) { @came_in(at) } else { 0 }),
+    },
     movement_size: turn.unsettled.size + turn.settled_earlier.size,
   }
 }
@@ -389,7 +390,7 @@ spec fn State.intake_heard(self, item: Item, turn: Turn, earlier: Counts) -> Int
   max(count, earlier.intakes.get(id) else 0)
 }
 
-spec fn State.company_of(self, item: Item, turn: Turn, earlier: Counts) -> Int {
+spec fn State.load_heard(self, item: Item, turn: Turn, earlier: Counts) -> Int {
   count = turn.unsettled.count(
     tag => @items.row(tag) is some(other) and travel_together(item, other, turn.place)
   )
@@ -404,10 +405,10 @@ spec fn travel_together(a: Item, b: Item, place: Place) -> Bool {
 
 spec fn is_used(item: Item) -> Bool { item.stage is :soiled(_) | :in_use(_) }
 
-spec fn State.bundle_of(self, item: Item, turn: Turn, earlier: Counts) -> Bundle {
-  id = item.bundle_id() else return Bundle {}
+spec fn State.bundle_of(self, item: Item, turn: Turn, earlier: Counts) -> Headcount {
+  id = item.bundle_id() else return Headcount {}
   heard = turn.unsettled.count(tag => @items.row(tag) is some(other) and waits_in(other, id))
-  Bundle { waiting: @waiting_in(id), heard: max(heard, earlier.bundles.get(id) else 0) }
+  Headcount { size: @waiting_in(id), heard: max(heard, earlier.bundles.get(id) else 0) }
 }
 
 spec fn came_in_at(item: Item, at: Moment) -> Bool {
@@ -443,8 +444,8 @@ spec fn State.is_lone_stray(
   min_wash: Duration,
 ) -> Bool {
   bundle = @bundle_of(item, turn, earlier)
-  if turn.place is :dock_out and bundle.heard == 1 and bundle.waiting >= 3 { return true }
-  @company_of(item, turn, earlier) == 1
+  if turn.place is :dock_out and bundle.heard == 1 and bundle.size >= 3 { return true }
+  @load_heard(item, turn, earlier) == 1
     and item.cart.size > 1
     and not item.backs_up(seen, min_wash)
     and not item.is_written_off

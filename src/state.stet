@@ -4,7 +4,7 @@ part settle, older_records/state
 import server/saved_state
 import server/store
 import ./backlog { MovementId, Read, Turn }
-import ./evidence { Bundle, BundleId, BundleKey, Cart, Context, Load }
+import ./evidence { BundleId, BundleKey, Cart, Company, Headcount, Load }
 import ./items { Event, Item, Sighting }
 import ./names { Name, Tag }
 import ./places { Closet, Floor, Place }

@@ -2,7 +2,7 @@
 part of items
 
 // A movement that hears the item, in any company at all. It may have just been written off.
-pub data Pass { at: Moment, context: Context, cart: Cart, is_written_off: Bool }
+pub data Pass { at: Moment, company: Company, cart: Cart, is_written_off: Bool }
 
 // The one reader that fails. `old_closet` never notices that the item has left its shelf.
 pub type Lapse = nothing | old_closet | chute | out_lane | in_lane
@@ -121,7 +121,7 @@ fn Item.was_last_heard_by(self, at: Moment) -> Bool {
 
 fn Item.go_through(edit self, place: Place, pass: Pass, min_wash: Duration) {
   if pass.is_written_off { _ = @write_off(pass.at) }
-  _ = @observe(Sighting { place, at: pass.at }, pass.context, pass.cart, min_wash)
+  _ = @observe(Sighting { place, at: pass.at }, pass.company, pass.cart, min_wash)
 }
 
 fn Item.leave_shelf(edit self, at: Moment) {

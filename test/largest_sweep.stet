@@ -9,7 +9,7 @@ import server/rules
 import server/saved_state
 import server/saved_state_disk
 import server/store
-import /src/evidence { Cart, Context }
+import /src/evidence { Cart, Company }
 import /src/items { Event, Item, Sighting }
 import /src/names { Name, Tag }
 import /src/places { Closet, Place }
@@ -62,7 +62,7 @@ fn item_after(closets: [Int]) -> Item {
   _ = item.retag(Tag("F".repeat(124)), Clock.now())
   lanes: List<Place> = [:dock_out, :dock_in]
   for place in lanes + closets.map(number => Place.closet(closet(number))) {
-    _ = item.observe(Sighting { place, at: Clock.now() }, Context { together: 1 }, cart, 2h)
+    _ = item.observe(Sighting { place, at: Clock.now() }, Company { load_heard: 1 }, cart, 2h)
   }
 
   item
