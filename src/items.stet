@@ -110,160 +110,24 @@ pub fn Item.observe(
   cart: Cart,
   min_wash: Duration,
 ) -> List<Event> {
-  spec together = company.load_heard
-  spec bundle = company.bundle
-
-  // **Repeats.** A read at the place where an item already is adds no wash, and doesn't move it.
-  claim if (old @stage).is_at(seen.place) { @washes == old @washes and @stage == old @stage }
-
-  // A wash leaves the item where it was read, so the next read there is a repeat.
-  claim @washes == old @washes or (@washes == old @washes + 1 and @stage.is_at(seen.place))
-
-  // Nothing is washed faster than the laundry can work.
-  claim if @washes != old @washes and (old self).is_in_order(seen) {
-    seen.at - old @confirmed_at >= min_wash
-  }
-
-  // The in lane alone never adds a wash, however many it hears. The out lane has to have heard the
-  // item leave, or a closet has to hear it.
-  claim if @washes != old @washes { (old self).was_heard_leaving() or seen.place is :closet(_) }
-
-  // **Strays.** One read of one item from a larger cart leaves it as it was, unless an earlier read
-  // backs it up, or the item has been written off, or has gone from a room to a chute.
-  claim if together == 1
-      and (old @cart).size > 1
-      and not (old self).backs_up(seen, min_wash)
-      and not old @is_written_off
-      and not (old @stage is :in_use(_) and seen.place is :chute(_)) {
-    @stage == old @stage and @washes == old @washes and @cart == old @cart and result.is_empty()
-  }
-
-  // Only a read that was really made can back up a later one, and a move leaves none in doubt.
-  claim @doubted is none
-    or (@stage == old @stage and (@doubted == seen or @doubted == old @doubted))
-  claim every earlier in @trail { earlier == seen or (old @trail).has(earlier) }
-
-  // A wash may hang on these reads, so no read elsewhere makes the item forget the last of them.
-  claim @keeps_track(old self, seen, :chute)
-  claim @keeps_track(old self, seen, :dock_out)
-  claim @keeps_track(old self, seen, :dock_in)
-
-  // **Bundles.** Only a chute takes an item out of its bundle without moving or confirming it.
-  claim if (old self).bundle_id() is some(id) and seen.place is not :chute(_) {
-    @bundle_id() == id or @stage.is_at(seen.place)
-  }
-
-  // The out lane doesn't move the only item that it reads of a bundle that's still waiting.
-  spec is_lone_in_bundle =
-    (old self).bundle_id() is not none and bundle.heard == 1 and bundle.size >= 3
-  claim if is_lone_in_bundle and seen.place is :dock_out {
-    @stage == old @stage and result.is_empty()
-  }
-
-  // **Returning carts.** It remembers how many the in lane heard with it, until it's confirmed.
-  claim if seen.place is :dock_in and @doubted != old @doubted and @doubted is not none {
-    @intake_size == max(company.intake.size, company.movement_size)
-  }
-
-  claim @intake_size == old @intake_size or seen.place is :dock_in or @stage.is_at(seen.place)
-
-  // A tag or two then change nothing at the out lane or a chute, and a closet has to hear them
-  // twice, unless they're with half as many as came in.
-  spec is_bundled = (old self).bundle_id() is not none
-  spec is_stray_of_return = (is_bundled or (old @stage is :in_use(_) and not old @is_written_off))
-    and (if bundle.size > 0 { bundle.heard < 3 } else { together < 3 })
-    and 2 * together < company.intake.size
-    and 2 * company.intake.heard < company.intake.size
-  claim if is_stray_of_return and seen.place is :chute(_) | :dock_out {
-    self == Item { ..old self, trail: @trail }
-  }
-
-  claim if is_stray_of_return and seen.place is :closet(_) and (old @doubted)?.place != seen.place {
-    @stage == old @stage and @washes == old @washes
-  }
-
-  // Nor does any reader take less than half of a bundle that it may have brought back, at one read.
-  spec came_in = is_bundled and (old @doubted)?.place is some(:dock_in)
-  spec is_under_half = came_in and 2 * bundle.heard < bundle.size
-  spec is_at_most_half =
-    is_bundled and (old self).heard_back(min_wash) is not none and 2 * bundle.heard <= bundle.size
-  claim if (is_under_half and seen.place is :dock_out | :closet(_))
-      or (is_at_most_half and seen.place is :chute(_)) {
-    @stage == old @stage and @washes == old @washes
-  }
-
-  // Otherwise, a cart of three or more that's mostly read is always believed, at a chute or on its
-  // way out.
-  spec is_held_back = is_stray_of_return
-    or if seen.place is :dock_out { is_lone_in_bundle or is_under_half } else { is_at_most_half }
-  claim if together >= 3
-      and not is_held_back
-      and 2 * together > (old @cart).size
-      and seen.place is :chute(_) | :dock_out {
-    @stage.is_at(seen.place)
-  }
-
-  // Linen that's sent out and comes back with most of its cart always gets its wash.
-  spec is_sent_out = old @stage is :at_laundry and (old @doubted) is none
-  spec has_had_time = seen.at - old @confirmed_at >= min_wash
-  claim if is_sent_out
-      and has_had_time
-      and seen.place is :dock_in
-      and 2 * together > (old @cart).size {
-    @washes == old @washes + 1 and @stage is :received
-  }
-
-  // **Shelves.** A closet stocks most of a received cart at once, and any item at its second read.
-  spec is_delivered = old @stage is :received and 2 * together > (old @cart).size
-  claim if seen.place is :closet(closet) and (is_delivered or (old @doubted)?.place == seen.place) {
-    @stage == :stocked(closet)
-  }
-
-  // Only a closet's own read stocks an item there, renews it, or undoes its misses.
-  claim if @stage is :stocked(closet) {
-    if seen.place == :closet(closet) {
-      @confirmed_at == seen.at and @shelf_misses() == 0 and @doubted is none
-    } else {
-      @stage == old @stage
-        and @confirmed_at == old @confirmed_at
-        and @shelf_misses() == (old self).shelf_misses()
-    }
-  }
-
-  // Likewise, only its own read begins a closet's doubt, or undoes the misses that count against
-  // it.
-  claim if @doubted?.place is some(:closet(closet)) {
-    if seen.place == :closet(closet) {
-      @doubt_misses() == 0
-    } else {
-      @doubted == old @doubted and @doubt_misses() == (old self).doubt_misses()
-    }
-  }
-
-  // **Carts.** An item joins the movement's cart just when its stage changes, as was foretold.
-  claim (old self).would_move(seen, company, min_wash) == (@stage != old @stage)
-  claim if @stage == old @stage {
-    @cart == old @cart
-  } else {
-    @cart == cart and @stage.is_at(seen.place)
-  }
-
-  // **Returns.** Any read brings back a written-off item, as the same kind and with its washes.
-  claim not @is_written_off and @kind == old @kind and @washes >= old @washes
-  claim if old @is_written_off { result.first()?.kind == :returned }
-
-  // It's then where it was read, unless the in lane may have caught it on its way out.
-  spec may_be_leaving =
-    old @stage is :soiled(_) | :in_use(_) or (old @stage is :at_laundry and not has_had_time)
-  claim if old @is_written_off and not (seen.place is :dock_in and may_be_leaving) {
-    @stage.is_at(seen.place)
-  }
-
-  // Its latest tag stays, whichever was read.
-  claim @new_tag == old @new_tag
-
-  // Its history gets a line for each wash.
-  claim result.count(event => event.kind is :washed) == @washes - old @washes
+  // read_claims.stet spells out each of these.
+  spec read = Observation { before: old self, seen, company, cart, min_wash }
+  claim read.repeat_adds_no_wash(self)
+  claim read.wash_needs_time_and_a_witness(self)
+  claim read.lone_stray_moves_nothing(self, result)
+  claim read.remembers_only_real_reads(self)
+  claim read.remembers_lanes_and_chute(self)
+  claim read.bundle_stays_together(self, result)
+  claim read.remembers_intake(self)
+  claim read.returning_cart_stays_together(self)
+  claim read.most_of_a_cart_is_believed(self)
+  claim read.cart_that_comes_back_is_washed(self)
+  claim read.joins_cart_if_it_moves(self)
+  claim read.closet_stocks_it(self)
+  claim read.only_its_closet_renews_stock(self)
+  claim read.only_its_closet_renews_a_doubt(self)
+  claim read.written_off_item_returns(self, result)
+  claim read.keeps_its_record(self, result)
 
   verdict = @judge(seen, company, min_wash)
   @extend_trail(seen)
@@ -280,14 +144,7 @@ pub fn Item.observe(
       @arrive(doubted, cart, min_wash, edit events)
       @arrive(seen, cart, min_wash, edit events)
     }
-    :doubt => {
-      @fall = @doubted_fall()
-      if seen.place is :dock_in {
-        @intake_size = max(company.intake.size, company.movement_size)
-      }
-
-      @set_doubt(seen)
-    }
+    :doubt => @doubt(seen, company)
     :ignore => {}
   }
 
@@ -383,6 +240,15 @@ pub fn Item.extend_trail(edit self, seen: Sighting) {
 fn Item.remember(edit self, stop: Stop, older: [Sighting]) {
   if @last_heard_at(stop) is not none { return }
   if older.first_where(seen => seen.place.stop() == stop) is some(last) { @trail.push(last) }
+}
+
+fn Item.doubt(edit self, seen: Sighting, company: Company) {
+  @fall = @doubted_fall()
+  if seen.place is :dock_in {
+    @intake_size = max(company.intake.size, company.movement_size)
+  }
+
+  @set_doubt(seen)
 }
 
 fn Item.set_doubt(edit self, doubted: Sighting?) {
