@@ -7,17 +7,18 @@ import server/scenarios {
   wait, write_bytes,
 }
 import ./helpers { numbers_in, reader_key, signed }
+import ./older_records/older_build
 
 with scenarios
 
 const token = "0123456789abcdef0123"
 
 const addresses: List<Text> = ["--listen", "127.0.0.1:8090", "--readers", "127.0.0.1:8091"]
+const secrets: List<Text> = ["SUPERVISORS=ann:{token}", "READER_KEY={reader_key}"]
 const usual_flags: List<Text> = ["--min-wash", "1m"]
 const quick_wash: List<Text> = ["--min-wash", "30s"]
 
 fn with_server(flags: [Text] = usual_flags, scenario: fn()) {
-  secrets = ["SUPERVISORS=ann:{token}", "READER_KEY={reader_key}"]
   scenarios.run(main, settings: addresses[..] + secrets + flags, scenario)
 }
 
@@ -128,19 +129,19 @@ const three_sheets = sheets("1-3")
 const ten_sheets = sheets("0-9")
 
 // chute-0 is lower down the same chute as chute-1.
-const hotel_readers: List<Text> = [
-  "closet-1 closet 1",
-  "closet-2 closet 2",
-  "chute-1 chute 1",
-  "chute-0 chute 0",
-  "out dock-out",
-  "in dock-in",
-]
+fn install_readers() {
+  for reader in [
+    "closet-1 closet 1", "closet-2 closet 2", "chute-1 chute 1", "chute-0 chute 0", "out dock-out",
+    "in dock-in",
+  ] {
+    expect ask("READER {reader}") == "OK installed"
+  }
+}
 
 // Runs a server that has those readers, and one delivery of sheets.
 fn with_hotel(flags: [Text] = usual_flags, delivery: Str = three_sheets, scenario: fn()) {
   with_server(flags, () => {
-    for reader in hotel_readers { expect ask("READER {reader}") == "OK installed" }
+    install_readers()
     expect ask("ADD sheet {delivery}") == "OK added {delivery.words().count()}"
     scenario()
   })
@@ -940,5 +941,73 @@ test "whatever fails, a retag is all or nothing, and one that's confirmed is kep
 
     retag("A001 B001")
     expect history_of("B001") == ["added received", "retagged received"]
+  })
+}
+
+// ## Older records
+
+// Runs the hotel's server on records that an older build left.
+fn with_older(records: older_build.Records, scenario: fn()) {
+  scenarios.run(
+    main,
+    autostart: false,
+    settings: addresses[..] + secrets + quick_wash,
+    other_programs: _ => {
+      older_build.save(records)
+      0
+    },
+    () => {
+      _ = scenarios.run_command("", program: "older-build")
+      start([])
+      scenario()
+    },
+  )
+}
+
+test "older records keep each closet's count of the sweeps that missed a sheet" {
+  with_older(:missed_sweeps, () => {
+    install_readers()
+    for closet in ["closet-1", "closet-2"] { pass(closet, "") }
+    expect has_status("A000", "stocked:1") and has_status("A001", "in-use:1")
+    pass("closet-2", sheets("0-1"))
+    expect has_status("A000", "stocked:1") and has_status("A001", "stocked:2")
+  })
+}
+
+test "a doubted bundle in older records still holds back a lone tag" {
+  with_older(:doubted_bundle, () => {
+    install_readers()
+    pass("out", "A000")
+    expect has_status("A000", "in-use:1")
+    pass("out", sheets("0-2"))
+    expect all_have_status(sheets("0-2"), "at-laundry")
+  })
+}
+
+test "a returning cart in older records still holds back a stray" {
+  with_older(:returning_cart, () => {
+    install_readers()
+    pass("out", "A000")
+    expect has_status("A000", "soiled:1")
+    pass("closet-1", sheets("0-4"))
+    expect all_have_status(sheets("0-4"), "stocked:1 washes=1")
+  })
+}
+
+test "a movement that older records left open can still be added to" {
+  with_older(:open_movement, () => {
+    pass("closet-1", "A002")
+    expect all_have_status(sheets("0-2"), "stocked:1") and has_status("A003", "received")
+  })
+}
+
+test "a movement that older records left open waits for a full disk to have room" {
+  with_older(:open_movement, () => {
+    set_disk_fault(:full)
+    wait(15s)
+    expect ask("ITEM A000").ends_with(" seen=never")
+    set_disk_fault(:ok)
+    wait(15s)
+    expect ask("ITEM A000").contains(" seen=closet:1:closet-1@")
   })
 }
