@@ -1,6 +1,6 @@
 // One piece of linen, as it's saved, and the changes that can be made to it. judge.stet decides
 // which of them a read makes.
-part judge, read_claims, proofs/items, proofs/trips
+part judge, older_records/items, read_claims, proofs/items, proofs/trips
 
 import server/store
 import ./evidence { bears_out, BundleId, Cart, Company, Headcount, is_convincing, Load, load_of }
@@ -10,26 +10,19 @@ import ./places { Closet, Floor, passes_laundry, Place, Stage, Stop }
 // Readers miss tags, so it takes this many sweeps in a row to show that an item has left its shelf.
 const sweeps_to_leave = 3
 
-// Two closets may be missing an item at once, and its saved record has one number for both. In
-// `sweeps_missed`, the units count its own closet's misses, and the tens a doubted closet's.
-const doubted_miss = 10
-
 // An item's trail has this many of its last places. If the last read by a lane or a chute is older,
 // it follows them.
 const places_shown = 4
 
-// `ended` is when its movement's last burst arrived. In older records, that's `at`.
-pub data Sighting { place: Place, at: Moment, ended: Moment? = none }
-
-// This is the same for all the items that one movement heard.
-pub fn Sighting.movement_end(self) -> Moment { @ended else @at }
-
-// One of a chute's movements.
-pub data Fall { floor: Floor, ended: Moment }
+// `ended` is when its movement's last burst arrived, so all the items that it heard share that.
+pub data Sighting { place: Place, at: Moment, ended: Moment }
 
 // A line of an item's history. `stage` is where that left it.
 pub data Event { at: Moment, kind: EventKind, stage: Stage }
 pub type EventKind = added | moved | washed | written_off | returned | retagged
+
+// How many sweeps in a row have missed an item.
+type Misses = Int where it >= 0
 
 pub type Item {
   pub readonly kind: Name,
@@ -39,17 +32,32 @@ pub type Item {
   pub readonly confirmed_at: Moment,        // when there was last good evidence of its stage
   pub readonly trail: List<Sighting> = [],  // where it was last heard, strays too, newest first
   pub readonly cart: Cart,                  // what it came to this stage with
-  pub readonly doubted: Sighting? = none,
-  fall: Fall? = none,                  // a chute's doubted read, once a later doubt has replaced it
-  pub readonly intake_size: Size = 0,  // the most that the in lane has heard while doubting it
-  sweeps_missed: Int = 0,
-  pub readonly new_tag: Tag? = none,  // its latest, if it has been retagged
-}
-  // So one more miss can't carry from the units into the tens.
-  claim @sweeps_missed >= 0
-  claim if @stage is :stocked(_) { @sweeps_missed % doubted_miss < sweeps_to_leave }
+  pub readonly new_tag: Tag? = none,        // its latest, if it has been retagged
 
-pub Item is store.Row, Equal
+  // The rest is what has happened since it was last confirmed.
+  pub readonly doubted: Sighting? = none,  // the last read that was doubted
+  pub readonly doubted_bundle: BundleId? = none,  // what it fell with, if a chute doubted that
+  pub readonly intake_size: Size = 0,  // the most that the in lane has heard while doubting it
+  shelf_misses: Misses = 0,  // by its own closet
+  doubt_misses: Misses = 0,  // by the closet where it's in doubt
+}
+  claim if @stage is :stocked(_) { @shelf_misses < sweeps_to_leave }
+
+  // A chute's doubt puts a stocked or used item in a bundle, which outlasts any doubt elsewhere.
+  claim if @stage is not :stocked(_) | :in_use(_) {
+    @doubted_bundle is none
+  } else if @doubted is some(seen) and seen.place is :chute(floor) {
+    @doubted_bundle == :at_chute(floor, seen.ended)
+  } else {
+    @doubted_bundle is not some(:believed(_))
+  }
+
+pub Item is Equal
+
+pub Item is store.Row {
+  version = 2
+  fn upgrade(take old: ItemV1) -> Item { old.upgrade() }
+}
 
 // `delivery` is the items that were added with it.
 pub fn Item.new(kind: Name, delivery: Cart, now: Moment) -> Item {
@@ -68,28 +76,16 @@ pub fn Item.load(self, place: Place) -> Load { load_of(@cart, @stage, place) }
 // What it went down the chute with, for as long as it waits to leave.
 pub fn Item.bundle_id(self) -> BundleId? {
   if @is_written_off { return none }
-  if @stage is :soiled(_) { return :believed(@cart.id) }
-  fall = try @doubted_fall()
-  :at_chute(fall.floor, fall.ended)
-}
-
-// The last read that a chute doubted, if it's stocked or in use and hasn't been confirmed since.
-pub fn Item.doubted_fall(self) -> Fall? {
-  if @stage is not :stocked(_) | :in_use(_) { return none }
-  if @doubted is some(seen) and seen.place is :chute(floor) {
-    Fall { floor, ended: seen.movement_end() }
-  } else {
-    @fall
-  }
+  if @stage is :soiled(_) { :believed(@cart.id) } else { @doubted_bundle }
 }
 
 // Which of the in lane's movements heard it last.
-pub fn Item.intake_id(self) -> Moment? { (try @last_heard_at(:dock_in)).movement_end() }
+pub fn Item.intake_id(self) -> Moment? { (try @last_heard_at(:dock_in)).ended }
 
 // Which of the in lane's movements doubted it, if it's in a bundle that may be back clean.
 pub fn Item.came_in_at(self) -> Moment? {
   doubted = try @doubted
-  if @bundle_id() is not none and doubted.place is :dock_in { doubted.movement_end() } else { none }
+  if @bundle_id() is not none and doubted.place is :dock_in { doubted.ended } else { none }
 }
 
 fn Item.last_heard_at(self, stop: Stop) -> Sighting? {
@@ -161,43 +157,48 @@ pub fn Item.doubted_closet(self) -> Closet? {
   if @is_written_off or @stage == :stocked(closet) { none } else { closet }
 }
 
-// How many sweeps in a row have missed it, at its own closet and at one where it's in doubt.
-spec fn Item.shelf_misses(self) -> Int { @sweeps_missed % 10 }
-spec fn Item.doubt_misses(self) -> Int { @sweeps_missed / 10 }
-
 // Notes that a closet swept its shelves without hearing it.
 pub fn Item.miss_sweep(edit self, closet: Closet, at: Moment) -> List<Event> {
   // The third miss in a row takes an item off that closet's shelf. No other closet's miss counts.
-  spec shelf_misses = (old self).shelf_misses()
+  spec shelf_misses = old @shelf_misses
   claim if old @stage != :stocked(closet) {
-    @stage == old @stage and @shelf_misses() == shelf_misses and result.is_empty()
+    @stage == old @stage and @shelf_misses == shelf_misses and result.is_empty()
   } else if shelf_misses < 2 {
-    @stage == old @stage and @shelf_misses() == shelf_misses + 1 and result.is_empty()
+    @stage == old @stage and @shelf_misses == shelf_misses + 1 and result.is_empty()
   } else {
     @stage == :in_use(closet) and result == [Event { at, kind: :moved, stage: @stage }]
   }
 
   // The third miss in a row clears a doubt at that closet. No other closet's miss counts.
-  spec doubt_misses = (old self).doubt_misses()
+  spec doubt_misses = old @doubt_misses
   claim if (old @doubted)?.place != :closet(closet) {
-    @doubted == old @doubted and @doubt_misses() == doubt_misses
+    @doubted == old @doubted and @doubt_misses == doubt_misses
   } else if doubt_misses < 2 {
-    @doubted == old @doubted and @doubt_misses() == doubt_misses + 1
+    @doubted == old @doubted and @doubt_misses == doubt_misses + 1
   } else {
     @doubted is none
   }
 
   // It changes nothing else, such as the washes or when the item was last confirmed.
-  claim self == Item { ..old self, stage: @stage, doubted: @doubted, sweeps_missed: @sweeps_missed }
+  claim self == Item {
+    ..old self,
+    stage: @stage,
+    doubted: @doubted,
+    shelf_misses: @shelf_misses,
+    doubt_misses: @doubt_misses,
+  }
 
   if @doubted?.place == :closet(closet) {
-    @sweeps_missed += doubted_miss
-    if @sweeps_missed / doubted_miss >= sweeps_to_leave { @set_doubt(none) }
+    @doubt_misses += 1
+    if @doubt_misses >= sweeps_to_leave {
+      @doubted = none
+      @doubt_misses = 0
+    }
   }
 
   if @stage != :stocked(closet) { return [] }
-  @sweeps_missed += 1
-  if @sweeps_missed % doubted_miss < sweeps_to_leave { return [] }
+  @shelf_misses += 1
+  if @shelf_misses < sweeps_to_leave { return [] }
   @stage = :in_use(closet)
   [Event { at, kind: :moved, stage: @stage }]
 }
@@ -243,25 +244,23 @@ fn Item.remember(edit self, stop: Stop, older: [Sighting]) {
 }
 
 fn Item.doubt(edit self, seen: Sighting, company: Company) {
-  @fall = @doubted_fall()
-  if seen.place is :dock_in {
-    @intake_size = max(company.intake.size, company.movement_size)
+  @doubted = seen
+  @doubt_misses = 0
+  match seen.place {
+    :chute(floor) if @stage is :stocked(_) | :in_use(_) =>
+      @doubted_bundle = :at_chute(floor, seen.ended)
+    :dock_in => @intake_size = max(company.intake.size, company.movement_size)
+    else => {}
   }
-
-  @set_doubt(seen)
-}
-
-fn Item.set_doubt(edit self, doubted: Sighting?) {
-  @doubted = doubted
-  @sweeps_missed %= doubted_miss
 }
 
 fn Item.confirm(edit self, at: Moment) {
   @confirmed_at = at
   @doubted = none
-  @fall = none
+  @doubted_bundle = none
   @intake_size = 0
-  @sweeps_missed = 0
+  @shelf_misses = 0
+  @doubt_misses = 0
 }
 
 // Takes the sighting as true. Any stops between the item's stage and this place were missed.

@@ -6,10 +6,12 @@ const east = Closet { floor: 3, name: "east" }
 
 fn hour(n: Int) -> Moment { Moment.epoch() + 1h * n }
 
+fn sighting(place: Place, at: Int) -> Sighting { Sighting { place, at: hour(at), ended: hour(at) } }
+
 fn new_sheet() -> Item { Item("sheet", cart, hour(0)) }
 
 fn Item.read_with(edit self, together: Size, place: Place, at: Int) -> List<EventKind> {
-  @observe(Sighting { place, at: hour(at) }, Company { load_heard: together }, cart, min_wash)
+  @observe(sighting(place, at), Company { load_heard: together }, cart, min_wash)
     .map(event => event.kind)
 }
 
@@ -84,16 +86,10 @@ test "part of a delivery is stocked once the closet has heard it twice" {
 test "the next stop bears out a lone read, which keeps its own time" {
   var item = sheet_at(:at_laundry)
   expect item.read_alone(:dock_in, 30).is_empty()
-  expect item.observe(
-    Sighting { place: :closet(east), at: hour(31) },
-    Company { load_heard: 1 },
-    cart,
-    min_wash,
-  )
-    == [
-      Event { at: hour(30), kind: :washed, stage: :received },
-      Event { at: hour(31), kind: :moved, stage: :stocked(east) },
-    ]
+  expect item.observe(sighting(:closet(east), 31), Company { load_heard: 1 }, cart, min_wash) == [
+    Event { at: hour(30), kind: :washed, stage: :received },
+    Event { at: hour(31), kind: :moved, stage: :stocked(east) },
+  ]
 }
 
 test "a wash is counted though the dock missed the item on its way in" {

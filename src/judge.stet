@@ -133,7 +133,7 @@ fn Item.heard_back(self, min_wash: Duration) -> Sighting? {
 fn Item.may_be_soiled(self) -> Bool {
   match @stage {
     :soiled(_) => true
-    :stocked(_) | :in_use(_) => @doubted_fall() is not none
+    :stocked(_) | :in_use(_) => @doubted_bundle is not none
       or (@last_heard_at(:chute) is some(dropped) and dropped.at >= @confirmed_at)
     :received | :at_laundry => false
   }
@@ -194,6 +194,6 @@ fn Item.cart_count(self, company: Company) -> Headcount {
 // bundle.
 
 fn Item.linen_only_falls_once(self, place: Place, bundle: Headcount) -> Verdict? {
-  is_repeat = place is :chute(floor) and @doubted_fall()?.floor == floor
+  is_repeat = @doubted_bundle is some(:at_chute(floor, _)) and place == :chute(floor)
   if is_repeat and bundle.is_part_of_crowd() { :ignore } else { none }
 }

@@ -180,11 +180,11 @@ spec fn Observation.closet_stocks_it(self, after: Item) -> Bool {
 spec fn Observation.only_its_closet_renews_stock(self, after: Item) -> Bool {
   :stocked(closet) = after.stage else return true
   if @seen.place == :closet(closet) {
-    after.confirmed_at == @seen.at and after.shelf_misses() == 0 and after.doubted is none
+    after.confirmed_at == @seen.at and after.shelf_misses == 0 and after.doubted is none
   } else {
     after.stage == @before.stage
       and after.confirmed_at == @before.confirmed_at
-      and after.shelf_misses() == @before.shelf_misses()
+      and after.shelf_misses == @before.shelf_misses
   }
 }
 
@@ -192,9 +192,9 @@ spec fn Observation.only_its_closet_renews_stock(self, after: Item) -> Bool {
 spec fn Observation.only_its_closet_renews_a_doubt(self, after: Item) -> Bool {
   some(:closet(closet)) = after.doubted?.place else return true
   if @seen.place == :closet(closet) {
-    after.doubt_misses() == 0
+    after.doubt_misses == 0
   } else {
-    after.doubted == @before.doubted and after.doubt_misses() == @before.doubt_misses()
+    after.doubted == @before.doubted and after.doubt_misses == @before.doubt_misses
   }
 }
 

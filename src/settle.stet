@@ -415,13 +415,13 @@ spec fn came_in_at(item: Item, at: Moment) -> Bool {
   item.bundle_id() is not none
     and item.doubted is some(seen)
     and seen.place is :dock_in
-    and seen.movement_end() == at
+    and seen.ended == at
 }
 
 spec fn waits_in(item: Item, bundle_id: BundleId) -> Bool {
   not item.is_written_off and match bundle_id {
     :believed(cart_id) => item.stage is :soiled(_) and item.cart.id == cart_id
-    :at_chute(floor, at) => item.doubted_fall() == items.Fall { floor, ended: at }
+    :at_chute(_, _) => item.doubted_bundle == bundle_id
   }
 }
 

@@ -62,7 +62,8 @@ fn item_after(closets: [Int]) -> Item {
   _ = item.retag(Tag("F".repeat(124)), Clock.now())
   lanes: List<Place> = [:dock_out, :dock_in]
   for place in lanes + closets.map(number => Place.closet(closet(number))) {
-    _ = item.observe(Sighting { place, at: Clock.now() }, Company { load_heard: 1 }, cart, 2h)
+    seen = Sighting { place, at: Clock.now(), ended: Clock.now() }
+    _ = item.observe(seen, Company { load_heard: 1 }, cart, 2h)
   }
 
   item

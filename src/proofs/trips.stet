@@ -121,7 +121,7 @@ fn Item.was_last_heard_by(self, at: Moment) -> Bool {
 
 fn Item.go_through(edit self, place: Place, pass: Pass, min_wash: Duration) {
   if pass.is_written_off { _ = @write_off(pass.at) }
-  _ = @observe(Sighting { place, at: pass.at }, pass.company, pass.cart, min_wash)
+  _ = @observe(Sighting { place, at: pass.at, ended: pass.at }, pass.company, pass.cart, min_wash)
 }
 
 fn Item.leave_shelf(edit self, at: Moment) {
