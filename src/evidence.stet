@@ -23,6 +23,9 @@ pub fn BundleId.key(self) -> BundleKey {
   }
 }
 
+// An intake is all that the in lane heard in one movement, and goes by when that ended.
+pub type IntakeId = Moment
+
 // How many of a group of items one movement heard, and how large that group is.
 pub data Headcount { heard: Size = 0, size: Size = 0 }
 

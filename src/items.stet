@@ -3,7 +3,9 @@
 part judge, older_records/items, read_claims, proofs/items, proofs/trips
 
 import server/store
-import ./evidence { bears_out, BundleId, Cart, Company, Headcount, is_convincing, Load, load_of }
+import ./evidence {
+  bears_out, BundleId, Cart, Company, Headcount, IntakeId, is_convincing, Load, load_of,
+}
 import ./names { Name, Tag }
 import ./places { Closet, Floor, passes_laundry, Place, Stage, Stop }
 
@@ -35,11 +37,11 @@ pub type Item {
   pub readonly new_tag: Tag? = none,        // its latest, if it has been retagged
 
   // The rest is what has happened since it was last confirmed.
-  pub readonly doubted: Sighting? = none,  // the last read that was doubted
+  pub readonly doubted: Sighting? = none,         // the last read that was doubted
   pub readonly doubted_bundle: BundleId? = none,  // what it fell with, if a chute doubted that
-  pub readonly intake_size: Size = 0,  // the most that the in lane has heard while doubting it
-  shelf_misses: Misses = 0,  // by its own closet
-  doubt_misses: Misses = 0,  // by the closet where it's in doubt
+  pub readonly intake_size: Size = 0,             // of the largest intake that it was doubted in
+  shelf_misses: Misses = 0,                       // by its own closet
+  doubt_misses: Misses = 0,                       // by the closet where it's in doubt
 }
   claim if @stage is :stocked(_) { @shelf_misses < sweeps_to_leave }
 
@@ -79,14 +81,8 @@ pub fn Item.bundle_id(self) -> BundleId? {
   if @stage is :soiled(_) { :believed(@cart.id) } else { @doubted_bundle }
 }
 
-// Which of the in lane's movements heard it last.
-pub fn Item.intake_id(self) -> Moment? { (try @last_heard_at(:dock_in)).ended }
-
-// Which of the in lane's movements doubted it, if it's in a bundle that may be back clean.
-pub fn Item.came_in_at(self) -> Moment? {
-  doubted = try @doubted
-  if @bundle_id() is not none and doubted.place is :dock_in { doubted.ended } else { none }
-}
+// What it was with when the in lane last heard it.
+pub fn Item.intake_id(self) -> IntakeId? { @last_heard_at(:dock_in)?.ended }
 
 fn Item.last_heard_at(self, stop: Stop) -> Sighting? {
   @trail.first_where(seen => seen.place.stop() == stop)

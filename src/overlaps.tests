@@ -145,6 +145,18 @@ test "reads wait only for a movement that heard their items first, and not once 
   expect hotel.history_of(0)[3..] == ["moved at-laundry"]
 }
 
+test "what two of the in lane's readers doubt is one intake, if their movements end together" {
+  (pause, state) = each((0s, "soiled:1"), (1s, "at-laundry"))
+  var hotel = hotel_after("used; chute-1 0; chute-1 1-19; wait")
+  hotel.state.readers.install("in-2", :dock_in)
+  hotel.send_burst("in", [tag(0)])
+  hotel.wait(pause)
+  hotel.send_burst("in-2", tags(1, 20))
+  hotel.wait(10s)
+  hotel.play("out 0")
+  expect hotel.state_of(0) == state
+}
+
 // ## Write-offs
 
 type Step = hear(Gate, List<Sheet>) | sweep(List<Sheet>) | write_off(List<Sheet>) | wait(Pause)

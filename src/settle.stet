@@ -5,7 +5,7 @@ part of state
 data Counts {
   loads: Map<Load, Size> = Map(),
   bundles: Map<BundleId, Size> = Map(),
-  intakes: Map<Moment, Size> = Map(),
+  intakes: Map<IntakeId, Size> = Map(),
 }
 
 // What a movement's earlier turns found. Their items may have moved since, but are still company.
@@ -122,15 +122,24 @@ fn State.note_heard(edit self, turn: Turn, earlier: Progress, min_wash: Duration
 
   heard = turn.unsettled.map(tag => @items.get(tag) else panic("only our tags are kept"))
 
-  // Loads and bundles are counted before anything moves, so that the tags' order doesn't matter.
-  tally = @tally(heard, turn.place, earlier.counts)
+  // Every item's company is found before anything moves, so that the tags' order doesn't matter.
+  counts = count_groups(heard, turn.place, earlier.counts)
   prove every i in 0..heard.size { @items.row(turn.unsettled[i]) == heard[i] }
   prove every item in heard {
-    tally.company_of(item, turn) == @company_of(item, turn, earlier.counts)
+    if item.bundle_id() is some(id) {
+      counts.bundles.get(id) == @true_bundle(item, turn, earlier.counts).heard
+    }
   }
 
-  moves =
-    List.filled_by(heard.size, i => tally.is_moving(turn.unsettled[i], heard[i], turn, min_wash))
+  companies = heard.map(item => @company_of(item, turn, counts))
+  prove every i in 0..heard.size {
+    companies[i] == @true_company(heard[i], turn, earlier.counts)
+  }
+
+  moves = List.filled_by(
+    heard.size,
+    i => is_moving(turn.unsettled[i], heard[i], companies[i], turn, min_wash),
+  )
   cart = Cart { ..earlier.cart, size: max(earlier.cart.size, moves.count(it => it)) }
   for index, found in heard {
     invariant @follows(old self)
@@ -141,15 +150,7 @@ fn State.note_heard(edit self, turn: Turn, earlier: Progress, min_wash: Duration
 
     invariant every i in 0..index {
       @items.row(turn.unsettled[i]) is some(now)
-        and is_turn_applied(
-          heard[i],
-          now,
-          turn.unsettled[i],
-          turn,
-          tally.company_of(heard[i], turn),
-          cart,
-          min_wash,
-        )
+        and is_turn_applied(heard[i], now, turn.unsettled[i], turn, companies[i], cart, min_wash)
         and (if turn.reads_to_apply.has(turn.unsettled[i]) {
           moves[i] == (now.stage != heard[i].stage)
         })
@@ -159,7 +160,7 @@ fn State.note_heard(edit self, turn: Turn, earlier: Progress, min_wash: Duration
     seen = sighting(turn, read)
     var item = found, events = List<Event>()
     if is_evidence(read, turn.place, found) {
-      events = item.observe(seen, tally.company_of(found, turn), cart, min_wash)
+      events = item.observe(seen, companies[index], cart, min_wash)
     } else {
       item.extend_trail(seen)
     }
@@ -167,60 +168,35 @@ fn State.note_heard(edit self, turn: Turn, earlier: Progress, min_wash: Duration
     @save(turn.unsettled[index], item, events)
   }
 
-  Progress { cart, counts: tally.counts }
+  Progress { cart, counts }
 }
 
-// A movement's counts, with how many of each bundle are waiting and how many came in with its
-// items.
-data Tally { counts: Counts, waiting: Map<BundleId, Size>, came_in: Map<Moment, Size> }
-
-fn State.tally(self, heard: [Item], place: Place, earlier: Counts) -> Tally {
+fn count_groups(heard: [Item], place: Place, earlier: Counts) -> Counts {
   claim every item in heard {
     count = heard.count(other => travel_together(item, other, place))
-    result.counts.loads.get(item.load(place))
+    result.loads.get(item.load(place))
       == some(max(count, earlier.loads.get(item.load(place)) else 0))
   }
 
   claim every item in heard {
     if item.bundle_id() is some(id) {
       count = heard.count(other => waits_in(other, id))
-      result.counts.bundles.get(id) == some(max(count, earlier.bundles.get(id) else 0))
-        and result.waiting.get(id) == some(@waiting_in(id))
+      result.bundles.get(id) == some(max(count, earlier.bundles.get(id) else 0))
     }
   }
 
   claim every item in heard {
     if item.intake_id() is some(id) {
       count = heard.count(other => other.intake_id() == id)
-      result.counts.intakes.get(id) == some(max(count, earlier.intakes.get(id) else 0))
+      result.intakes.get(id) == some(max(count, earlier.intakes.get(id) else 0))
     }
   }
 
-  claim every item in heard {
-    if item.came_in_at() is some(at) { result.came_in.get(at) == some(@came_in(at)) }
-  }
-
-  counts = Counts {
+  Counts {
     loads: count_each(heard.map(item => some(item.load(place))), earlier.loads),
     bundles: count_each(heard.map(item => item.bundle_id()), earlier.bundles),
     intakes: count_each(heard.map(item => item.intake_id()), earlier.intakes),
   }
-
-  var waiting = Map<BundleId, Size>(), came_in = Map<Moment, Size>()
-  for done, item in heard {
-    invariant every other in heard[..done] {
-      if other.came_in_at() is some(at) { came_in.get(at) == some(@came_in(at)) }
-    }
-
-    invariant every other in heard[..done] {
-      if other.bundle_id() is some(id) { waiting.get(id) == some(@waiting_in(id)) }
-    }
-
-    if item.bundle_id() is some(id) { waiting[id] = @items.count_by(it => it.bundle, id.key()) }
-    if item.came_in_at() is some(at) { came_in[at] = @items.count_by(it => it.came_in, at) }
-  }
-
-  Tally { counts, waiting, came_in }
 }
 
 // How often each key occurs, or its earlier count if that's more.
@@ -249,31 +225,32 @@ fn count_each<K: Key + Copy>(keys: [K?], earlier: Map<K, Size>) -> Map<K, Size> 
   most
 }
 
-fn Tally.company_of(self, item: Item, turn: Turn) -> Company {
-  // Older records have no intake sizes, but the items that share a doubt came in together.
-  came_in = if item.came_in_at() is some(at) { @came_in[at] } else { 0 }
+fn State.company_of(self, item: Item, turn: Turn, counts: Counts) -> Company {
   Company {
-    load_heard: @counts.loads[item.load(turn.place)],
-    bundle: @bundle_of(item),
-    intake: Headcount {
-      heard: if item.intake_id() is some(id) { @counts.intakes[id] } else { 0 },
-      size: max(item.intake_size, came_in),
-    },
+    load_heard: counts.loads[item.load(turn.place)],
+    bundle: @bundle_of(item, counts),
+    intake: @intake_of(item, counts),
     movement_size: turn.movement_size(),
   }
 }
 
-fn Tally.bundle_of(self, item: Item) -> Headcount {
+fn State.bundle_of(self, item: Item, counts: Counts) -> Headcount {
+  claim if item.bundle_id() is some(id) { result.size == @waiting_in(id) }
+
   id = item.bundle_id() else return Headcount {}
-  Headcount { size: @waiting[id], heard: @counts.bundles[id] }
+  Headcount { heard: counts.bundles[id], size: @items.count_by(it => it.bundle, id.key()) }
+}
+
+fn State.intake_of(self, item: Item, counts: Counts) -> Headcount {
+  heard = if item.intake_id() is some(id) { counts.intakes[id] } else { 0 }
+  Headcount { heard, size: @intake_size_of(item) }
 }
 
 // Whether the item goes on the movement's cart. If its read has to wait, it's judged as it is now.
-fn Tally.is_moving(self, tag: Tag, item: Item, turn: Turn, min_wash: Duration) -> Bool {
+fn is_moving(tag: Tag, item: Item, company: Company, turn: Turn, min_wash: Duration) -> Bool {
   read = turn.reads_to_apply.get(tag)
     else Read { movement: turn.movement, at: turn.ended, is_repeat: false }
-  is_evidence(read, turn.place, item)
-    and item.would_move(sighting(turn, read), @company_of(item, turn), min_wash)
+  is_evidence(read, turn.place, item) and item.would_move(sighting(turn, read), company, min_wash)
 }
 
 // ## What a sweep misses
@@ -343,7 +320,7 @@ spec fn State.has_had_turn(
 ) -> Bool {
   was = before.items.row(tag) else return false
   item = @items.row(tag) else return false
-  is_turn_applied(was, item, tag, turn, before.company_of(was, turn, earlier), cart, min_wash)
+  is_turn_applied(was, item, tag, turn, before.true_company(was, turn, earlier), cart, min_wash)
 }
 
 spec fn is_turn_applied(
@@ -372,14 +349,11 @@ spec fn State.moved_since(self, before: State, turn: Turn) -> Int {
   turn.unsettled.count(tag => @items.row(tag)?.stage != before.items.row(tag)?.stage)
 }
 
-spec fn State.company_of(self, item: Item, turn: Turn, earlier: Counts) -> Company {
+spec fn State.true_company(self, item: Item, turn: Turn, earlier: Counts) -> Company {
   Company {
     load_heard: @load_heard(item, turn, earlier),
-    bundle: @bundle_of(item, turn, earlier),
-    intake: Headcount {
-      heard: @intake_heard(item, turn, earlier),
-      size: max(item.intake_size, if item.came_in_at() is some(at) { @came_in(at) } else { 0 }),
-    },
+    bundle: @true_bundle(item, turn, earlier),
+    intake: Headcount { heard: @intake_heard(item, turn, earlier), size: @true_intake_size(item) },
     movement_size: turn.unsettled.size + turn.settled_earlier.size,
   }
 }
@@ -405,17 +379,10 @@ spec fn travel_together(a: Item, b: Item, place: Place) -> Bool {
 
 spec fn is_used(item: Item) -> Bool { item.stage is :soiled(_) | :in_use(_) }
 
-spec fn State.bundle_of(self, item: Item, turn: Turn, earlier: Counts) -> Headcount {
+spec fn State.true_bundle(self, item: Item, turn: Turn, earlier: Counts) -> Headcount {
   id = item.bundle_id() else return Headcount {}
   heard = turn.unsettled.count(tag => @items.row(tag) is some(other) and waits_in(other, id))
   Headcount { size: @waiting_in(id), heard: max(heard, earlier.bundles.get(id) else 0) }
-}
-
-spec fn came_in_at(item: Item, at: Moment) -> Bool {
-  item.bundle_id() is not none
-    and item.doubted is some(seen)
-    and seen.place is :dock_in
-    and seen.ended == at
 }
 
 spec fn waits_in(item: Item, bundle_id: BundleId) -> Bool {
@@ -430,10 +397,6 @@ spec fn State.waiting_in(self, bundle_id: BundleId) -> Int {
   min(@items.rows_with(it => it.bundle, bundle_id.key()).size(), 1 << 50)
 }
 
-spec fn State.came_in(self, at: Moment) -> Int {
-  min(@items.rows_with(it => it.came_in, at).size(), 1 << 50)
-}
-
 // It's all that was heard of a waiting bundle at the out lane, or of a larger cart anywhere.
 spec fn State.is_lone_stray(
   self,
@@ -443,7 +406,7 @@ spec fn State.is_lone_stray(
   earlier: Counts,
   min_wash: Duration,
 ) -> Bool {
-  bundle = @bundle_of(item, turn, earlier)
+  bundle = @true_bundle(item, turn, earlier)
   if turn.place is :dock_out and bundle.heard == 1 and bundle.size >= 3 { return true }
   @load_heard(item, turn, earlier) == 1
     and item.cart.size > 1

@@ -1,10 +1,10 @@
 // The stored data, and the rules that every change to it has to follow.
-part settle, older_records/state
+part settle, older_records/intakes, older_records/state
 
 import server/saved_state
 import server/store
 import ./backlog { MovementId, Read, Turn }
-import ./evidence { BundleId, BundleKey, Cart, Company, Headcount, Load }
+import ./evidence { BundleId, BundleKey, Cart, Company, Headcount, IntakeId, Load }
 import ./items { Event, Item, Sighting }
 import ./names { Name, Tag }
 import ./places { Closet, Floor, Place }
@@ -35,7 +35,7 @@ data ItemIndexes {
   shelf: store.Index<(Floor, Name)>,
   doubt: store.Index<(Floor, Name)>,
   bundle: store.Index<BundleKey>,
-  came_in: store.Index<Moment>,
+  doubted_intake: store.Index<IntakeId>,  // only for older_records/intakes.stet
 }
 
 ItemIndexes is store.Indexes<Tag, Item> {
@@ -45,8 +45,8 @@ ItemIndexes is store.Indexes<Tag, Item> {
       @bundle.has(id.key()) == ((old @bundle).has(id.key()) or waits_in(item, id))
     }
 
-    claim every at: Moment {
-      @came_in.has(at) == ((old @came_in).has(at) or came_in_at(item, at))
+    claim every id: IntakeId {
+      @doubted_intake.has(id) == ((old @doubted_intake).has(id) or is_doubted_in(item, id))
     }
 
     claim every closet: Closet {
@@ -60,7 +60,7 @@ ItemIndexes is store.Indexes<Tag, Item> {
     if item.own_closet() is some(closet) { @shelf.add((closet.floor, closet.name)) }
     if item.doubted_closet() is some(closet) { @doubt.add((closet.floor, closet.name)) }
     if item.bundle_id() is some(id) { @bundle.add(id.key()) }
-    if item.came_in_at() is some(at) { @came_in.add(at) }
+    if doubted_intake(item) is some(id) { @doubted_intake.add(id) }
   }
 }
 
