@@ -36,6 +36,7 @@ pub fn Headcount.is_most(self) -> Bool { 2 * @heard > @size }
 
 pub fn Headcount.is_under_half(self) -> Bool { 2 * @heard < @size }
 
+// The group is large enough to hold back a stray, and some of it wasn't heard.
 pub fn Headcount.is_part_of_crowd(self) -> Bool { @size >= crowd and @heard < @size }
 
 fn Headcount.is_crowd(self) -> Bool { @heard >= crowd }

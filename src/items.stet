@@ -56,6 +56,7 @@ pub type Item {
 
 pub Item is Equal
 
+// older_records/items.stet has the first version.
 pub Item is store.Row {
   version = 2
   fn upgrade(take old: ItemV1) -> Item { old.upgrade() }

@@ -14,7 +14,7 @@ type Verdict =
 fn Item.judge(self, seen: Sighting, company: Company, min_wash: Duration) -> Verdict {
   // This is first because even confirming a stray would forget that its cart came in.
   @returning_cart_stays_together(seen.place, company, min_wash)
-    // From here on, the read is somewhere other than where the records have the item.
+    // The later rules can then assume that the read would move the item.
     else @same_place_moves_nothing(seen.place, company)
     // This overrules every rule that could move the item, and so count a wash.
     else @wash_takes_time(seen, company, min_wash)
@@ -22,12 +22,12 @@ fn Item.judge(self, seen: Sighting, company: Company, min_wash: Duration) -> Ver
     else @coming_back_proves_a_trip(seen, min_wash)
     // But a waiting bundle outweighs a doubted read, and any other company.
     else @waiting_bundle_stays_together(seen.place, company.bundle)
-    // This comes before the two plain moves, which would leave the doubted stop out of the history.
+    // If company moved the item first, the doubted stop would be left out of its history.
     else @second_read_settles_a_doubt(seen, min_wash)
+    // These two both just move the item, so their own order doesn't matter.
     else @any_read_finds_a_written_off_item(seen.place)
     else @read_needs_company(seen.place, company)
-    // Nothing moves the item, so all that's left to decide is whether to keep this read as its
-    // doubt.
+    // Nothing has moved the item, so all that's left is whether this read becomes its doubt.
     else @linen_only_falls_once(seen.place, company.bundle)
     else :doubt
 }
@@ -49,7 +49,7 @@ fn Item.returning_cart_stays_together(
   if not is_stray { return none }
   match place {
     :chute(_) | :dock_out => :ignore
-    // A closet that has heard it before is believed, since a passing cart doesn't stay.
+    // A passing cart doesn't stay, so this only holds back a closet's first read.
     :closet(_) => if @stage.is_at(place) or @doubted?.place == place { none } else { :doubt }
     :dock_in => none
   }
