@@ -52,7 +52,8 @@ Where the reads can't settle an answer, rules 2, 3, 5 and 6 give way to the limi
   overdue. So does one that was still waiting when its item was written off, which is also company
   for the rest of its cart.
 - If the in lane doubts an item in several movements before it's moved or confirmed, the largest of
-  them is its intake.
+  them is its intake. If two of that lane's readers end their movements at the same moment, the
+  bundled items that they doubt count as one intake.
 
 ### Reports
 - If the clock is set back, stock whose read is then over `--stale-stock` ahead is unconfirmed, and a

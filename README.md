@@ -1,73 +1,98 @@
 # Hotel Linen Loop
-A server that collects noisy laundry tag reads over UDP, and works out where each piece of linen is, how often it has been washed and where in the loop it disappears. Supervisors read the results over TCP.
+A hotel's housekeepers keep running short of sheets that the inventory says they have. This server finds out where the linen really is.
 
-    reader:  dock-in    closet    (none)   chute    dock-out     dock-in
-    state:   received → stocked → in-use → soiled → at-laundry → received …     or written-off
+Each piece of linen, or *item*, has a radio *tag* sewn into it. *Readers* around the hotel send the server the numbers of the tags that they hear. They miss some tags, and they catch others on carts that are only passing by, which are called *strays*. From these noisy reads, the server works out where each item is, how often it has been washed, and where linen disappears. A supervisor can then ask it for the clean stock on each floor, the items that are overdue, and what to carry where.
+
+## The loop
+An item is always in one of six states. It goes round the first five in order, and then starts again.
+
+| State | The item is | The reader that shows it |
+|-|-|-|
+| `received` | clean, and not yet on a shelf | the loading dock's *in lane*, where the laundry's truck unloads |
+| `stocked` | on a closet's shelf | that closet's |
+| `in-use` | in a room | none, but its closet has stopped hearing it |
+| `soiled` | at the bottom of a laundry chute | that chute's |
+| `at-laundry` | away to be washed | the dock's *out lane*, where the truck loads |
+| `written-off` | given up for lost, or thrown out | none, since a supervisor says so |
 
 ## Try it
-Build it with `stet build`, which writes tmp/main. Then, in bash:
+Run this in bash, from the project's folder. It needs `openssl`, and the build takes a minute or two.
 
 ```bash
+stet build
 export READER_KEY=$(openssl rand -hex 16) TOKEN=$(openssl rand -hex 16)
-SUPERVISORS=ann:$TOKEN tmp/main --listen 127.0.0.1:7000 --readers 127.0.0.1:7001 &
+SUPERVISORS=ann:$TOKEN tmp/main --listen 127.0.0.1:7000 --readers 127.0.0.1:7001 --data "$(mktemp -d)" &
 sleep 1
 
-ask() (
+ask() (  # Sends requests, as a supervisor would.
   exec 3<>/dev/tcp/127.0.0.1/7000
   printf '%s\n' "LOGIN $TOKEN" "$@" >&3
   timeout 1 cat <&3 || true
 )
-burst() {
+hear() {  # Sends tags, as the named reader would.
   body="$1 $(date +%s)000 $2"
   signature=$(printf %s "$body" | openssl dgst -sha256 -hmac "$READER_KEY" -r | cut -c1-64)
   printf %s "$signature $body" >/dev/udp/127.0.0.1/7001
 }
 
 ask "READER east closet 3" "READER chute-2 chute 2" "ADD sheet A001 A002 A003 A004"
-burst chute-2 "A001"          # The cart goes by a chute, whose reader catches one tag.
-burst east "A001 A002 A003"   # It reaches the closet, whose reader misses one.
-sleep 12
-ask STOCK "HISTORY A001"      # Floor 3 has three clean sheets, and A001 was never soiled.
+hear chute-2 "A001"          # The cart goes by a chute, whose reader catches a stray.
+hear east "A001 A002 A003"   # It reaches the closet, whose reader misses one sheet.
+sleep 12                     # The server waits for the readers to go quiet.
+ask STOCK COUNT
 kill $!
 ```
 
-The records go in ./data, or the folder that `--data` names. Those that an older build saved still open, even with an unfinished movement, but that build may then refuse them. `--help` lists the other flags.
+The last `ask` prints these lines. Floor 3 has the three sheets that its closet heard, and the stray at the chute soiled nothing.
 
-## Readers
-A burst is one datagram of up to 8,192 bytes, and gets no reply:
+    OK hello ann
+    OK 1
+    3 sheet clean=3 unconfirmed=0 in-use=0
+    OK 6
+    received 1
+    stocked 3
+    in-use 0
+    soiled 0
+    at-laundry 0
+    written-off 0
+
+The server keeps its records in the folder that `--data` names, or else in ./data. `--help` lists the other flags. Records that an older build saved still open. The first start upgrades them, which needs some room on the disk, and the older build then refuses them, so take a copy if you may want to go back.
+
+## What readers send
+A reader sends the tags that it hears in a *burst*, which is one UDP datagram of up to 8,192 bytes. It gets no reply.
 
     SIGNATURE READER UNIX-MILLISECONDS TAG...
 
-The signature is the HMAC-SHA-256, in hex, of everything after the first space. Its key is `READER_KEY`, of 16 bytes or more. The reader's clock has to be within five minutes of the server's. A tag is 4 to 124 hex digits, and one that no item has is ignored. Dropped bursts are counted in the log.
+The signature is the HMAC-SHA-256, in hex, of everything after the first space. Its key is `READER_KEY`, of 16 bytes or more. The time is the burst's *stamp*, by the reader's clock, and has to be within five minutes of the server's. A tag is 4 to 124 hex digits, and one that no item has is ignored. Dropped bursts are counted in the log.
 
-Each of the dock's two lanes has its own reader.
-
-## Supervisors
-A request is a line of up to 32 KB. The first has to be `LOGIN token`, with a token from `SUPERVISORS` (`name:token,name:token`). The connection isn't encrypted, so keep it on this machine or in a tunnel.
+## What supervisors can ask
+A supervisor connects by TCP, and sends each request as a line of up to 32 KB. The first has to be `LOGIN token`, with a token from `SUPERVISORS` (`name:token,name:token`). The connection isn't encrypted, so keep it on this machine or in a tunnel.
 
 | Request | What it does |
 |-|-|
 | `READER name closet FLOOR`, `… chute FLOOR`, `… dock-out`, `… dock-in` | Installs a reader, or moves it |
 | `RETIRE name` | Removes a reader |
-| `ADD kind TAG...` | Adds a delivery of new items, as `received` |
+| `ADD kind TAG...` | Adds a delivery of new items of one kind, such as `sheet`. They begin as `received` |
 | `WRITEOFF TAG...` | Writes items off, until a read of them arrives afterward |
 | `RETAG old new` | Gives the item that has the tag `old` the tag `new` as well |
-| `PAR floor kind n`, `… none` | Sets or removes a *par*: how many clean items of that kind the floor should have, from 0 to 100,000. There's room for 10,000 pars |
-| `PARS` | The pars, by floor and kind |
-| `STOCK` | Clean stock, for each floor and kind |
-| `RESTOCK [kind]` | Which floors are short of their pars, and where to fetch linen |
-| `OVERDUE [after-tag]` | Overdue items, and the last four places that heard each, 1,000 at a time |
-| `LOSSES` | Overdue and written-off items, counted by their last stage, with the most first |
-| `ITEM tag` | An item's state, washes and last places |
-| `HISTORY tag [after-number]` | All that has happened to it, 1,000 events at a time |
-| `COUNT` | How many items are in each state |
-| `READERS` | Each reader, and when it was last heard |
+| `PAR floor kind n`, `… none` | Sets or removes a *par*, which is how many clean items of that kind the floor should have, from 0 to 100,000 |
+| `PARS` | Lists the pars, by floor and kind |
+| `STOCK` | Counts the clean stock, for each floor and kind. An item that its closet hasn't heard for an hour (`--stale-stock`) is `unconfirmed`, and not `clean` |
+| `RESTOCK [kind]` | Says which floors are short of their pars, and where to fetch linen |
+| `OVERDUE [after-tag]` | Lists the overdue items, and the last four places that heard each, 1,000 at a time |
+| `LOSSES` | Counts the overdue and written-off items by where in the loop they were last, with the most first |
+| `ITEM tag` | Gives an item's state, washes and last places |
+| `HISTORY tag [after-number]` | Lists all that has happened to it, 1,000 events at a time |
+| `COUNT` | Counts the items in each state |
+| `READERS` | Lists each reader, and when it was last heard |
 
 A reader's name or a kind is 1 to 32 of `a-z`, `0-9`, `-` and `_`, and a floor is from -99 to 999.
 
 A report is `OK n` and then n lines. A command gets `OK` and a few words once it's on disk, and is safe to repeat. `ERR word` means that nothing changed, except that after `ERR down` a command may have been saved.
 
-## New tags
+An item is *confirmed* when it's added, and whenever the server believes a read of it. It's *overdue* once it has gone unconfirmed for 7 days if it's in use (`--overdue-in-use`), 5 days at the laundry (`--overdue-laundry`) or 2 days anywhere else (`--overdue`).
+
+### New tags
 When a tag starts to fail, sew a new one in beside it, and send `RETAG`:
 
     RETAG A001 B001
@@ -80,7 +105,7 @@ From then on any of the item's tags stands for it, in a burst and in ITEM, HISTO
 
 If the item already has `new`, nothing changes. The refusals, in order, are `bad_arguments`, `unknown_tag` if no item has `old`, `tag_in_use` if another has `new`, and `full` once 100,000 new tags have been given.
 
-## The restock list
+### The restock list
 Say that the dock has 5 sheets. Floor 1 has 2 and a par of 10, floor 2 has 10 of 40, and floor 4 has 14 of 10. Floor 5 has a par too, but its closet's reader is silent. `RESTOCK` gives:
 
     OK 7
@@ -94,24 +119,39 @@ Say that the dock has 5 sheets. Floor 1 has 2 and a par of 10, floor 2 has 10 of
 
 It has such lines for each kind that has a par. `short` and `dock-left` are as they'd be after the moves, and `due` is what's at the laundry. Overdue and written-off items are neither on the dock nor due.
 - A floor with no par neither gives nor gets. A par of 0 suits a linen room, which may be emptied.
-- A *blind* floor neither gives nor gets, and the list says to `check` it. It has no closet reader, or one that hasn't been heard within `--stale-stock`.
+- A floor is *blind* if it has no closet reader, or has one that hasn't been heard within `--stale-stock`. It neither gives nor gets, and the list says to `check` it.
 - Any other floor has STOCK's `clean` number, and what's above its par is spare. The dock has the `received` items.
 - The dock's linen and the spare are shared out an item at a time, each to the short floor that then has the smallest fraction of its par. Then the floors draw their shares, lowest first, from the dock and then from the nearest floor with spare left. Ties go to the lower floor.
 
 The list is only advice, and changes no record. Linen still moves only when it's read.
 
 ## How it decides
-A *movement* is what one reader hears until it's quiet for 10 seconds. All of an item's tags count as one, here and in the rules below. The items that a movement takes to a new stage are a *cart*, or at a chute a *bundle*. The stocked or used items that one movement at a chute leaves in doubt are a bundle too. A bundle is *waiting* while three or more of it are still soiled, or haven't been moved or confirmed since that doubt.
-- **An item's reads count in the order that they reached the server.** Each waits for its movement to end, and for the item's earlier reads. So a busy reader can make the reports lag by up to two minutes, when its movement is cut. A read's company is whatever that whole movement hears.
-- **A read needs company.** To move an item to its next stop, most of its cart has to be read with it. At the dock, three of its cart will do, or on the way out any three used items, but the out lane never moves the only tag that it hears of a waiting bundle. To skip a stop or go backward takes both most of the cart and three items. An item that's in use can go down a chute alone.
-- **Any other read is doubted,** and moves nothing until a second movement bears it out, at the next stop, or at the same closet. A dock lane never bears out its own read, since carts stand there, and nor does a chute, since linen only falls once. A closet needs that second read for all but a newly received cart. Better evidence clears the doubt, and at a closet so do three sweeps in a row that miss the item, unless it's written off.
-- **Nothing is back before `--min-wash`.** An earlier read at the in lane moves nothing, unless the item was written off from a shelf.
-- **Linen only falls once.** A chute that repeats part of a waiting bundle that it doubted, and still doubts it, doesn't split it.
-- **Used linen that the in lane doubts may be back clean.** So the out lane doesn't move less than half of its bundle, a closet has to hear that few twice, and a chute needs most of it. A tag or two only move with at least half as many items as the in lane heard, or at a closet's second read.
-- **An item is in use** once three sweeps of its closet in a row have missed it. It stops counting as clean stock then, or when it hasn't been heard for an hour (`--stale-stock`), which STOCK shows as `unconfirmed`.
-- **A wash** is counted when an item comes back from the laundry. That takes a read on at least one of the dock's lanes, and two hours away (`--min-wash`). If the out lane never heard it leave, it stays soiled or in use until it's on a shelf, and gets its wash then.
-- **A written-off item** returns at the first read that arrives after its write-off, to wherever that is. An earlier read that hadn't counted yet moves nothing, so LOSSES has the item at the stage before it. At the in lane, one that may be on its way out returns to its old stage, and gets its wash as any other item would.
-- **An item is overdue** after 7 days in use (`--overdue-in-use`), 5 at the laundry (`--overdue-laundry`) or 2 unconfirmed anywhere else (`--overdue`).
+A reader hears most of a cart that goes through it, and only a tag or two from one that goes by. So the server judges each read by its *company*, which is what else was heard with it. All of an item's tags count as one. The rules use these terms:
+
+- A *movement* is all that one reader hears until it has been quiet for 10 seconds, or for two minutes at most. A closet's movement is called a *sweep*.
+- Linen is *used* if it's in use or soiled.
+- An item's *cart* is the items that came to their state with it, in one movement or one delivery.
+- A read that isn't believed is usually *doubted*. It moves nothing, but the item keeps its latest doubt until it's next confirmed, in case a second read bears that out.
+- A *bundle* is the items that one movement at a chute made soiled, or else the stocked and in-use ones that it doubted. A bundle is *waiting* while three or more of it are still soiled, or haven't been confirmed since that doubt.
+- An item's *intake* is all that the in lane heard in the movement where it doubted that item.
+
+**An item's reads count in the order that they reached the server.** Each waits for its movement to end, and for the item's earlier reads. So a busy reader can make the reports lag by up to two minutes.
+
+When a read's turn comes, the first of these rules that applies decides it. If none does, the read is doubted.
+
+1. **A returning cart stays together.** Used linen that the in lane doubted may be back clean, if the out lane missed it. So the out lane doesn't move less than half of its bundle, and a chute needs most of that bundle. Nor does either move a tag or two, unless they're among at least half as many items as their intake. A closet that hears too few for the out lane has to hear them twice.
+2. **The same place moves nothing.** A read where the item already is confirms it, if it's at a closet or with most of its cart. Otherwise it's ignored.
+3. **A wash takes time.** The in lane moves nothing until two hours (`--min-wash`) after the item was last confirmed, unless it was written off from a shelf.
+4. **Coming back proves a trip.** A used item may have been to the laundry though neither lane was believed. If there's been time for a wash, the in lane's read is believed once the item is on a shelf. If a chute heard the item, the out lane's read is believed once it's on a shelf or at the in lane.
+5. **A waiting bundle stays together.** The out lane doesn't move the only tag that it hears of one, and the in lane ignores less than half of one.
+6. **A second read settles a doubt.** It has to be at the same closet, at the out lane after a chute, at the in lane `--min-wash` after the out lane, or at a closet after the in lane. A lane or a chute never bears out its own read.
+7. **Any read finds a written-off item,** and moves it to wherever that was. But at the in lane, one that may be on its way out only returns to its old state, and gets its wash as any other item would. A read from before the write-off moves nothing.
+8. **A read needs company.** To move an item to its next stop, most of its cart has to be heard with it. At the dock three of its cart will do, or on the way out any three used items. To skip a stop or go backward takes both most of the cart and three items. An item that's in use can go down a chute alone. No company is enough for used linen at the in lane, or at a closet for anything but `received` linen.
+9. **Linen only falls once.** If a chute hears part of a waiting bundle that it has already doubted, that read is ignored, so it doesn't split the bundle.
+
+**Three misses take an item off its shelf.** It's in use once three sweeps of its closet in a row have missed it. Three misses also clear a closet's doubt, unless the item is written off.
+
+**A wash is counted when an item comes back from the laundry.** That takes a read on at least one lane, and `--min-wash` away. If the out lane never heard it leave, it stays soiled or in use until it's on a shelf, and gets its wash then.
 
 ## Limits
 
@@ -156,71 +196,50 @@ The same reads can sometimes mean two things. A stray that passes the rules abov
 ### Sizes
 There's room for 500,000 items, 100,000 new tags, 200 kinds, 2,000 readers and 10,000 pars, after which the reply is `ERR full`. Items, tags, kinds and history are never removed. A movement ends at 10,000 items, so one closet's reader has to cover fewer than that.
 
-## What's proved, and what isn't
-The proofs take the word of the store, the sign-in library and the HMAC for what they do, and say nothing of a call that panics.
+## What's proved, and what's only tested
+The code states many of its rules as *claims*, which `stet prove` proves for every possible input. The rest is checked on examples and simulations, by `stet test --scripts`. The proofs trust the libraries that store the records, sign supervisors in and compute signatures. They say nothing about work that's cut short by an internal error.
 
-**Of the order of reads,** it's proved that none is taken while an earlier one of its item waits, and that marking an item's waiting reads for a write-off misses none. A written-off item returns just when a read that isn't so marked has its turn. The rest is only tested: that reads join the line as they arrive, that each gets its turn, where a sweep's misses come, and that WRITEOFF waits for earlier bursts and marks their reads.
+**These are proved of washes:**
+- A read where an item already is adds no wash. A read that does add one adds just one, and leaves the item at that place, so repeating it adds no more.
+- No wash is counted sooner than `--min-wash` after the item was last confirmed, unless the clock was set back. The in lane adds none unless the out lane heard the item leave.
+- A trip from a shelf or a room, down a chute, out for `--min-wash` and back to a closet that hears the item twice is exactly one wash, and ends on that shelf. That holds in any company, even if one reader before that closet misses the item, and with up to two sweeps between the closet's reads. Strays and extra reads during the trip are only tested, and some change the count, as the limits say.
 
-**Of one item,** it's proved of the reads that are judged that:
-- A read at the place where it already is adds no wash. A read that adds a wash adds just one, and leaves it at that place.
-- A lane's or a chute's read that didn't move it is no stronger for being repeated in the same company. That isn't so at a closet.
-- The in lane adds no wash if the out lane didn't hear it leave.
-- No read elsewhere makes it forget its last read by each lane, or by a chute.
-- A wash is at least `--min-wash` after it was last confirmed, unless the clock was set back.
-- Only a chute's read takes it out of its bundle without moving or confirming it.
-- While it's in doubt at the in lane, neither the out lane nor a closet moves it with less than half of its bundle. Nor does a chute with half or less, once the in lane has heard it `--min-wash` after it was confirmed.
-- If it's soiled, in use or in a doubted bundle, and the in lane has doubted it since it was last confirmed, it may be back clean. So a tag or two of its bundle, at the out lane, a chute or a closet's first read, don't move it, unless they're among at least half as many items as the in lane heard with it. With no bundle, that's a tag or two of its cart, or at the out lane of used linen.
-- Apart from those two rules, a chute always believes three or more items that are most of their cart.
-- So does the out lane, but it counts a cart's stocked and used items apart, so it may doubt a small cart that has some of each. This rule also leaves out the only tag heard of a waiting bundle.
-- If it's at the laundry with no read in doubt, it always gets its wash when the in lane hears it with most of its cart, `--min-wash` or more after it was last confirmed.
-- A closet always stocks it on hearing it with most of its received cart, or on hearing it again while its read there is in doubt.
-- **A trip is exactly one wash, and ends on a shelf, though one reader misses it.** It starts stocked or in use, passes a chute and then both lanes, `--min-wash` apart, and reaches a closet that hears it twice with up to two misses between. The reader that misses it may be the chute, either lane or its old closet. It may travel in any company, and be written off before any of those reads, once the one before has counted. Strays before the trip are covered. Strays and extra reads during it are only tested, and some change its washes, as the limits above say.
-- The third sweep in a row to miss it takes it off that closet's shelf, or clears its doubt there, and no earlier one does. One closet's misses don't count at another. Only a closet's own read stocks or confirms it there.
-- Writing it off changes nothing else about it. Any later read brings it back, as the same kind and with no fewer washes.
-- Unless it's written off, it's overdue just when its deadline has passed, or if it was confirmed further in the future than that. Choosing the deadline and listing the items are only tested.
+**These are proved of strays:**
+- If just one item of a larger cart is heard, it stays where it was. There are four exceptions: an item in use at a chute, a used item among other used linen at the out lane, a written-off item, and a read that bears out an earlier one, even if both are strays.
+- The out lane never moves the only tag that it hears of a waiting bundle.
+- A lane's or a chute's read that didn't move an item is no stronger for being repeated in the same company.
+- Suppose that the in lane has doubted some used items since they were last confirmed, and they aren't written off. Neither the out lane, a chute nor a closet's first read moves a tag or two of those, among fewer than half as many items as their intake.
+- These rules don't simply refuse everything. A closet that hears most of a received cart always stocks those items. A chute or the out lane always believes three or more items that are most of their cart, unless a returning cart or a waiting bundle holds them back. But the out lane counts a cart's stocked and used items apart.
 
-**Of a movement,** which counts in several turns if another reader's reads come among its own, it's proved of each turn that:
-- Each read whose turn it is gets judged once, by the rules above, unless it came before a write-off or repeats its own movement's doubt. It has the true counts of its cart or the used linen, of its bundle, and of what came in with it, or an earlier turn's if those are larger. If there's just one turn, the new cart's size is the number that moved. Passing the counts from turn to turn is only tested.
-- Every other item is left alone, except that a closet's last turn counts one miss against what's stocked or in doubt there. It counts none against a written-off item, so sweeps never clear that item's doubt. It reaches all of its stock if that and what it heard come to at most 50,000, and all of its doubts if they fit in that too.
-- It adds at most one wash to an item, and only by bringing it here from somewhere else.
-- **The only item heard of a larger cart stays where it was.** The exceptions are an item in use that goes down a chute, a used one that leaves the dock among other used linen, one that's written off, and a read that bears out an earlier one, even if both are strays. Those pairs are the same closet twice, a chute and then the out lane, the in lane and then a closet, or the out lane and then the in lane `--min-wash` later.
-- The out lane never moves the only tag that it hears of a waiting bundle, whatever else it hears.
-- It saves at most 50,000 items besides those that it heard. That the store has room for so many is only tested, on the built server with the longest tags and names.
+**These are proved of the records:**
+- Every item is in exactly one state, and COUNT's numbers add up to the number of items.
+- No change loses an item, alters its history, or gives one of its tags to another item. The server also checks these at every change, along with the history having a line for each wash, and saves nothing if a check fails.
+- Writing an item off changes nothing else about it. Any read that counts as later brings it back, as the same kind and with no fewer washes.
+- RETAG makes the new tag stand for the item, and changes nothing else about any item. It refuses well-formed tags only for the reasons given above.
+- No read is taken from an item's line of waiting reads ahead of an earlier one. It's only tested that reads join that line as they arrive, that each gets its turn with its whole movement's company, and that write-offs and a sweep's misses fall in the right place among them.
 
-**Of the readers,** it's proved that:
-- Each burst that reaches the records was parsed from the signed part of a datagram with the right signature, and no right signature is called wrong.
-- A burst is only accepted from an installed reader, with a stamp within five minutes of now. Such a burst is always accepted if it's that reader's newest and its movement has room. One that's refused changes nothing.
-- A copy of an accepted burst is refused, even after its reader is moved, or retired and installed again. That stops holding if the server's clock is set back to over five minutes before that reader's stamps. Tags that no item has are dropped first, so if ADD or RETAG gives one out while the movement is open, a copy can bring it in.
-- An accepted burst adds to its movement just the items that have one of its tags, and each counts once.
+**These are proved of the reports:**
+- STOCK's clean number is just the items of that kind that are stocked on that floor, aren't written off, and were confirmed within `--stale-stock` of now. Only a closet's own read stocks or confirms an item there, and the third miss in a row takes it off the shelf.
+- The restock list takes no more than the dock has, takes no floor below its par, and fills none above it. It leaves no floor short while linen that it may use is left over, and it shares that linen fairly. Which source each floor draws on, and the list's `check` lines and totals, are only tested.
 
-**Of the records,** it's proved that:
-- They're only changed for such a burst, a finished movement or a supervisor's request, and no request is served before a token is accepted.
-- No change forgets an item, or changes or removes any history. Adding a tag again leaves its item as it was.
-- Adding, writing off and settling give an item's history one line for each wash that they count. That, and that no item or history is lost, are also checked at every change, and nothing is saved if one is broken.
-- COUNT's six numbers add up to the number of items.
-- STOCK's clean number is just the items of that kind that are stocked on that floor, aren't written off, and were confirmed within `--stale-stock` of now.
-- Only a supervisor's request changes a par. Setting or removing one changes nothing else, and is refused only for an unknown kind, or a new par beyond 10,000.
+**These are proved of who can change things:**
+- The records only change for a rightly signed burst, for a movement that's being settled, or for a supervisor who has signed in. Only a supervisor can set a par or give a new tag.
+- A burst is only accepted from an installed reader, and if it's stamped within five minutes of now. A copy of an accepted burst is refused, unless the server's clock has been set back by minutes, or one of its tags has only just been given to an item.
 
-**Of new tags,** it's proved that:
-- No change gives a tag to two items, takes one away or passes it to another item. That's also checked at every change.
-- A retag makes the new tag stand for that item, as its latest. It changes nothing else about any item, adds or loses none, and keeps all history. No read changes an item's latest tag.
-- A retag gets `unknown_tag`, `tag_in_use` or `full` just when "New tags" says so, and is otherwise accepted if its two tags are well formed. A refusal or a repeat changes nothing.
-- Only a supervisor's request retags.
-
-The `retagged` line, and that ITEM, HISTORY, WRITEOFF and ADD give the right reply for a new tag, are only tested. A generated test also compares a hotel that retags with a twin that doesn't.
-
-**Of the restock list,** it's proved that:
-- Its moves take no more than the dock has, take no floor below its par, and fill none above it. They leave no floor short while the dock or another floor has any left over.
-- That's by STOCK's clean numbers, for just the floors that have a par and aren't blind, and no move names any other floor. The dock and `due` are just the received and at-laundry items of that kind that are neither overdue nor written off.
-- The shares are fair: no item goes to a floor that already has a larger fraction of its par than one that's left short. Ties go to the lower floor.
-- What it works out as left on each floor and the dock is just what its moves would leave.
-- It covers each added kind that has a par and was asked for, and refuses only an unknown kind.
-
-Which source each floor draws on, the order of the moves, the `check` lines, and turning all of it into lines and totals are only tested. So is its speed, which is about 0.2 seconds at the limits.
-
-**The rest is only tested.** That includes parsing a burst's words and a request, when a movement ends and what place and time it's given, when a reader was last heard, the reports' other numbers and all their text, that no reply or log line has the key or a token, and surviving a crash. In a simulated hotel whose readers miss 10% of tags and catch 4% of passing ones, no wash is made up, at least 98% are counted, and each floor's stock is within three sheets of the truth after each delivery.
+**Everything else is only tested,** or proved just in part. That includes parsing requests and bursts, when a movement ends, the lists of overdue and lost items, the reports' text, opening older records, surviving a crash, and keeping the key and tokens out of replies and the log. In a simulated hotel whose readers miss 10% of tags and catch 4% of passing ones, no wash is made up, at least 98% are counted, and each floor's stock is within three sheets of the truth after each delivery.
 
 ## The code
-- **datagram**, **collector** and **readers** turn datagrams into movements, and **backlog** keeps each item's reads in order.
-- **places**, **evidence** and **items** have the rules for one item, and **trips** states the one about a whole trip. **settle** applies them to a movement's turn, and **state** stores the result.
-- **talk** and **protocol** serve a supervisor, with the **reports** that **stock**, **losses** and **restock** work out. **sharing** plans the restock list's moves.
+NOTES.md has the rules that every change must keep. In src/, a read goes through these files in order:
+
+1. **collector** receives each datagram, and **datagram** checks and parses it.
+2. **readers** groups the bursts into movements, and **backlog** keeps each item's reads in order.
+3. **settle** finds each read's company, and applies a movement's reads and misses.
+4. **judge** decides each read. It has a function named after each of the nine rules above, and uses **places** for the loop and **evidence** for how much company is enough.
+5. **items** changes the item. `miss_sweep` counts its misses, and `arrive` counts its washes. **read_claims** spells out what's proved of one read.
+6. **state** stores the result.
+
+**main** starts the server. **talk** and **protocol** serve a supervisor, with the **reports** that **stock**, **losses** and **restock** work out, and **sharing** plans the restock list's moves. **names** defines tags and names, and **rejection** lists the refusals.
+
+You can skip two folders at first. **older_records/** has what's needed for records from older builds, and **proofs/** has what only serves proofs, including the one about a whole trip.
+
+The .tests files are beside the code. **helpers.tests** has a hotel that needs no server, and **main.tests** runs the whole server on a simulated network and disk. The scripts in test/ run the built server at its largest sizes.
